@@ -1,0 +1,52 @@
+// A song's words and timings as the caller gives them, and what can be wrong with them.
+
+// A space at either end of the text ends a word, as in "O", "lú", "wa ". The times are from the
+// start of the song.
+pub data Syllable { text: Text, start: Duration, end: Duration }
+
+pub type Line = List<Syllable>
+
+// Both count from 0, and the syllable is counted within its line.
+pub data Place { line: Size, syllable: Size }
+
+pub type BadSong =
+  | no_lines
+  | empty_line(Size)
+  | out_of_order(Place)
+  | missing_glyph(Place, Text)
+  | mark_without_letter(Place)
+  | word_too_wide(Place)
+  | line_too_tall(Size)
+
+// The messages are for people, so they count from 1.
+Place is Shown {
+  fn text(self) -> Text { "line {@line + 1}, syllable {@syllable + 1}" }
+}
+
+BadSong is Shown {
+  fn text(self) -> Text {
+    match self {
+      :no_lines => "the song has no lines"
+      :empty_line(line) => "line {line + 1} has no syllables"
+      :out_of_order(place) => "{place}: its times go backward, or overlap the syllable before"
+      :missing_glyph(place, letter) => "{place}: the font can't draw \"{letter}\""
+      :mark_without_letter(place) => "{place}: a mark has no letter before it"
+      :word_too_wide(place) => "{place}: its word is too wide for the screen"
+      :line_too_tall(line) => "line {line + 1} is too tall for the screen"
+    }
+  }
+}
+
+// There's one highlight, so it can't follow two syllables at once.
+pub fn check_timings(lines: [Line]) fails BadSong {
+  if lines.is_empty() { fail :no_lines }
+
+  var sung_until = 0s
+  for line, syllables in lines {
+    if syllables.is_empty() { fail :empty_line(line) }
+    for syllable, timed in syllables {
+      if not sung_until <= timed.start <= timed.end { fail :out_of_order(Place { line, syllable }) }
+      sung_until = timed.end
+    }
+  }
+}

@@ -1,0 +1,29 @@
+fn timed(start: Duration, end: Duration) -> Syllable { Syllable { text: "o", start, end } }
+
+test "syllables may touch, leave a rest, or take no time" {
+  expect check_timings([[timed(0s, 1s), timed(1s, 1s)], [timed(5s, 6s)]]) succeeds
+}
+
+test "times that go backward or overlap are refused" {
+  expect check_timings([[timed(-1s, 1s)]]) fails :out_of_order(Place { line: 0, syllable: 0 })
+  expect check_timings([[timed(2s, 1s)]]) fails :out_of_order(_)
+  expect check_timings([[timed(0s, 2s), timed(1s, 3s)]]) fails :out_of_order(Place {
+    syllable: 1,
+    ..,
+  })
+
+  expect check_timings([[timed(0s, 2s)], [timed(1s, 3s)]]) fails :out_of_order(Place {
+    line: 1,
+    ..,
+  })
+}
+
+test "a song and its lines can't be empty" {
+  expect check_timings([]) fails :no_lines
+  expect check_timings([[timed(0s, 1s)], []]) fails :empty_line(1)
+}
+
+test "a message counts from 1" {
+  problem = BadSong.missing_glyph(Place { line: 2, syllable: 0 }, "ṣ")
+  expect "{problem}" == "line 3, syllable 1: the font can't draw \"ṣ\""
+}

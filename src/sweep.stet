@@ -1,0 +1,28 @@
+// How the highlight crosses one syllable.
+
+// The syllable's ink, marks and all, is `width` columns wide and starts at column `left`.
+pub data Sweep { start: Duration, end: Duration, left: Int, width: Size }
+
+// Returns how many of the syllable's columns are lit. They light from the left, at a steady pace.
+pub fn Sweep.lit_columns(self, at: Duration) -> Size {
+  claim result <= @width
+  claim if at < @start and @start <= @end { result == 0 }
+  claim if at >= @end { result == @width }
+  claim if @start <= at < @end {
+    result == @width * (at.micros() - @start.micros()) / (@end.micros() - @start.micros())
+  }
+
+  if at >= @end { return @width }
+  if at < @start { return 0 }
+  @width.mul_div(at.micros() - @start.micros(), @end.micros() - @start.micros(), :floor) else never
+}
+
+// Returns the column that a pixel at x lights with. The outline and the shadow reach past the ink,
+// and go with its first or last column, so that the highlight doesn't pause between syllables.
+pub fn Sweep.column_of(self, x: Int) -> Int { max(0, min(x - @left, @width - 1)) }
+
+pub proof fn highlight_never_slips_back(sweep: Sweep, earlier: Duration, later: Duration) {
+  require earlier <= later
+
+  claim sweep.lit_columns(earlier) <= sweep.lit_columns(later)
+}
