@@ -1,0 +1,69 @@
+// Breaks a line into rows. It only sees whole words, so it can't split one.
+
+// Returns how many words have been used by the end of each row. It takes as few rows as it can, and
+// then evens them out, so that a last word isn't left on its own.
+pub fn wrap(widths: [Size], gap: Size, room: Size) -> List<Size> {
+  require widths.all(width => width <= room)
+
+  claim is_wrapping(result, widths, gap, room)
+
+  var best = fill_rows(widths, gap, room)
+  var too_narrow = (widths.max() else 0) - 1, wide_enough = room
+  while wide_enough - too_narrow > 1 {
+    invariant is_wrapping(best, widths, gap, room)
+
+    middle = (too_narrow + wide_enough) / 2
+    ends = fill_rows(widths, gap, middle)
+    if ends.size <= best.size {
+      best = ends
+      wide_enough = middle
+    } else {
+      too_narrow = middle
+    }
+  }
+
+  best
+}
+
+// Puts as many words in each row as will fit.
+fn fill_rows(widths: [Size], gap: Size, room: Size) -> List<Size> {
+  require widths.all(width => width <= room)
+
+  claim is_wrapping(result, widths, gap, room)
+
+  var ends = List<Size>(), start: Size = 0
+  while start < widths.size {
+    invariant is_wrapping(ends, widths[..start], gap, room)
+
+    start = row_end(widths, start, gap, room)
+    ends.push(start)
+  }
+
+  ends
+}
+
+fn row_end(widths: [Size], start: Size, gap: Size, room: Size) -> Size {
+  require start < widths.size, widths[start] <= room
+
+  claim start < result <= widths.size and row_width(widths[start..result], gap) <= room
+
+  var end = start + 1, used: Int = widths[start]
+  while end < widths.size and used + gap + widths[end] <= room {
+    invariant start < end <= widths.size and used == row_width(widths[start..end], gap)
+
+    used += gap + widths[end]
+    end += 1
+  }
+
+  end
+}
+
+spec fn row_width(widths: [Size], gap: Size) -> Int { widths.sum() + gap * (widths.size - 1) }
+
+// Each word is in exactly one row, in order, and no row is empty or too wide.
+pub spec fn is_wrapping(ends: [Size], widths: [Size], gap: Size, room: Size) -> Bool {
+  (ends.last() else 0) == widths.size and every row, end in ends {
+    start = if row == 0 { 0 } else { ends[row - 1] }
+    start < end <= widths.size and row_width(widths[start..end], gap) <= room
+  }
+}
