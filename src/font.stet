@@ -38,6 +38,10 @@ pub data Shape { box: Rect, advance: Int, coverage: List<u8>, has_mark: Bool }
 // One of a font's shapes, and where its box has been put.
 pub data Placed { shape: Size, box: Rect }
 
+pub fn Placed.moved(self, right: Int, down: Int) -> Placed {
+  Placed { ..self, box: Rect { ..@box, x: @box.x + right, y: @box.y + down } }
+}
+
 // Glyphs along a baseline, which is at y = 0. The pen starts at x = 0 and ends at `advance`.
 pub data Shaped { glyphs: List<Placed> = [], advance: Int = 0 }
 
@@ -59,7 +63,7 @@ pub fn Font.add(edit self, letter: Str, glyph: Glyph) fails BadGlyph {
 
 internal fn Font.shape(self, placed: Placed) -> read Shape { @shapes[placed.shape] }
 
-internal fn Font.word_gap(self) -> Int { @space_width }
+internal fn Font.word_gap(self) -> Size { @space_width }
 
 // Sets a syllable's text. It makes no difference whether its letters were typed composed.
 internal fn Font.set(self, text: Str) -> Shaped fails BadText {

@@ -1,5 +1,7 @@
-// A tiny font that the tests share.
+// A tiny font, and small songs and screens, that the tests share.
 import ./font { Font, Glyph }
+import ./sheet { Line, Syllable }
+import ./style { Style }
 
 pub const acute = "\u{301}"
 pub const grave = "\u{300}"
@@ -31,4 +33,36 @@ pub fn tiny_font() -> Font {
   font.add(grave, drawn(-5, 6, 0, ["##+..", "..+##"]))
   font.add(underdot, drawn(-5, -1, 0, ["+###+"]))
   font
+}
+
+// Makes a song from lines such as "o|lo |fi". Each syllable takes a second, and so does the rest
+// after each line.
+pub fn song_of(lines: [Str]) -> List<Line> {
+  var song = List<Line>(), start = 0s
+  for line in lines {
+    var syllables = List<Syllable>()
+    for text in line.split('|') {
+      syllables.push(Syllable { text, start, end: start + 1s })
+      start += 1s
+    }
+
+    song.push(syllables)
+    start += 1s
+  }
+
+  song
+}
+
+// A screen with no margin, outline or shadow.
+pub fn bare_style(width: u16, height: u16) -> Style {
+  Style {
+    width,
+    height,
+    margin: 0,
+    anchor: :top,
+    row_gap: 1,
+    outline: 0,
+    shadow_right: 0,
+    shadow_down: 0,
+  }
 }

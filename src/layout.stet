@@ -1,0 +1,181 @@
+// Decides which page each line is on, and where on the screen each of its glyphs goes.
+import ./font { Font, Placed }
+import ./frame { Rect }
+import ./sheet { BadSong, Line, Place, check_timings }
+import ./style { Style }
+import ./sweep { Sweep }
+import ./wrap { wrap }
+
+// `sweeps` has one item for each syllable that has any ink, in the order that they're sung.
+pub data PageLayout { shows_from: Duration, rows: List<Row>, sweeps: List<Sweep> }
+
+// The area holds all that the glyphs draw, outline and shadow too, and no two rows' areas overlap.
+pub data Row { area: Rect, glyphs: List<Tagged> }
+
+// `syllable` is a position in the page's sweeps.
+pub data Tagged { placed: Placed, syllable: Size }
+
+// A word's glyphs and sweeps are measured from where its pen started. `box` holds all of its ink,
+// and the pen's path along the baseline.
+data Word { first: Place, box: Rect, glyphs: List<Tagged> = [], sweeps: List<Sweep> = [] }
+
+// How far the outline and the shadow reach past the ink.
+data Padding { left: Size, right: Size, top: Size, bottom: Size }
+
+// What all of a song's rows have in common. `baseline` is measured from a row's top.
+data Grid { style: Style, padding: Padding, word_gap: Size, baseline: Int, row_height: Int }
+
+pub fn lay_out(lines: [Line], font: Font, style: Style) -> List<PageLayout> fails BadSong {
+  check_timings(lines)
+  var words = List<List<Word>>()
+  for number, line in lines { words.push(set_words(line, number, font)) }
+  grid = Grid.new(style, font.word_gap(), words)
+
+  var pages = List<PageLayout>(), rows = List<[Word]>(), first_line = 0
+  for number, line in words {
+    wrapped = grid.wrap(line)
+    if not grid.has_room_for(wrapped.size) { fail :line_too_tall(number) }
+
+    is_full = number - first_line == style.lines_per_page
+    if is_full or not grid.has_room_for(rows.size + wrapped.size) {
+      pages.push(grid.page(rows, turn_time(lines, first_line)))
+      rows.clear()
+      first_line = number
+    }
+
+    rows.append(wrapped)
+  }
+
+  pages.push(grid.page(rows, turn_time(lines, first_line)))
+  pages
+}
+
+// A page turns halfway through the rest before its first line. That leaves time to call for a
+// repeat of the old page, and time to read the new one.
+fn turn_time(lines: [Line], first_line: Int) -> Duration {
+  if first_line == 0 { return 0s }
+  before = lines[first_line - 1]
+  rest_start = before[before.size - 1].end
+  rest_start + (lines[first_line][0].start - rest_start) / 2
+}
+
+fn set_words(line: Line, line_number: Size, font: Font) -> List<Word> fails BadSong {
+  var words = List<Word>(), is_in_word = false, pen = 0
+  for number, syllable in line {
+    place = Place { line: line_number, syllable: number }
+    text = syllable.text
+    if text.trim_start() != text { is_in_word = false }
+    if text.is_blank() { continue }
+
+    shaped = font.set(text.trim()) catch e {
+      match e {
+        :missing_glyph(letter) => fail BadSong.missing_glyph(place, letter)
+        :mark_without_letter => fail BadSong.mark_without_letter(place)
+      }
+    }
+
+    if not is_in_word {
+      words.push(Word { first: place, box: Rect { x: 0, y: 0, width: 0, height: 0 } })
+      pen = 0
+    }
+
+    edit word = words[words.size - 1]
+    word.add_syllable(shaped.glyphs.map(glyph => glyph.moved(pen, 0)), syllable.start, syllable.end)
+    pen += shaped.advance
+    word.box = word.box.joined(Rect { x: pen, y: 0, width: 0, height: 0 })
+    is_in_word = text.trim_end() == text
+  }
+
+  words
+}
+
+fn Word.add_syllable(edit self, glyphs: [Placed], start: Duration, end: Duration) {
+  var ink = glyphs.first()?.box else return
+  for placed in glyphs {
+    ink = ink.joined(placed.box)
+    @glyphs.push(Tagged { placed, syllable: @sweeps.size })
+  }
+
+  @sweeps.push(Sweep { start, end, left: ink.x, width: ink.width })
+  @box = @box.joined(ink)
+}
+
+// Every row is tall enough for the song's highest mark and lowest underdot, so that none is cut off
+// and the baselines stay put from page to page.
+fn Grid.new(style: Style, word_gap: Size, lines: [List<Word>]) -> Grid {
+  outline = Int(style.outline)
+  padding = Padding {
+    left: outline + max(0, -Int(style.shadow_right)),
+    right: outline + max(0, Int(style.shadow_right)),
+    top: outline + max(0, -Int(style.shadow_down)),
+    bottom: outline + max(0, Int(style.shadow_down)),
+  }
+
+  var ink = Rect { x: 0, y: 0, width: 0, height: 0 }
+  for words in lines {
+    for word in words { ink = ink.joined(word.box) }
+  }
+
+  row_height = padding.top + ink.height + padding.bottom
+  Grid { style, padding, word_gap, baseline: padding.top - ink.y, row_height }
+}
+
+fn Grid.wrap(self, words: [Word]) -> List<[Word]> fails BadSong {
+  room = Int(@style.width) - 2 * Int(@style.margin) - @padding.left - @padding.right
+  if words.first_where(word => word.box.width > room) is some(word) {
+    fail :word_too_wide(word.first)
+  }
+
+  var rows = List<[Word]>(), start = 0
+  if words.is_empty() { return rows }
+  for end in wrap(words.map(word => Size(word.box.width)), @word_gap, room) {
+    rows.push(words[start..end])
+    start = end
+  }
+
+  rows
+}
+
+// The height between the margins that's left over by this many rows.
+fn Grid.spare_height(self, row_count: Size) -> Int {
+  used = row_count * @row_height + max(0, row_count - 1) * Int(@style.row_gap)
+  Int(@style.height) - 2 * Int(@style.margin) - used
+}
+
+fn Grid.has_room_for(self, row_count: Size) -> Bool { @spare_height(row_count) >= 0 }
+
+fn Grid.page(self, rows: [[Word]], shows_from: Duration) -> PageLayout {
+  var page = PageLayout { shows_from, rows: [], sweeps: [] }
+  var y = Int(@style.margin) + match @style.anchor {
+    :top => 0
+    :middle => @spare_height(rows.size) / 2
+    :bottom => @spare_height(rows.size)
+  }
+
+  for words in rows {
+    @add_row(words, y, edit page)
+    y += @row_height + @style.row_gap
+  }
+
+  page
+}
+
+fn Grid.add_row(self, words: [Word], y: Int, edit page: PageLayout) {
+  text_width = words.sum(word => word.box.width) + @word_gap * (words.size - 1)
+  width = @padding.left + text_width + @padding.right
+  area = Rect { x: (Int(@style.width) - width) / 2, y, width, height: @row_height }
+
+  var glyphs = List<Tagged>(), x = area.x + @padding.left
+  for word in words {
+    pen = x - word.box.x
+    for glyph in word.glyphs {
+      placed = glyph.placed.moved(pen, y + @baseline)
+      glyphs.push(Tagged { placed, syllable: page.sweeps.size + glyph.syllable })
+    }
+
+    for sweep in word.sweeps { page.sweeps.push(Sweep { ..sweep, left: pen + sweep.left }) }
+    x += word.box.width + @word_gap
+  }
+
+  page.rows.push(Row { area, glyphs })
+}

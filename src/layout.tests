@@ -1,0 +1,64 @@
+import ./samples { bare_style, song_of, tiny_font }
+import ./style { Anchor }
+
+fn pages_of(lines: [Str], style: Style) -> List<PageLayout> {
+  lay_out(song_of(lines), tiny_font(), style)
+}
+
+// How many glyphs each row of each page has.
+fn glyph_counts(lines: [Str], style: Style) -> List<List<Int>> {
+  pages_of(lines, style).map(page => page.rows.map(row => Int(row.glyphs.size)))
+}
+
+test "a line wraps between words, and never between syllables" {
+  line = each("o |o|o|o |o", "o| o|o|o| o", "o| |o||o|o  | o")
+  expect glyph_counts([line], bare_style(24, 40)) == [[5]]
+  expect glyph_counts([line], bare_style(23, 40)) == [[4, 1]]
+  expect glyph_counts([line], bare_style(17, 40)) == [[1, 3, 1]]
+  expect pages_of([line], bare_style(11, 40)) fails :word_too_wide(_)
+}
+
+test "a word that's too wide with its marks, outline and shadow is refused" {
+  style = Style { ..bare_style(11, 40), margin: 1, outline: 1, shadow_right: -2 }
+  expect pages_of(["l |í"], style) succeeds
+  expect pages_of(["l |í"], Style { ..style, width: 10 }) fails :word_too_wide(Place {
+    line: 0,
+    syllable: 1,
+  })
+}
+
+test "a page takes as many lines as it's allowed, if they fit" {
+  lines = ["o", "oo", "ooo |oo", "o", "oo"]
+  expect glyph_counts(lines, bare_style(12, 40)) == [[1, 2], [3, 2, 1], [2]]
+  expect glyph_counts(lines, bare_style(12, 7)) == [[1, 2], [3, 2], [1, 2]]
+  expect pages_of(lines, bare_style(12, 6)) fails :line_too_tall(2)
+}
+
+test "a page turns halfway through the rest before it" {
+  pages = pages_of(["o|o", "o", "o"], Style { ..bare_style(20, 20), lines_per_page: 1 })
+  expect pages.map(page => page.shows_from) == [0s, 2500ms, 4500ms]
+}
+
+test "rows are centered, and all have room for the song's highest and lowest marks" {
+  (anchor, y) = each((Anchor.top, 2), (Anchor.middle, 8), (Anchor.bottom, 15))
+  page = pages_of(["oo", "o", "ĺọ"], Style { ..bare_style(20, 40), margin: 2, anchor })[0]
+  expect page.rows[0].area == Rect { x: 6, y, width: 8, height: 11 }
+  expect page.rows[1].area == Rect { x: 8, y: y + 12, width: 4, height: 11 }
+  expect page.rows[0].glyphs[1].placed.box == Rect { x: 10, y: y + 6, width: 3, height: 3 }
+}
+
+test "a syllable's sweep takes in its marks, and they carry its tag" {
+  page = pages_of(["o|í|o"], bare_style(10, 10))[0]
+  expect page.sweeps.map(sweep => (sweep.left, Int(sweep.width))) == [(0, 3), (2, 5), (6, 3)]
+  expect page.rows[0].glyphs.map(glyph => Int(glyph.syllable)) == [0, 1, 1, 2]
+}
+
+test "a blank line has no rows" {
+  expect glyph_counts([" ", "", "o"], bare_style(10, 10)) == [[], [1]]
+}
+
+test "a refusal names the syllable" {
+  style = bare_style(40, 40)
+  expect pages_of(["o", "o|x"], style) fails :missing_glyph(Place { line: 1, syllable: 1 }, "x")
+  expect pages_of(["o|\u{301}l"], style) fails :mark_without_letter(Place { line: 0, syllable: 1 })
+}
