@@ -1,3 +1,31 @@
 // Sweeps color through outlined lyrics, syllable by syllable, for a video mixer.
+//
+// Put your glyph bitmaps in a Font, and prepare a Song from that, its timed Lines and a Style.
 
 pub module
+
+import ./src/color
+import ./src/font
+import ./src/frame
+import ./src/sheet
+import ./src/song
+import ./src/style
+
+pub type LineCount = style.LineCount
+
+pub type Font = font.Font
+pub type Glyph = font.Glyph
+pub type BadGlyph = font.BadGlyph
+
+pub type Syllable = sheet.Syllable
+pub type Line = sheet.Line
+pub type Place = sheet.Place
+pub type BadSong = sheet.BadSong
+
+pub type Style = style.Style
+pub type Anchor = style.Anchor
+pub type Look = color.Look
+pub type Color = color.Color
+
+pub type Song = song.Song
+pub type Frame = frame.Frame

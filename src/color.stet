@@ -22,7 +22,7 @@ pub type Pixel {
 pub fn Pixel.clear() -> Pixel { Pixel { red: 0, green: 0, blue: 0, key: 0 } }
 
 // Lays the outline over the shadow, and the fill over both.
-pub fn Look.blend(self, coverage: Coverage) -> Pixel {
+internal fn Look.blend(self, coverage: Coverage) -> Pixel {
   claim if coverage == (Coverage { fill: 0, outline: 0, shadow: 0 }) { result.key == 0 }
   claim if coverage.fill == 255 and @fill.alpha == 255 {
     result.red == @fill.red

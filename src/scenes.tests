@@ -1,0 +1,84 @@
+// Songs, fonts and styles for generated tests. They're drawn from a seed, so that nearly every one
+// is crowded with overlaps, and still fits its screen.
+import random
+import ./color { Color, Look }
+import ./font { Font, Glyph }
+import ./samples { acute, grave, tiny_font, underdot }
+import ./sheet { Line, Syllable }
+import ./style { Anchor, Style }
+
+pub data Scene { lines: List<Line>, font: Font, style: Style, length: Duration }
+
+pub fn scene_from(seed: u32) -> Scene {
+  var rng = random.new(seed)
+  var font = tiny_font()
+  font.add("x", blot(edit rng))
+  if rng.below(2) == 0 { font.add(grave, blot(edit rng)) }
+
+  var lines = List<Line>(), time = 0s
+  for _ in 0..1 + rng.below(5) {
+    var line = List<Syllable>()
+    for number in 0..1 + rng.below(7) {
+      start = time + 1ms * pick(edit rng, [0, 0, 0, 1, 400])
+      time = start + 1ms * pick(edit rng, [0, 70, 300, 300, 1000])
+      letter = pick(edit rng, ["o", "l", "i", "f", "j", "x", "if"])
+      marks = pick(edit rng, ["", "", acute, grave, underdot, "{underdot}{acute}"])
+      space = if number % 3 == 2 or rng.below(4) == 0 { " " } else { "" }
+      line.push(Syllable { text: "{letter}{marks}{space}", start, end: time })
+    }
+
+    lines.push(line)
+  }
+
+  unsung = Look {
+    fill: any_color(edit rng),
+    outline: any_color(edit rng),
+    shadow: any_color(edit rng),
+  }
+
+  style = Style {
+    width: u16(34 + rng.below(6)),
+    height: u16(72 + rng.below(2)),
+    margin: u16(rng.below(2)),
+    anchor: pick(edit rng, Anchor.all),
+    lines_per_page: 1 + rng.below(3),
+    row_gap: u16(rng.below(2)),
+    outline: u8(rng.below(3)),
+    shadow_right: i8(rng.below(5) - 2),
+    shadow_down: i8(rng.below(5) - 2),
+    unsung,
+    sung: Look {
+      fill: any_color(edit rng),
+      outline: if rng.below(2) == 0 { unsung.outline } else { any_color(edit rng) },
+      shadow: if rng.below(2) == 0 { unsung.shadow } else { any_color(edit rng) },
+    },
+  }
+
+  Scene { lines, font, style, length: time }
+}
+
+// A moment from the start of the song to a little past its end.
+pub fn Scene.moment(self, position: u8) -> Duration { @length * position / 240 }
+
+fn pick<T: Copy>(edit rng: random.Rng, choices: [T]) -> T { choices[rng.below(choices.size)] }
+
+fn blot(edit rng: random.Rng) -> Glyph {
+  (width, height) = (1 + rng.below(5), 1 + rng.below(3))
+  Glyph {
+    width: u16(width),
+    height: u16(height),
+    left: i16(rng.below(4) - 2),
+    top: i16(rng.below(6)),
+    advance: u16(rng.below(4)),
+    coverage: List.filled_by(width * height, _ => u8(pick(edit rng, [0, 1, 128, 254, 255, 255]))),
+  }
+}
+
+fn any_color(edit rng: random.Rng) -> Color {
+  Color {
+    red: u8(rng.below(256)),
+    green: u8(rng.below(256)),
+    blue: u8(rng.below(256)),
+    alpha: u8(pick(edit rng, [0, 90, 200, 255, 255, 255])),
+  }
+}

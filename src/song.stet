@@ -1,0 +1,29 @@
+// A whole song, prepared ahead of time so that a jump to any part of it has only painting to do.
+import ./font { Font }
+import ./frame { Frame }
+import ./layout { lay_out }
+import ./page { Page }
+import ./runs { Stamps }
+import ./sheet { BadSong, Line }
+import ./style { Style }
+
+pub type Song { width: u16, height: u16, pages: List<Page> }
+
+pub fn Song.new(lines: [Line], font: Font, style: Style = Style {}) -> Song fails BadSong {
+  var stamps = Stamps()
+  pages = lay_out(lines, font, style).map(layout => Page.new(layout, font, style, edit stamps))
+  Song { width: style.width, height: style.height, pages }
+}
+
+// Renders one moment of the song from nothing.
+pub fn Song.render(self, at: Duration) -> Frame {
+  var frame = Frame.blank(@width, @height)
+  page = @pages[@page_at(at)]
+  page.draw(page.lit_runs(at), edit frame)
+  frame
+}
+
+// The first page is also up before the song starts, and the last stays up after it ends.
+fn Song.page_at(self, at: Duration) -> Size {
+  @pages[1..].partition_point(page => page.shows_from <= at)
+}
