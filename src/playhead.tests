@@ -1,0 +1,29 @@
+const line_starts = [2s, 10s, 20s]
+
+fn after(position: Duration, cue: Cue) -> Duration {
+  Playhead { position }.cued(cue, line_starts).position
+}
+
+test after {
+  12s, :jump(3s)        => 3s
+  12s, :jump(-4s)       => -4s
+  12s, :jump_to_line(2) => 20s
+  19s, :repeat_line     => 10s
+  10s, :repeat_line     => 10s
+  0s, :repeat_line      => 2s
+  24h, :repeat_line     => 20s
+}
+
+test "a held note resumes from where it stopped" {
+  held = Playhead {}.advanced(3s).cued(:hold, line_starts).advanced(1h)
+  expect held.cued(:resume, line_starts).advanced(1s).position == 4s
+}
+
+test "a line can be cued up during a hold" {
+  cued = Playhead { is_held: true }.cued(:jump_to_line(1), line_starts)
+  expect cued.advanced(1s) == Playhead { position: 10s, is_held: true }
+}
+
+test "a jump to a line that isn't there is refused" {
+  expect after(0s, :jump_to_line(each(-1, 3))) fails NoSuchLine { .. }
+}
