@@ -1,6 +1,6 @@
 // One screenful of lyrics, ready to paint.
 import ./font { Font }
-import ./frame { Frame }
+import ./frame { Frame, Rect }
 import ./layout { PageLayout }
 import ./runs { Run, Stamps, row_runs }
 import ./style { Style }
@@ -9,6 +9,9 @@ import ./sweep { Sweep }
 pub type Page {
   pub readonly shows_from: Duration,
   sweeps: List<Sweep>,
+
+  // One for each row. The page draws nothing outside them.
+  pub readonly areas: List<Rect>,
 
   // The runs that look the same sung or unsung, as a shadow's usually do.
   still: List<Run>,
@@ -27,7 +30,8 @@ pub fn Page.new(layout: PageLayout, font: Font, style: Style, edit stamps: Stamp
 
   // The sort is stable, so each syllable's runs stay in order from left to right.
   swept.sort_by_int(run => run.syllable)
-  Page { shows_from: layout.shows_from, sweeps: layout.sweeps, still, swept }
+  areas = layout.rows.map(row => row.area)
+  Page { shows_from: layout.shows_from, sweeps: layout.sweeps, areas, still, swept }
 }
 
 // Returns how many runs are lit at this moment in the song.
@@ -43,4 +47,19 @@ pub fn Page.draw(self, lit: Size, edit frame: Frame) {
   for run in @still { frame.paint_column(run.x, run.y, run.height, run.unsung) }
   for run in @swept[..lit] { frame.paint_column(run.x, run.y, run.height, run.sung) }
   for run in @swept[lit..] { frame.paint_column(run.x, run.y, run.height, run.unsung) }
+}
+
+// Moves the highlight either way, in a frame that shows this page with `was_lit` runs lit. Returns
+// a rectangle around what it painted.
+pub fn Page.move_highlight(self, was_lit: Size, lit: Size, edit frame: Frame) -> Rect? {
+  if lit == was_lit { return none }
+
+  var left = frame.width, right = u16(0), top = frame.height, bottom = u16(0)
+  for run in @swept[min(was_lit, lit)..max(was_lit, lit)] {
+    frame.paint_column(run.x, run.y, run.height, if lit > was_lit { run.sung } else { run.unsung })
+    (left, right) = (min(left, run.x), max(right, run.x + 1))
+    (top, bottom) = (min(top, run.y), max(bottom, run.y + run.height))
+  }
+
+  Rect { x: left, y: top, width: right - left, height: bottom - top }
 }

@@ -7,12 +7,23 @@ import ./runs { Stamps }
 import ./sheet { BadSong, Line }
 import ./style { Style }
 
-pub type Song { width: u16, height: u16, pages: List<Page> }
+pub type Song {
+  width: u16,
+  height: u16,
+  pages: List<Page>,
+  pub readonly line_starts: List<Duration>,
+
+  // When the last syllable ends.
+  pub readonly length: Duration,
+}
 
 pub fn Song.new(lines: [Line], font: Font, style: Style = Style {}) -> Song fails BadSong {
   var stamps = Stamps()
   pages = lay_out(lines, font, style).map(layout => Page.new(layout, font, style, edit stamps))
-  Song { width: style.width, height: style.height, pages }
+  line_starts = lines.map(line => line[0].start)
+  last_line = lines[lines.size - 1]
+  length = last_line[last_line.size - 1].end
+  Song { width: style.width, height: style.height, pages, line_starts, length }
 }
 
 // Renders one moment of the song from nothing.
@@ -23,7 +34,9 @@ pub fn Song.render(self, at: Duration) -> Frame {
   frame
 }
 
+internal fn Song.page(self, number: Size) -> read Page { @pages[number] }
+
 // The first page is also up before the song starts, and the last stays up after it ends.
-fn Song.page_at(self, at: Duration) -> Size {
+internal fn Song.page_at(self, at: Duration) -> Size {
   @pages[1..].partition_point(page => page.shows_from <= at)
 }

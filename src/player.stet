@@ -1,0 +1,92 @@
+// Keeps the two pictures in step with the singer, painting as little as it can.
+import ./frame { Frame, Rect }
+import ./playhead { Cue, NoSuchLine, Playhead }
+import ./song { Song }
+
+pub type Player {
+  pub readonly song: Song,
+  playhead: Playhead,
+
+  // After every call, this is what `song.render(position())` would return.
+  pub readonly frame: Frame,
+
+  // What the frame shows: which page, and how many of its runs are lit.
+  page: Size,
+  lit: Size,
+  changed: Rect?,
+}
+
+// Starts at the beginning of the song, and isn't held.
+pub fn Player.new(take song: Song) -> Player {
+  frame = song.render(0s)
+  page = song.page_at(0s)
+  lit = song.page(page).lit_runs(0s)
+  changed = Rect { x: 0, y: 0, width: frame.width, height: frame.height }
+  Player { song, playhead: Playhead {}, frame, page, lit, changed }
+}
+
+pub fn Player.position(self) -> Duration { @playhead.position }
+
+pub fn Player.is_held(self) -> Bool { @playhead.is_held }
+
+// Returns the line that's being sung, or has just been. It's the one that `:repeat_line` repeats.
+pub fn Player.line(self) -> Size { @playhead.line(@song.line_starts) }
+
+// Lets time pass. Call it for each video frame, even during a hold.
+pub fn Player.advance(edit self, elapsed: Duration) {
+  require elapsed >= 0s
+
+  claim never allocates
+  claim @is_held() == (old self).is_held()
+  claim @position() == (old self).position() + if @is_held() { 0s } else { elapsed }
+
+  @move_to(@playhead.advanced(elapsed))
+}
+
+// Takes effect at once, in the pictures too.
+pub fn Player.cue(edit self, cue: Cue) fails NoSuchLine {
+  claim never allocates
+  claim fails == (cue is :jump_to_line(line) and not 0 <= line < old @song.line_starts.size)
+  claim if fails { identical(self, old self) }
+  claim @is_held() == (cue is :hold or ((old self).is_held() and cue is not :resume))
+  claim if succeeds {
+    @position() == match cue {
+      :hold | :resume => (old self).position()
+      :jump(position) => position
+      :jump_to_line(line) => @song.line_starts[line]
+      :repeat_line => @song.line_starts[(old self).line()]
+    }
+  }
+
+  @move_to(@playhead.cued(cue, @song.line_starts))
+}
+
+// Returns a rectangle around all that has changed since the last call, for a caller that only sends
+// on the changes. The first call returns the whole frame.
+pub fn Player.take_changed(edit self) -> Rect? { @changed.take() }
+
+// Time passing and every kind of jump come through here, so a jump has no painting of its own to
+// get wrong.
+fn Player.move_to(edit self, playhead: Playhead) {
+  number = @song.page_at(playhead.position)
+  page = @song.page(number)
+  lit = page.lit_runs(playhead.position)
+
+  if number == @page {
+    if page.move_highlight(@lit, lit, edit @frame) is some(area) { include(edit @changed, area) }
+  } else {
+    for area in @song.page(@page).areas {
+      @frame.erase(area)
+      include(edit @changed, area)
+    }
+
+    page.draw(lit, edit @frame)
+    for area in page.areas { include(edit @changed, area) }
+  }
+
+  @playhead = playhead
+  @page = number
+  @lit = lit
+}
+
+fn include(edit changed: Rect?, area: Rect) { changed = (changed else area).joined(area) }

@@ -1,0 +1,105 @@
+import ./color { Color, Coverage, Look }
+import ./plain { plain_render }
+import ./samples { bare_style, song_of, tiny_font }
+import ./scenes { Scene, scene_from }
+
+type Step = wait(u8) | hold | resume | jump(u8) | jump_to_line(u8) | repeat_line
+type Steps = List<Step> where it.size <= 24
+
+fn Player.take_step(edit self, step: Step, scene: Scene) {
+  match step {
+    :wait(ticks) => @advance(3ms * ticks)
+    :hold => @cue(:hold)
+    :resume => @cue(:resume)
+    :jump(position) => @cue(:jump(scene.moment(position)))
+    :jump_to_line(line) => @cue(:jump_to_line(Int(line) % scene.lines.size))
+    :repeat_line => @cue(:repeat_line)
+  }
+}
+
+fn player_for(scene: Scene) -> Player { Player(Song(scene.lines, scene.font, scene.style)) }
+
+fn pixel(frame: Frame, at: Int) -> [u8; 4] {
+  [frame.color[3 * at], frame.color[3 * at + 1], frame.color[3 * at + 2], frame.key[at]]
+}
+
+test "after any cues, both pictures match a fresh rendering" (seed: u32, steps: Steps) {
+  scene = scene_from(seed)
+  var player = player_for(scene)
+  for step in steps {
+    player.take_step(step, scene)
+    expect player.frame == player.song.render(player.position())
+  }
+
+  expected = plain_render(scene.lines, scene.font, scene.style, player.position())
+  expect player.frame.color == expected.color and player.frame.key == expected.key
+}
+
+test "a song played through matches a fresh rendering in every frame" (seed: u32) {
+  var player = player_for(scene_from(seed))
+  while player.position() <= player.song.length {
+    player.advance(40ms)
+    expect player.frame == player.song.render(player.position())
+  }
+}
+
+test "the rectangle that's reported holds every change" (seed: u32, steps: Steps) {
+  scene = scene_from(seed)
+  var player = player_for(scene)
+  width = Int(player.frame.width)
+  expect player.take_changed() == Rect { x: 0, y: 0, width, height: player.frame.height }
+
+  for batch in steps.chunks(2) {
+    before = copy player.frame
+    for step in batch { player.take_step(step, scene) }
+    area = player.take_changed() else Rect { x: 0, y: 0, width: 0, height: 0 }
+    for at in 0..before.key.size {
+      if pixel(before, at) == pixel(player.frame, at) { continue }
+      expect area.x <= at % width < area.x + area.width
+        and area.y <= at / width < area.y + area.height
+    }
+  }
+}
+
+// Covers the frame with a color, which then shows wherever the player hasn't painted.
+fn Player.spoil(edit self) {
+  fill = Color { red: 1, green: 254, blue: 3 }
+  spoiled =
+    Look { fill, outline: fill, shadow: fill }.blend(Coverage { fill: 255, outline: 0, shadow: 0 })
+  for x in 0..@frame.width { @frame.paint_column(u16(x), 0, @frame.height, spoiled) }
+}
+
+test "on one page, only the pixels that change are painted" (seed: u32, from: u8, step: i8) {
+  scene = scene_from(seed)
+  var player = player_for(scene)
+  player.cue(:jump(scene.moment(from)))
+  (before, page) = (copy player.frame, player.page)
+
+  player.spoil()
+  player.cue(:jump(player.position() + 5ms * step))
+  if player.page != page { return }
+  after = player.song.render(player.position())
+  for at in 0..after.key.size {
+    has_changed = pixel(before, at) != pixel(after, at)
+    expect pixel(player.frame, at) == if has_changed { pixel(after, at) } else { [1, 254, 3, 255] }
+  }
+}
+
+test "a leader lingers on a note, and then repeats the line from the next page" {
+  var player = Player(Song(song_of(["o|l", "ị́|o"]), tiny_font(), bare_style(10, 8)))
+  _ = player.take_changed()
+  player.advance(400ms)
+  expect player.take_changed() == Rect { x: 2, y: 3, width: 1, height: 3 }
+
+  player.cue(:hold)
+  player.advance(10s)
+  expect player.take_changed() is none and player.is_held()
+
+  player.cue(:resume)
+  player.advance(2500ms)
+  expect player.page == 1 and player.line() == 0
+
+  player.cue(:repeat_line)
+  expect player.frame == player.song.render(0s)
+  expect player.cue(:jump_to_line(2)) fails NoSuchLine { line: 2 }
+}
