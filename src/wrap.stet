@@ -27,7 +27,7 @@ pub fn wrap(widths: [Size], gap: Size, room: Size) -> List<Size> {
 
 // Puts as many words in each row as will fit.
 fn fill_rows(widths: [Size], gap: Size, room: Size) -> List<Size> {
-  require widths.all(width => width <= room)
+  proved require widths.all(width => width <= room)
 
   claim is_wrapping(result, widths, gap, room)
 
