@@ -1,4 +1,5 @@
 import ./samples { bare_style, song_of, tiny_font }
+import ./scenes { scene_from }
 import ./style { Anchor }
 
 fn pages_of(lines: [Str], style: Style) -> List<PageLayout> {
@@ -61,4 +62,45 @@ test "a refusal names the syllable" {
   style = bare_style(40, 40)
   expect pages_of(["o", "o|x"], style) fails :missing_glyph(Place { line: 1, syllable: 1 }, "x")
   expect pages_of(["o|\u{301}l"], style) fails :mark_without_letter(Place { line: 0, syllable: 1 })
+}
+
+// The plain renderer trusts the layout, so this checks the layout against the song's own text.
+test "every syllable is placed whole and in order, and no word is split" (seed: u32) {
+  scene = scene_from(seed)
+  var placed = List<(Int, Sweep, List<Placed>)>(), row_number = 0
+  for page in lay_out(scene.lines, scene.font, scene.style) {
+    var free_from = 0
+    for row in page.rows {
+      expect row.area.y >= free_from
+      free_from = row.area.y + row.area.height
+      for glyphs in row.glyphs.chunks_by(glyph => glyph.syllable) {
+        placed.push(
+          (row_number, page.sweeps[glyphs[0].syllable], glyphs.map(glyph => glyph.placed))
+        )
+      }
+
+      row_number += 1
+    }
+  }
+
+  var next = 0
+  for line in scene.lines {
+    var row_of_word: Int? = none
+    for syllable in line {
+      expected = scene.font.set(syllable.text.trim()).glyphs
+      if not expected.is_empty() {
+        (row, sweep, glyphs) = placed[next]
+        next += 1
+        (right, down) = (glyphs[0].box.x - expected[0].box.x, glyphs[0].box.y - expected[0].box.y)
+        expect glyphs == expected.map(glyph => glyph.moved(right, down))
+        expect sweep.start == syllable.start and sweep.end == syllable.end
+        expect row == (row_of_word else row)
+        row_of_word = row
+      }
+
+      if syllable.text.ends_with(" ") { row_of_word = none }
+    }
+  }
+
+  expect next == placed.size
 }

@@ -1,7 +1,9 @@
+import unicode
 import ./color { Color, Coverage, Look }
 import ./plain { plain_render }
-import ./samples { bare_style, song_of, tiny_font }
+import ./samples { bare_style, drawn, song_of, tiny_font }
 import ./scenes { Scene, scene_from }
+import ./style { Style }
 
 type Step = wait(u8) | hold | resume | jump(u8) | jump_to_line(u8) | repeat_line
 type Steps = List<Step> where it.size <= 24
@@ -102,4 +104,42 @@ test "a leader lingers on a note, and then repeats the line from the next page" 
   player.cue(:repeat_line)
   expect player.frame == player.song.render(0s)
   expect player.cue(:jump_to_line(2)) fails NoSuchLine { line: 2 }
+}
+
+test "the widest screen can be filled to its last column" {
+  line = "o|".repeat(16_383) + "f"
+  var font = tiny_font()
+  font.add("f", drawn(0, 1, 3, ["###"]))
+  var player = Player(Song(song_of([line]), font, bare_style(65_535, 3)))
+  _ = player.take_changed()
+  player.advance(24h)
+  expect player.take_changed() == Rect { x: 0, y: 0, width: 65_535, height: 3 }
+  expect player.frame == player.song.render(24h)
+}
+
+test "the thickest outline and the longest shadow aren't cut off" {
+  style = Style { ..bare_style(640, 640), outline: 255, shadow_right: -128, shadow_down: 127 }
+  key = Player(Song(song_of(["ı"]), tiny_font(), style)).frame.key
+  expect key[128] == 0 and key[128 + 255] == 255 and key[256 * 640 + 638] == 255
+  expect key[383 * 640] == 140 and key[639 * 640 + 255] == 140
+}
+
+test "any song is either refused or plays" (
+  texts: List<Text>,
+  outline: u8,
+  margin: u8,
+  steps: Steps,
+) {
+  lines = song_of(texts.map(text => text[..]))
+  style = Style { width: 60, height: 60, margin: margin % 40, outline: outline % 4 }
+  var font = tiny_font()
+  for letter in unicode.graphemes(texts.join("")) {
+    font.add(letter, drawn(-1, 2, 1, ["#+", ".#"]))
+  }
+
+  song = Song(lines, font, style) catch _ { return }
+  scene = Scene { lines, font, style, length: song.length }
+  var player = Player(song)
+  for step in steps { player.take_step(step, scene) }
+  expect player.frame == player.song.render(player.position())
 }
