@@ -14,3 +14,18 @@ SPEC.md is a brief. These were decided without the owner.
 5. The transparency picture matches the color picture: no color shows where the key says there's nothing.
 6. While a note is held, nothing moves, and the song resumes from where it stopped.
 7. While a page stays up, only the pixels that the highlight crosses are repainted.
+
+## Other rules
+- A page turns halfway through the rest before its first line. The first page is up from the start, and the last stays up after the end.
+- A line is never split across pages. One that's too tall for the screen is refused.
+- A line takes as few rows as it can, and they're made as even as they can be.
+- A space inside a syllable's text is drawn, but the line doesn't wrap there. Every space is the font's `space_width` wide, and several between words count as one.
+- A blank syllable takes its time and draws nothing. A blank line takes one of its page's lines, but no room.
+- Syllables can't overlap in time. One that takes no time lights all at once.
+- The highlight crosses a syllable's ink, marks included, at a steady pace, a whole column at a time.
+- Where syllables overlap, a pixel lights with a mark that's on it, or else the letter with the most ink there, or else the nearest outline, or else the shadow. A tie goes to the earlier syllable. A glyph that comes with its marks counts as a mark.
+- A mark is centered on its letter, and moved up or down only to clear that letter or another mark. Composed and decomposed text look the same.
+- A letter that the font can't draw, or a syllable that starts with a mark, is refused.
+- All of a song's rows are as tall as its highest mark and lowest underdot need.
+- A repeat goes back to the start of the last line that has begun, or to the first line if none has.
+- A jump may go before the song's start, for a count-in, or past its end.
