@@ -15,7 +15,7 @@ pub type Song {
 
   // When the last syllable ends.
   pub readonly length: Duration,
-}
+} where not pages.is_empty() and not line_starts.is_empty()
 
 pub fn Song.new(lines: [Line], font: Font, style: Style = Style {}) -> Song fails BadSong {
   var stamps = Stamps()
