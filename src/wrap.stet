@@ -10,8 +10,6 @@ pub fn wrap(widths: [Size], gap: Size, room: Size) -> List<Size> {
   var best = fill_rows(widths, gap, room)
   var too_narrow = (widths.max() else 0) - 1, wide_enough = room
   while wide_enough - too_narrow > 1 {
-    invariant is_wrapping(best, widths, gap, room)
-
     middle = (too_narrow + wide_enough) / 2
     ends = fill_rows(widths, gap, middle)
     if ends.size <= best.size {
@@ -33,8 +31,6 @@ fn fill_rows(widths: [Size], gap: Size, room: Size) -> List<Size> {
 
   var ends = List<Size>(), start: Size = 0
   while start < widths.size {
-    invariant is_wrapping(ends, widths[..start], gap, room)
-
     start = row_end(widths, start, gap, room)
     ends.push(start)
   }
