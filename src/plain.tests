@@ -28,19 +28,23 @@ pub fn plain_render(lines: [Line], font: Font, style: Style, at: Duration) -> Pi
     }
   }
 
+  var columns = page.sweeps.map(_ => List<Int>())
+  for ink in inks { columns[ink.syllable].push(ink.x) }
+  for edit inked in columns { inked.sort() }
+
   var pictures = Pictures {}
   for y in 0..Int(style.height) {
+    near = inks.filter(ink => (ink.y - y).abs() <= style.outline)
+    above = inks.filter(ink => (ink.y - (y - style.shadow_down)).abs() <= style.outline)
     for x in 0..Int(style.width) {
-      here = spot(inks, x, y, style.outline)
+      here = spot(near, x, y, style.outline)
       has_shadow = style.shadow_right != 0 or style.shadow_down != 0
-      caster = spot(inks, x - style.shadow_right, y - style.shadow_down, style.outline)
+      caster = spot(above, x - style.shadow_right, y - style.shadow_down, style.outline)
 
       var look = style.unsung
       if (here.owner else caster.owner) is some(owner) {
         sweep = page.sweeps[owner]
-        if is_lit(inks.filter(ink => ink.syllable == owner), x, sweep.start, sweep.end, at) {
-          look = style.sung
-        }
+        if is_lit(columns[owner], x, sweep.start, sweep.end, at) { look = style.sung }
       }
 
       var pixel = [0; 4]
@@ -92,10 +96,9 @@ fn spot(inks: [Ink], x: Int, y: Int, radius: Int) -> Spot {
 }
 
 // A column lights once the highlight has got all the way across it.
-fn is_lit(inks: [Ink], x: Int, start: Duration, end: Duration, at: Duration) -> Bool {
+fn is_lit(columns: [Int], x: Int, start: Duration, end: Duration, at: Duration) -> Bool {
   if at >= end { return true }
   if at <= start { return false }
-  columns = inks.map(ink => ink.x).sorted()
   (left, right) = (columns[0], columns[columns.size - 1])
   (x.clamp(left, right) + 1 - left) * (end - start).micros()
     <= (right + 1 - left) * (at - start).micros()

@@ -1,8 +1,9 @@
 import unicode
+import ../demo/sample
 import ./color { Color, Coverage, Look }
 import ./plain { plain_render }
 import ./samples { bare_style, drawn, song_of, tiny_font }
-import ./scenes { Scene, scene_from }
+import ./scenes { Scene, scene_from, wide_scene_from }
 import ./style { Style }
 
 type Step = wait(u8) | hold | resume | jump(u8) | jump_to_line(u8) | repeat_line
@@ -37,6 +38,27 @@ test "after any cues, both pictures match a fresh rendering" (seed: u32, steps: 
   expect player.frame.color == expected.color and player.frame.key == expected.key
 }
 
+test "wide letters match the plain renderer after any cues" (seed: u32, steps: Steps) {
+  set_time_limit(120s)
+  scene = wide_scene_from(seed)
+  var player = player_for(scene)
+  for step in steps { player.take_step(step, scene) }
+  expected = plain_render(scene.lines, scene.font, scene.style, player.position())
+  expect player.frame.color == expected.color and player.frame.key == expected.key
+}
+
+test "a real font matches the plain renderer" {
+  set_time_limit(120s)
+  (lines, font) = (song_of(["Ọ|lọ́", "yì|nrí"]), sample.font())
+  style = Style { width: 192, height: 96, margin: 0, lines_per_page: 1 }
+  var player = Player(Song(lines, font, style))
+  for at in [1300ms, 3700ms, 4100ms, 400ms] {
+    player.cue(:jump(at))
+    expected = plain_render(lines, font, style, at)
+    expect player.frame.color == expected.color and player.frame.key == expected.key
+  }
+}
+
 test "a song played through matches a fresh rendering in every frame" (seed: u32) {
   var player = player_for(scene_from(seed))
   while player.position() <= player.song.length {
@@ -61,6 +83,24 @@ test "the rectangle that's reported holds every change" (seed: u32, steps: Steps
         and area.y <= at / width < area.y + area.height
     }
   }
+}
+
+test "on one page, the rectangle is the smallest that does" (seed: u32, from: u8, step: i8) {
+  scene = if seed % 4 == 0 { wide_scene_from(seed) } else { scene_from(seed) }
+  var player = player_for(scene)
+  player.cue(:jump(scene.moment(from)))
+  (before, page) = (copy player.frame, player.page)
+
+  _ = player.take_changed()
+  player.cue(:jump(player.position() + 5ms * step))
+  if player.page != page { return }
+  var expected: Rect? = none
+  for at in 0..before.key.size {
+    if pixel(before, at) == pixel(player.frame, at) { continue }
+    include(edit expected, Rect { x: at % before.width, y: at / before.width, width: 1, height: 1 })
+  }
+
+  expect player.take_changed() == expected
 }
 
 // Covers the frame with a color, which then shows wherever the player hasn't painted.

@@ -57,6 +57,24 @@ pub fn scene_from(seed: u32) -> Scene {
   Scene { lines, font, style, length: time }
 }
 
+// The same song with a few wide glyphs, a thick outline and a long shadow. Its letters are wider
+// than a vector, and on half of the screens the rows start at a multiple of 64 bytes.
+pub fn wide_scene_from(seed: u32) -> Scene {
+  var scene = scene_from(seed), rng = random.new(seed)
+  scene.font.add("x", stripes(edit rng))
+  scene.font.add("o", stripes(edit rng))
+  scene.style = Style {
+    ..scene.style,
+    width: u16(256 + rng.below(2) * rng.below(64)),
+    height: 100,
+    outline: u8(rng.below(7)),
+    shadow_right: i8(rng.below(41) - 20),
+    shadow_down: i8(rng.below(7) - 3),
+  }
+
+  scene
+}
+
 // A moment from the start of the song to a little past its end.
 pub fn Scene.moment(self, position: u8) -> Duration { @length * position / 240 }
 
@@ -72,6 +90,18 @@ fn blot(edit rng: random.Rng) -> Glyph {
     advance: u16(rng.below(4)),
     coverage: List.filled_by(width * height, _ => u8(pick(edit rng, [0, 1, 128, 254, 255, 255]))),
   }
+}
+
+fn stripes(edit rng: random.Rng) -> Glyph {
+  (width, height) = (10 + rng.below(60), 1 + rng.below(2))
+  var amount = u8(255)
+  coverage = List.filled_by(width * height, _ => {
+    if rng.below(12) == 0 { amount = u8(pick(edit rng, [0, 0, 77, 255, 255])) }
+    amount
+  })
+
+  advance = u16(width - rng.below(8))
+  Glyph { width: u16(width), height: u16(height), left: 0, top: 2, advance, coverage }
 }
 
 fn any_color(edit rng: random.Rng) -> Color {
