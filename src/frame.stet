@@ -3,6 +3,10 @@ import ./color { Pixel }
 
 pub data Rect { x: Int, y: Int, width: Int, height: Int }
 
+internal fn Rect.right(self) -> Int { @x + @width }
+
+internal fn Rect.bottom(self) -> Int { @y + @height }
+
 // Returns the smallest rectangle that holds both.
 pub fn Rect.joined(self, other: Rect) -> Rect {
   x = min(@x, other.x)
@@ -11,6 +15,9 @@ pub fn Rect.joined(self, other: Rect) -> Rect {
   bottom = max(@y + @height, other.y + other.height)
   Rect { x, y, width: right - x, height: bottom - y }
 }
+
+// Grows `bounds` to hold `area`.
+pub fn include(edit bounds: Rect?, area: Rect) { bounds = (bounds else area).joined(area) }
 
 // Both pictures go row by row from the top left, with no padding.
 pub type Frame {

@@ -103,13 +103,8 @@ fn Word.add_syllable(edit self, glyphs: [Placed], start: Duration, end: Duration
 // Every row is tall enough for the song's highest mark and lowest underdot, so that none is cut off
 // and the baselines stay put from page to page.
 fn Grid.new(style: Style, word_gap: Size, lines: [List<Word>]) -> Grid {
-  outline = Int(style.outline)
-  padding = Padding {
-    left: outline + max(0, -Int(style.shadow_right)),
-    right: outline + max(0, Int(style.shadow_right)),
-    top: outline + max(0, -Int(style.shadow_down)),
-    bottom: outline + max(0, Int(style.shadow_down)),
-  }
+  reach = style.reach(Rect { x: 0, y: 0, width: 0, height: 0 })
+  padding = Padding { left: -reach.x, right: reach.right(), top: -reach.y, bottom: reach.bottom() }
 
   var ink = Rect { x: 0, y: 0, width: 0, height: 0 }
   for words in lines {

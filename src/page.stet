@@ -1,10 +1,18 @@
 // One screenful of lyrics, ready to paint.
+import ./cut { cut }
 import ./font { Font }
-import ./frame { Frame, Rect }
+import ./frame { Frame, Rect, include }
 import ./layout { PageLayout }
-import ./runs { Run, Stamps, row_runs }
+import ./runs { Piece, Workshop }
 import ./style { Style }
-import ./sweep { Sweep }
+import ./sweep { Highlight, Sweep }
+
+// Some columns of one of the song's pieces, tagged with the syllable that they light with. They
+// start `skipped` columns into the piece, and go on the screen at (x, y).
+pub data Slice { piece: u32, syllable: u32, skipped: u16, x: u16, y: u16, width: u16 }
+
+// `first..end` of a page's slices.
+data Span { first: u32, end: u32 }
 
 pub type Page {
   pub readonly shows_from: Duration,
@@ -13,53 +21,102 @@ pub type Page {
   // One for each row. The page draws nothing outside them.
   pub readonly areas: List<Rect>,
 
-  // The runs that look the same sung or unsung, as a shadow's usually do.
-  still: List<Run>,
+  // Row by row, and from left to right. No two draw the same pixel.
+  slices: List<Slice>,
 
-  // The others, in the order that they light. So a count of these says all that's lit.
-  swept: List<Run>,
+  // For each sweep, a span that has all of its slices. It may have a neighbor's too.
+  spans: List<Span>,
 }
 
-pub fn Page.new(layout: PageLayout, font: Font, style: Style, edit stamps: Stamps) -> Page {
-  var still = List<Run>(), swept = List<Run>()
+pub fn Page.new(layout: PageLayout, font: Font, style: Style, edit workshop: Workshop) -> Page {
+  var slices = List<Slice>()
   for row in layout.rows {
-    for run in row_runs(row, font, style, edit stamps) {
-      if run.sung == run.unsung { still.push(run) } else { swept.push(run) }
-    }
+    cut(row, style, strip => {
+      (first, end) = workshop.prepare(strip.pattern, font, style)
+      for number in first..end {
+        piece = workshop.pieces[number]
+        left = strip.left + piece.box.x
+        x = max(left, strip.from)
+        slices.push(Slice {
+          piece: u32(number),
+          syllable: u32(strip.first_syllable + piece.syllable),
+          skipped: u16(x - left),
+          x: u16(x),
+          y: u16(row.area.y + piece.box.y),
+          width: u16(min(left + piece.box.width, strip.to) - x),
+        })
+      }
+    })
   }
 
-  // The sort is stable, so each syllable's runs stay in order from left to right.
-  swept.sort_by_int(run => run.syllable)
+  var spans = List.filled(layout.sweeps.size, Span { first: 0, end: 0 })
+  for number, slice in slices {
+    edit span = spans[slice.syllable]
+    if span.end == 0 { span.first = u32(number) }
+    span.end = u32(number + 1)
+  }
+
   areas = layout.rows.map(row => row.area)
-  Page { shows_from: layout.shows_from, sweeps: layout.sweeps, areas, still, swept }
+  Page { shows_from: layout.shows_from, sweeps: layout.sweeps, areas, slices, spans }
 }
 
-// Returns how many runs are lit at this moment in the song.
-pub fn Page.lit_runs(self, at: Duration) -> Size {
-  @swept.partition_point(run => {
-    sweep = @sweeps[run.syllable]
-    sweep.column_of(run.x) < sweep.lit_columns(at)
-  })
+// Returns where the highlight is at this moment in the song.
+pub fn Page.highlight(self, at: Duration) -> Highlight {
+  syllable = @sweeps.partition_point(sweep => sweep.end <= at)
+  Highlight { syllable, x: if @sweeps.get(syllable) is some(sweep) { sweep.edge(at) } else { 0 } }
+}
+
+// Visits what the highlight crosses on its way between two places, in either direction.
+pub fn Page.each_crossed(self, one: Highlight, other: Highlight, visit: fn(Slice)) {
+  (from, to) = if one < other { (one, other) } else { (other, one) }
+  for syllable in from.syllable..to.syllable + Int(to.x > 0) {
+    span = @spans[syllable]
+    for slice in @slices[span.first..span.end] {
+      var left = slice.x, right = slice.x + slice.width
+      if syllable == from.syllable { left = max(left, from.x) }
+      if syllable == to.syllable { right = min(right, to.x) }
+      if slice.syllable == syllable and left < right {
+        visit(Slice {
+          ..slice,
+          skipped: slice.skipped + (left - slice.x),
+          x: left,
+          width: right - left,
+        })
+      }
+    }
+  }
 }
 
 // Draws the page on a blank frame.
-pub fn Page.draw(self, lit: Size, edit frame: Frame) {
-  for run in @still { frame.paint_column(run.x, run.y, run.height, run.unsung) }
-  for run in @swept[..lit] { frame.paint_column(run.x, run.y, run.height, run.sung) }
-  for run in @swept[lit..] { frame.paint_column(run.x, run.y, run.height, run.unsung) }
-}
-
-// Moves the highlight either way, in a frame that shows this page with `was_lit` runs lit. Returns
-// a rectangle around what it painted.
-pub fn Page.move_highlight(self, was_lit: Size, lit: Size, edit frame: Frame) -> Rect? {
-  if lit == was_lit { return none }
-
-  var left = frame.width, right = u16(0), top = frame.height, bottom = u16(0)
-  for run in @swept[min(was_lit, lit)..max(was_lit, lit)] {
-    frame.paint_column(run.x, run.y, run.height, if lit > was_lit { run.sung } else { run.unsung })
-    (left, right) = (min(left, run.x), max(right, run.x + 1))
-    (top, bottom) = (min(top, run.y), max(bottom, run.y + run.height))
+pub fn Page.draw(self, highlight: Highlight, pieces: [Piece], edit frame: Frame) {
+  for slice in @slices {
+    piece = pieces[slice.piece]
+    for run in piece.columns(slice.skipped, slice.width) {
+      frame.paint_column(slice.x + (run.x - slice.skipped), slice.y + run.y, run.height, run.unsung)
+    }
   }
 
-  Rect { x: left, y: top, width: right - left, height: bottom - top }
+  _ = @move_highlight(Highlight {}, highlight, pieces, edit frame)
+}
+
+// Moves the highlight either way, in a frame that shows this page. Returns a rectangle around what
+// it painted.
+pub fn Page.move_highlight(
+  self,
+  from: Highlight,
+  to: Highlight,
+  pieces: [Piece],
+  edit frame: Frame,
+) -> Rect? {
+  var changed: Rect? = none
+  @each_crossed(from, to, slice => {
+    for run in pieces[slice.piece].columns(slice.skipped, slice.width) {
+      if run.sung == run.unsung { continue }
+      (x, y) = (slice.x + (run.x - slice.skipped), slice.y + run.y)
+      frame.paint_column(x, y, run.height, if from < to { run.sung } else { run.unsung })
+      include(edit changed, Rect { x, y, width: 1, height: run.height })
+    }
+  })
+
+  changed
 }

@@ -1,7 +1,8 @@
 // Keeps the two pictures in step with the singer, painting as little as it can.
-import ./frame { Frame, Rect }
+import ./frame { Frame, Rect, include }
 import ./playhead { Cue, NoSuchLine, Playhead }
 import ./song { Song }
+import ./sweep { Highlight }
 
 pub type Player {
   pub readonly song: Song,
@@ -10,9 +11,9 @@ pub type Player {
   // After every call, this is what `song.render(position())` would return.
   pub readonly frame: Frame,
 
-  // What the frame shows: which page, and how many of its runs are lit.
+  // What the frame shows: which page, and how much of it is lit.
   page: Size,
-  lit: Size,
+  lit: Highlight,
   changed: Rect?,
 }
 
@@ -20,7 +21,7 @@ pub type Player {
 pub fn Player.new(take song: Song) -> Player {
   frame = song.render(0s)
   page = song.page_at(0s)
-  lit = song.page(page).lit_runs(0s)
+  lit = song.page(page).highlight(0s)
   changed = Rect { x: 0, y: 0, width: frame.width, height: frame.height }
   Player { song, playhead: Playhead {}, frame, page, lit, changed }
 }
@@ -70,17 +71,19 @@ pub fn Player.take_changed(edit self) -> Rect? { @changed.take() }
 fn Player.move_to(edit self, playhead: Playhead) {
   number = @song.page_at(playhead.position)
   page = @song.page(number)
-  lit = page.lit_runs(playhead.position)
+  lit = page.highlight(playhead.position)
 
   if number == @page {
-    if page.move_highlight(@lit, lit, edit @frame) is some(area) { include(edit @changed, area) }
+    if page.move_highlight(@lit, lit, @song.all_pieces(), edit @frame) is some(area) {
+      include(edit @changed, area)
+    }
   } else {
     for area in @song.page(@page).areas {
       @frame.erase(area)
       include(edit @changed, area)
     }
 
-    page.draw(lit, edit @frame)
+    page.draw(lit, @song.all_pieces(), edit @frame)
     for area in page.areas { include(edit @changed, area) }
   }
 
@@ -88,5 +91,3 @@ fn Player.move_to(edit self, playhead: Playhead) {
   @page = number
   @lit = lit
 }
-
-fn include(edit changed: Rect?, area: Rect) { changed = (changed else area).joined(area) }

@@ -1,11 +1,11 @@
-// Turns a row of glyphs into runs of fill, outline and shadow.
+// Turns a pattern of glyphs into runs of fill, outline and shadow.
 //
 // A run goes down a column, because the highlight moves across: the slice that it crosses in a
 // frame is then a few whole runs, with nothing to search or clip. The layers are blended here,
 // once, so no two runs share a pixel and painting one never has to read the picture.
 import ./color { Coverage, Pixel }
 import ./font { Font }
-import ./frame { Rect }
+import ./frame { Rect, include }
 import ./layout { Row }
 import ./stamp { Stamp, outline_coverage }
 import ./style { Style }
@@ -19,17 +19,29 @@ pub data Run {
 
   // The topmost layer that shows here.
   layer: Layer,
-
-  // A position in the page's sweeps.
-  syllable: u32,
   unsung: Pixel,
   sung: Pixel,
 }
 
-// The stamps that have been made so far, by their shape, for one font and one style.
-pub type Stamps = Map<Size, Stamp>
+// What one syllable draws of a pattern. Its runs go from left to right, and are measured from the
+// corner of its box.
+pub data Piece { syllable: Size, box: Rect, runs: List<Run> }
 
-// For each pixel of a row's area, column by column: the most ink that any glyph has there, the
+pub fn Piece.columns(self, from: u16, count: u16) -> [Run] {
+  rest = @runs[@runs.partition_point(run => run.x < from)..]
+  rest[..rest.partition_point(run => run.x - from < count)]
+}
+
+// What has been made so far, for one font and one style.
+pub type Workshop {
+  pub readonly pieces: List<Piece> = [],
+  by_pattern: Map<Row, (Size, Size)> = Map(),
+  stamps: Map<Size, Stamp> = Map(),
+}
+
+pub fn Workshop.new() -> Workshop { Workshop {} }
+
+// For each pixel of an area, column by column: the most ink that any glyph has there, the
 // highest rank, and the first syllable to have that rank.
 type Canvas { area: Rect, fills: List<u8>, ranks: List<u16>, owners: List<u32> }
 
@@ -38,13 +50,18 @@ data Cell { coverage: Coverage, syllable: u32 }
 
 const empty = Cell { coverage: Coverage { fill: 0, outline: 0, shadow: 0 }, syllable: 0 }
 
-// Returns a row's runs, from left to right.
-pub fn row_runs(row: Row, font: Font, style: Style, edit stamps: Stamps) -> List<Run> {
-  var canvas = Canvas.new(row.area)
-  for glyph in row.glyphs {
+// Returns where a pattern's pieces start and end, and makes them if it's new. They go from left to
+// right.
+pub fn Workshop.prepare(edit self, pattern: Row, font: Font, style: Style) -> (Size, Size) {
+  if @by_pattern.get(pattern) is some(found) { return found }
+
+  var area = pattern.area
+  for glyph in pattern.glyphs { area = area.joined(style.reach(glyph.placed.box)) }
+  var canvas = Canvas.new(area)
+  for glyph in pattern.glyphs {
     placed = glyph.placed
     stamp =
-      stamps.get_or_insert_by(placed.shape, () => Stamp.new(font.shape(placed), style.outline))
+      @stamps.get_or_insert_by(placed.shape, () => Stamp.new(font.shape(placed), style.outline))
     canvas.press(
       stamp,
       placed.box.x - style.outline,
@@ -53,9 +70,20 @@ pub fn row_runs(row: Row, font: Font, style: Style, edit stamps: Stamps) -> List
     )
   }
 
-  var runs = List<Run>()
-  for x in 0..row.area.width { canvas.scan_column(x, style, edit runs) }
-  runs
+  first = @pieces.size
+  for glyphs in pattern.glyphs.chunks_by(glyph => glyph.syllable) {
+    var reach = style.reach(glyphs[0].placed.box)
+    for glyph in glyphs { reach = reach.joined(style.reach(glyph.placed.box)) }
+    x = max(reach.x, 0)
+    box = Rect { ..reach, x, width: min(reach.right(), pattern.area.width) - x }
+    var piece = Piece { syllable: glyphs[0].syllable, box, runs: [] }
+    for column in box.x..box.right() { canvas.scan_column(column - area.x, style, edit piece) }
+    @pieces.push(piece)
+  }
+
+  @pieces[first..].sort_by(piece => piece.box.x)
+  @by_pattern[pattern] = (first, @pieces.size)
+  (first, @pieces.size)
 }
 
 fn Canvas.new(area: Rect) -> Canvas {
@@ -68,7 +96,7 @@ fn Canvas.new(area: Rect) -> Canvas {
   }
 }
 
-// Presses a stamp with its top left corner at this place on the screen.
+// Presses a stamp with its top left corner at this place in the pattern.
 simd fn Canvas.press(edit self, stamp: Stamp, left: Int, top: Int, syllable: u32) {
   require @area.y <= top, top + stamp.height <= @area.y + @area.height
 
@@ -88,13 +116,20 @@ simd fn Canvas.press(edit self, stamp: Stamp, left: Int, top: Int, syllable: u32
   }
 }
 
-fn Canvas.scan_column(self, x: Int, style: Style, edit runs: List<Run>) {
+fn Canvas.scan_column(self, x: Int, style: Style, edit piece: Piece) {
   var current = empty, since = 0
   for y in 0..=@area.height {
     cell = if y < @area.height { @cell(x, y, style) } else { empty }
     if cell == current { continue }
-    if current != empty {
-      add_run(edit runs, current, @area.x + x, @area.y + since, y - since, style)
+    if current.coverage != empty.coverage and current.syllable == piece.syllable {
+      add_run(
+        edit piece.runs,
+        current,
+        @area.x + x - piece.box.x,
+        @area.y + since - piece.box.y,
+        y - since,
+        style,
+      )
     }
 
     current = cell
@@ -134,7 +169,6 @@ fn add_run(edit runs: List<Run>, cell: Cell, x: Int, y: Int, height: Int, style:
     } else {
       :shadow
     },
-    syllable: cell.syllable,
     unsung: style.unsung.blend(coverage),
     sung: style.sung.blend(coverage),
   }

@@ -1,28 +1,34 @@
 import ./layout { lay_out }
 import ./samples { bare_style, song_of, tiny_font }
 
-fn runs_of(line: Str, style: Style) -> List<Run> {
+// Returns a row's runs with their syllables, where they are on the screen.
+fn runs_of(line: Str, style: Style) -> List<(Run, Size)> {
   font = tiny_font()
-  var stamps = Stamps()
-  row_runs(lay_out(song_of([line]), font, style)[0].rows[0], font, style, edit stamps)
+  row = lay_out(song_of([line]), font, style)[0].rows[0]
+  pattern = Row { ..row, area: Rect { x: 0, y: 0, width: style.width, height: style.height } }
+  var workshop = Workshop.new()
+  _ = workshop.prepare(pattern, font, style)
+  workshop.pieces.flat_map(piece => piece.runs.map(run => {
+    (Run { ..run, x: u16(piece.box.x + run.x), y: u16(piece.box.y + run.y) }, piece.syllable)
+  }))
 }
 
 // Draws a character for each pixel of each run.
-fn picture(line: Str, style: Style, label: fn(Run) -> u8) -> List<Text> {
+fn picture(line: Str, style: Style, label: fn(Run, Size) -> u8) -> List<Text> {
   var rows = List.filled(Int(style.height), List.filled(Int(style.width), u8('.')))
-  for run in runs_of(line, style) {
+  for (run, syllable) in runs_of(line, style) {
     for y in run.y..run.y + run.height {
       expect rows[y][run.x] == '.'
-      rows[y][run.x] = label(run)
+      rows[y][run.x] = label(run, syllable)
     }
   }
 
   rows.map(row => row.utf8_lossy())
 }
 
-fn syllable_digit(run: Run) -> u8 { u8(run.syllable) + '0' }
+fn syllable_digit(_run: Run, syllable: Size) -> u8 { u8(syllable) + '0' }
 
-fn layer_letter(run: Run) -> u8 { run.layer.name[0] }
+fn layer_letter(run: Run, _syllable: Size) -> u8 { run.layer.name[0] }
 
 test "the fill is inside the outline, and the shadow is behind both" {
   style = Style { ..bare_style(5, 6), outline: 1, shadow_right: 1, shadow_down: 1 }
@@ -38,7 +44,7 @@ test "the fill is inside the outline, and the shadow is behind both" {
 
 test "a stem is one run of fill between two of outline" {
   style = Style { ..bare_style(5, 11), outline: 1, shadow_down: 3 }
-  column = runs_of("l", style).filter(run => run.x == 1)
+  column = runs_of("l", style).map(((run, _)) => run).filter(run => run.x == 1)
   expect column.map(run => (run.layer, Int(run.height)))
     == [(:outline, 1), (:fill, 6), (:outline, 1), (:shadow, 3)]
 }

@@ -1,5 +1,6 @@
 // How a song is shown. Sizes are in pixels, and the defaults suit a font of about 64.
 import ./color { Color, Look }
+import ./frame { Rect }
 
 // Where a page sits on the screen. Its rows are always centered from side to side.
 pub type Anchor = top | middle | bottom
@@ -35,4 +36,15 @@ pub data Style {
     outline: Color { red: 84, green: 24, blue: 8 },
     shadow: shade,
   },
+}
+
+// Returns a rectangle around all that's drawn for some ink, with its outline and its shadow.
+internal fn Style.reach(self, ink: Rect) -> Rect {
+  (outline, right, down) = (Int(@outline), Int(@shadow_right), Int(@shadow_down))
+  Rect {
+    x: ink.x - outline + min(0, right),
+    y: ink.y - outline + min(0, down),
+    width: ink.width + 2 * outline + right.abs(),
+    height: ink.height + 2 * outline + down.abs(),
+  }
 }

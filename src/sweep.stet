@@ -17,9 +17,18 @@ pub fn Sweep.lit_columns(self, at: Duration) -> Size {
   @width.mul_div(at.micros() - @start.micros(), @end.micros() - @start.micros(), :floor) else never
 }
 
-// Returns the column that a pixel at x lights with. The outline and the shadow reach past the ink,
-// and go with its first or last column, so that the highlight doesn't pause between syllables.
-pub fn Sweep.column_of(self, x: Int) -> Int { max(0, min(x - @left, @width - 1)) }
+// Returns the column of the screen that the highlight has got to, or 0 if nothing is lit yet. The
+// outline and the shadow reach past the ink, and go with its first or last column, so that the
+// highlight doesn't pause between syllables.
+pub fn Sweep.edge(self, at: Duration) -> u16 {
+  lit = @lit_columns(at)
+  if lit == 0 { 0 } else { u16(@left + lit) }
+}
+
+// A page's syllables before this one are lit, and so are this one's pixels to the left of x.
+pub data Highlight { syllable: Size = 0, x: u16 = 0 }
+
+Highlight is Ordered
 
 pub proof fn highlight_never_slips_back(sweep: Sweep, earlier: Duration, later: Duration) {
   require earlier <= later

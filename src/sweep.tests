@@ -15,6 +15,6 @@ test "a note can last for thousands of years" {
   expect long.lit_columns(24h * 5_000_000) == 30_000
 }
 
-test "what's beside the ink lights with the nearest column" {
-  expect [17, 20, 21, 29, 33].map(x => sweep.column_of(x)) == [0, 0, 1, 9, 9]
+test "what's left of the ink lights with its first column" {
+  expect [1099ms, 1100ms, 1999ms].map(at => sweep.edge(at)) == [0, 21, 29]
 }
