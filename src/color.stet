@@ -51,3 +51,10 @@ fn Pixel.under(self, color: Color, coverage: u8) -> Pixel {
 fn mix(from: u8, to: u8, amount: u8) -> u8 {
   u8((Int(from) * (255 - Int(amount)) + Int(to) * Int(amount) + 127) / 255)
 }
+
+// Whether a pixel has the same key in both looks, whatever covers it.
+internal fn Look.has_key_of(self, other: Look) -> Bool {
+  @fill.alpha == other.fill.alpha
+    and @outline.alpha == other.outline.alpha
+    and @shadow.alpha == other.shadow.alpha
+}

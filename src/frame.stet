@@ -1,5 +1,4 @@
 // The two pictures that go to the video mixer.
-import ./color { Pixel }
 
 pub data Rect { x: Int, y: Int, width: Int, height: Int }
 
@@ -38,25 +37,7 @@ internal fn Frame.blank(width: u16, height: u16) -> Frame {
   Frame { width, height, color: List.filled(3 * size, u8(0)), key: List.filled(size, u8(0)) }
 }
 
-// Paints `height` pixels of column x, from row y down.
-internal inline fn Frame.paint_column(edit self, x: u16, y: u16, height: u16, pixel: Pixel) {
-  require x < @width, Int(y) + Int(height) <= @height
-
-  var at = Int(y) * Int(@width) + Int(x)
-  for _ in 0..height {
-    @color[3 * at..3 * at + 3].copy_from([pixel.red, pixel.green, pixel.blue])
-    @key[at] = pixel.key
-    at += @width
-  }
-}
-
-internal fn Frame.erase(edit self, area: Rect) {
-  require 0 <= area.x <= area.x + area.width <= @width
-
-  for y in area.y..area.y + area.height {
-    from = y * Int(@width) + area.x
-    to = from + area.width
-    @color[3 * from..3 * to].fill(0)
-    @key[from..to].fill(0)
-  }
+// Lends the color picture and the key to be painted.
+internal inline fn Frame.edit_pictures(edit self, paint: fn(edit [u8], edit [u8])) {
+  paint(edit @color[..], edit @key[..])
 }

@@ -1,15 +1,15 @@
 // One screenful of lyrics, ready to paint.
 import ./cut { cut }
 import ./font { Font }
-import ./frame { Frame, Rect, include }
+import ./frame { Rect }
 import ./layout { PageLayout }
-import ./runs { Piece, Workshop }
+import ./runs { Workshop }
 import ./style { Style }
 import ./sweep { Highlight, Sweep }
 
 // Some columns of one of the song's pieces, tagged with the syllable that they light with. They
 // start `skipped` columns into the piece, and go on the screen at (x, y).
-pub data Slice { piece: u32, syllable: u32, skipped: u16, x: u16, y: u16, width: u16 }
+pub data Slice { piece: u32, syllable: u32, skipped: u16, x: u16, y: u16, width: u16, height: u16 }
 
 // `first..end` of a page's slices.
 data Span { first: u32, end: u32 }
@@ -22,15 +22,17 @@ pub type Page {
   pub readonly areas: List<Rect>,
 
   // Row by row, and from left to right. No two draw the same pixel.
-  slices: List<Slice>,
+  pub readonly slices: List<Slice>,
+  rows: List<Span>,
 
   // For each sweep, a span that has all of its slices. It may have a neighbor's too.
   spans: List<Span>,
 }
 
 pub fn Page.new(layout: PageLayout, font: Font, style: Style, edit workshop: Workshop) -> Page {
-  var slices = List<Slice>()
+  var slices = List<Slice>(), rows = List<Span>()
   for row in layout.rows {
+    row_start = u32(slices.size)
     cut(row, style, strip => {
       (first, end) = workshop.prepare(strip.pattern, font, style)
       for number in first..end {
@@ -44,9 +46,12 @@ pub fn Page.new(layout: PageLayout, font: Font, style: Style, edit workshop: Wor
           x: u16(x),
           y: u16(row.area.y + piece.box.y),
           width: u16(min(left + piece.box.width, strip.to) - x),
+          height: u16(piece.box.height),
         })
       }
     })
+
+    rows.push(Span { first: row_start, end: u32(slices.size) })
   }
 
   var spans = List.filled(layout.sweeps.size, Span { first: 0, end: 0 })
@@ -57,7 +62,7 @@ pub fn Page.new(layout: PageLayout, font: Font, style: Style, edit workshop: Wor
   }
 
   areas = layout.rows.map(row => row.area)
-  Page { shows_from: layout.shows_from, sweeps: layout.sweeps, areas, slices, spans }
+  Page { shows_from: layout.shows_from, sweeps: layout.sweeps, areas, slices, rows, spans }
 }
 
 // Returns where the highlight is at this moment in the song.
@@ -67,7 +72,7 @@ pub fn Page.highlight(self, at: Duration) -> Highlight {
 }
 
 // Visits what the highlight crosses on its way between two places, in either direction.
-pub fn Page.each_crossed(self, one: Highlight, other: Highlight, visit: fn(Slice)) {
+pub inline fn Page.each_crossed(self, one: Highlight, other: Highlight, visit: fn(Slice)) {
   (from, to) = if one < other { (one, other) } else { (other, one) }
   for syllable in from.syllable..to.syllable + Int(to.x > 0) {
     span = @spans[syllable]
@@ -87,36 +92,10 @@ pub fn Page.each_crossed(self, one: Highlight, other: Highlight, visit: fn(Slice
   }
 }
 
-// Draws the page on a blank frame.
-pub fn Page.draw(self, highlight: Highlight, pieces: [Piece], edit frame: Frame) {
-  for slice in @slices {
-    piece = pieces[slice.piece]
-    for run in piece.columns(slice.skipped, slice.width) {
-      frame.paint_column(slice.x + (run.x - slice.skipped), slice.y + run.y, run.height, run.unsung)
-    }
-  }
+pub fn Page.row(self, number: Size) -> [Slice] { @slices[@rows[number].first..@rows[number].end] }
 
-  _ = @move_highlight(Highlight {}, highlight, pieces, edit frame)
-}
-
-// Moves the highlight either way, in a frame that shows this page. Returns a rectangle around what
-// it painted.
-pub fn Page.move_highlight(
-  self,
-  from: Highlight,
-  to: Highlight,
-  pieces: [Piece],
-  edit frame: Frame,
-) -> Rect? {
-  var changed: Rect? = none
-  @each_crossed(from, to, slice => {
-    for run in pieces[slice.piece].columns(slice.skipped, slice.width) {
-      if run.sung == run.unsung { continue }
-      (x, y) = (slice.x + (run.x - slice.skipped), slice.y + run.y)
-      frame.paint_column(x, y, run.height, if from < to { run.sung } else { run.unsung })
-      include(edit changed, Rect { x, y, width: 1, height: run.height })
-    }
-  })
-
-  changed
+// Returns the row whose area starts this far down the screen, if there is one.
+pub fn Page.row_at(self, y: Int) -> [Slice]? {
+  number = @areas.partition_point(area => area.y < y)
+  if @areas.get(number)?.y == y { @row(number) } else { none }
 }

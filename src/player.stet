@@ -1,7 +1,9 @@
 // Keeps the two pictures in step with the singer, painting as little as it can.
 import ./frame { Frame, Rect, include }
+import ./paint { move_highlight, turn_page }
 import ./playhead { Cue, NoSuchLine, Playhead }
 import ./song { Song }
+import ./sprites { Sprites }
 import ./sweep { Highlight }
 
 pub type Player {
@@ -10,6 +12,7 @@ pub type Player {
 
   // After every call, this is what `song.render(position())` would return.
   pub readonly frame: Frame,
+  sprites: Sprites,
 
   // What the frame shows: which page, and how much of it is lit.
   page: Size,
@@ -19,11 +22,12 @@ pub type Player {
 
 // Starts at the beginning of the song, and isn't held.
 pub fn Player.new(take song: Song) -> Player {
-  frame = song.render(0s)
+  var sprites = song.new_sprites()
+  frame = song.render_with(0s, edit sprites)
   page = song.page_at(0s)
   lit = song.page(page).highlight(0s)
   changed = Rect { x: 0, y: 0, width: frame.width, height: frame.height }
-  Player { song, playhead: Playhead {}, frame, page, lit, changed }
+  Player { song, playhead: Playhead {}, frame, sprites, page, lit, changed }
 }
 
 pub fn Player.position(self) -> Duration { @playhead.position }
@@ -73,18 +77,17 @@ fn Player.move_to(edit self, playhead: Playhead) {
   page = @song.page(number)
   lit = page.highlight(playhead.position)
 
-  if number == @page {
-    if page.move_highlight(@lit, lit, @song.all_pieces(), edit @frame) is some(area) {
-      include(edit @changed, area)
-    }
-  } else {
-    for area in @song.page(@page).areas {
-      @frame.erase(area)
-      include(edit @changed, area)
-    }
-
-    page.draw(lit, @song.all_pieces(), edit @frame)
+  if number != @page {
+    was = @song.page(@page)
+    @song.load(page, edit @sprites)
+    turn_page(was, page, @sprites, edit @frame)
+    for area in was.areas { include(edit @changed, area) }
     for area in page.areas { include(edit @changed, area) }
+    @lit = Highlight {}
+  }
+
+  if lit != @lit and move_highlight(page, @lit, lit, @sprites, edit @frame) is some(area) {
+    include(edit @changed, area)
   }
 
   @playhead = playhead

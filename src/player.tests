@@ -1,6 +1,5 @@
 import unicode
 import ../demo/sample
-import ./color { Color, Coverage, Look }
 import ./plain { plain_render }
 import ./samples { bare_style, drawn, song_of, tiny_font }
 import ./scenes { Scene, scene_from, wide_scene_from }
@@ -105,12 +104,15 @@ test "on one page, the rectangle is the smallest that does" (seed: u32, from: u8
 
 // Covers the frame with a color, which then shows wherever the player hasn't painted.
 fn Player.spoil(edit self) {
-  fill = Color { red: 1, green: 254, blue: 3 }
-  spoiled =
-    Look { fill, outline: fill, shadow: fill }.blend(Coverage { fill: 255, outline: 0, shadow: 0 })
-  for x in 0..@frame.width { @frame.paint_column(u16(x), 0, @frame.height, spoiled) }
+  @frame.edit_pictures((edit color, edit key) => {
+    for at, edit byte in color { byte = spoiled[at % 3] }
+    key.fill(spoiled[3])
+  })
 }
 
+const spoiled: [u8; 4] = [1, 254, 3, 255]
+
+// Painting flips the bits that differ, so in a spoiled frame it flips just those too.
 test "on one page, only the pixels that change are painted" (seed: u32, from: u8, step: i8) {
   scene = scene_from(seed)
   var player = player_for(scene)
@@ -122,8 +124,8 @@ test "on one page, only the pixels that change are painted" (seed: u32, from: u8
   if player.page != page { return }
   after = player.song.render(player.position())
   for at in 0..after.key.size {
-    has_changed = pixel(before, at) != pixel(after, at)
-    expect pixel(player.frame, at) == if has_changed { pixel(after, at) } else { [1, 254, 3, 255] }
+    (was, now) = (pixel(before, at), pixel(after, at))
+    for k, byte in pixel(player.frame, at) { expect byte == spoiled[k] ^ was[k] ^ now[k] }
   }
 }
 

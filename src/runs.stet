@@ -27,11 +27,6 @@ pub data Run {
 // corner of its box.
 pub data Piece { syllable: Size, box: Rect, runs: List<Run> }
 
-pub fn Piece.columns(self, from: u16, count: u16) -> [Run] {
-  rest = @runs[@runs.partition_point(run => run.x < from)..]
-  rest[..rest.partition_point(run => run.x - from < count)]
-}
-
 // What has been made so far, for one font and one style.
 pub type Workshop {
   pub readonly pieces: List<Piece> = [],

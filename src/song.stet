@@ -3,15 +3,19 @@ import ./font { Font }
 import ./frame { Frame }
 import ./layout { lay_out }
 import ./page { Page }
+import ./paint { draw_page, move_highlight }
 import ./runs { Piece, Workshop }
 import ./sheet { BadSong, Line }
+import ./sprites { Room, Sprites }
 import ./style { Style }
+import ./sweep { Highlight }
 
 pub type Song {
   width: u16,
   height: u16,
   pages: List<Page>,
   pieces: List<Piece>,
+  has_key_flips: Bool,
   pub readonly line_starts: List<Duration>,
 
   // When the last syllable ends.
@@ -29,6 +33,7 @@ pub fn Song.new(lines: [Line], font: Font, style: Style = Style {}) -> Song fail
     height: style.height,
     pages,
     pieces: workshop.pieces,
+    has_key_flips: not style.sung.has_key_of(style.unsung),
     line_starts,
     length,
   }
@@ -36,13 +41,47 @@ pub fn Song.new(lines: [Line], font: Font, style: Style = Style {}) -> Song fail
 
 // Renders one moment of the song from nothing.
 pub fn Song.render(self, at: Duration) -> Frame {
+  var sprites = Sprites.new(@pieces.size, @room_for(@pages[@page_at(at)]), @has_key_flips)
+  @render_with(at, edit sprites)
+}
+
+internal fn Song.render_with(self, at: Duration, edit sprites: Sprites) -> Frame {
   var frame = Frame.blank(@width, @height)
   page = @pages[@page_at(at)]
-  page.draw(page.highlight(at), @pieces, edit frame)
+  @load(page, edit sprites)
+  draw_page(page, sprites, edit frame)
+  _ = move_highlight(page, Highlight {}, page.highlight(at), sprites, edit frame)
   frame
 }
 
-internal fn Song.all_pieces(self) -> [Piece] { @pieces }
+internal fn Song.load(self, page: Page, edit sprites: Sprites) {
+  sprites.load(page.slices, @pieces)
+}
+
+// Makes room for a player's sprites. That's usually all of the song's, but a song that hardly ever
+// repeats itself only gets a few pages' worth.
+internal fn Song.new_sprites(self) -> Sprites {
+  var all = Room {}, most = Room {}
+  for piece in @pieces { all.add(piece, @has_key_flips) }
+  for page in @pages {
+    room = @room_for(page)
+    most = Room { bytes: max(most.bytes, room.bytes), columns: max(most.columns, room.columns) }
+  }
+
+  room = Room { bytes: min(all.bytes, 3 * most.bytes), columns: min(all.columns, 3 * most.columns) }
+  Sprites.new(@pieces.size, room, @has_key_flips)
+}
+
+fn Song.room_for(self, page: Page) -> Room {
+  var room = Room {}, is_counted = List.filled(@pieces.size, false)
+  for slice in page.slices {
+    if not replace(edit is_counted[slice.piece], true) {
+      room.add(@pieces[slice.piece], @has_key_flips)
+    }
+  }
+
+  room
+}
 
 internal fn Song.page(self, number: Size) -> read Page { @pages[number] }
 
