@@ -3,9 +3,9 @@ import ./cut { cut }
 import ./font { Font }
 import ./frame { Rect }
 import ./layout { PageLayout }
-import ./runs { Workshop }
 import ./style { Style }
 import ./sweep { Highlight, Sweep }
+import ./workshop { Workshop }
 
 // Some columns of one of the song's pieces, tagged with the syllable that they light with. They
 // start `skipped` columns into the piece, and go on the screen at (x, y).

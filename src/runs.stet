@@ -1,178 +1,145 @@
-// Turns a pattern of glyphs into runs of fill, outline and shadow.
-//
-// A run goes down a column, because the highlight moves across: the slice that it crosses in a
-// frame is then a few whole runs, with nothing to search or clip. The layers are blended here,
-// once, so no two runs share a pixel and painting one never has to read the picture.
+// Runs of fill, outline and shadow, which is how a song keeps its lettering.
+import masks
 import ./color { Coverage, Pixel }
-import ./font { Font }
-import ./frame { Rect, include }
-import ./layout { Row }
-import ./stamp { Stamp, outline_coverage }
+import ./frame { Rect }
 import ./style { Style }
 
-pub type Layer = fill | outline | shadow
+// What one syllable draws of a pattern. Its runs cover its box row by row, and may go on from the
+// end of one row to the start of the next. They share no pixel with another syllable's.
+pub data Piece { syllable: Size, box: Rect, runs: List<u16> }
 
-pub data Run {
-  x: u16,
-  y: u16,
-  height: u16,
+// A run is 16 bits. From the top, they are:
+//
+//   2 bits    what's behind it: no shadow that shows, a whole one, or part of one
+//   2 bits    the topmost layer: shadow, outline or fill
+//   8 bits    how much that layer covers, so a shadow of 0 is nothing at all
+//   4 bits    its length, less one
+//
+// The first twelve are its paint. If it's over part of a shadow, the next item says how much.
+pub const longest_run = 16
+const outline_layer: u16 = 1 << 8
+const fill_layer: u16 = 2 << 8
+const over_shadow: u16 = 1 << 10
+const over_partial_shadow: u16 = 2 << 10
 
-  // The topmost layer that shows here.
-  layer: Layer,
-  unsung: Pixel,
-  sung: Pixel,
-}
-
-// What one syllable draws of a pattern. Its runs go from left to right, and are measured from the
-// corner of its box.
-pub data Piece { syllable: Size, box: Rect, runs: List<Run> }
-
-// What has been made so far, for one font and one style.
-pub type Workshop {
-  pub readonly pieces: List<Piece> = [],
-  by_pattern: Map<Row, (Size, Size)> = Map(),
-  stamps: Map<Size, Stamp> = Map(),
-}
-
-pub fn Workshop.new() -> Workshop { Workshop {} }
-
-// For each pixel of an area, column by column: the most ink that any glyph has there, the
-// highest rank, and the first syllable to have that rank.
-type Canvas { area: Rect, fills: List<u8>, ranks: List<u16>, owners: List<u32> }
-
-// All that decides what a pixel looks like, and when it lights.
-data Cell { coverage: Coverage, syllable: u32 }
-
-const empty = Cell { coverage: Coverage { fill: 0, outline: 0, shadow: 0 }, syllable: 0 }
-
-// Returns where a pattern's pieces start and end, and makes them if it's new. They go from left to
-// right.
-pub fn Workshop.prepare(edit self, pattern: Row, font: Font, style: Style) -> (Size, Size) {
-  if @by_pattern.get(pattern) is some(found) { return found }
-
-  var area = pattern.area
-  for glyph in pattern.glyphs { area = area.joined(style.reach(glyph.placed.box)) }
-  var canvas = Canvas.new(area)
-  for glyph in pattern.glyphs {
-    placed = glyph.placed
-    stamp =
-      @stamps.get_or_insert_by(placed.shape, () => Stamp.new(font.shape(placed), style.outline))
-    canvas.press(
-      stamp,
-      placed.box.x - style.outline,
-      placed.box.y - style.outline,
-      u32(glyph.syllable),
-    )
-  }
-
-  first = @pieces.size
-  for glyphs in pattern.glyphs.chunks_by(glyph => glyph.syllable) {
-    var reach = style.reach(glyphs[0].placed.box)
-    for glyph in glyphs { reach = reach.joined(style.reach(glyph.placed.box)) }
-    x = max(reach.x, 0)
-    box = Rect { ..reach, x, width: min(reach.right(), pattern.area.width) - x }
-    var piece = Piece { syllable: glyphs[0].syllable, box, runs: [] }
-    for column in box.x..box.right() { canvas.scan_column(column - area.x, style, edit piece) }
-    @pieces.push(piece)
-  }
-
-  @pieces[first..].sort_by(piece => piece.box.x)
-  @by_pattern[pattern] = (first, @pieces.size)
-  (first, @pieces.size)
-}
-
-fn Canvas.new(area: Rect) -> Canvas {
-  size = area.width * area.height
-  Canvas {
-    area,
-    fills: List.filled(size, u8(0)),
-    ranks: List.filled(size, u16(0)),
-    owners: List.filled(size, u32(0)),
-  }
-}
-
-// Presses a stamp with its top left corner at this place in the pattern.
-simd fn Canvas.press(edit self, stamp: Stamp, left: Int, top: Int, syllable: u32) {
-  require @area.y <= top, top + stamp.height <= @area.y + @area.height
-
-  height = stamp.height
-  for column in 0..stamp.width {
-    at = (left - @area.x + column) * @area.height + top - @area.y
-    edit fills = @fills[at..at + height]
-    edit ranks = @ranks[at..at + height]
-    edit owners = @owners[at..at + height]
-    new_fills = stamp.fills[column * height..][..height]
-    new_ranks = stamp.ranks[column * height..][..height]
-    for y in 0..height {
-      owners[y] = if new_ranks[y] > ranks[y] { syllable } else { owners[y] }
-      ranks[y] = max(ranks[y], new_ranks[y])
-      fills[y] = max(fills[y], new_fills[y])
-    }
-  }
-}
-
-fn Canvas.scan_column(self, x: Int, style: Style, edit piece: Piece) {
-  var current = empty, since = 0
-  for y in 0..=@area.height {
-    cell = if y < @area.height { @cell(x, y, style) } else { empty }
-    if cell == current { continue }
-    if current.coverage != empty.coverage and current.syllable == piece.syllable {
-      add_run(
-        edit piece.runs,
-        current,
-        @area.x + x - piece.box.x,
-        @area.y + since - piece.box.y,
-        y - since,
-        style,
-      )
-    }
-
-    current = cell
-    since = y
-  }
-}
-
-inline fn Canvas.cell(self, x: Int, y: Int, style: Style) -> Cell {
-  at = x * @area.height + y
-  has_outline = style.outline > 0
-  var cell = Cell { ..empty, syllable: @owners[at] }
-  cell.coverage.fill = @fills[at]
-  if has_outline { cell.coverage.outline = outline_coverage(@ranks[at]) }
-
-  // The shadow is cast by the outline, or by the ink if there's none.
-  from_x = x - style.shadow_right
-  from_y = y - style.shadow_down
-  from = from_x * @area.height + from_y
-  if from != at and 0 <= from_x < @area.width and 0 <= from_y < @area.height {
-    cell.coverage.shadow = if has_outline { outline_coverage(@ranks[from]) } else { @fills[from] }
-    if @ranks[at] == 0 { cell.syllable = @owners[from] }
-  }
-
-  cell
-}
-
-fn add_run(edit runs: List<Run>, cell: Cell, x: Int, y: Int, height: Int, style: Style) {
-  coverage = cell.coverage
-  run = Run {
-    x: u16(x),
-    y: u16(y),
-    height: u16(height),
-    layer: if coverage.fill > 0 {
-      :fill
-    } else if coverage.outline > 0 {
-      :outline
-    } else {
-      :shadow
-    },
-    unsung: style.unsung.blend(coverage),
-    sung: style.sung.blend(coverage),
-  }
-
-  // Cells that differ only in a hidden layer look the same.
-  if edit runs.last() is some(last)
-      and run == (Run { ..last, y: last.y + last.height, height: run.height }) {
-    last.height += run.height
+// Under any fill the outline is whole, or else the style has none, so it needn't be kept.
+pub inline fn paint_of(fill: u16, outline: u16, shadow: u16) -> u16 {
+  behind = if shadow == 0 {
+    u16(0)
+  } else if shadow == 255 {
+    over_shadow
   } else {
-    runs.push(run)
+    over_partial_shadow
+  }
+
+  if fill > 0 {
+    behind | fill_layer | fill
+  } else if outline > 0 {
+    behind | outline_layer | outline
+  } else {
+    shadow
+  }
+}
+
+fn coverage_of(paint: u16, partial_shadow: u8, style: Style) -> Coverage {
+  amount = u8(paint & 255)
+  shadow = if paint & over_shadow != 0 { u8(255) } else { partial_shadow }
+  if paint & fill_layer != 0 {
+    Coverage { fill: amount, outline: if style.outline > 0 { 255 } else { 0 }, shadow }
+  } else if paint & outline_layer != 0 {
+    Coverage { fill: 0, outline: amount, shadow }
+  } else {
+    Coverage { fill: 0, outline: 0, shadow: amount }
+  }
+}
+
+// How far past its last pixel `encode` reads.
+pub const lookahead = 65
+
+// Returns the runs of the first `count` pixels, given each one's paint and shadow.
+pub simd fn encode(paints: [u16], shadows: [u8], count: Size) -> List<u16> {
+  require count + lookahead <= paints.size, count + lookahead <= shadows.size
+
+  var runs = List<u16>(), start = 0
+  runs.reserve(count / 2)
+  for block in 0..count by 64 {
+    these = paints[block..block + lookahead]
+    var ends =
+      masks.bitmask_x64(k => (these[k] != these[k + 1]) | (these[k] >= over_partial_shadow))
+    if count - block <= 64 {
+      last = u64(1) << (count - block - 1)
+      ends = (ends & (last - 1)) | last
+    }
+
+    while ends != 0 {
+      k = masks.first_set_bit(ends)
+      ends = masks.clear_first_set_bit(ends)
+      paint = these[k]
+      while block + k - start >= longest_run {
+        runs.push((paint <<% 4) | (longest_run - 1))
+        start += longest_run
+      }
+
+      runs.push((paint <<% 4) | u16(block + k - start))
+      if paint >= over_partial_shadow { runs.push(shadows[block + k]) }
+      start = block + k + 1
+    }
+  }
+
+  copy runs[..]
+}
+
+// A pixel's red, green, blue and key before it's sung, and the bits of those that singing flips.
+pub data Shade { unsung: [u8; 4], flips: [u8; 4] }
+
+// The shade of each paint that doesn't depend on a partial shadow.
+pub type Palette { pub readonly style: Style, shades: List<Shade> }
+  where shades.size == over_partial_shadow
+
+pub fn Palette.new(style: Style) -> Palette {
+  var shades = List.filled(over_partial_shadow, Shade { unsung: [0; 4], flips: [0; 4] })
+  for layer in [
+    0,
+    outline_layer,
+    fill_layer,
+    over_shadow | outline_layer,
+    over_shadow | fill_layer,
+  ] {
+    for paint in layer..layer + 256 {
+      shades[paint] = shade_of(coverage_of(u16(paint), 0, style), style)
+    }
+  }
+
+  Palette { style, shades }
+}
+
+fn shade_of(coverage: Coverage, style: Style) -> Shade {
+  (unsung, sung) = (style.unsung.blend(coverage), style.sung.blend(coverage))
+  Shade {
+    unsung: [unsung.red, unsung.green, unsung.blue, unsung.key],
+    flips: [
+      unsung.red ^ sung.red,
+      unsung.green ^ sung.green,
+      unsung.blue ^ sung.blue,
+      unsung.key ^ sung.key,
+    ],
+  }
+}
+
+// Visits each run in order, with how many pixels come before it.
+pub inline fn Palette.each_run(self, runs: [u16], visit: fn(Size, Shade)) {
+  var next: Size = 0, at: Size = 0
+  while next < runs.size {
+    run = runs[next]
+    paint = run >> 4
+    if paint < over_partial_shadow {
+      visit(at, @shades[paint])
+    } else {
+      next += 1
+      visit(at, shade_of(coverage_of(paint, u8(runs[next]), @style), @style))
+    }
+
+    next += 1
+    at += (run & 15) + 1
   }
 }

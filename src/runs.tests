@@ -1,34 +1,64 @@
-import ./layout { lay_out }
+import ./layout { Row, lay_out }
 import ./samples { bare_style, song_of, tiny_font }
+import ./workshop { Workshop }
 
-// Returns a row's runs with their syllables, where they are on the screen.
-fn runs_of(line: Str, style: Style) -> List<(Run, Size)> {
+fn pieces_for(line: Str, style: Style) -> List<Piece> {
   font = tiny_font()
   row = lay_out(song_of([line]), font, style)[0].rows[0]
   pattern = Row { ..row, area: Rect { x: 0, y: 0, width: style.width, height: style.height } }
   var workshop = Workshop.new()
   _ = workshop.prepare(pattern, font, style)
-  workshop.pieces.flat_map(piece => piece.runs.map(run => {
-    (Run { ..run, x: u16(piece.box.x + run.x), y: u16(piece.box.y + run.y) }, piece.syllable)
-  }))
+  workshop.pieces
+}
+
+// Returns each pixel's paint, and how much of a partial shadow is behind it.
+fn decoded(runs: [u16]) -> List<(u16, u16)> {
+  var pixels = List<(u16, u16)>(), next = 0
+  while next < runs.size {
+    (paint, length) = (runs[next] >> 4, (runs[next] & 15) + 1)
+    is_partial = paint >= over_partial_shadow
+    pixels.grow_by(length, (paint, if is_partial { runs[next + 1] } else { 0 }))
+    next += 1 + Int(is_partial)
+  }
+
+  pixels
 }
 
 // Draws a character for each pixel of each run.
-fn picture(line: Str, style: Style, label: fn(Run, Size) -> u8) -> List<Text> {
+fn picture(line: Str, style: Style, label: fn(u16, Size) -> u8) -> List<Text> {
   var rows = List.filled(Int(style.height), List.filled(Int(style.width), u8('.')))
-  for (run, syllable) in runs_of(line, style) {
-    for y in run.y..run.y + run.height {
-      expect rows[y][run.x] == '.'
-      rows[y][run.x] = label(run, syllable)
+  for piece in pieces_for(line, style) {
+    box = piece.box
+    for at, (paint, _) in decoded(piece.runs) {
+      if paint == 0 { continue }
+      edit spot = rows[box.y + at / box.width][box.x + at % box.width]
+      expect spot == '.'
+      spot = label(paint, piece.syllable)
     }
   }
 
   rows.map(row => row.utf8_lossy())
 }
 
-fn syllable_digit(_run: Run, syllable: Size) -> u8 { u8(syllable) + '0' }
+fn syllable_digit(_paint: u16, syllable: Size) -> u8 { u8(syllable) + '0' }
 
-fn layer_letter(run: Run, _syllable: Size) -> u8 { run.layer.name[0] }
+fn layer_letter(paint: u16, _syllable: Size) -> u8 { "sof"[(paint >> 8) & 3] }
+
+test "runs give back the pixels that they were made from" (stretches: List<(u8, u8, u8, u8)>) {
+  var paints = List<u16>(), shadows = List<u8>()
+  for (fill, outline, shadow, length) in stretches {
+    paints.grow_by(length % 70, paint_of(fill, outline, shadow))
+    shadows.grow_by(length % 70, shadow)
+  }
+
+  expected = List.filled_by(paints.size, at => {
+    (paints[at], if paints[at] >= over_partial_shadow { u16(shadows[at]) } else { 0 })
+  })
+
+  paints.grow_by(lookahead, paints.last() else 0)
+  shadows.grow_by(lookahead, 0)
+  expect decoded(encode(paints, shadows, expected.size)) == expected
+}
 
 test "the fill is inside the outline, and the shadow is behind both" {
   style = Style { ..bare_style(5, 6), outline: 1, shadow_right: 1, shadow_down: 1 }
@@ -42,11 +72,11 @@ test "the fill is inside the outline, and the shadow is behind both" {
   ]
 }
 
-test "a stem is one run of fill between two of outline" {
-  style = Style { ..bare_style(5, 11), outline: 1, shadow_down: 3 }
-  column = runs_of("l", style).map(((run, _)) => run).filter(run => run.x == 1)
-  expect column.map(run => (run.layer, Int(run.height)))
-    == [(:outline, 1), (:fill, 6), (:outline, 1), (:shadow, 3)]
+test "a stem's row is one run of fill between two of outline" {
+  style = Style { ..bare_style(9, 11), outline: 2, shadow_right: 3 }
+  runs = pieces_for("l", style)[0].runs.map(run => (layer_letter(run >> 4, 0), (run & 15) + 1))
+  stem: List<(u8, u16)> = [('o', 2), ('f', 1), ('o', 2), ('s', 3)]
+  expect List.filled_by(runs.size, at => runs[at..].starts_with(stem)).count(found => found) == 6
 }
 
 test "marks keep their syllable over and under their neighbors, and where they touch them" {

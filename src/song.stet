@@ -4,18 +4,17 @@ import ./frame { Frame }
 import ./layout { lay_out }
 import ./page { Page }
 import ./paint { draw_page, move_highlight }
-import ./runs { Piece, Workshop }
+import ./runs { Piece }
 import ./sheet { BadSong, Line }
 import ./sprites { Room, Sprites }
 import ./style { Style }
 import ./sweep { Highlight }
+import ./workshop { Workshop }
 
 pub type Song {
-  width: u16,
-  height: u16,
+  style: Style,
   pages: List<Page>,
   pieces: List<Piece>,
-  has_key_flips: Bool,
   pub readonly line_starts: List<Duration>,
 
   // When the last syllable ends.
@@ -28,25 +27,17 @@ pub fn Song.new(lines: [Line], font: Font, style: Style = Style {}) -> Song fail
   line_starts = lines.map(line => line[0].start)
   last_line = lines[lines.size - 1]
   length = last_line[last_line.size - 1].end
-  Song {
-    width: style.width,
-    height: style.height,
-    pages,
-    pieces: workshop.pieces,
-    has_key_flips: not style.sung.has_key_of(style.unsung),
-    line_starts,
-    length,
-  }
+  Song { style, pages, pieces: workshop.pieces, line_starts, length }
 }
 
 // Renders one moment of the song from nothing.
 pub fn Song.render(self, at: Duration) -> Frame {
-  var sprites = Sprites.new(@pieces.size, @room_for(@pages[@page_at(at)]), @has_key_flips)
+  var sprites = Sprites.new(@pieces.size, @room_for(@pages[@page_at(at)]), @style)
   @render_with(at, edit sprites)
 }
 
 internal fn Song.render_with(self, at: Duration, edit sprites: Sprites) -> Frame {
-  var frame = Frame.blank(@width, @height)
+  var frame = Frame.blank(@style.width, @style.height)
   page = @pages[@page_at(at)]
   @load(page, edit sprites)
   draw_page(page, sprites, edit frame)
@@ -62,22 +53,20 @@ internal fn Song.load(self, page: Page, edit sprites: Sprites) {
 // repeats itself only gets a few pages' worth.
 internal fn Song.new_sprites(self) -> Sprites {
   var all = Room {}, most = Room {}
-  for piece in @pieces { all.add(piece, @has_key_flips) }
+  for piece in @pieces { all.add(piece, @style) }
   for page in @pages {
     room = @room_for(page)
     most = Room { bytes: max(most.bytes, room.bytes), columns: max(most.columns, room.columns) }
   }
 
   room = Room { bytes: min(all.bytes, 3 * most.bytes), columns: min(all.columns, 3 * most.columns) }
-  Sprites.new(@pieces.size, room, @has_key_flips)
+  Sprites.new(@pieces.size, room, @style)
 }
 
 fn Song.room_for(self, page: Page) -> Room {
   var room = Room {}, is_counted = List.filled(@pieces.size, false)
   for slice in page.slices {
-    if not replace(edit is_counted[slice.piece], true) {
-      room.add(@pieces[slice.piece], @has_key_flips)
-    }
+    if not replace(edit is_counted[slice.piece], true) { room.add(@pieces[slice.piece], @style) }
   }
 
   room

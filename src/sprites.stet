@@ -2,7 +2,8 @@
 // pictures' own layout. Painting them is then a matter of whole vectors.
 import ./page { Slice }
 import ./picture { Origin, block_size }
-import ./runs { Piece }
+import ./runs { Palette, Piece, longest_run }
+import ./style { Style }
 
 // A sprite has a plane for each of these, row by row. A flip is the exclusive or of a sung byte and
 // an unsung one, so it moves the highlight either way, and it's 0 where there's nothing to do.
@@ -27,21 +28,30 @@ pub type Sprites {
   extents: List<Extent>,
   by_piece: List<Sprite?>,
   used: Room,
+  palette: Palette,
   pub readonly has_key_flips: Bool,
 }
 
-pub fn Room.add(edit self, piece: Piece, has_key_flips: Bool) {
-  @bytes += piece.box.width * piece.box.height * (7 + Int(has_key_flips))
+// Usually only the colors change as a syllable is sung, and then there's no plane for the key's
+// flips.
+fn has_key_flips(style: Style) -> Bool { not style.sung.has_key_of(style.unsung) }
+
+// Each plane has some pixels to spare, so that a vector can spill past its end.
+fn plane_size(width: Int, height: Int) -> Int { width * height + 2 * longest_run }
+
+pub fn Room.add(edit self, piece: Piece, style: Style) {
+  @bytes += plane_size(piece.box.width, piece.box.height) * (7 + Int(has_key_flips(style)))
   @columns += piece.box.width
 }
 
-pub fn Sprites.new(piece_count: Size, room: Room, has_key_flips: Bool) -> Sprites {
+pub fn Sprites.new(piece_count: Size, room: Room, style: Style) -> Sprites {
   Sprites {
     bytes: List.filled(block_size + room.bytes + block_size, u8(0)),
     extents: List.filled(room.columns, Extent {}),
     by_piece: List.filled(piece_count, none),
     used: Room {},
-    has_key_flips,
+    palette: Palette.new(style),
+    has_key_flips: has_key_flips(style),
   }
 }
 
@@ -61,12 +71,13 @@ fn Sprites.try_load(edit self, number: u32, piece: Piece) -> Bool {
   if @by_piece[number] is not none { return true }
 
   var used = @used
-  used.add(piece, @has_key_flips)
+  used.add(piece, @palette.style)
   if used.bytes > @bytes.size - 2 * block_size or used.columns > @extents.size { return false }
 
   at = block_size + @used.bytes
   unpack(
     piece,
+    @palette,
     edit @bytes[at..block_size + used.bytes],
     edit @extents[@used.columns..used.columns],
   )
@@ -81,26 +92,50 @@ fn Sprites.try_load(edit self, number: u32, piece: Piece) -> Bool {
   true
 }
 
-fn unpack(piece: Piece, edit planes: [u8], edit extents: [Extent]) {
-  planes.fill(0)
+// Every run is written as long as a run can be, and the next one writes over what was too much.
+simd fn unpack(piece: Piece, palette: Palette, edit planes: [u8], edit extents: [Extent]) {
+  size = plane_size(piece.box.width, piece.box.height)
+  has_key_flips = planes.size > 7 * size
+  palette.each_run(piece.runs, (at, shade) => {
+    repeat_color(edit planes, 3 * at, shade.unsung)
+    planes[3 * size + at..][..longest_run].copy_from([shade.unsung[3]; longest_run])
+    repeat_color(edit planes, 4 * size + 3 * at, shade.flips)
+    if has_key_flips {
+      planes[7 * size + at..][..longest_run].copy_from([shade.flips[3]; longest_run])
+    }
+  })
+
   extents.fill(Extent {})
-  size = piece.box.width * piece.box.height
-  for run in piece.runs {
-    (unsung, sung) = (run.unsung, run.sung)
-    for y in run.y..run.y + run.height {
-      at = Int(y) * piece.box.width + run.x
-      planes[3 * at..][..3].copy_from([unsung.red, unsung.green, unsung.blue])
-      planes[3 * size + at] = unsung.key
-      planes[4 * size + 3 * at..][..3].copy_from([
-        unsung.red ^ sung.red,
-        unsung.green ^ sung.green,
-        unsung.blue ^ sung.blue,
-      ])
-      if unsung.key != sung.key { planes[7 * size + at] = unsung.key ^ sung.key }
+  widen(edit extents, planes[4 * size..], 3, u16(piece.box.height))
+  if has_key_flips {
+    widen(edit extents, planes[7 * size..], 1, u16(piece.box.height))
+  }
+}
+
+inline fn repeat_color(edit planes: [u8], at: Int, pixel: [u8; 4]) {
+  var row = [u8(0); 3 * longest_run]
+  for k in 0..3 * longest_run { row[k] = pixel[k % 3] }
+  planes[at..at + 3 * longest_run].copy_from(row)
+}
+
+// Makes each column's extent hold the rows in which it has any flips.
+inline fn widen(edit extents: [Extent], flips: [u8], depth: Int, height: u16) {
+  stride = depth * extents.size
+  for block in 0..stride by 16 {
+    var tops = [u16.max_value(); 16], bottoms = [u16(0); 16], at = block
+    for y in 0..height {
+      row = flips[at..at + 16]
+      for k in 0..16 {
+        tops[k] = min(tops[k], if row[k] == 0 { u16.max_value() } else { u16(y) })
+        bottoms[k] = if row[k] == 0 { bottoms[k] } else { u16(y + 1) }
+      }
+
+      at += stride
     }
 
-    if sung != unsung {
-      extents[run.x] = Extent { top: min(extents[run.x].top, run.y), bottom: run.y + run.height }
+    for k in 0..min(16, stride - block) {
+      edit extent = extents[(block + k) / depth]
+      extent = Extent { top: min(extent.top, tops[k]), bottom: max(extent.bottom, bottoms[k]) }
     }
   }
 }
@@ -112,7 +147,7 @@ inline fn Sprites.sprite(self, slice: Slice) -> Sprite {
 // Returns where one row of a slice starts, in one plane.
 pub inline fn Sprites.origin(self, slice: Slice, row: u16, plane: Plane) -> Origin {
   sprite = @sprite(slice)
-  start = sprite.at + Int(plane.offset) * sprite.width * sprite.height
+  start = sprite.at + plane.offset * plane_size(sprite.width, sprite.height)
   Origin {
     at: start + (Int(row) * sprite.width + slice.skipped) * plane.depth,
     stride: plane.depth * sprite.width,

@@ -12,8 +12,14 @@ import ./font { Shape }
 const letter_ink: u16 = 255 * 255
 const mark_ink: u16 = letter_ink + 255
 
-// A shape, with room for the outline on each side. Both lists go column by column.
-pub data Stamp { width: Size, height: Size, fills: List<u8>, ranks: List<u16> }
+// How many ranks fill a vector.
+pub const lanes = 16
+
+// A shape, with room for the outline on each side. Both lists go row by row. There's a blank vector
+// before and after each row, so that one can be read from anywhere that overlaps it.
+pub data Stamp { width: Size, height: Size, stride: Size, fills: List<u8>, ranks: List<u16> }
+
+pub fn Stamp.index(self, x: Int, y: Int) -> Int { lanes + y * @stride + x }
 
 pub fn Stamp.new(shape: Shape, outline: u8) -> Stamp {
   require not shape.coverage.is_empty()
@@ -21,28 +27,29 @@ pub fn Stamp.new(shape: Shape, outline: u8) -> Stamp {
   radius = Int(outline)
   width = shape.box.width + 2 * radius
   height = shape.box.height + 2 * radius
+  stride = width.round_up(lanes) + lanes
 
-  var fills = List.filled(width * height, u8(0))
-  for at, amount in shape.coverage {
-    fills[(radius + at % shape.box.width) * height + radius + at / shape.box.width] = amount
+  var fills = List.filled(lanes + stride * height, u8(0))
+  for y, row in shape.coverage.chunks(shape.box.width) {
+    fills[lanes + (radius + y) * stride + radius..][..row.size].copy_from(row)
   }
 
-  var ranks = grown(fills, height, radius)
+  var ranks = grown(fills, stride, radius)
   ink = if shape.has_mark { mark_ink } else { letter_ink }
   for at, amount in fills {
     if amount > 0 { ranks[at] = ink + amount }
   }
 
-  Stamp { width, height, fills, ranks }
+  Stamp { width, height, stride, fills, ranks }
 }
 
 // Returns how far inside the outline's edge each pixel is. Partial ink reaches that much less far,
 // so the outline is as smooth as the glyph.
-simd fn grown(fills: [u8], height: Size, radius: Int) -> List<u16> {
+simd fn grown(fills: [u8], stride: Size, radius: Int) -> List<u16> {
   require 0 <= radius <= 255
 
-  // The blank border keeps the columns apart, so one pass moves the whole bitmap by any offset.
-  corner = radius * height + radius
+  // The blank border keeps the rows apart, so one pass moves the whole bitmap by any offset.
+  corner = radius * stride + radius
   full = u16(255 * radius)
   reaches = fills[corner..fills.size - corner].map(n => if n == 0 { u16(0) } else { full + n })
 
@@ -51,7 +58,7 @@ simd fn grown(fills: [u8], height: Size, radius: Int) -> List<u16> {
     for down in -radius..=radius {
       distance = (255 * 255 * (right * right + down * down)).isqrt()
       if distance >= 255 * (radius + 1) { continue }
-      from = corner + right * height + down
+      from = corner + down * stride + right
       deepen(edit depths[from..from + reaches.size], reaches, u16(distance))
     }
   }
