@@ -6,7 +6,7 @@ fn pieces_for(line: Str, style: Style) -> List<Piece> {
   font = tiny_font()
   row = lay_out(song_of([line]), font, style)[0].rows[0]
   pattern = Row { ..row, area: Rect { x: 0, y: 0, width: style.width, height: style.height } }
-  var workshop = Workshop.new()
+  var workshop = Workshop.new(style)
   _ = workshop.prepare(pattern, font, style)
   workshop.pieces
 }

@@ -22,7 +22,7 @@ pub type Song {
 } where not pages.is_empty() and not line_starts.is_empty()
 
 pub fn Song.new(lines: [Line], font: Font, style: Style = Style {}) -> Song fails BadSong {
-  var workshop = Workshop.new()
+  var workshop = Workshop.new(style)
   pages = lay_out(lines, font, style).map(layout => Page.new(layout, font, style, edit workshop))
   line_starts = lines.map(line => line[0].start)
   last_line = lines[lines.size - 1]

@@ -7,6 +7,7 @@
 //   1 to 255 * 255     how far inside the outline's edge it is, in 255ths of a pixel
 //   letter_ink + n     a letter covers it by n
 //   mark_ink + n       a mark covers it by n
+import masks
 import ./font { Shape }
 
 const letter_ink: u16 = 255 * 255
@@ -21,56 +22,99 @@ pub data Stamp { width: Size, height: Size, stride: Size, fills: List<u8>, ranks
 
 pub fn Stamp.index(self, x: Int, y: Int) -> Int { lanes + y * @stride + x }
 
-pub fn Stamp.new(shape: Shape, outline: u8) -> Stamp {
+// How far each pixel around a center is from it, in 255ths of a pixel. There's a row for each
+// distance up or down, and it has a vector of the greatest distance on either side.
+pub type Brush { radius: u8, stride: Size, distances: List<u16> }
+
+pub fn Brush.new(radius: u8) -> Brush {
+  stride = 2 * (lanes + Int(radius)) + 1
+  distances = List.filled_by((Int(radius) + 1) * stride, at => {
+    (across, down) = (at % stride - lanes - radius, at / stride)
+    u16.of((255 * 255 * (across * across + down * down)).isqrt()) else u16.max_value()
+  })
+
+  Brush { radius, stride, distances }
+}
+
+pub simd fn Stamp.new(shape: Shape, brush: Brush) -> Stamp {
   require not shape.coverage.is_empty()
 
-  radius = Int(outline)
+  radius = Int(brush.radius)
   width = shape.box.width + 2 * radius
   height = shape.box.height + 2 * radius
   stride = width.round_up(lanes) + lanes
+  size = lanes + stride * height
+  var stamp = Stamp {
+    width,
+    height,
+    stride,
+    fills: List.filled(size, u8(0)),
+    ranks: List.filled(size, u16(0)),
+  }
 
-  var fills = List.filled(lanes + stride * height, u8(0))
   for y, row in shape.coverage.chunks(shape.box.width) {
-    fills[lanes + (radius + y) * stride + radius..][..row.size].copy_from(row)
+    stamp.fills[stamp.index(radius, radius + y)..][..row.size].copy_from(row)
   }
 
-  var ranks = grown(fills, stride, radius)
+  if radius > 0 { stamp.grow_outline(brush) }
   ink = if shape.has_mark { mark_ink } else { letter_ink }
-  for at, amount in fills {
-    if amount > 0 { ranks[at] = ink + amount }
+  edit ranks = stamp.ranks[..size]
+  for at, amount in stamp.fills[..size] {
+    ranks[at] = if amount > 0 { ink + amount } else { ranks[at] }
   }
 
-  Stamp { width, height, stride, fills, ranks }
+  stamp
 }
 
-// Returns how far inside the outline's edge each pixel is. Partial ink reaches that much less far,
-// so the outline is as smooth as the glyph.
-simd fn grown(fills: [u8], stride: Size, radius: Int) -> List<u16> {
-  require 0 <= radius <= 255
+// Ranks each pixel by how far inside the outline's edge it is. Partial ink reaches that much less
+// far, so the outline is as smooth as the glyph.
+//
+// Only the glyph's edges matter. If a pixel's neighbor has as much ink, that reaches at least as
+// far on its own side.
+simd fn Stamp.grow_outline(edit self, brush: Brush) {
+  (radius, stride) = (Int(brush.radius), @stride)
+  for block in @index(0, radius)..@index(0, @height - radius) by lanes {
+    beside = @fills[block - 1..][..lanes + 2]
+    (above, below) = (@fills[block - stride..][..lanes], @fills[block + stride..][..lanes])
+    tops = masks.bitmask_x16(k => above[k] < beside[k + 1])
+    bottoms = masks.bitmask_x16(k => below[k] < beside[k + 1])
+    sides = masks.bitmask_x16(k => min(beside[k], beside[k + 2]) < beside[k + 1])
 
-  // The blank border keeps the rows apart, so one pass moves the whole bitmap by any offset.
-  corner = radius * stride + radius
-  full = u16(255 * radius)
-  reaches = fills[corner..fills.size - corner].map(n => if n == 0 { u16(0) } else { full + n })
-
-  var depths = List.filled(fills.size, u16(0))
-  for right in -radius..=radius {
-    for down in -radius..=radius {
-      distance = (255 * 255 * (right * right + down * down)).isqrt()
-      if distance >= 255 * (radius + 1) { continue }
-      from = corner + down * stride + right
-      deepen(edit depths[from..from + reaches.size], reaches, u16(distance))
+    var edges = u64(tops | bottoms | sides)
+    while edges != 0 {
+      k = masks.first_set_bit(edges)
+      edges = masks.clear_first_set_bit(edges)
+      rows_up = radius * Int((tops >> k) & 1)
+      rows_down = radius * Int((bottoms >> k) & 1)
+      brush.dab(
+        edit @ranks,
+        stride,
+        block + k,
+        u16(255 * radius) + beside[k + 1],
+        rows_up,
+        rows_down,
+      )
     }
   }
-
-  depths
 }
 
-inline fn deepen(edit depths: [u16], reaches: [u16], distance: u16) {
-  require depths.size == reaches.size
-
-  for at in 0..depths.size {
-    depths[at] = max(depths[at], reaches[at].saturating_sub(distance))
+// Raises the ranks around `center` to what's left of `reach` at each.
+inline fn Brush.dab(
+  self,
+  edit ranks: [u16],
+  stride: Size,
+  center: Int,
+  reach: u16,
+  rows_up: Int,
+  rows_down: Int,
+) {
+  left = center - @radius
+  for block in left.round_down(lanes)..=center + @radius by lanes {
+    for down in -rows_up..=rows_down {
+      edit row = ranks[block + down * stride..][..lanes]
+      distances = @distances[down.abs() * @stride + lanes + block - left..][..lanes]
+      for k in 0..lanes { row[k] = max(row[k], reach.saturating_sub(distances[k])) }
+    }
   }
 }
 

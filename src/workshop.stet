@@ -3,17 +3,18 @@ import ./canvas { pieces_of }
 import ./font { Font }
 import ./layout { Row }
 import ./runs { Piece }
-import ./stamp { Stamp }
+import ./stamp { Brush, Stamp }
 import ./style { Style }
 
 // What has been made so far, for one font and one style.
 pub type Workshop {
+  brush: Brush,
   pub readonly pieces: List<Piece> = [],
   by_pattern: Map<Row, (Size, Size)> = Map(),
   stamps: Map<Size, Stamp> = Map(),
 }
 
-pub fn Workshop.new() -> Workshop { Workshop {} }
+pub fn Workshop.new(style: Style) -> Workshop { Workshop { brush: Brush.new(style.outline) } }
 
 // Returns where a pattern's pieces start and end, and makes them if it's new.
 pub fn Workshop.prepare(edit self, pattern: Row, font: Font, style: Style) -> (Size, Size) {
@@ -22,7 +23,7 @@ pub fn Workshop.prepare(edit self, pattern: Row, font: Font, style: Style) -> (S
   for glyph in pattern.glyphs {
     placed = glyph.placed
     if not @stamps.has(placed.shape) {
-      @stamps[placed.shape] = Stamp.new(font.shape(placed), style.outline)
+      @stamps[placed.shape] = Stamp.new(font.shape(placed), @brush)
     }
   }
 
