@@ -34,7 +34,15 @@ Frame is Equal
 
 internal fn Frame.blank(width: u16, height: u16) -> Frame {
   size = Int(width) * Int(height)
-  Frame { width, height, color: List.filled(3 * size, u8(0)), key: List.filled(size, u8(0)) }
+  Frame { width, height, color: zeros(3 * size), key: zeros(size) }
+}
+
+// The allocator fills a list with zeros itself, unless it's over 32 MB. Then it gets fresh pages
+// from the system, which cost nothing until they're painted, and most of a picture never is.
+fn zeros(size: Size) -> List<u8> {
+  var bytes = List.filled(if size > 4 << 20 { max(size, 33 << 20) } else { size }, u8(0))
+  bytes.truncate(size)
+  bytes
 }
 
 // Lends the color picture and the key to be painted.

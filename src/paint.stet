@@ -1,7 +1,7 @@
 // Paints pages, and the highlight, from their sprites.
 import ./frame { Frame, Rect, include }
 import ./page { Page, Slice }
-import ./picture { Patch, block_size, clear_block, flip, flip_block }
+import ./picture { Patch, block_size, clear, flip }
 import ./sprites { Extent, Plane, Sprites }
 import ./sweep { Highlight }
 
@@ -65,7 +65,8 @@ pub fn turn_page(was: Page, page: Page, sprites: Sprites, edit frame: Frame) {
     if page.row_at(area.y) is none { replace_row(was.row(number), [], sprites, edit frame) }
   }
 
-  for number, area in page.areas {
+  // The highlight starts in the top row, so that goes last, and is still in the cache.
+  for number, area in reverse page.areas {
     replace_row(was.row_at(area.y) else [], page.row(number), sprites, edit frame)
   }
 }
@@ -78,13 +79,16 @@ pub fn draw_page(page: Page, sprites: Sprites, edit frame: Frame) {
 fn replace_row(was: [Slice], slices: [Slice], sprites: Sprites, edit frame: Frame) {
   width = frame.width
   frame.edit_pictures((edit color, edit key) => {
-    replace_in(edit color, width, :color, was, slices, sprites)
     replace_in(edit key, width, :key, was, slices, sprites)
+    replace_in(edit color, width, :color, was, slices, sprites)
   })
 }
 
-// A page is larger than the processor's nearest caches, so each block is drawn as soon as it has
-// been cleared, and is only fetched once.
+// A processor fetches ahead along about this many rows at once, but no more.
+const band_height = 32
+
+// A page is larger than the processor's nearest caches, so it's replaced a band at a time from left
+// to right, and each block is drawn soon after it's cleared. That way it's only fetched once.
 simd fn replace_in(
   edit picture: [u8],
   width: u16,
@@ -95,37 +99,45 @@ simd fn replace_in(
 ) {
   depth = plane.depth
   stride = depth * width
-  var cleared: Size = 0, drawn: Size = 0
-  start = depth * min(was.first()?.x else width, slices.first()?.x else width)
-  var block = Int(start.round_down(block_size))
-  while cleared < was.size or drawn < slices.size {
-    var top = u32.max_value(), bottom = u32(0)
-    each_in_block(was, edit cleared, block, depth, (_, patch) => {
-      (top, bottom) = (min(top, patch.top), max(bottom, patch.bottom))
-    })
+  var top = u16.max_value(), bottom = u16(0)
+  for slice in was {
+    (top, bottom) = (min(top, slice.y), max(bottom, slice.y + slice.height))
+  }
 
-    if top < bottom { clear_block(edit picture, stride, block, top, bottom) }
-    each_in_block(slices, edit drawn, block, depth, (slice, patch) => {
-      flip_block(edit picture, stride, block, patch, sprites.bytes, sprites.origin(slice, 0, plane))
-    })
+  for slice in slices {
+    (top, bottom) = (min(top, slice.y), max(bottom, slice.y + slice.height))
+  }
 
-    block += block_size
+  for band in Int(top)..bottom by band_height {
+    var cleared: Size = 0
+    for slice in slices {
+      patch = in_band(patch_of(slice, depth), band)
+      if patch.top >= patch.bottom { continue }
+      while cleared < was.size and depth * was[cleared].x < patch.right.round_up(block_size) {
+        clear(edit picture, stride, in_band(patch_of(was[cleared], depth), band))
+        cleared += 1
+      }
+
+      flip(
+        edit picture,
+        stride,
+        patch,
+        sprites.bytes,
+        sprites.origin(slice, u16(patch.top - slice.y), plane),
+      )
+    }
+
+    for slice in was[cleared..] {
+      clear(edit picture, stride, in_band(patch_of(slice, depth), band))
+    }
   }
 }
 
-// Visits the slices that reach into a block, and counts those at the front that end before it.
-inline fn each_in_block(
-  slices: [Slice],
-  edit passed: Size,
-  block: Int,
-  depth: u32,
-  visit: fn(Slice, Patch),
-) {
-  while passed < slices.size and patch_of(slices[passed], depth).right <= block { passed += 1 }
-  for slice in slices[passed..] {
-    patch = patch_of(slice, depth)
-    if patch.left >= block + block_size { break }
-    if patch.right > block { visit(slice, patch) }
+inline fn in_band(patch: Patch, top: Int) -> Patch {
+  Patch {
+    ..patch,
+    top: max(patch.top, u32(top)),
+    bottom: min(patch.bottom, u32(top + band_height)),
   }
 }
 

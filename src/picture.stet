@@ -21,7 +21,7 @@ pub inline fn flip(edit picture: [u8], stride: u32, patch: Patch, source: [u8], 
 }
 
 // Flips the part of a patch that's in the block that starts at this byte of each row.
-pub inline fn flip_block(
+inline fn flip_block(
   edit picture: [u8],
   stride: u32,
   block: Int,
@@ -52,13 +52,20 @@ pub inline fn flip_block(
   }
 }
 
+// Blanks a patch, and the rest of the blocks that it's in.
+pub inline fn clear(edit picture: [u8], stride: u32, patch: Patch) {
+  if patch.top >= patch.bottom { return }
+  for block in patch.left.round_down(block_size)..patch.right by block_size {
+    clear_block(edit picture, stride, block, patch.top, patch.bottom)
+  }
+}
+
 // Blanks these rows of the block that starts at this byte of each row.
-pub inline fn clear_block(edit picture: [u8], stride: u32, block: Int, top: u32, bottom: u32) {
+inline fn clear_block(edit picture: [u8], stride: u32, block: Int, top: u32, bottom: u32) {
   var at = Int(top) * stride + block
   end = Int(bottom) * stride + block
   if block + block_size <= stride {
     while at < end {
-      picture.prefetch(at + 2 * block_size)
       picture[at..at + block_size].copy_from([u8(0); block_size])
       at += stride
     }

@@ -24,10 +24,10 @@ test "a flip changes just its patch" (stride: Stride, left: u8, width: u8, top: 
   expect picture == expected
 }
 
-test "clearing a block stops at the end of each row" (stride: Stride, x: u8) {
+test "clearing takes whole blocks, but stops at the end of each row" (stride: Stride, x: u8) {
   block = Int(x % stride).round_down(block_size)
   var picture = noise(3 * stride)
-  clear_block(edit picture, stride, block, 1, 3)
+  clear(edit picture, stride, Patch { left: x % stride, right: x % stride + 1, top: 1, bottom: 3 })
   for at, byte in picture {
     expect (byte == 0) == (at >= stride and block <= at % stride < block + block_size)
   }
