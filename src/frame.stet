@@ -16,7 +16,7 @@ pub fn Rect.joined(self, other: Rect) -> Rect {
 }
 
 // Grows `bounds` to hold `area`.
-pub fn include(edit bounds: Rect?, area: Rect) { bounds = (bounds else area).joined(area) }
+pub inline fn include(edit bounds: Rect?, area: Rect) { bounds = (bounds else area).joined(area) }
 
 // Both pictures go row by row from the top left, with no padding.
 pub type Frame {

@@ -3,6 +3,7 @@ import ./cut { cut }
 import ./font { Font }
 import ./frame { Rect }
 import ./layout { PageLayout }
+import ./search { place_near }
 import ./style { Style }
 import ./sweep { Highlight, Sweep }
 import ./workshop { Workshop }
@@ -66,8 +67,8 @@ pub fn Page.new(layout: PageLayout, font: Font, style: Style, edit workshop: Wor
 }
 
 // Returns where the highlight is at this moment in the song.
-pub fn Page.highlight(self, at: Duration) -> Highlight {
-  syllable = @sweeps.partition_point(sweep => sweep.end <= at)
+pub inline fn Page.highlight(self, at: Duration, near: Highlight = Highlight {}) -> Highlight {
+  syllable = place_near(@sweeps, near.syllable, sweep => sweep.end <= at)
   Highlight { syllable, x: if @sweeps.get(syllable) is some(sweep) { sweep.edge(at) } else { 0 } }
 }
 

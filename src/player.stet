@@ -73,9 +73,9 @@ pub fn Player.take_changed(edit self) -> Rect? { @changed.take() }
 // Time passing and every kind of jump come through here, so a jump has no painting of its own to
 // get wrong.
 fn Player.move_to(edit self, playhead: Playhead) {
-  number = @song.page_at(playhead.position)
+  number = @song.page_at(playhead.position, near: @page)
   page = @song.page(number)
-  lit = page.highlight(playhead.position)
+  lit = page.highlight(playhead.position, near: @lit)
 
   if number != @page {
     was = @song.page(@page)

@@ -5,6 +5,7 @@ import ./layout { lay_out }
 import ./page { Page }
 import ./paint { draw_page, move_highlight }
 import ./runs { Piece }
+import ./search { place_near }
 import ./sheet { BadSong, Line }
 import ./sprites { Room, Sprites }
 import ./style { Style }
@@ -13,8 +14,10 @@ import ./workshop { Workshop }
 
 pub type Song {
   style: Style,
-  pages: List<Page>,
-  pieces: List<Piece>,
+
+  // A player has its own copy of its song, which shares these.
+  pages: Frozen<List<Page>>,
+  pieces: Frozen<List<Piece>>,
   pub readonly line_starts: List<Duration>,
 
   // When the last syllable ends.
@@ -27,7 +30,7 @@ pub fn Song.new(lines: [Line], font: Font, style: Style = Style {}) -> Song fail
   line_starts = lines.map(line => line[0].start)
   last_line = lines[lines.size - 1]
   length = last_line[last_line.size - 1].end
-  Song { style, pages, pieces: workshop.pieces, line_starts, length }
+  Song { style, pages: Frozen.of(pages), pieces: Frozen.of(workshop.pieces), line_starts, length }
 }
 
 // Renders one moment of the song from nothing.
@@ -75,6 +78,6 @@ fn Song.room_for(self, page: Page) -> Room {
 internal fn Song.page(self, number: Size) -> read Page { @pages[number] }
 
 // The first page is also up before the song starts, and the last stays up after it ends.
-internal fn Song.page_at(self, at: Duration) -> Size {
-  @pages[1..].partition_point(page => page.shows_from <= at)
+internal fn Song.page_at(self, at: Duration, near: Size = 0) -> Size {
+  place_near(@pages[1..], near, page => page.shows_from <= at)
 }
