@@ -2,41 +2,34 @@
 //
 // A column that only one letter reaches looks the same wherever that letter is. The columns that
 // several reach make a seam, which looks the same wherever the same glyphs meet.
+import ./frame { Rect }
 import ./layout { Row, Tagged }
 import ./style { Style }
+import ./workshop { Patterns }
 
-// Columns `from..to` of the screen look like `pattern` with its left edge at `left`. A pattern is a
+// Columns `from..to` of the screen look like a pattern with its left edge at `left`. A pattern is a
 // row whose area starts at (0, 0), and whose syllables are counted from `first_syllable`.
-pub data Strip { pattern: Row, left: Int, first_syllable: Size, from: Int, to: Int }
+pub data Strip { pattern: Size, left: Int, first_syllable: Size, from: Int, to: Int }
 
 // A letter and its marks are `first..end` of a row's glyphs, and draw in columns `left..right`.
 data Letter { first: Size, end: Size, left: Int, right: Int }
 
-// Visits a row's strips from left to right. No two share a column.
-pub fn cut(row: Row, style: Style, visit: fn(Strip)) {
+// Returns a row's strips from left to right, and adds their patterns. No two share a column.
+pub fn cut(row: Row, style: Style, edit patterns: Patterns) -> List<Strip> {
   letters = letters_of(row.glyphs, style)
-  var strip = Strip {
-    pattern: Row { ..row, glyphs: [] },
-    left: 0,
-    first_syllable: 0,
-    from: 0,
-    to: 0,
-  }
-
-  var meeting = List<Letter>()
+  var strips = List<Strip>(), meeting = List<Letter>(), pattern = Row { area: row.area, glyphs: [] }
 
   // Of the letters before `next`, only `open` reaches past column `done`.
-  var open = letters.first() else return
+  var open = letters.first() else return strips
   var done = open.left, next = 1
   loop {
     alone_until = min(open.right, letters.get(next)?.left else open.right)
     if done < alone_until {
-      strip.show([open], open.left, open.right, row, style)
-      (strip.from, strip.to) = (done, alone_until)
-      visit(strip)
+      whole = strip_of([open], open.left, open.right, row, style, edit pattern, edit patterns)
+      strips.push(Strip { ..whole, from: done, to: alone_until })
     }
 
-    if next == letters.size { return }
+    if next == letters.size { return strips }
     start = letters[next].left
     done = start
     if start >= open.right {
@@ -56,8 +49,7 @@ pub fn cut(row: Row, style: Style, visit: fn(Strip)) {
 
     // A pixel that two syllables claim equally goes to the first, so they're put back in order.
     meeting.sort_by(letter => letter.first)
-    strip.show(meeting, start, done, row, style)
-    visit(strip)
+    strips.push(strip_of(meeting, start, done, row, style, edit pattern, edit patterns))
   }
 }
 
@@ -85,20 +77,28 @@ fn is_centered_on(base: Tagged, mark: Tagged) -> Bool {
   mark.syllable == base.syllable and (below.x + below.right() - above.x - above.right()).abs() <= 1
 }
 
-// Makes this the strip in columns `left..right`, from those of the letters' glyphs that reach it.
-fn Strip.show(edit self, letters: [Letter], left: Int, right: Int, row: Row, style: Style) {
-  (@left, @from, @to) = (left, left, right)
-  @first_syllable = row.glyphs[letters[0].first].syllable
-  @pattern.area.x = 0
-  @pattern.area.y = 0
-  @pattern.area.width = right - left
-  @pattern.glyphs.clear()
+// Returns the strip in columns `left..right`, from those of the letters' glyphs that reach it. Most
+// patterns aren't new, so `pattern` is scratch space.
+fn strip_of(
+  letters: [Letter],
+  left: Int,
+  right: Int,
+  row: Row,
+  style: Style,
+  edit pattern: Row,
+  edit patterns: Patterns,
+) -> Strip {
+  first_syllable = row.glyphs[letters[0].first].syllable
+  pattern.area = Rect { x: 0, y: 0, width: right - left, height: row.area.height }
+  pattern.glyphs.clear()
   for letter in letters {
     for glyph in row.glyphs[letter.first..letter.end] {
       reach = style.reach(glyph.placed.box)
       if reach.right() <= left or right <= reach.x { continue }
       placed = glyph.placed.moved(-left, -row.area.y)
-      @pattern.glyphs.push(Tagged { placed, syllable: glyph.syllable - @first_syllable })
+      pattern.glyphs.push(Tagged { placed, syllable: glyph.syllable - first_syllable })
     }
   }
+
+  Strip { pattern: patterns.number_of(pattern), left, first_syllable, from: left, to: right }
 }

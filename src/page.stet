@@ -1,12 +1,10 @@
 // One screenful of lyrics, ready to paint.
-import ./cut { cut }
-import ./font { Font }
+import ./cut { Strip }
 import ./frame { Rect }
 import ./layout { PageLayout }
 import ./search { place_near }
-import ./style { Style }
 import ./sweep { Highlight, Sweep }
-import ./workshop { Workshop }
+import ./workshop { Pieces }
 
 // Some columns of one of the song's pieces, tagged with the syllable that they light with. They
 // start `skipped` columns into the piece, and go on the screen at (x, y).
@@ -30,14 +28,14 @@ pub type Page {
   spans: List<Span>,
 }
 
-pub fn Page.new(layout: PageLayout, font: Font, style: Style, edit workshop: Workshop) -> Page {
+// `strips` has those of each of the layout's rows.
+pub fn Page.new(layout: PageLayout, strips: [List<Strip>], pieces: Pieces) -> Page {
   var slices = List<Slice>(), rows = List<Span>()
-  for row in layout.rows {
+  for row_number, row in layout.rows {
     row_start = u32(slices.size)
-    cut(row, style, strip => {
-      (first, end) = workshop.prepare(strip.pattern, font, style)
-      for number in first..end {
-        piece = workshop.pieces[number]
+    for strip in strips[row_number] {
+      for number in pieces.starts[strip.pattern]..pieces.starts[strip.pattern + 1] {
+        piece = pieces.all[number]
         left = strip.left + piece.box.x
         x = max(left, strip.from)
         slices.push(Slice {
@@ -50,7 +48,7 @@ pub fn Page.new(layout: PageLayout, font: Font, style: Style, edit workshop: Wor
           height: u16(piece.box.height),
         })
       }
-    })
+    }
 
     rows.push(Span { first: row_start, end: u32(slices.size) })
   }
@@ -62,6 +60,7 @@ pub fn Page.new(layout: PageLayout, font: Font, style: Style, edit workshop: Wor
     span.end = u32(number + 1)
   }
 
+  slices.shrink_to_fit()
   areas = layout.rows.map(row => row.area)
   Page { shows_from: layout.shows_from, sweeps: layout.sweeps, areas, slices, rows, spans }
 }

@@ -1,14 +1,14 @@
 import ./layout { Row, lay_out }
 import ./samples { bare_style, song_of, tiny_font }
-import ./workshop { Workshop }
+import ./workshop { Patterns }
 
 fn pieces_for(line: Str, style: Style) -> List<Piece> {
   font = tiny_font()
   row = lay_out(song_of([line]), font, style)[0].rows[0]
   pattern = Row { ..row, area: Rect { x: 0, y: 0, width: style.width, height: style.height } }
-  var workshop = Workshop.new(style)
-  _ = workshop.prepare(pattern, font, style)
-  workshop.pieces
+  var patterns = Patterns()
+  _ = patterns.number_of(pattern)
+  patterns.prepare(font, style).all
 }
 
 // Returns each pixel's paint, and how much of a partial shadow is behind it.

@@ -1,4 +1,5 @@
 // A whole song, prepared ahead of time so that a jump to any part of it has only painting to do.
+import ./cut { cut }
 import ./font { Font }
 import ./frame { Frame }
 import ./layout { lay_out }
@@ -10,7 +11,7 @@ import ./sheet { BadSong, Line }
 import ./sprites { Room, Sprites }
 import ./style { Style }
 import ./sweep { Highlight }
-import ./workshop { Workshop }
+import ./workshop { Patterns }
 
 pub type Song {
   style: Style,
@@ -25,12 +26,16 @@ pub type Song {
 } where not pages.is_empty() and not line_starts.is_empty()
 
 pub fn Song.new(lines: [Line], font: Font, style: Style = Style {}) -> Song fails BadSong {
-  var workshop = Workshop.new(style)
-  pages = lay_out(lines, font, style).map(layout => Page.new(layout, font, style, edit workshop))
+  layouts = lay_out(lines, font, style)
+  var patterns = Patterns()
+  strips = layouts.map(layout => layout.rows.map(row => cut(row, style, edit patterns)))
+  pieces = patterns.prepare(font, style)
+  pages = List.filled_by(layouts.size, n => Page(layouts[n], strips[n], pieces))
+
   line_starts = lines.map(line => line[0].start)
   last_line = lines[lines.size - 1]
   length = last_line[last_line.size - 1].end
-  Song { style, pages: Frozen.of(pages), pieces: Frozen.of(workshop.pieces), line_starts, length }
+  Song { style, pages: Frozen.of(pages), pieces: Frozen.of(pieces.all), line_starts, length }
 }
 
 // Renders one moment of the song from nothing.

@@ -22,14 +22,14 @@ pub data Stamp { width: Size, height: Size, stride: Size, fills: List<u8>, ranks
 
 pub fn Stamp.index(self, x: Int, y: Int) -> Int { lanes + y * @stride + x }
 
-// How far each pixel around a center is from it, in 255ths of a pixel. There's a row for each
-// distance up or down, and it has a vector of the greatest distance on either side.
-pub type Brush { radius: u8, stride: Size, distances: List<u16> }
+// How far each pixel around a center is from it, in 255ths of a pixel. Each row goes on for a
+// vector past the outline's reach, on both sides.
+pub type Brush { radius: u8, stride: u32, distances: List<u16> }
 
 pub fn Brush.new(radius: u8) -> Brush {
-  stride = 2 * (lanes + Int(radius)) + 1
-  distances = List.filled_by((Int(radius) + 1) * stride, at => {
-    (across, down) = (at % stride - lanes - radius, at / stride)
+  stride = 2 * (lanes + u32(radius)) + 1
+  distances = List.filled_by((2 * Int(radius) + 1) * stride, at => {
+    (across, down) = (Int(at % stride) - lanes - radius, Int(at / stride) - radius)
     u16.of((255 * 255 * (across * across + down * down)).isqrt()) else u16.max_value()
   })
 
@@ -108,12 +108,16 @@ inline fn Brush.dab(
   rows_up: Int,
   rows_down: Int,
 ) {
-  left = center - @radius
+  (left, first_row, row_count) = (center - @radius, -rows_up, rows_up + 1 + rows_down)
   for block in left.round_down(lanes)..=center + @radius by lanes {
-    for down in -rows_up..=rows_down {
-      edit row = ranks[block + down * stride..][..lanes]
-      distances = @distances[down.abs() * @stride + lanes + block - left..][..lanes]
+    var at = block + first_row * stride
+    var from = (@radius + first_row) * @stride + lanes + block - left
+    for _ in 0..row_count {
+      edit row = ranks[at..at + lanes]
+      distances = @distances[from..from + lanes]
       for k in 0..lanes { row[k] = max(row[k], reach.saturating_sub(distances[k])) }
+      at += stride
+      from += @stride
     }
   }
 }
