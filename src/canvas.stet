@@ -2,7 +2,7 @@
 import ./color { Color }
 import ./frame { Rect }
 import ./layout { Row, Tagged }
-import ./runs { Piece, encode, lookahead, paint_of }
+import ./runs { Drawing, encode, lookahead, paint_of }
 import ./stamp { Stamp, lanes, outline_coverage }
 import ./style { Style }
 
@@ -10,8 +10,8 @@ import ./style { Style }
 // and the first syllable to have that rank. There are no owners if there's only one syllable.
 type Canvas { area: Rect, fills: List<u8>, ranks: List<u16>, owners: List<u32> }
 
-// Returns a pattern's pieces, from left to right. `stamps` has one for each of its shapes.
-pub fn pieces_of(pattern: Row, stamps: Map<Size, Stamp>, style: Style) -> List<Piece> {
+// Returns a pattern's drawings, from left to right. `stamps` has one for each of its shapes.
+pub fn drawings_of(pattern: Row, stamps: Map<Size, Stamp>, style: Style) -> List<Drawing> {
   glyphs = pattern.glyphs
   is_shared = glyphs[0].syllable != glyphs[glyphs.size - 1].syllable
   var canvas = Canvas.new(reach_of(glyphs, pattern, style), is_shared, style)
@@ -21,12 +21,12 @@ pub fn pieces_of(pattern: Row, stamps: Map<Size, Stamp>, style: Style) -> List<P
     canvas.press(stamp, box.x - style.outline, box.y - style.outline, u32(glyph.syllable))
   }
 
-  var pieces = glyphs.chunks_by(glyph => glyph.syllable).filter_map(own => {
-    canvas.piece(own[0].syllable, reach_of(own, pattern, style), style)
+  var drawings = glyphs.chunks_by(glyph => glyph.syllable).filter_map(own => {
+    canvas.drawing(own[0].syllable, reach_of(own, pattern, style), style)
   })
 
-  pieces.sort_by(piece => piece.box.x)
-  pieces
+  drawings.sort_by(drawing => drawing.box.x)
+  drawings
 }
 
 // Returns a rectangle around what these glyphs draw in the pattern's columns.
@@ -79,7 +79,7 @@ simd fn Canvas.press(edit self, stamp: Stamp, left: Int, top: Int, syllable: u32
 }
 
 // Returns what a syllable draws in a box, without any blank rows above or below.
-fn Canvas.piece(self, syllable: Size, box: Rect, style: Style) -> Piece? {
+fn Canvas.drawing(self, syllable: Size, box: Rect, style: Style) -> Drawing? {
   size = box.width * box.height
   var paints = List.filled(size + lookahead, u16(0)), shadows = List.filled(size + lookahead, u8(0))
   @read(u32(syllable), box, style, edit paints, edit shadows)
@@ -87,7 +87,7 @@ fn Canvas.piece(self, syllable: Size, box: Rect, style: Style) -> Piece? {
   top = (try paints[..size].find_where(paint => paint != 0)) / box.width
   height = (try paints[..size].find_last_where(paint => paint != 0)) / box.width + 1 - top
   runs = encode(paints[top * box.width..], shadows[top * box.width..], height * box.width)
-  Piece { syllable, box: Rect { ..box, y: box.y + top, height }, runs }
+  Drawing { syllable, box: Rect { ..box, y: box.y + top, height }, runs }
 }
 
 // Gives each pixel of the box its paint, which is 0 if it's another syllable's, and its shadow. A

@@ -40,7 +40,7 @@ internal fn Frame.blank(width: u16, height: u16) -> Frame {
 // The allocator fills a list with zeros itself, unless it's over 32 MB. Then it gets fresh pages
 // from the system, which cost nothing until they're painted, and most of a picture never is.
 fn zeros(size: Size) -> List<u8> {
-  var bytes = List.filled(if size > 4 << 20 { max(size, 33 << 20) } else { size }, u8(0))
+  var bytes = List.filled(if size > 7 << 20 { max(size, 33 << 20) } else { size }, u8(0))
   bytes.truncate(size)
   bytes
 }

@@ -2,9 +2,9 @@
 import ./cut { Strip }
 import ./frame { Rect }
 import ./layout { PageLayout }
+import ./runs { Piece }
 import ./search { place_near }
 import ./sweep { Highlight, Sweep }
-import ./workshop { Pieces }
 
 // Some columns of one of the song's pieces, tagged with the syllable that they light with. They
 // start `skipped` columns into the piece, and go on the screen at (x, y).
@@ -28,24 +28,29 @@ pub type Page {
   spans: List<Span>,
 }
 
-// `strips` has those of each of the layout's rows.
-pub fn Page.new(layout: PageLayout, strips: [List<Strip>], pieces: Pieces) -> Page {
+// `strips` has those of each of the layout's rows, and `starts` each pattern's first piece.
+pub fn Page.new(
+  layout: PageLayout,
+  strips: [List<Strip>],
+  pieces: [Piece],
+  starts: [Size],
+) -> Page {
   var slices = List<Slice>(), rows = List<Span>()
   for row_number, row in layout.rows {
     row_start = u32(slices.size)
     for strip in strips[row_number] {
-      for number in pieces.starts[strip.pattern]..pieces.starts[strip.pattern + 1] {
-        piece = pieces.all[number]
-        left = strip.left + piece.box.x
+      for number in starts[strip.pattern]..starts[strip.pattern + 1] {
+        piece = pieces[number]
+        left = strip.left + piece.x
         x = max(left, strip.from)
         slices.push(Slice {
           piece: u32(number),
           syllable: u32(strip.first_syllable + piece.syllable),
           skipped: u16(x - left),
           x: u16(x),
-          y: u16(row.area.y + piece.box.y),
-          width: u16(min(left + piece.box.width, strip.to) - x),
-          height: u16(piece.box.height),
+          y: u16(row.area.y + piece.y),
+          width: u16(min(left + piece.width, strip.to) - x),
+          height: piece.height,
         })
       }
     }

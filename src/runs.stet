@@ -6,7 +6,40 @@ import ./style { Style }
 
 // What one syllable draws of a pattern. Its runs cover its box row by row, and may go on from the
 // end of one row to the start of the next. They share no pixel with another syllable's.
-pub data Piece { syllable: Size, box: Rect, runs: List<u16> }
+pub data Drawing { syllable: Size, box: Rect, runs: List<u16> }
+
+// A drawing as it's kept. Its runs end where the next one's start.
+pub data Piece { first_run: Size, syllable: u32, x: u16, y: u16, width: u16, height: u16 }
+
+// A song's pieces. One list holds all of their runs, since hundreds would leave gaps in the heap.
+pub type Pieces { pub readonly all: List<Piece>, runs: List<u16> }
+
+pub fn Pieces.new(groups: [List<Drawing>]) -> Pieces {
+  var pieces = Pieces { all: [], runs: [] }
+  pieces.all.reserve_exact(groups.sum(drawings => Int(drawings.size)))
+  pieces.runs.reserve_exact(groups.sum(drawings => drawings.sum(drawing => Int(drawing.runs.size))))
+  for drawings in groups {
+    for drawing in drawings {
+      box = drawing.box
+      pieces.all.push(Piece {
+        first_run: pieces.runs.size,
+        syllable: u32(drawing.syllable),
+        x: u16(box.x),
+        y: u16(box.y),
+        width: u16(box.width),
+        height: u16(box.height),
+      })
+
+      pieces.runs.extend(drawing.runs)
+    }
+  }
+
+  pieces
+}
+
+pub fn Pieces.runs_of(self, number: Size) -> [u16] {
+  @runs[@all[number].first_run..(@all.get(number + 1)?.first_run else @runs.size)]
+}
 
 // A run is 16 bits. From the top, they are:
 //
@@ -61,7 +94,7 @@ pub simd fn encode(paints: [u16], shadows: [u8], count: Size) -> List<u16> {
   require count + lookahead <= paints.size, count + lookahead <= shadows.size
 
   var runs = List<u16>(), start = 0
-  runs.reserve(count / 2)
+  runs.reserve(count / 3)
   for block in 0..count by 64 {
     these = paints[block..block + lookahead]
     var ends =
@@ -86,7 +119,7 @@ pub simd fn encode(paints: [u16], shadows: [u8], count: Size) -> List<u16> {
     }
   }
 
-  copy runs[..]
+  runs
 }
 
 // A pixel's red, green, blue and key before it's sung, and the bits of those that singing flips.

@@ -2,13 +2,18 @@ import ./layout { Row, lay_out }
 import ./samples { bare_style, song_of, tiny_font }
 import ./workshop { Patterns }
 
-fn pieces_for(line: Str, style: Style) -> List<Piece> {
+fn pieces_for(line: Str, style: Style) -> List<Drawing> {
   font = tiny_font()
   row = lay_out(song_of([line]), font, style)[0].rows[0]
   pattern = Row { ..row, area: Rect { x: 0, y: 0, width: style.width, height: style.height } }
   var patterns = Patterns()
   _ = patterns.number_of(pattern)
-  patterns.prepare(font, style).all
+  (pieces, _) = patterns.prepare(font, style)
+  List.filled_by(pieces.all.size, number => {
+    piece = pieces.all[number]
+    box = Rect { x: piece.x, y: piece.y, width: piece.width, height: piece.height }
+    Drawing { syllable: piece.syllable, box, runs: pieces.runs_of(number) }
+  })
 }
 
 // Returns each pixel's paint, and how much of a partial shadow is behind it.

@@ -5,7 +5,7 @@ import ./frame { Frame }
 import ./layout { lay_out }
 import ./page { Page }
 import ./paint { draw_page, move_highlight }
-import ./runs { Piece }
+import ./runs { Pieces }
 import ./search { place_near }
 import ./sheet { BadSong, Line }
 import ./sprites { Room, Sprites }
@@ -18,7 +18,7 @@ pub type Song {
 
   // A player has its own copy of its song, which shares these.
   pages: Frozen<List<Page>>,
-  pieces: Frozen<List<Piece>>,
+  pieces: Frozen<Pieces>,
   pub readonly line_starts: List<Duration>,
 
   // When the last syllable ends.
@@ -29,18 +29,18 @@ pub fn Song.new(lines: [Line], font: Font, style: Style = Style {}) -> Song fail
   layouts = lay_out(lines, font, style)
   var patterns = Patterns()
   strips = layouts.map(layout => layout.rows.map(row => cut(row, style, edit patterns)))
-  pieces = patterns.prepare(font, style)
-  pages = List.filled_by(layouts.size, n => Page(layouts[n], strips[n], pieces))
+  (pieces, starts) = patterns.prepare(font, style)
+  pages = List.filled_by(layouts.size, n => Page(layouts[n], strips[n], pieces.all, starts))
 
   line_starts = lines.map(line => line[0].start)
   last_line = lines[lines.size - 1]
   length = last_line[last_line.size - 1].end
-  Song { style, pages: Frozen.of(pages), pieces: Frozen.of(pieces.all), line_starts, length }
+  Song { style, pages: Frozen.of(pages), pieces: Frozen.of(pieces), line_starts, length }
 }
 
 // Renders one moment of the song from nothing.
 pub fn Song.render(self, at: Duration) -> Frame {
-  var sprites = Sprites.new(@pieces.size, @room_for(@pages[@page_at(at)]), @style)
+  var sprites = Sprites.new(@pieces.all.size, @room_for(@pages[@page_at(at)]), @style)
   @render_with(at, edit sprites)
 }
 
@@ -61,20 +61,22 @@ internal fn Song.load(self, page: Page, edit sprites: Sprites) {
 // repeats itself only gets a few pages' worth.
 internal fn Song.new_sprites(self) -> Sprites {
   var all = Room {}, most = Room {}
-  for piece in @pieces { all.add(piece, @style) }
+  for piece in @pieces.all { all.add(piece, @style) }
   for page in @pages {
     room = @room_for(page)
     most = Room { bytes: max(most.bytes, room.bytes), columns: max(most.columns, room.columns) }
   }
 
   room = Room { bytes: min(all.bytes, 3 * most.bytes), columns: min(all.columns, 3 * most.columns) }
-  Sprites.new(@pieces.size, room, @style)
+  Sprites.new(@pieces.all.size, room, @style)
 }
 
 fn Song.room_for(self, page: Page) -> Room {
-  var room = Room {}, is_counted = List.filled(@pieces.size, false)
+  var room = Room {}, is_counted = List.filled(@pieces.all.size, false)
   for slice in page.slices {
-    if not replace(edit is_counted[slice.piece], true) { room.add(@pieces[slice.piece], @style) }
+    if not replace(edit is_counted[slice.piece], true) {
+      room.add(@pieces.all[slice.piece], @style)
+    }
   }
 
   room

@@ -2,7 +2,7 @@
 // pictures' own layout. Painting them is then a matter of whole vectors.
 import ./page { Slice }
 import ./picture { Origin, block_size }
-import ./runs { Palette, Piece, longest_run }
+import ./runs { Palette, Piece, Pieces, longest_run }
 import ./style { Style }
 
 // A sprite has a plane for each of these, row by row. A flip is the exclusive or of a sung byte and
@@ -40,8 +40,8 @@ fn has_key_flips(style: Style) -> Bool { not style.sung.has_key_of(style.unsung)
 fn plane_size(width: Int, height: Int) -> Int { width * height + 2 * longest_run }
 
 pub fn Room.add(edit self, piece: Piece, style: Style) {
-  @bytes += plane_size(piece.box.width, piece.box.height) * (7 + Int(has_key_flips(style)))
-  @columns += piece.box.width
+  @bytes += plane_size(piece.width, piece.height) * (7 + Int(has_key_flips(style)))
+  @columns += piece.width
 }
 
 pub fn Sprites.new(piece_count: Size, room: Room, style: Style) -> Sprites {
@@ -57,19 +57,20 @@ pub fn Sprites.new(piece_count: Size, room: Room, style: Style) -> Sprites {
 
 // Makes sure that each of a page's slices has its sprite. If they don't fit beside the ones from
 // earlier pages, those are dropped.
-pub fn Sprites.load(edit self, slices: [Slice], pieces: [Piece]) {
-  if slices.all(slice => @try_load(slice.piece, pieces[slice.piece])) { return }
+pub fn Sprites.load(edit self, slices: [Slice], pieces: Pieces) {
+  if slices.all(slice => @try_load(slice.piece, pieces)) { return }
 
   @by_piece.fill(none)
   @used = Room {}
   for slice in slices {
-    if not @try_load(slice.piece, pieces[slice.piece]) { panic("there's room for any one page") }
+    if not @try_load(slice.piece, pieces) { panic("there's room for any one page") }
   }
 }
 
-fn Sprites.try_load(edit self, number: u32, piece: Piece) -> Bool {
+fn Sprites.try_load(edit self, number: u32, pieces: Pieces) -> Bool {
   if @by_piece[number] is not none { return true }
 
+  piece = pieces.all[number]
   var used = @used
   used.add(piece, @palette.style)
   if used.bytes > @bytes.size - 2 * block_size or used.columns > @extents.size { return false }
@@ -77,6 +78,7 @@ fn Sprites.try_load(edit self, number: u32, piece: Piece) -> Bool {
   at = block_size + @used.bytes
   unpack(
     piece,
+    pieces.runs_of(number),
     @palette,
     edit @bytes[at..block_size + used.bytes],
     edit @extents[@used.columns..used.columns],
@@ -84,8 +86,8 @@ fn Sprites.try_load(edit self, number: u32, piece: Piece) -> Bool {
   @by_piece[number] = Sprite {
     at,
     first_column: @used.columns,
-    width: u16(piece.box.width),
-    height: u16(piece.box.height),
+    width: piece.width,
+    height: piece.height,
   }
 
   @used = used
@@ -93,10 +95,16 @@ fn Sprites.try_load(edit self, number: u32, piece: Piece) -> Bool {
 }
 
 // Every run is written as long as a run can be, and the next one writes over what was too much.
-simd fn unpack(piece: Piece, palette: Palette, edit planes: [u8], edit extents: [Extent]) {
-  size = plane_size(piece.box.width, piece.box.height)
+simd fn unpack(
+  piece: Piece,
+  runs: [u16],
+  palette: Palette,
+  edit planes: [u8],
+  edit extents: [Extent],
+) {
+  size = plane_size(piece.width, piece.height)
   has_key_flips = planes.size > 7 * size
-  palette.each_run(piece.runs, (at, shade) => {
+  palette.each_run(runs, (at, shade) => {
     repeat_color(edit planes, 3 * at, shade.unsung)
     planes[3 * size + at..][..longest_run].copy_from([shade.unsung[3]; longest_run])
     repeat_color(edit planes, 4 * size + 3 * at, shade.flips)
@@ -106,10 +114,8 @@ simd fn unpack(piece: Piece, palette: Palette, edit planes: [u8], edit extents: 
   })
 
   extents.fill(Extent {})
-  widen(edit extents, planes[4 * size..], 3, u16(piece.box.height))
-  if has_key_flips {
-    widen(edit extents, planes[7 * size..], 1, u16(piece.box.height))
-  }
+  widen(edit extents, planes[4 * size..], 3, piece.height)
+  if has_key_flips { widen(edit extents, planes[7 * size..], 1, piece.height) }
 }
 
 inline fn repeat_color(edit planes: [u8], at: Int, pixel: [u8; 4]) {

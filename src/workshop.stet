@@ -1,9 +1,9 @@
 // Makes a song's pieces, once for each different pattern.
 import parallel
-import ./canvas { pieces_of }
+import ./canvas { drawings_of }
 import ./font { Font, Placed }
 import ./layout { Row }
-import ./runs { Piece }
+import ./runs { Pieces }
 import ./stamp { Brush, Stamp }
 import ./style { Style }
 
@@ -21,10 +21,8 @@ pub fn Patterns.number_of(edit self, pattern: Row) -> Size {
   number
 }
 
-// Pattern n has the pieces `starts[n]..starts[n + 1]`.
-pub data Pieces { all: List<Piece>, starts: List<Size> }
-
-pub fn Patterns.prepare(self, font: Font, style: Style) -> Pieces {
+// Returns all of the pieces, and where each pattern's start. The last start is where they end.
+pub fn Patterns.prepare(self, font: Font, style: Style) -> (Pieces, List<Size>) {
   var patterns = List<read Row>(), shapes = Map<Size, Placed>()
   for pattern, _ in @numbers {
     patterns.push(pattern)
@@ -36,11 +34,8 @@ pub fn Patterns.prepare(self, font: Font, style: Style) -> Pieces {
     parallel.map(shapes.values(), placed => (placed.shape, Stamp(font.shape(placed), brush)))
   )
 
-  var pieces = Pieces { all: [], starts: [0] }
-  for made in take parallel.map(patterns, pattern => pieces_of(pattern, stamps, style)) {
-    pieces.all.append(made)
-    pieces.starts.push(pieces.all.size)
-  }
-
-  pieces
+  drawings = parallel.map(patterns, pattern => drawings_of(pattern, stamps, style))
+  var starts: List<Size> = [0]
+  for made in drawings { starts.push(starts[starts.size - 1] + made.size) }
+  (Pieces(drawings), starts)
 }
