@@ -1,4 +1,5 @@
 // Runs of fill, outline and shadow, which is how a song keeps its lettering.
+import hint
 import masks
 import ./color { Coverage, Pixel }
 import ./frame { Rect }
@@ -122,15 +123,16 @@ pub simd fn encode(paints: [u16], shadows: [u8], count: Size) -> List<u16> {
   runs
 }
 
-// A pixel's red, green, blue and key before it's sung, and the bits of those that singing flips.
-pub data Shade { unsung: [u8; 4], flips: [u8; 4] }
+// A pixel before it's sung, and the bits of that which singing flips. From the lowest byte, each
+// has red, green, blue and the key.
+pub data Shade { unsung: u32, flips: u32 }
 
 // The shade of each paint that doesn't depend on a partial shadow.
 pub type Palette { pub readonly style: Style, shades: List<Shade> }
   where shades.size == over_partial_shadow
 
 pub fn Palette.new(style: Style) -> Palette {
-  var shades = List.filled(over_partial_shadow, Shade { unsung: [0; 4], flips: [0; 4] })
+  var shades = List.filled(over_partial_shadow, Shade { unsung: 0, flips: 0 })
   for layer in [
     0,
     outline_layer,
@@ -147,32 +149,20 @@ pub fn Palette.new(style: Style) -> Palette {
 }
 
 fn shade_of(coverage: Coverage, style: Style) -> Shade {
-  (unsung, sung) = (style.unsung.blend(coverage), style.sung.blend(coverage))
-  Shade {
-    unsung: [unsung.red, unsung.green, unsung.blue, unsung.key],
-    flips: [
-      unsung.red ^ sung.red,
-      unsung.green ^ sung.green,
-      unsung.blue ^ sung.blue,
-      unsung.key ^ sung.key,
-    ],
-  }
+  unsung = packed(style.unsung.blend(coverage))
+  Shade { unsung, flips: unsung ^ packed(style.sung.blend(coverage)) }
 }
 
-// Visits each run in order, with how many pixels come before it.
-pub inline fn Palette.each_run(self, runs: [u16], visit: fn(Size, Shade)) {
-  var next: Size = 0, at: Size = 0
-  while next < runs.size {
-    run = runs[next]
-    paint = run >> 4
-    if paint < over_partial_shadow {
-      visit(at, @shades[paint])
-    } else {
-      next += 1
-      visit(at, shade_of(coverage_of(paint, u8(runs[next]), @style), @style))
-    }
+fn packed(pixel: Pixel) -> u32 { [pixel.red, pixel.green, pixel.blue, pixel.key].load_le32(0) }
 
-    next += 1
-    at += (run & 15) + 1
-  }
+// Returns the shade of the run at `next`, and its length, and moves on to the one after.
+pub inline fn Palette.read_run(self, runs: [u16], edit next: Size) -> (Shade, Size) {
+  run = runs[next]
+  next += 1
+  (paint, length) = (run >> 4, (run & 15) + 1)
+  if paint < over_partial_shadow { return (@shades[paint], length) }
+
+  hint.cold_path()
+  next += 1
+  (shade_of(coverage_of(paint, u8(runs[next - 1]), @style), @style), length)
 }

@@ -94,7 +94,6 @@ fn Sprites.try_load(edit self, number: u32, pieces: Pieces) -> Bool {
   true
 }
 
-// Every run is written as long as a run can be, and the next one writes over what was too much.
 simd fn unpack(
   piece: Piece,
   runs: [u16],
@@ -103,45 +102,77 @@ simd fn unpack(
   edit extents: [Extent],
 ) {
   size = plane_size(piece.width, piece.height)
-  has_key_flips = planes.size > 7 * size
-  palette.each_run(runs, (at, shade) => {
-    repeat_color(edit planes, 3 * at, shade.unsung)
-    planes[3 * size + at..][..longest_run].copy_from([shade.unsung[3]; longest_run])
-    repeat_color(edit planes, 4 * size + 3 * at, shade.flips)
-    if has_key_flips {
-      planes[7 * size + at..][..longest_run].copy_from([shade.flips[3]; longest_run])
-    }
-  })
-
   extents.fill(Extent {})
+  spread(
+    runs,
+    palette,
+    edit planes[..3 * size],
+    edit planes[3 * size..4 * size],
+    edit planes[4 * size..7 * size],
+    edit planes[7 * size..],
+  )
   widen(edit extents, planes[4 * size..], 3, piece.height)
-  if has_key_flips { widen(edit extents, planes[7 * size..], 1, piece.height) }
+  if planes.size > 7 * size { widen(edit extents, planes[7 * size..], 1, piece.height) }
 }
 
-inline fn repeat_color(edit planes: [u8], at: Int, pixel: [u8; 4]) {
+// Every run is written as long as a run can be, and the next one writes over what was too much.
+simd fn spread(
+  runs: [u16],
+  palette: Palette,
+  edit color: [u8],
+  edit key: [u8],
+  edit color_flips: [u8],
+  edit key_flips: [u8],
+) {
+  require color.size == 3 * key.size, color_flips.size == color.size
+  require key_flips.is_empty() or key_flips.size == key.size
+
+  var next: Size = 0, at: Size = 0
+  while next < runs.size {
+    (shade, length) = palette.read_run(runs, edit next)
+    key[at..at + longest_run].copy_from([u8(shade.unsung >> 24); longest_run])
+    color[3 * at..3 * (at + longest_run)].copy_from(repeated_color(shade.unsung))
+    color_flips[3 * at..3 * (at + longest_run)].copy_from(repeated_color(shade.flips))
+    if not key_flips.is_empty() {
+      key_flips[at..at + longest_run].copy_from([u8(shade.flips >> 24); longest_run])
+    }
+
+    at += length
+  }
+}
+
+inline fn repeated_color(pixel: u32) -> [u8; 3 * longest_run] {
+  bytes = pixel.le_bytes()
   var row = [u8(0); 3 * longest_run]
-  for k in 0..3 * longest_run { row[k] = pixel[k % 3] }
-  planes[at..at + 3 * longest_run].copy_from(row)
+  for k in 0..3 * longest_run { row[k] = bytes[k % 3] }
+  row
 }
 
-// Makes each column's extent hold the rows in which it has any flips.
+// Makes each column's extent hold the rows in which it has any flips. It takes 255 rows at a time,
+// so that it can count them in bytes.
 inline fn widen(edit extents: [Extent], flips: [u8], depth: Int, height: u16) {
   stride = depth * extents.size
-  for block in 0..stride by 16 {
-    var tops = [u16.max_value(); 16], bottoms = [u16(0); 16], at = block
-    for y in 0..height {
-      row = flips[at..at + 16]
-      for k in 0..16 {
-        tops[k] = min(tops[k], if row[k] == 0 { u16.max_value() } else { u16(y) })
-        bottoms[k] = if row[k] == 0 { bottoms[k] } else { u16(y + 1) }
+  for start in 0..height by 255 {
+    count = u8(min(255, height - start))
+    for block in 0..stride by 32 {
+      // These are the most rows that there are from a flip to the bottom, and from the top to one.
+      var rises = [u8(0); 32], falls = [u8(0); 32], at = start * stride + block
+      for y in 0..count {
+        row = flips[at..at + 32]
+        for k in 0..32 {
+          rises[k] = max(rises[k], if row[k] == 0 { 0 } else { u8(count - y) })
+          falls[k] = max(falls[k], if row[k] == 0 { 0 } else { u8(y + 1) })
+        }
+
+        at += stride
       }
 
-      at += stride
-    }
-
-    for k in 0..min(16, stride - block) {
-      edit extent = extents[(block + k) / depth]
-      extent = Extent { top: min(extent.top, tops[k]), bottom: max(extent.bottom, bottoms[k]) }
+      for k in 0..min(32, stride - block) {
+        if falls[k] == 0 { continue }
+        edit extent = extents[(block + k) / depth]
+        extent.top = min(extent.top, u16(start + count - rises[k]))
+        extent.bottom = max(extent.bottom, u16(start + falls[k]))
+      }
     }
   }
 }
