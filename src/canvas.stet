@@ -134,8 +134,9 @@ simd fn Canvas.read(
       if not @owners.is_empty() {
         (owners, casters) = (@owners[at..at + lanes], @owners[from..from + lanes])
         for k in 0..lanes {
-          owner = if ranks[k] > 0 { owners[k] } else { casters[k] }
-          paint[k] = if owner == syllable { paint[k] } else { 0 }
+          (is_owner, is_caster) = (owners[k] == syllable, casters[k] == syllable)
+          is_own = if ranks[k] > 0 { is_owner } else { is_caster }
+          paint[k] = if is_own { paint[k] } else { 0 }
         }
       }
 

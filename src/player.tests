@@ -148,6 +148,37 @@ test "a leader lingers on a note, and then repeats the line from the next page" 
   expect player.cue(:jump_to_line(2)) fails NoSuchLine { line: 2 }
 }
 
+test "a song with more letters than a player keeps unpacked can be played in any order" {
+  var font = tiny_font(), texts = List<Text>()
+  for n in 0..26 {
+    letter = "{Char(u8('A') + u8(n))}"
+    font.add(letter, drawn(0, 2, 4, ["#".repeat(1 + n % 5), "+".repeat(1 + n % 5)]))
+    texts.push("{letter}|o")
+  }
+
+  lines = song_of(texts.map(text => text[..]))
+  style = Style { ..bare_style(20, 8), lines_per_page: 1, outline: 1, shadow_right: 1 }
+  var player = Player(Song(lines, font, style))
+  expect player.sprites.bytes.size < 26 * 7 * 32
+  for n in 0..60 {
+    player.cue(:jump(3s * (n * 7 % 26) + 1500ms))
+    expected = plain_render(lines, font, style, player.position())
+    expect player.frame.color == expected.color and player.frame.key == expected.key
+  }
+}
+
+test "a letter that's hundreds of rows tall lights from top to bottom" {
+  var font = tiny_font()
+  font.add("l", drawn(0, 600, 2, List.filled_by(600, y => if y < 300 { ".#"[..] } else { "#." })))
+  var player = Player(Song(song_of(["l"]), font, bare_style(2, 600)))
+  _ = player.take_changed()
+  player.advance(500ms)
+  expect player.take_changed() == Rect { x: 0, y: 300, width: 1, height: 300 }
+  player.advance(500ms)
+  expect player.take_changed() == Rect { x: 1, y: 0, width: 1, height: 300 }
+  expect player.frame.color[3..6] == [255, 196, 32]
+}
+
 test "the widest screen can be filled to its last column" {
   line = "o|".repeat(16_383) + "f"
   var font = tiny_font()

@@ -8,7 +8,7 @@ import ./paint { draw_page, move_highlight }
 import ./runs { Pieces }
 import ./search { place_near }
 import ./sheet { BadSong, Line }
-import ./sprites { Room, Sprites }
+import ./sprites { Sprites }
 import ./style { Style }
 import ./sweep { Highlight }
 import ./workshop { Patterns }
@@ -40,7 +40,7 @@ pub fn Song.new(lines: [Line], font: Font, style: Style = Style {}) -> Song fail
 
 // Renders one moment of the song from nothing.
 pub fn Song.render(self, at: Duration) -> Frame {
-  var sprites = Sprites.new(@pieces.all.size, @room_for(@pages[@page_at(at)]), @style)
+  var sprites = Sprites(@pages[@page_at(at)..][..1], 1, @pieces, @style)
   @render_with(at, edit sprites)
 }
 
@@ -57,30 +57,7 @@ internal fn Song.load(self, page: Page, edit sprites: Sprites) {
   sprites.load(page.slices, @pieces)
 }
 
-// Makes room for a player's sprites. That's usually all of the song's, but a song that hardly ever
-// repeats itself only gets a few pages' worth.
-internal fn Song.new_sprites(self) -> Sprites {
-  var all = Room {}, most = Room {}
-  for piece in @pieces.all { all.add(piece, @style) }
-  for page in @pages {
-    room = @room_for(page)
-    most = Room { bytes: max(most.bytes, room.bytes), columns: max(most.columns, room.columns) }
-  }
-
-  room = Room { bytes: min(all.bytes, 3 * most.bytes), columns: min(all.columns, 3 * most.columns) }
-  Sprites.new(@pieces.all.size, room, @style)
-}
-
-fn Song.room_for(self, page: Page) -> Room {
-  var room = Room {}, is_counted = List.filled(@pieces.all.size, false)
-  for slice in page.slices {
-    if not replace(edit is_counted[slice.piece], true) {
-      room.add(@pieces.all[slice.piece], @style)
-    }
-  }
-
-  room
-}
+internal fn Song.new_sprites(self) -> Sprites { Sprites(@pages.value, 2, @pieces, @style) }
 
 internal fn Song.page(self, number: Size) -> read Page { @pages[number] }
 

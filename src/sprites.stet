@@ -1,6 +1,6 @@
 // A player's working copy of the pieces that it has shown, unpacked from their runs into the
 // pictures' own layout. Painting them is then a matter of whole vectors.
-import ./page { Slice }
+import ./page { Page, Slice }
 import ./picture { Origin, block_size }
 import ./runs { Palette, Piece, Pieces, longest_run }
 import ./style { Style }
@@ -21,7 +21,7 @@ pub data Extent { top: u16 = u16.max_value(), bottom: u16 = 0 }
 data Sprite { at: Size, first_column: Size, width: u16, height: u16 }
 
 // How much room some sprites take.
-pub data Room { bytes: Size = 0, columns: Size = 0 }
+data Room { bytes: Size = 0, columns: Size = 0 }
 
 pub type Sprites {
   pub readonly bytes: List<u8>,
@@ -39,16 +39,26 @@ fn has_key_flips(style: Style) -> Bool { not style.sung.has_key_of(style.unsung)
 // Each plane has some pixels to spare, so that a vector can spill past its end.
 fn plane_size(width: Int, height: Int) -> Int { width * height + 2 * longest_run }
 
-pub fn Room.add(edit self, piece: Piece, style: Style) {
+fn Room.add(edit self, piece: Piece, style: Style) {
   @bytes += plane_size(piece.width, piece.height) * (7 + Int(has_key_flips(style)))
   @columns += piece.width
 }
 
-pub fn Sprites.new(piece_count: Size, room: Room, style: Style) -> Sprites {
+// Makes room for at least `kept` of these pages at a time. For a player that's usually enough for
+// the whole song, but one that hardly ever repeats itself isn't all unpacked at once.
+pub fn Sprites.new(pages: [Page], kept: Size, pieces: Pieces, style: Style) -> Sprites {
+  var all = Room {}, most = Room {}
+  for piece in pieces.all { all.add(piece, style) }
+  for page in pages {
+    var room = Room {}
+    for slice in page.slices { room.add(pieces.all[slice.piece], style) }
+    most = Room { bytes: max(most.bytes, room.bytes), columns: max(most.columns, room.columns) }
+  }
+
   Sprites {
-    bytes: List.filled(block_size + room.bytes + block_size, u8(0)),
-    extents: List.filled(room.columns, Extent {}),
-    by_piece: List.filled(piece_count, none),
+    bytes: List.filled(block_size + min(all.bytes, kept * most.bytes) + block_size, u8(0)),
+    extents: List.filled(min(all.columns, kept * most.columns), Extent {}),
+    by_piece: List.filled(pieces.all.size, none),
     used: Room {},
     palette: Palette.new(style),
     has_key_flips: has_key_flips(style),
