@@ -1,5 +1,4 @@
 // Runs of fill, outline and shadow, which is how a song keeps its lettering.
-import hint
 import masks
 import ./color { Coverage, Pixel }
 import ./frame { Rect }
@@ -162,7 +161,6 @@ pub inline fn Palette.read_run(self, runs: [u16], edit next: Size) -> (Shade, Si
   (paint, length) = (run >> 4, (run & 15) + 1)
   if paint < over_partial_shadow { return (@shades[paint], length) }
 
-  hint.cold_path()
   next += 1
   (shade_of(coverage_of(paint, u8(runs[next - 1]), @style), @style), length)
 }
