@@ -15,10 +15,8 @@ import ./workshop { Patterns }
 
 pub type Song {
   style: Style,
-
-  // A player has its own copy of its song, which shares these.
-  pages: Frozen<List<Page>>,
-  pieces: Frozen<Pieces>,
+  pages: List<Page>,
+  pieces: Pieces,
   pub readonly line_starts: List<Duration>,
 
   // When the last syllable ends.
@@ -35,7 +33,7 @@ pub fn Song.new(lines: [Line], font: Font, style: Style = Style {}) -> Song fail
   line_starts = lines.map(line => line[0].start)
   last_line = lines[lines.size - 1]
   length = last_line[last_line.size - 1].end
-  Song { style, pages: Frozen.of(pages), pieces: Frozen.of(pieces), line_starts, length }
+  Song { style, pages, pieces, line_starts, length }
 }
 
 // Renders one moment of the song from nothing.
@@ -57,7 +55,7 @@ internal fn Song.load(self, page: Page, edit sprites: Sprites) {
   sprites.load(page.slices, @pieces)
 }
 
-internal fn Song.new_sprites(self) -> Sprites { Sprites(@pages.value, 2, @pieces, @style) }
+internal fn Song.new_sprites(self) -> Sprites { Sprites(@pages, 2, @pieces, @style) }
 
 internal fn Song.page(self, number: Size) -> read Page { @pages[number] }
 

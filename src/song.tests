@@ -74,3 +74,14 @@ test "nothing is drawn in the margin, and no color goes beyond the key" (seed: u
     expect frame.color[3 * at..3 * at + 3].all(value => value <= key)
   }
 }
+
+fn short_song() -> Song {
+  Song(song_of(["o"]), tiny_font(), bare_style(4, 3)) catch _ { panic("it fits") }
+}
+
+// A constant can't hold a Frozen, so this would stop compiling if a song shared its pages that way.
+const built_in = short_song()
+
+test "a song can be prepared as the program is built" {
+  expect picture(built_in.render(1s))[0] == "###."
+}
