@@ -13,7 +13,7 @@ SPEC.md is a brief. These were decided without the owner.
 4. Lines wrap only between words, and no word or mark is lost or cut off.
 5. The transparency picture matches the color picture: no color shows where the key says there's nothing.
 6. While a note is held, nothing moves, and the song resumes from where it stopped.
-7. While a page stays up, only the pixels that the highlight crosses are repainted.
+7. While a page stays up, only the pixels that the highlight crosses are repainted. The others that share a vector with them keep their values.
 
 ## Other rules
 - A page turns halfway through the rest before its first line. The first page is up from the start, and the last stays up after the end.

@@ -57,28 +57,28 @@ demo/main.stet plays a Yoruba song in a real font, and saves pictures of it in t
 The style is optional. By default it's two lines at the foot of a 1920 by 1080 screen, in white that turns gold. src/style.stet has its sizes and colors, and NOTES.md has the finer rules. Text goes left to right, with no kerning or ligatures.
 
 ## How it works, and how fast
-A line is prepared as vertical runs of fill, outline and shadow. Each is tagged with its syllable, and has its sung and unsung colors already blended. No two share a pixel, and they're kept in the order that they light. So moving the highlight either way just paints the runs between its old place and its new one.
+A line is prepared as runs of fill, outline and shadow, tagged by syllable. Each letter, and each seam where letters touch, is prepared once for the song, on whatever cores are idle. A player unpacks those runs the first time that it shows them, into room that it set aside at the start. Moving the highlight either way then flips the bits that differ between sung and unsung, in the columns that it crosses. A player uses only the caller's thread.
 
-demo/bench.stet times a song of 100 lines at 1920 by 1080. On one core of an AMD EPYC it used 43 MB, and took:
+demo/service.stet times a long service. It prepares 20 songs of 40 lines, and plays them at 60 frames a second with holds, repeats and jumps, at two sizes and three times over. On four cores of an Intel Xeon that takes 2 s and 42 MB. Most of the time is spent waiting for memory as the pictures are painted.
 
-| To | Mean time |
-|-|-:|
-| Prepare the song | 82 ms |
-| Play a frame, page turns included | 0.7 µs |
-| Jump to another page | 140 µs |
-| Render a frame from nothing | 235 µs |
+| For the 20 songs | 1920 by 1080 | 3840 by 2160 |
+|-|-:|-:|
+| Prepare them | 25 ms | 40 ms |
+| Play all 354,000 frames | 140 ms | 430 ms |
+
+demo/bench.stet times single calls at 1920 by 1080. A frame takes 0.3 µs on average, a jump to another page 75 µs, and a rendering from nothing 0.5 ms.
 
 ## What's proved
 - A hold stops the song's position, a resume goes on from there, and each jump lands where it was asked to. A jump to a line that isn't there changes nothing. Recording when each line starts is only tested.
 - `advance` and `cue` never allocate memory.
 - A syllable's count of lit columns is 0 before its start, all of them from its end, and never falls as the song goes on. Painting those columns is only tested.
 - Given the widths of a line's words, wrapping puts each word whole in one row, in order, and no row is too wide. Finding and measuring the words is only tested.
-- A blended pixel never has more color than its key allows. Copying it into the pictures is only tested.
+- A blended pixel never has more color than its key allows. Keeping it as runs, and getting it into the pictures, is only tested.
 
 ## What's only tested
 These are tested on generated songs, styles and cues, with glyphs that overlap.
 - After any jump or frame, both pictures match a fresh rendering exactly.
-- A fresh rendering matches a slow renderer that works out each pixel by itself, including which syllable an overhanging mark lights with. The two share the layout, which has its own tests.
-- While a page stays up, only the pixels that change are painted.
+- A fresh rendering matches a slow renderer that works out each pixel by itself, including which syllable an overhanging mark lights with. The two share the layout, which has its own tests. They're compared in a real font too.
+- While a page stays up, only the bits that should change do, and `take_changed` returns the smallest rectangle around one move of the highlight. Painting goes 64 bytes at a time, and writes the rest of those back as they were.
 
 Indexes and arithmetic are checked at run time, and so is that `elapsed` isn't negative.
