@@ -12,10 +12,48 @@ pub data Patch { left: u32, right: u32, top: u32, bottom: u32 }
 // have to go on for a block before the patch and after it.
 pub data Origin { at: Size, stride: u32 }
 
+// Byte x of row y.
+pub spec data Spot { x: Int, y: Int }
+
+pub spec fn spot_of(at: Int, stride: Int) -> Spot {
+  opaque
+
+  claim if at >= 0 and stride > 0 {
+    0 <= result.x < stride and 0 <= result.y and at == result.y * stride + result.x
+  }
+
+  if stride > 0 { Spot { x: at % stride, y: at / stride } } else { Spot { x: 0, y: 0 } }
+}
+
+pub spec fn Patch.has(self, spot: Spot) -> Bool {
+  @left <= spot.x < @right and @top <= spot.y < @bottom
+}
+
+pub spec fn Patch.source_byte(self, source: [u8], origin: Origin, spot: Spot) -> u8 {
+  source.get(origin.at + (spot.y - @top) * origin.stride + spot.x - @left) else 0
+}
+
 // Changes a patch by exclusive or. Where the picture is blank that draws the source, and flipping
 // it a second time undoes the first.
 pub inline fn flip(edit picture: [u8], stride: u32, patch: Patch, source: [u8], origin: Origin) {
+  // A patch that ran past the end of a row would paint into the next one.
+  require patch.left < patch.right <= stride
+
+  claim every at in 0..picture.size {
+    spot = spot_of(at, stride)
+    picture[at]
+      == (old picture)[at]
+        ^ if patch.has(spot) { patch.source_byte(source, origin, spot) } else { 0 }
+  }
+
   for block in patch.left.round_down(block_size)..patch.right by block_size {
+    invariant every at in 0..picture.size {
+      spot = spot_of(at, stride)
+      is_done = patch.has(spot) and spot.x < block
+      picture[at]
+        == (old picture)[at] ^ if is_done { patch.source_byte(source, origin, spot) } else { 0 }
+    }
+
     flip_block(edit picture, stride, block, patch, source, origin)
   }
 }
@@ -29,55 +67,161 @@ inline fn flip_block(
   source: [u8],
   origin: Origin,
 ) {
+  proved require 0 <= block < patch.right <= stride, patch.left < block + block_size
+
+  claim every i in 0..picture.size {
+    spot = spot_of(i, stride)
+    is_done = patch.has(spot) and block <= spot.x < block + block_size
+    picture[i]
+      == (old picture)[i] ^ if is_done { patch.source_byte(source, origin, spot) } else { 0 }
+  }
+
   mask = mask_of(block, patch)
   var at = Int(patch.top) * stride + block, from = origin.at + block - patch.left
   end = Int(patch.bottom) * stride + block
   whole_end = min(end, picture.size - block_size + 1)
+  spec var y = Int(patch.top)
   while at < whole_end {
-    edit bytes = picture[at..at + block_size]
-    flips = source[from..from + block_size]
-    for k in 0..block_size { bytes[k] ^= flips[k] & mask[k] }
+    invariant patch.top <= y and at == y * stride + block
+    invariant from == origin.at + (y - patch.top) * origin.stride + block - patch.left
+    invariant y <= max(patch.top, patch.bottom)
+    invariant every i in 0..picture.size {
+      spot = spot_of(i, stride)
+      is_done = patch.has(spot) and block <= spot.x < block + block_size and spot.y < y
+      picture[i]
+        == (old picture)[i] ^ if is_done { patch.source_byte(source, origin, spot) } else { 0 }
+    }
+
+    proof row_is_contiguous(picture.size, stride, y)
+    prove y < patch.bottom
+    flip_vector(edit picture[at..at + block_size], source[from..from + block_size], mask)
     at += stride
     from += origin.stride
+    spec y += 1
   }
 
   // The picture may end inside a block.
   while at < end {
+    invariant patch.top <= y and at == y * stride + block
+    invariant from == origin.at + (y - patch.top) * origin.stride + block - patch.left
+    invariant every i in 0..picture.size {
+      spot = spot_of(i, stride)
+      is_done = patch.has(spot) and block <= spot.x < block + block_size and spot.y < y
+      picture[i]
+        == (old picture)[i] ^ if is_done { patch.source_byte(source, origin, spot) } else { 0 }
+    }
+
+    proof row_is_contiguous(picture.size, stride, y)
     for k in max(0, patch.left - block)..min(block_size, patch.right - block) {
       picture[at + k] ^= source[from + k]
     }
 
     at += stride
     from += origin.stride
+    spec y += 1
   }
+}
+
+inline fn flip_vector(edit bytes: [u8], flips: [u8], mask: [u8; block_size]) {
+  require bytes.size == block_size, flips.size == block_size
+
+  claim every k in 0..block_size {
+    if mask[k] == 0 { bytes[k] == (old bytes)[k] }
+  }
+
+  claim every k in 0..block_size {
+    if mask[k] == 255 { bytes[k] == (old bytes)[k] ^ flips[k] }
+  }
+
+  for k in 0..block_size { bytes[k] ^= flips[k] & mask[k] }
+}
+
+proof fn row_is_contiguous(size: Int, stride: Int, y: Int) {
+  require stride > 0
+
+  claim every at in 0..size {
+    spot = spot_of(at, stride)
+    if y * stride <= at < y * stride + stride {
+      spot.y == y and spot.x == at - y * stride
+    } else {
+      spot.y != y
+    }
+  }
+}
+
+// Whether a spot is in one of the blocks that the patch is in.
+pub spec fn Patch.blocks_have(self, spot: Spot) -> Bool {
+  @left / block_size <= spot.x / block_size <= (@right - 1) / block_size
+    and spot.x >= 0
+    and @top <= spot.y < @bottom
 }
 
 // Blanks a patch, and the rest of the blocks that it's in.
 pub inline fn clear(edit picture: [u8], stride: u32, patch: Patch) {
+  require patch.left < patch.right <= stride
+
+  claim every at in 0..picture.size {
+    picture[at] == if patch.blocks_have(spot_of(at, stride)) { 0 } else { (old picture)[at] }
+  }
+
   if patch.top >= patch.bottom { return }
   for block in patch.left.round_down(block_size)..patch.right by block_size {
+    invariant every at in 0..picture.size {
+      spot = spot_of(at, stride)
+      picture[at] == if patch.blocks_have(spot) and spot.x < block { 0 } else { (old picture)[at] }
+    }
+
     clear_block(edit picture, stride, block, patch.top, patch.bottom)
   }
 }
 
 // Blanks these rows of the block that starts at this byte of each row.
 inline fn clear_block(edit picture: [u8], stride: u32, block: Int, top: u32, bottom: u32) {
+  proved require 0 <= block < stride, top <= bottom
+
+  claim is_cleared(picture, old picture, stride, block, top, bottom)
+
   var at = Int(top) * stride + block
   end = Int(bottom) * stride + block
+  spec var y = Int(top)
   if block + block_size <= stride {
     while at < end {
+      invariant top <= y <= bottom and at == y * stride + block
+      invariant is_cleared(picture, old picture, stride, block, top, y)
+
+      proof row_is_contiguous(picture.size, stride, y)
       picture[at..at + block_size].copy_from([u8(0); block_size])
       at += stride
+      spec y += 1
     }
   } else {
     while at < end {
+      invariant top <= y <= bottom and at == y * stride + block
+      invariant is_cleared(picture, old picture, stride, block, top, y)
+
+      proof row_is_contiguous(picture.size, stride, y)
       picture[at..at + stride - block].fill(0)
       at += stride
+      spec y += 1
     }
   }
 }
 
+spec fn is_cleared(now: [u8], was: [u8], stride: Int, block: Int, top: Int, bottom: Int) -> Bool {
+  now.size == was.size and every at in 0..now.size {
+    spot = spot_of(at, stride)
+    now[at]
+      == if block <= spot.x < block + block_size and top <= spot.y < bottom { 0 } else { was[at] }
+  }
+}
+
 inline fn mask_of(block: Int, patch: Patch) -> [u8; block_size] {
+  proved require 0 <= block < patch.right, patch.left < block + block_size
+
+  claim every k in 0..block_size {
+    result[k] == if patch.left <= block + k < patch.right { 255 } else { 0 }
+  }
+
   from = u8(max(0, patch.left - block))
   to = u8(min(block_size, patch.right - block))
   var mask = [u8(0); block_size]
