@@ -15,7 +15,7 @@ data Span { first: u32, end: u32 }
 
 pub type Page {
   pub readonly shows_from: Duration,
-  sweeps: List<Sweep>,
+  pub readonly sweeps: List<Sweep>,
 
   // One for each row. The page draws nothing outside them.
   pub readonly areas: List<Rect>,
@@ -27,6 +27,8 @@ pub type Page {
   // For each sweep, a span that has all of its slices. It may have a neighbor's too.
   spans: List<Span>,
 }
+  where sweeps.all(sweep => sweep.is_playable())
+    and every n in 1..sweeps.size { sweeps[n - 1].end <= sweeps[n].start }
 
 // `strips` has those of each of the layout's rows, and `starts` each pattern's first piece.
 pub fn Page.new(
@@ -70,8 +72,30 @@ pub fn Page.new(
   Page { shows_from: layout.shows_from, sweeps: layout.sweeps, areas, slices, rows, spans }
 }
 
+// A highlight is on one of the page's syllables, or just past the last.
+pub spec fn Page.has_highlight(self, lit: Highlight) -> Bool {
+  lit.syllable < @sweeps.size or (lit.syllable == @sweeps.size and lit.x == 0)
+}
+
+// Each syllable is lit as far as its own times say, whatever its neighbors' are.
+pub spec fn Page.is_highlight_at(self, lit: Highlight, at: Duration) -> Bool {
+  @has_highlight(lit) and every syllable, sweep in @sweeps {
+    every x: u16 { lit.lights(syllable, x) == sweep.has_lit(x, at) }
+  }
+}
+
+proof fn sweeps_are_in_order(page: Page) {
+  claim every later in 0..page.sweeps.size {
+    every earlier in 0..later { page.sweeps[earlier].end <= page.sweeps[later].start }
+  }
+}
+
 // Returns where the highlight is at this moment in the song.
 pub inline fn Page.highlight(self, at: Duration, near: Highlight = Highlight {}) -> Highlight {
+  claim never panics
+  claim @is_highlight_at(result, at)
+
+  proof sweeps_are_in_order(self)
   syllable = place_near(@sweeps, near.syllable, sweep => sweep.end <= at)
   Highlight { syllable, x: if @sweeps.get(syllable) is some(sweep) { sweep.edge(at) } else { 0 } }
 }

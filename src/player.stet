@@ -19,9 +19,12 @@ pub type Player {
   lit: Highlight,
   changed: Rect?,
 }
+  claim every pub method { identical(@song, old @song) }
 
 // Starts at the beginning of the song, and isn't held.
 pub fn Player.new(take song: Song) -> Player {
+  claim result.position() == 0s and not result.is_held() and identical(result.song, song)
+
   var sprites = song.new_sprites()
   frame = song.render_with(0s, edit sprites)
   page = song.page_at(0s)
@@ -35,7 +38,15 @@ pub fn Player.position(self) -> Duration { @playhead.position }
 pub fn Player.is_held(self) -> Bool { @playhead.is_held }
 
 // Returns the line that's being sung, or has just been. It's the one that `:repeat_line` repeats.
-pub fn Player.line(self) -> Size { @playhead.line(@song.line_starts) }
+pub fn Player.line(self) -> Size {
+  spec starts = @song.line_starts
+
+  claim never panics
+  claim result < starts.size and (result == 0 or starts[result] <= @position())
+  claim every later in result + 1..starts.size { @position() < starts[later] }
+
+  @playhead.line(@song.line_starts)
+}
 
 // Lets time pass. Call it for each video frame, even during a hold.
 pub fn Player.advance(edit self, elapsed: Duration) {

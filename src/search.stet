@@ -2,6 +2,10 @@
 
 // Returns how many items come before the place, as `partition_point` does, but tries `guess` first.
 pub inline fn place_near<T>(items: [T], guess: Size, is_before: fn(T) -> Bool) -> Size {
+  claim result <= items.size
+  claim result == 0 or is_before(items[result - 1])
+  claim result == items.size or not is_before(items[result])
+
   is_right = guess <= items.size
     and (guess == 0 or is_before(items[guess - 1]))
     and (guess == items.size or not is_before(items[guess]))

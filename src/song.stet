@@ -21,9 +21,17 @@ pub type Song {
 
   // When the last syllable ends.
   pub readonly length: Duration,
-} where not pages.is_empty() and not line_starts.is_empty()
+}
+  where not pages.is_empty()
+    and not line_starts.is_empty()
+    and pages.is_sorted_by(page => page.shows_from)
 
 pub fn Song.new(lines: [Line], font: Font, style: Style = Style {}) -> Song fails BadSong {
+  claim if succeeds {
+    result.line_starts.size == lines.size
+      and every number, line in lines { line.first()?.start == result.line_starts[number] }
+  }
+
   layouts = lay_out(lines, font, style)
   var patterns = Patterns()
   strips = layouts.map(layout => layout.rows.map(row => cut(row, style, edit patterns)))
@@ -59,7 +67,17 @@ internal fn Song.new_sprites(self) -> Sprites { Sprites(@pages, 2, @pieces, @sty
 
 internal fn Song.page(self, number: Size) -> read Page { @pages[number] }
 
-// The first page is also up before the song starts, and the last stays up after it ends.
+// The page that's up is the last one whose time has come. The first page is also up before the song
+// starts, and the last stays up after it ends.
+pub spec fn Song.is_page_at(self, number: Int, at: Duration) -> Bool {
+  0 <= number < @pages.size
+    and (number == 0 or @pages[number].shows_from <= at)
+    and every later in number + 1..@pages.size { at < @pages[later].shows_from }
+}
+
 internal fn Song.page_at(self, at: Duration, near: Size = 0) -> Size {
+  claim never panics
+  claim @is_page_at(result, at)
+
   place_near(@pages[1..], near, page => page.shows_from <= at)
 }
