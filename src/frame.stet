@@ -6,6 +6,13 @@ internal fn Rect.right(self) -> Int { @x + @width }
 
 internal fn Rect.bottom(self) -> Int { @y + @height }
 
+internal fn Rect.is_on_screen(self, width: u16, height: u16) -> Bool {
+  0 <= @x <= width
+    and 0 <= @width <= width - @x
+    and 0 <= @y <= height
+    and 0 <= @height <= height - @y
+}
+
 // Returns the smallest rectangle that holds both.
 pub fn Rect.joined(self, other: Rect) -> Rect {
   x = min(@x, other.x)

@@ -10,9 +10,26 @@ import ./sweep { Highlight, Sweep }
 // start `skipped` columns into the piece, and go on the screen at (x, y).
 pub data Slice { piece: u32, syllable: u32, skipped: u16, x: u16, y: u16, width: u16, height: u16 }
 
-// `first..end` of a page's slices.
-data Span { first: u32, end: u32 }
+// It's some of a piece's columns, from top to bottom.
+pub fn Slice.is_cut_from(self, pieces: [Piece]) -> Bool {
+  pieces.get(@piece) is some(piece)
+    and 0 < @width <= Int(piece.width) - @skipped
+    and 0 < @height
+    and @height == piece.height
+}
 
+pub fn Slice.is_inside(self, area: Rect) -> Bool {
+  0 <= area.x <= @x
+    and 0 <= area.y <= @y
+    and @x - area.x + @width <= area.width
+    and @y - area.y + @height <= area.height
+}
+
+// `first..end` of a page's slices.
+pub data Span { first: u32, end: u32 }
+
+// Painting relies on all of these rules. Those after `where` are checked as a song is prepared, so
+// that a mistake in the layout shows up then, and not during a service.
 pub type Page {
   pub readonly shows_from: Duration,
   pub readonly sweeps: List<Sweep>,
@@ -22,13 +39,40 @@ pub type Page {
 
   // Row by row, and from left to right. No two draw the same pixel.
   pub readonly slices: List<Slice>,
-  rows: List<Span>,
+  pub readonly rows: List<Span>,
 
   // For each sweep, a span that has all of its slices. It may have a neighbor's too.
-  spans: List<Span>,
+  pub readonly spans: List<Span>,
 }
-  where sweeps.all(sweep => sweep.is_playable())
+  where are_in_turn(sweeps)
+    and (every n in 1..areas.size { areas[n - 1].y + areas[n - 1].height <= areas[n].y })
+    and rows.size == areas.size
+    and every n, row in rows {
+      row.first <= row.end <= slices.size and is_row(slices[row.first..row.end], areas[n])
+    }
+  // The rows share out the slices.
+  claim (@rows.last()?.end else 0) == @slices.size
+  claim every n, row in @rows {
+    row.first == if n == 0 { 0 } else { @rows[n - 1].end }
+  }
+
+  // No slice is missing from its syllable's span.
+  claim @spans.size == @sweeps.size and are_spans_of(@spans, @slices)
+
+fn are_in_turn(sweeps: [Sweep]) -> Bool {
+  sweeps.all(sweep => sweep.is_playable())
     and every n in 1..sweeps.size { sweeps[n - 1].end <= sweeps[n].start }
+}
+
+pub fn is_row(slices: [Slice], area: Rect) -> Bool {
+  slices.all(slice => slice.is_inside(area)) and slices.is_sorted_by(slice => slice.x)
+}
+
+// Whether the page is all on the screen, and made of these pieces.
+pub fn Page.fits(self, width: u16, height: u16, pieces: [Piece]) -> Bool {
+  @areas.all(area => area.is_on_screen(width, height))
+    and @slices.all(slice => slice.is_cut_from(pieces))
+}
 
 // `strips` has those of each of the layout's rows, and `starts` each pattern's first piece.
 pub fn Page.new(
@@ -60,16 +104,31 @@ pub fn Page.new(
     rows.push(Span { first: row_start, end: u32(slices.size) })
   }
 
-  var spans = List.filled(layout.sweeps.size, Span { first: 0, end: 0 })
+  spans = spans_of(slices, layout.sweeps.size)
+  slices.shrink_to_fit()
+  areas = layout.rows.map(row => row.area)
+  Page { shows_from: layout.shows_from, sweeps: layout.sweeps, areas, slices, rows, spans }
+}
+
+fn spans_of(slices: [Slice], syllable_count: Size) -> List<Span> {
+  claim result.size == syllable_count and are_spans_of(result, slices)
+
+  var spans = List.filled(syllable_count, Span { first: 0, end: 0 })
   for number, slice in slices {
+    invariant are_spans_of(spans, slices[..number])
+
     edit span = spans[slice.syllable]
     if span.end == 0 { span.first = u32(number) }
     span.end = u32(number + 1)
   }
 
-  slices.shrink_to_fit()
-  areas = layout.rows.map(row => row.area)
-  Page { shows_from: layout.shows_from, sweeps: layout.sweeps, areas, slices, rows, spans }
+  spans
+}
+
+spec fn are_spans_of(spans: [Span], slices: [Slice]) -> Bool {
+  (every span in spans { span.first <= span.end <= slices.size }) and every n, slice in slices {
+    spans.get(slice.syllable) is some(span) and span.first <= n < span.end
+  }
 }
 
 // A highlight is on one of the page's syllables, or just past the last.
@@ -123,8 +182,9 @@ pub inline fn Page.each_crossed(self, one: Highlight, other: Highlight, visit: f
 
 pub fn Page.row(self, number: Size) -> [Slice] { @slices[@rows[number].first..@rows[number].end] }
 
-// Returns the row whose area starts this far down the screen, if there is one.
-pub fn Page.row_at(self, y: Int) -> [Slice]? {
-  number = @areas.partition_point(area => area.y < y)
-  if @areas.get(number)?.y == y { @row(number) } else { none }
+// Returns the row that takes up the same rows of the screen as this area, if there is one.
+pub fn Page.row_at(self, other: Rect) -> [Slice]? {
+  number = @areas.partition_point(area => area.bottom() <= other.y)
+  area = try @areas.get(number)
+  if area.y == other.y and area.height == other.height { @row(number) } else { none }
 }

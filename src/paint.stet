@@ -60,14 +60,14 @@ pub simd fn move_highlight(
 
 // Replaces one page, however much of it is lit, with another that's unsung.
 pub fn turn_page(was: Page, page: Page, sprites: Sprites, edit frame: Frame) {
-  // Two pages' rows either line up, or are half a row apart if they're in the middle of the screen.
+  // Rows usually line up from page to page. One that doesn't is erased before any is drawn.
   for number, area in was.areas {
-    if page.row_at(area.y) is none { replace_row(was.row(number), [], sprites, edit frame) }
+    if page.row_at(area) is none { replace_row(was.row(number), [], sprites, edit frame) }
   }
 
   // The highlight starts in the top row, so that goes last, and is still in the cache.
   for number, area in reverse page.areas {
-    replace_row(was.row_at(area.y) else [], page.row(number), sprites, edit frame)
+    replace_row(was.row_at(area) else [], page.row(number), sprites, edit frame)
   }
 }
 

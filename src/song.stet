@@ -25,6 +25,7 @@ pub type Song {
   where not pages.is_empty()
     and not line_starts.is_empty()
     and pages.is_sorted_by(page => page.shows_from)
+    and pages.all(page => page.fits(style.width, style.height, pieces.all))
 
 pub fn Song.new(lines: [Line], font: Font, style: Style = Style {}) -> Song fails BadSong {
   claim if succeeds {

@@ -1,0 +1,41 @@
+const area = Rect { x: 10, y: 20, width: 8, height: 5 }
+const whole = Slice { piece: 0, syllable: 0, skipped: 0, x: 10, y: 20, width: 8, height: 5 }
+const piece = Piece { first_run: 0, syllable: 0, x: 0, y: 0, width: 8, height: 5 }
+
+fn page_with(areas: List<Rect>) -> Page {
+  rows = areas.map(_ => Span { first: 0, end: 0 })
+  Page { shows_from: 0s, sweeps: [], areas, slices: [], rows, spans: [] }
+}
+
+test "a row's slices have to be inside it, and go from left to right" {
+  right_half = Slice { ..whole, x: 14, width: 4 }
+  expect is_row([whole, whole, right_half], area)
+  expect not is_row([right_half, whole], area)
+
+  (x, y) = each((9, 20), (11, 20), (10, 19), (10, 21))
+  expect not is_row([Slice { ..whole, x: u16(x), y: u16(y) }], area)
+}
+
+test "a slice has to be some of a piece's columns" {
+  expect Slice { ..whole, skipped: 7, width: 1 }.is_cut_from([piece])
+  wrong = each(
+    Slice { ..whole, piece: 1 },
+    Slice { ..whole, skipped: 1 },
+    Slice { ..whole, width: 0 },
+    Slice { ..whole, height: 4 },
+  )
+
+  expect not wrong.is_cut_from([piece])
+}
+
+test "a page has to be on the screen" {
+  expect page_with([area]).fits(18, 25, [])
+  expect not page_with([area]).fits(17, 25, []) and not page_with([area]).fits(18, 24, [])
+  expect not page_with([Rect { ..area, x: -1 }]).fits(18, 25, [])
+}
+
+test "a row only lines up with one that has the same top and bottom" {
+  page = page_with([Rect { ..area, y: 15 }, Rect { ..area, height: 0 }, area])
+  expect page.row_at(Rect { ..area, x: 0, width: 99 }) is not none
+  expect page.row_at(each(Rect { ..area, y: 18 }, Rect { ..area, height: 4 })) is none
+}
