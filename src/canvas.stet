@@ -2,7 +2,7 @@
 import ./color { Color }
 import ./frame { Rect }
 import ./layout { Row, Tagged }
-import ./runs { Drawing, encode, lookahead, paint_of }
+import ./runs { Drawing, is_paint, lookahead, paint_of }
 import ./stamp { Stamp, lanes, outline_coverage }
 import ./style { Style }
 
@@ -86,8 +86,8 @@ fn Canvas.drawing(self, syllable: Size, box: Rect, style: Style) -> Drawing? {
 
   top = (try paints[..size].find_where(paint => paint != 0)) / box.width
   height = (try paints[..size].find_last_where(paint => paint != 0)) / box.width + 1 - top
-  runs = encode(paints[top * box.width..], shadows[top * box.width..], height * box.width)
-  Drawing { syllable, box: Rect { ..box, y: box.y + top, height }, runs }
+  start = top * box.width
+  Drawing(syllable, Rect { ..box, y: box.y + top, height }, paints[start..], shadows[start..])
 }
 
 // Gives each pixel of the box its paint, which is 0 if it's another syllable's, and its shadow. A
@@ -100,6 +100,8 @@ simd fn Canvas.read(
   edit paints: [u16],
   edit shadows: [u8],
 ) {
+  claim if (old paints).all(paint => is_paint(paint)) { paints.all(paint => is_paint(paint)) }
+
   has_outline = style.outline > 0
   has_shadow = style.shadow_right != 0 or style.shadow_down != 0
   to_caster = -(Int(style.shadow_down) * @area.width + style.shadow_right)

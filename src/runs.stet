@@ -1,4 +1,6 @@
 // Runs of fill, outline and shadow, which is how a song keeps its lettering.
+part proofs/runs
+
 import masks
 import ./color { Coverage, Pixel }
 import ./frame { Rect }
@@ -6,38 +8,73 @@ import ./style { Style }
 
 // What one syllable draws of a pattern. Its runs cover its box row by row, and may go on from the
 // end of one row to the start of the next. They share no pixel with another syllable's.
-pub data Drawing { syllable: Size, box: Rect, runs: List<u16> }
+pub type Drawing { pub readonly syllable: Size, pub readonly box: Rect, runs: List<u16> }
+  claim are_runs_for(@runs, @box.width * @box.height)
+
+// `paints` and `shadows` start with the box's pixels, row by row.
+pub fn Drawing.new(syllable: Size, box: Rect, paints: [u16], shadows: [u8]) -> Drawing {
+  proved require paints.all(paint => is_paint(paint))
+
+  Drawing { syllable, box, runs: encode(paints, shadows, box.width * box.height) }
+}
 
 // A drawing as it's kept. Its runs end where the next one's start.
 pub data Piece { first_run: Size, syllable: u32, x: u16, y: u16, width: u16, height: u16 }
 
 // A song's pieces. One list holds all of their runs, since hundreds would leave gaps in the heap.
 pub type Pieces { pub readonly all: List<Piece>, runs: List<u16> }
+  claim are_kept(@all, @runs, @runs.size)
+
+// Each piece has just enough runs to cover it. The last one's end at `end`.
+spec fn are_kept(pieces: [Piece], runs: [u16], end: Int) -> Bool {
+  every number, piece in pieces {
+    next = pieces.get(number + 1)?.first_run else end
+    piece.first_run <= next <= runs.size
+      and are_runs_for(runs[piece.first_run..next], piece.width * piece.height)
+  }
+}
 
 pub fn Pieces.new(groups: [List<Drawing>]) -> Pieces {
-  var pieces = Pieces { all: [], runs: [] }
-  pieces.all.reserve_exact(groups.sum(drawings => Int(drawings.size)))
-  pieces.runs.reserve_exact(groups.sum(drawings => drawings.sum(drawing => Int(drawing.runs.size))))
+  var all = List<Piece>(), runs = List<u16>()
+  all.reserve_exact(groups.sum(drawings => Int(drawings.size)))
+  runs.reserve_exact(groups.sum(drawings => drawings.sum(drawing => Int(drawing.runs.size))))
   for drawings in groups {
-    for drawing in drawings {
-      box = drawing.box
-      pieces.all.push(Piece {
-        first_run: pieces.runs.size,
-        syllable: u32(drawing.syllable),
-        x: u16(box.x),
-        y: u16(box.y),
-        width: u16(box.width),
-        height: u16(box.height),
-      })
+    invariant are_kept(all, runs, runs.size)
 
-      pieces.runs.extend(drawing.runs)
+    for drawing in drawings {
+      invariant are_kept(all, runs, runs.size)
+
+      keep(drawing, edit all, edit runs)
     }
   }
 
-  pieces
+  Pieces { all, runs }
+}
+
+fn keep(drawing: Drawing, edit pieces: List<Piece>, edit runs: List<u16>) {
+  proved require are_kept(pieces, runs, runs.size)
+
+  claim are_kept(pieces, runs, runs.size)
+
+  box = drawing.box
+  pieces.push(Piece {
+    first_run: runs.size,
+    syllable: u32(drawing.syllable),
+    x: u16(box.x),
+    y: u16(box.y),
+    width: u16(box.width),
+    height: u16(box.height),
+  })
+
+  runs.extend(drawing.runs)
 }
 
 pub fn Pieces.runs_of(self, number: Size) -> [u16] {
+  proved require number < @all.size
+
+  claim never panics
+  claim are_runs_for(result, @all[number].width * @all[number].height)
+
   @runs[@all[number].first_run..(@all.get(number + 1)?.first_run else @runs.size)]
 }
 
@@ -55,8 +92,61 @@ const fill_layer: u16 = 2 << 8
 const over_shadow: u16 = 1 << 10
 const over_partial_shadow: u16 = 2 << 10
 
+// One pixel of a run.
+pub spec data Dot { paint: u16, partial_shadow: u8 }
+
+pub spec fn dot_of(paint: u16, shadow: u16) -> Dot {
+  Dot { paint, partial_shadow: if paint >= over_partial_shadow { u8.wrap(shadow) } else { 0 } }
+}
+
+// A shadow has nothing behind it.
+pub spec fn is_paint(paint: Int) -> Bool {
+  0 <= paint < 256 or (0 <= paint < 3 << 10 and paint / 256 % 4 is 1 | 2)
+}
+
+// How many items a run takes.
+spec fn size_of(run: u16) -> Int {
+  if run >> 4 >= over_partial_shadow { 2 } else { 1 }
+}
+
+pub spec fn are_runs(runs: [u16]) -> Bool {
+  first = runs.first() else return true
+  size = size_of(first)
+  is_paint(first >> 4)
+    and size <= runs.size
+    and (size == 1 or runs[1] <= 255)
+    and are_runs(runs[size..])
+}
+
+// The pixels that some runs stand for.
+pub spec fn dots_of(runs: [u16]) -> [Dot] {
+  first = runs.first() else return []
+  dot = dot_of(first >> 4, runs.get(1) else 0)
+  repeated(dot, (first & 15) + 1) + dots_of(runs[min(size_of(first), runs.size)..])
+}
+
+spec fn repeated(dot: Dot, count: Int) -> [Dot] {
+  claim result.size == max(count, 0) and every each in result { each == dot }
+
+  if count <= 0 { [] } else { repeated(dot, count - 1) + [dot] }
+}
+
+pub spec fn are_runs_for(runs: [u16], pixel_count: Int) -> Bool {
+  are_runs(runs) and dots_of(runs).size == pixel_count
+}
+
+// The runs give back just the first `count` of these pixels.
+spec fn encodes(runs: [u16], paints: [u16], shadows: [u8], count: Int) -> Bool {
+  are_runs_for(runs, count)
+    and count <= paints.size
+    and count <= shadows.size
+    and every at in 0..count { dots_of(runs)[at] == dot_of(paints[at], shadows[at]) }
+}
+
 // Under any fill the outline is whole, or else the style has none, so it needn't be kept.
 pub inline fn paint_of(fill: u16, outline: u16, shadow: u16) -> u16 {
+  claim if fill <= 255 and outline <= 255 and shadow <= 255 { is_paint(result) }
+
   behind = if shadow == 0 {
     u16(0)
   } else if shadow == 255 {
@@ -90,36 +180,87 @@ fn coverage_of(paint: u16, partial_shadow: u8, style: Style) -> Coverage {
 pub const lookahead = 65
 
 // Returns the runs of the first `count` pixels, given each one's paint and shadow.
-pub simd fn encode(paints: [u16], shadows: [u8], count: Size) -> List<u16> {
+simd fn encode(paints: [u16], shadows: [u8], count: Size) -> List<u16> {
   require count + lookahead <= paints.size, count + lookahead <= shadows.size
+  proved require paints.all(paint => is_paint(paint))
+
+  claim encodes(result, paints, shadows, count)
 
   var runs = List<u16>(), start = 0
   runs.reserve(count / 3)
   for block in 0..count by 64 {
-    these = paints[block..block + lookahead]
-    var ends =
-      masks.bitmask_x64(k => (these[k] != these[k + 1]) | (these[k] >= over_partial_shadow))
-    if count - block <= 64 {
-      last = u64(1) << (count - block - 1)
-      ends = (ends & (last - 1)) | last
-    }
+    invariant 0 <= start <= block
+      and (start < count or count == 0)
+      and encodes(runs, paints, shadows, start)
+    invariant every at in start..block { not is_end(paints, count, at) }
 
+    these = paints[block..block + lookahead]
+    var ends = ends_in(these, count - block)
+    prove every k in 0..64 { has_bit(ends, k) == is_end(paints, count, block + k) }
     while ends != 0 {
+      invariant 0 <= start <= min(count, block + 64) and encodes(runs, paints, shadows, start)
+      invariant every at in start..block { not is_end(paints, count, at) }
+      invariant every k in 0..64 {
+        has_bit(ends, k) == (start <= block + k and is_end(paints, count, block + k))
+      }
+
       k = masks.first_set_bit(ends)
       ends = masks.clear_first_set_bit(ends)
       paint = these[k]
+      prove every at in start..block + k { not is_end(paints, count, at) } by {
+        prove at < block or not has_bit(ends, at - block)
+      }
+
+      proof stretch_is_even(paints, count, start, block + k)
       while block + k - start >= longest_run {
-        runs.push((paint <<% 4) | (longest_run - 1))
+        invariant 0 <= start <= block + k and encodes(runs, paints, shadows, start)
+        invariant every at in start..block + k {
+          paints[at] == paint and paint < over_partial_shadow
+        }
+
+        proof one_more_run(runs, paints, shadows, start, longest_run)
+        runs.push(run_of(paint, longest_run))
         start += longest_run
       }
 
-      runs.push((paint <<% 4) | u16(block + k - start))
+      proof one_more_run(runs, paints, shadows, start, block + k + 1 - start)
+      runs.push(run_of(paint, block + k + 1 - start))
       if paint >= over_partial_shadow { runs.push(shadows[block + k]) }
       start = block + k + 1
     }
+
+    prove every at in max(start, block)..block + 64 { not is_end(paints, count, at) } by {
+      prove not has_bit(ends, at - block)
+    }
+
+    prove start == count or is_end(paints, count, count - 1)
   }
 
   runs
+}
+
+// Returns a bit for each of the next 64 pixels that ends a run. There are `left` of them in all.
+inline fn ends_in(paints: [u16], left: Int) -> u64 {
+  require paints.size == lookahead, left > 0
+
+  claim every k in 0..64 { has_bit(result, k) == is_end(paints, left, k) }
+
+  ends = masks.bitmask_x64(k => (paints[k] != paints[k + 1]) | (paints[k] >= over_partial_shadow))
+  if left > 64 { return ends }
+  last = u64(1) << (left - 1)
+  prove every k in 0..64 {
+    has_bit((ends & (last - 1)) | last, k) == (k == left - 1 or (k < left and has_bit(ends, k)))
+  } by bits
+
+  (ends & (last - 1)) | last
+}
+
+inline fn run_of(paint: u16, length: Int) -> u16 {
+  require 1 <= length <= longest_run
+
+  claim if is_paint(paint) { result >> 4 == paint and (result & 15) + 1 == length }
+
+  (paint <<% 4) | u16(length - 1)
 }
 
 // A pixel before it's sung, and the bits of that which singing flips. From the lowest byte, each
