@@ -54,6 +54,10 @@ fn mix(from: u8, to: u8, amount: u8) -> u8 {
 
 // Whether a pixel has the same key in both looks, whatever covers it.
 internal fn Look.has_key_of(self, other: Look) -> Bool {
+  claim if result {
+    every coverage: Coverage { @blend(coverage).key == other.blend(coverage).key }
+  }
+
   @fill.alpha == other.fill.alpha
     and @outline.alpha == other.outline.alpha
     and @shadow.alpha == other.shadow.alpha

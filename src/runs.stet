@@ -100,7 +100,7 @@ pub spec fn dot_of(paint: u16, shadow: u16) -> Dot {
 }
 
 // A shadow has nothing behind it.
-pub spec fn is_paint(paint: Int) -> Bool {
+pub fn is_paint(paint: Int) -> Bool {
   0 <= paint < 256 or (0 <= paint < 3 << 10 and paint / 256 % 4 is 1 | 2)
 }
 
@@ -267,20 +267,45 @@ inline fn run_of(paint: u16, length: Int) -> u16 {
 // has red, green, blue and the key.
 pub data Shade { unsung: u32, flips: u32 }
 
+pub spec fn byte_of(word: u32, channel: Int) -> u8 {
+  u8.wrap(match channel {
+    0 => word
+    1 => word >> 8
+    2 => word >> 16
+    else => word >> 24
+  })
+}
+
+pub spec fn Dot.shade(self, style: Style) -> Shade {
+  opaque
+  shade_of(coverage_of(@paint, @partial_shadow, style), style)
+}
+
+pub proof fn key_stays_put(dot: Dot, style: Style) {
+  require style.sung.has_key_of(style.unsung)
+
+  claim byte_of(dot.shade(style).flips, 3) == 0
+
+  unfold dot.shade(style)
+}
+
 // The shade of each paint that doesn't depend on a partial shadow.
 pub type Palette { pub readonly style: Style, shades: List<Shade> }
   where shades.size == over_partial_shadow
+  claim every paint, shade in @shades {
+    if is_paint(paint) { shade == dot_of(u16(paint), 0).shade(@style) }
+  }
 
 pub fn Palette.new(style: Style) -> Palette {
+  claim result.style == style
+
   var shades = List.filled(over_partial_shadow, Shade { unsung: 0, flips: 0 })
-  for layer in [
-    0,
-    outline_layer,
-    fill_layer,
-    over_shadow | outline_layer,
-    over_shadow | fill_layer,
-  ] {
-    for paint in layer..layer + 256 {
+  for paint in 0..over_partial_shadow {
+    invariant every done in 0..paint {
+      if is_paint(done) { shades[done] == dot_of(u16(done), 0).shade(style) }
+    }
+
+    if is_paint(paint) {
       shades[paint] = shade_of(coverage_of(u16(paint), 0, style), style)
     }
   }
@@ -289,14 +314,38 @@ pub fn Palette.new(style: Style) -> Palette {
 }
 
 fn shade_of(coverage: Coverage, style: Style) -> Shade {
+  claim never panics
+  claim is_packed(result.unsung, style.unsung.blend(coverage))
+  claim is_packed(result.unsung ^ result.flips, style.sung.blend(coverage))
+
   unsung = packed(style.unsung.blend(coverage))
   Shade { unsung, flips: unsung ^ packed(style.sung.blend(coverage)) }
 }
 
-fn packed(pixel: Pixel) -> u32 { [pixel.red, pixel.green, pixel.blue, pixel.key].load_le32(0) }
+fn packed(pixel: Pixel) -> u32 {
+  claim is_packed(result, pixel)
+
+  [pixel.red, pixel.green, pixel.blue, pixel.key].load_le32(0)
+}
+
+pub spec fn is_packed(word: u32, pixel: Pixel) -> Bool {
+  byte_of(word, 0) == pixel.red
+    and byte_of(word, 1) == pixel.green
+    and byte_of(word, 2) == pixel.blue
+    and byte_of(word, 3) == pixel.key
+}
 
 // Returns the shade of the run at `next`, and its length, and moves on to the one after.
 pub inline fn Palette.read_run(self, runs: [u16], edit next: Size) -> (Shade, Size) {
+  spec dots = dots_of(runs[old next..])
+
+  proved require next < runs.size, are_runs(runs[next..])
+
+  claim never panics
+  claim old next < next <= runs.size and are_runs(runs[next..])
+  claim 1 <= result.1 <= min(longest_run, dots.size) and dots[result.1..] == dots_of(runs[next..])
+  claim every dot in dots[..result.1] { dot.shade(@style) == result.0 }
+
   run = runs[next]
   next += 1
   (paint, length) = (run >> 4, (run & 15) + 1)
