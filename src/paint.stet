@@ -2,7 +2,8 @@
 import ./frame { Frame, Rect, include }
 import ./page { Page, Slice }
 import ./picture { Patch, block_size, clear, flip }
-import ./sprites { Extent, Plane, Sprites }
+import ./planes { Extent, Plane }
+import ./sprites { Sprites }
 import ./sweep { Highlight }
 
 // Moves the highlight either way, in a frame that shows this page. Returns a rectangle around what
