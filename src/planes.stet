@@ -92,7 +92,7 @@ pub simd fn unpack(
   }
 }
 
-spec fn bytes_for(width: Int, height: Int, style: Style) -> Int {
+pub spec fn bytes_for(width: Int, height: Int, style: Style) -> Int {
   (width * height + 2 * longest_run) * if has_key_flips(style) { 8 } else { 7 }
 }
 
@@ -108,7 +108,7 @@ spec fn has_plane(bytes: [u8], plane: Plane, dots: [Dot], style: Style, count: I
 }
 
 // The planes have each dot's shade, and each column's extent has all of its flips.
-spec fn is_unpacked(
+pub spec fn is_unpacked(
   planes: [u8],
   extents: [Extent],
   height: Int,

@@ -19,6 +19,7 @@ pub type Player {
   lit: Highlight,
   changed: Rect?,
 }
+  claim @song.can_load_any_page(@sprites)
   claim every pub method { identical(@song, old @song) }
 
 // Starts at the beginning of the song, and isn't held.
@@ -90,7 +91,7 @@ fn Player.move_to(edit self, playhead: Playhead) {
 
   if number != @page {
     was = @song.page(@page)
-    @song.load(page, edit @sprites)
+    @song.load(number, edit @sprites)
     turn_page(was, page, @sprites, edit @frame)
     for area in was.areas { include(edit @changed, area) }
     for area in page.areas { include(edit @changed, area) }

@@ -8,7 +8,7 @@ import ./paint { draw_page, move_highlight }
 import ./runs { Pieces }
 import ./search { place_near }
 import ./sheet { BadSong, Line }
-import ./sprites { Sprites }
+import ./sprites { Art, Sprites }
 import ./style { Style }
 import ./sweep { Highlight }
 import ./workshop { Patterns }
@@ -52,19 +52,46 @@ pub fn Song.render(self, at: Duration) -> Frame {
 }
 
 internal fn Song.render_with(self, at: Duration, edit sprites: Sprites) -> Frame {
+  proved require @can_load(@page_at(at), sprites)
+
+  claim sprites.is_like(old sprites)
+
   var frame = Frame.blank(@style.width, @style.height)
-  page = @pages[@page_at(at)]
-  @load(page, edit sprites)
+  number = @page_at(at)
+  page = @pages[number]
+  @load(number, edit sprites)
   draw_page(page, sprites, edit frame)
   _ = move_highlight(page, Highlight {}, page.highlight(at), sprites, edit frame)
   frame
 }
 
-internal fn Song.load(self, page: Page, edit sprites: Sprites) {
-  sprites.load(page.slices, @pieces)
+internal spec fn Song.art(self) -> Art { Art { pieces: @pieces, style: @style } }
+
+// The sprites are this song's, and have room for this page.
+internal spec fn Song.can_load(self, number: Int, sprites: Sprites) -> Bool {
+  identical(sprites.art, @art())
+    and @pages.get(number) is some(page)
+    and sprites.has_room_for(page.slices)
 }
 
-internal fn Song.new_sprites(self) -> Sprites { Sprites(@pages, 2, @pieces, @style) }
+internal spec fn Song.can_load_any_page(self, sprites: Sprites) -> Bool {
+  identical(sprites.art, @art()) and every page in @pages { sprites.has_room_for(page.slices) }
+}
+
+internal fn Song.load(self, number: Size, edit sprites: Sprites) {
+  proved require @can_load(number, sprites)
+
+  claim never panics
+  claim sprites.is_like(old sprites) and every slice in @pages[number].slices { sprites.has(slice) }
+
+  sprites.load(@pages[number].slices, @pieces)
+}
+
+internal fn Song.new_sprites(self) -> Sprites {
+  claim @can_load_any_page(result)
+
+  Sprites(@pages, 2, @pieces, @style)
+}
 
 internal fn Song.page(self, number: Size) -> read Page { @pages[number] }
 
