@@ -22,6 +22,14 @@ pub fn Rect.joined(self, other: Rect) -> Rect {
   Rect { x, y, width: right - x, height: bottom - y }
 }
 
+internal spec fn Frame.has(self, bounds: Rect?) -> Bool {
+  if bounds is some(area) { area.is_on_screen(@width, @height) }
+}
+
+internal spec fn Frame.is_like(self, other: Frame) -> Bool {
+  @width == other.width and @height == other.height
+}
+
 // Grows `bounds` to hold `area`.
 pub inline fn include(edit bounds: Rect?, area: Rect) { bounds = (bounds else area).joined(area) }
 
@@ -40,6 +48,8 @@ pub type Frame {
 Frame is Equal
 
 internal fn Frame.blank(width: u16, height: u16) -> Frame {
+  claim result.width == width and result.height == height
+
   size = Int(width) * Int(height)
   Frame { width, height, color: zeros(3 * size), key: zeros(size) }
 }

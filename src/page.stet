@@ -25,6 +25,23 @@ pub fn Slice.is_inside(self, area: Rect) -> Bool {
     and @y - area.y + @height <= area.height
 }
 
+// Returns the columns of a slice that the highlight crosses on its way from one place to a later
+// one.
+pub inline fn Slice.crossed(self, from: Highlight, to: Highlight) -> Slice? {
+  proved require from.syllable <= @syllable <= to.syllable
+  proved require @x + @width <= u16.max_value(), @skipped + @width <= u16.max_value()
+
+  var left = @x, right = @x + @width
+  if @syllable == from.syllable { left = max(left, from.x) }
+  if @syllable == to.syllable { right = min(right, to.x) }
+  if left >= right { return none }
+  Slice { ..self, skipped: @skipped + (left - @x), x: left, width: right - left }
+}
+
+pub spec fn Slice.is_on_screen(self, width: Int, height: Int) -> Bool {
+  0 < @width and @x + @width <= width and @y + @height <= height
+}
+
 // `first..end` of a page's slices.
 pub data Span { first: u32, end: u32 }
 
@@ -72,6 +89,31 @@ pub fn is_row(slices: [Slice], area: Rect) -> Bool {
 pub fn Page.fits(self, width: u16, height: u16, pieces: [Piece]) -> Bool {
   @areas.all(area => area.is_on_screen(width, height))
     and @slices.all(slice => slice.is_cut_from(pieces))
+}
+
+// Each slice is in a row, and so on the screen.
+pub proof fn slices_are_on_screen(page: Page, width: u16, height: u16, pieces: [Piece]) {
+  require page.fits(width, height, pieces)
+
+  claim every slice in page.slices { slice.is_on_screen(width, height) }
+
+  prove every at, slice in page.slices { slice.is_on_screen(width, height) } by {
+    slice_is_in_its_row(page, at)
+  }
+}
+
+pub spec fn Page.row_of(self, at: Int) -> Int { @rows.find_where(row => at < row.end) else 0 }
+
+pub proof fn slice_is_in_its_row(page: Page, at: Int) {
+  spec number = page.row_of(at)
+
+  require 0 <= at < page.slices.size
+
+  claim 0 <= number < page.rows.size and page.rows[number].first <= at < page.rows[number].end
+  claim page.slices[at].is_inside(page.areas[number])
+
+  row = page.rows[number]
+  prove page.slices[row.first..row.end][at - row.first].is_inside(page.areas[number])
 }
 
 // `strips` has those of each of the layout's rows, and `starts` each pattern's first piece.
@@ -159,31 +201,33 @@ pub inline fn Page.highlight(self, at: Duration, near: Highlight = Highlight {})
   Highlight { syllable, x: if @sweeps.get(syllable) is some(sweep) { sweep.edge(at) } else { 0 } }
 }
 
-// Visits what the highlight crosses on its way between two places, in either direction.
-pub inline fn Page.each_crossed(self, one: Highlight, other: Highlight, visit: fn(Slice)) {
-  (from, to) = if one < other { (one, other) } else { (other, one) }
-  for syllable in from.syllable..to.syllable + Int(to.x > 0) {
-    span = @spans[syllable]
-    for slice in @slices[span.first..span.end] {
-      var left = slice.x, right = slice.x + slice.width
-      if syllable == from.syllable { left = max(left, from.x) }
-      if syllable == to.syllable { right = min(right, to.x) }
-      if slice.syllable == syllable and left < right {
-        visit(Slice {
-          ..slice,
-          skipped: slice.skipped + (left - slice.x),
-          x: left,
-          width: right - left,
-        })
-      }
-    }
-  }
+// Returns all of a syllable's slices, and perhaps some of its neighbors'.
+pub inline fn Page.slices_around(self, syllable: Size) -> [Slice] {
+  proved require syllable < @sweeps.size
+
+  @slices[@spans[syllable].first..@spans[syllable].end]
 }
 
-pub fn Page.row(self, number: Size) -> [Slice] { @slices[@rows[number].first..@rows[number].end] }
+pub fn Page.row(self, number: Size) -> [Slice] {
+  proved require number < @areas.size
+
+  claim never panics
+  claim is_row(result, @areas[number])
+
+  @slices[@rows[number].first..@rows[number].end]
+}
 
 // Returns the row that takes up the same rows of the screen as this area, if there is one.
 pub fn Page.row_at(self, other: Rect) -> [Slice]? {
+  proved require every area in @areas { area.is_on_screen(u16.max_value(), u16.max_value()) }
+
+  claim never panics
+  claim if result is some(slices) {
+    any number, area in @areas {
+      area.y == other.y and area.height == other.height and slices == @row(number)
+    }
+  }
+
   number = @areas.partition_point(area => area.bottom() <= other.y)
   area = try @areas.get(number)
   if area.y == other.y and area.height == other.height { @row(number) } else { none }

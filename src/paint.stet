@@ -1,87 +1,158 @@
 // Paints pages, and the highlight, from their sprites.
 import ./frame { Frame, Rect, include }
-import ./page { Page, Slice }
+import ./page { Page, Slice, slices_are_on_screen }
 import ./picture { Patch, block_size, clear, flip }
 import ./planes { Extent, Plane }
 import ./sprites { Sprites }
 import ./sweep { Highlight }
 
+// The page is one of the sprites' song, and fits the frame.
+pub spec fn is_for(page: Page, sprites: Sprites, frame: Frame) -> Bool {
+  page.fits(frame.width, frame.height, sprites.art.pieces.all)
+}
+
+pub spec fn is_loaded(slices: [Slice], sprites: Sprites) -> Bool {
+  every slice in slices { sprites.has(slice) }
+}
+
+spec fn are_on_screen(slices: [Slice], width: Int, height: Int) -> Bool {
+  every slice in slices { slice.is_on_screen(width, height) }
+}
+
 // Moves the highlight either way, in a frame that shows this page. Returns a rectangle around what
 // has changed.
 pub simd fn move_highlight(
   page: Page,
-  from: Highlight,
-  to: Highlight,
+  one: Highlight,
+  other: Highlight,
   sprites: Sprites,
   edit frame: Frame,
 ) -> Rect? {
+  proved require is_for(page, sprites, frame), is_loaded(page.slices, sprites)
+  proved require page.has_highlight(one), page.has_highlight(other)
+
+  claim never panics
+  claim frame.is_like(old frame) and frame.has(result)
+
+  proof slices_are_on_screen(page, frame.width, frame.height, sprites.art.pieces.all)
   var changed: Rect? = none
-  page.each_crossed(from, to, slice => {
-    var rows = Extent {}, left = slice.width, right = u16(0)
-    for x, extent in sprites.extents_of(slice) {
-      if extent.bottom == 0 { continue }
-      rows = Extent { top: min(rows.top, extent.top), bottom: max(rows.bottom, extent.bottom) }
-      (left, right) = (min(left, u16(x)), u16(x + 1))
-    }
+  (from, to) = if one < other { (one, other) } else { (other, one) }
+  for syllable in from.syllable..to.syllable + Int(to.x > 0) {
+    invariant frame.is_like(old frame) and frame.has(changed)
 
-    if right == 0 { return }
-    area = Rect {
-      x: slice.x + left,
-      y: slice.y + rows.top,
-      width: right - left,
-      height: rows.bottom - rows.top,
-    }
+    for slice in page.slices_around(syllable) {
+      invariant frame.is_like(old frame) and frame.has(changed)
 
-    include(edit changed, area)
-
-    width = u32(frame.width)
-    crossed = Slice { ..slice, y: slice.y + rows.top, height: rows.bottom - rows.top }
-    frame.edit_pictures((edit color, edit key) => {
-      flip(
-        edit color,
-        3 * width,
-        patch_of(crossed, 3),
-        sprites.bytes,
-        sprites.origin(slice, rows.top, :color_flips),
-      )
-      if sprites.has_key_flips {
-        flip(
-          edit key,
-          width,
-          patch_of(crossed, 1),
-          sprites.bytes,
-          sprites.origin(slice, rows.top, :key_flips),
-        )
+      if slice.syllable == syllable and slice.crossed(from, to) is some(crossed) {
+        if flip_slice(crossed, sprites, edit frame) is some(area) { include(edit changed, area) }
       }
-    })
-  })
+    }
+  }
 
   changed
 }
 
+// Lights a slice if it's unsung, and puts it out if it's lit. Returns a rectangle around what has
+// changed.
+inline fn flip_slice(slice: Slice, sprites: Sprites, edit frame: Frame) -> Rect? {
+  proved require sprites.has(slice), slice.is_on_screen(frame.width, frame.height)
+
+  claim never panics
+  claim frame.is_like(old frame) and frame.has(result)
+
+  area = try flipped_area(slice, sprites)
+  (width, top, bottom) = (frame.width, u16(area.y), u16(area.bottom()))
+  frame.edit_pictures((edit color, edit key) => {
+    draw(edit color, width, :color_flips, slice, top, bottom, sprites)
+    if sprites.has_key_flips {
+      draw(edit key, width, :key_flips, slice, top, bottom, sprites)
+    }
+  })
+
+  area
+}
+
+// Returns a rectangle around the pixels of a slice that look different once they're sung.
+inline fn flipped_area(slice: Slice, sprites: Sprites) -> Rect? {
+  proved require sprites.has(slice), slice.is_on_screen(u16.max_value(), u16.max_value())
+
+  claim never panics
+  claim if result is some(area) {
+    slice.x <= area.x < area.right() <= slice.x + slice.width
+      and slice.y <= area.y < area.bottom() <= slice.y + slice.height
+  }
+
+  var rows = Extent {}, left = slice.width, right = u16(0)
+  for x, extent in sprites.extents_of(slice) {
+    invariant rows.is_within(slice.height) and right <= x
+    invariant right == 0 or (left < right and rows.top < rows.bottom)
+
+    if extent.bottom == 0 { continue }
+    rows = Extent { top: min(rows.top, extent.top), bottom: max(rows.bottom, extent.bottom) }
+    (left, right) = (min(left, u16(x)), u16(x + 1))
+  }
+
+  if right == 0 { return none }
+  Rect {
+    x: slice.x + left,
+    y: slice.y + rows.top,
+    width: right - left,
+    height: rows.bottom - rows.top,
+  }
+}
+
 // Replaces one page, however much of it is lit, with another that's unsung.
 pub fn turn_page(was: Page, page: Page, sprites: Sprites, edit frame: Frame) {
+  proved require is_for(was, sprites, frame), is_for(page, sprites, frame)
+  proved require is_loaded(page.slices, sprites)
+
+  claim never panics
+  claim frame.is_like(old frame)
+
+  proof slices_are_on_screen(was, frame.width, frame.height, sprites.art.pieces.all)
+  proof slices_are_on_screen(page, frame.width, frame.height, sprites.art.pieces.all)
+
   // Rows usually line up from page to page. One that doesn't is erased before any is drawn.
   for number, area in was.areas {
+    invariant frame.is_like(old frame)
+
     if page.row_at(area) is none { replace_row(was.row(number), [], sprites, edit frame) }
   }
 
   // The highlight starts in the top row, so that goes last, and is still in the cache.
   for number, area in reverse page.areas {
+    invariant frame.is_like(old frame)
+
     replace_row(was.row_at(area) else [], page.row(number), sprites, edit frame)
   }
 }
 
 // Draws a page, unsung, on a blank frame.
 pub fn draw_page(page: Page, sprites: Sprites, edit frame: Frame) {
-  for number in 0..page.areas.size { replace_row([], page.row(number), sprites, edit frame) }
+  proved require is_for(page, sprites, frame), is_loaded(page.slices, sprites)
+
+  claim never panics
+  claim frame.is_like(old frame)
+
+  proof slices_are_on_screen(page, frame.width, frame.height, sprites.art.pieces.all)
+  for number in 0..page.areas.size {
+    invariant frame.is_like(old frame)
+
+    replace_row([], page.row(number), sprites, edit frame)
+  }
 }
 
 fn replace_row(was: [Slice], slices: [Slice], sprites: Sprites, edit frame: Frame) {
-  width = frame.width
+  proved require are_on_screen(was, frame.width, frame.height)
+  proved require are_on_screen(slices, frame.width, frame.height), is_loaded(slices, sprites)
+
+  claim never panics
+  claim frame.is_like(old frame)
+
+  (width, height) = (frame.width, frame.height)
   frame.edit_pictures((edit color, edit key) => {
-    replace_in(edit key, width, :key, was, slices, sprites)
-    replace_in(edit color, width, :color, was, slices, sprites)
+    replace_in(edit key, width, height, :key, was, slices, sprites)
+    replace_in(edit color, width, height, :color, was, slices, sprites)
   })
 }
 
@@ -93,60 +164,107 @@ const band_height = 32
 simd fn replace_in(
   edit picture: [u8],
   width: u16,
+  height: u16,
   plane: Plane,
   was: [Slice],
   slices: [Slice],
   sprites: Sprites,
 ) {
-  depth = plane.depth
-  stride = depth * width
-  var top = u16.max_value(), bottom = u16(0)
+  proved require plane is :color | :key, picture.size == plane.depth * width * height
+  proved require are_on_screen(was, width, height)
+  proved require are_on_screen(slices, width, height), is_loaded(slices, sprites)
+
+  claim never panics
+
+  var top = height, bottom = u16(0)
   for slice in was {
+    invariant bottom <= height
+
     (top, bottom) = (min(top, slice.y), max(bottom, slice.y + slice.height))
   }
 
   for slice in slices {
+    invariant bottom <= height
+
     (top, bottom) = (min(top, slice.y), max(bottom, slice.y + slice.height))
   }
 
   for band in Int(top)..bottom by band_height {
-    var cleared: Size = 0
-    for slice in slices {
-      patch = in_band(patch_of(slice, depth), band)
-      if patch.top >= patch.bottom { continue }
-      while cleared < was.size and depth * was[cleared].x < patch.right.round_up(block_size) {
-        clear(edit picture, stride, in_band(patch_of(was[cleared], depth), band))
-        cleared += 1
-      }
-
-      flip(
-        edit picture,
-        stride,
-        patch,
-        sprites.bytes,
-        sprites.origin(slice, u16(patch.top - slice.y), plane),
-      )
-    }
-
-    for slice in was[cleared..] {
-      clear(edit picture, stride, in_band(patch_of(slice, depth), band))
-    }
+    replace_band(
+      edit picture,
+      width,
+      plane,
+      u16(band),
+      u16(min(band + band_height, bottom)),
+      was,
+      slices,
+      sprites,
+    )
   }
 }
 
-inline fn in_band(patch: Patch, top: Int) -> Patch {
-  Patch {
-    ..patch,
-    top: max(patch.top, u32(top)),
-    bottom: min(patch.bottom, u32(top + band_height)),
+inline fn replace_band(
+  edit picture: [u8],
+  width: u16,
+  plane: Plane,
+  top: u16,
+  bottom: u16,
+  was: [Slice],
+  slices: [Slice],
+  sprites: Sprites,
+) {
+  proved require plane is :color | :key, plane.depth * width * bottom <= picture.size
+  proved require are_on_screen(was, width, u16.max_value())
+  proved require are_on_screen(slices, width, u16.max_value()), is_loaded(slices, sprites)
+
+  claim never panics
+
+  depth = plane.depth
+  var cleared: Size = 0
+  for slice in slices {
+    patch = patch_of(slice, depth, top, bottom)
+    if patch.top >= patch.bottom { continue }
+    while cleared < was.size and depth * was[cleared].x < patch.right.round_up(block_size) {
+      clear(edit picture, depth * width, patch_of(was[cleared], depth, top, bottom))
+      cleared += 1
+    }
+
+    draw(edit picture, width, plane, slice, top, bottom, sprites)
+  }
+
+  for slice in was[cleared..] {
+    clear(edit picture, depth * width, patch_of(slice, depth, top, bottom))
   }
 }
 
-inline fn patch_of(slice: Slice, depth: u32) -> Patch {
+// Flips one plane of a slice into the rows `top..bottom` of a picture.
+inline fn draw(
+  edit picture: [u8],
+  width: u16,
+  plane: Plane,
+  slice: Slice,
+  top: u16,
+  bottom: u16,
+  sprites: Sprites,
+) {
+  proved require sprites.has(slice), sprites.has_key_flips or plane != :key_flips
+  proved require slice.is_on_screen(width, u16.max_value()),
+    plane.depth * width * bottom <= picture.size
+  proved require max(slice.y, top) < min(slice.y + slice.height, bottom)
+
+  claim never panics
+
+  patch = patch_of(slice, plane.depth, top, bottom)
+  origin = sprites.origin(slice, u16(patch.top - slice.y), plane)
+  flip(edit picture, plane.depth * width, patch, sprites.bytes, origin)
+}
+
+// Returns the bytes that a slice has in the rows `top..bottom`.
+inline fn patch_of(slice: Slice, depth: u32, top: u16, bottom: u16) -> Patch {
   Patch {
     left: depth * slice.x,
     right: depth * (slice.x + slice.width),
-    top: slice.y,
-    bottom: slice.y + slice.height,
+    top: max(slice.y, top),
+    bottom: min(slice.y + slice.height, bottom),
   }
 }

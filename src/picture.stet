@@ -8,8 +8,7 @@ pub const block_size = 64
 // Bytes `left..right` of each of the rows `top..bottom`.
 pub data Patch { left: u32, right: u32, top: u32, bottom: u32 }
 
-// Where a patch's top left byte is in some other bytes, and how long their rows are. Those bytes
-// have to go on for a block before the patch and after it.
+// Where a patch's top left byte is in some other bytes, and how long their rows are.
 pub data Origin { at: Size, stride: u32 }
 
 // Byte x of row y.
@@ -29,6 +28,18 @@ pub spec fn Patch.has(self, spot: Spot) -> Bool {
   @left <= spot.x < @right and @top <= spot.y < @bottom
 }
 
+// The patch neither runs past the end of a row, where it would paint into the next one, nor goes
+// below the last.
+pub spec fn Patch.is_inside(self, size: Int, stride: Int) -> Bool {
+  @left < @right <= stride and @top <= @bottom and @bottom * stride <= size
+}
+
+// The source has all of the patch, and goes on for a block before it and after it.
+pub spec fn Patch.is_in_source(self, size: Int, origin: Origin) -> Bool {
+  block_size <= origin.at
+    and origin.at + (@bottom - 1 - @top) * origin.stride + @right - @left + block_size <= size
+}
+
 pub spec fn Patch.source_byte(self, source: [u8], origin: Origin, spot: Spot) -> u8 {
   source.get(origin.at + (spot.y - @top) * origin.stride + spot.x - @left) else 0
 }
@@ -36,9 +47,9 @@ pub spec fn Patch.source_byte(self, source: [u8], origin: Origin, spot: Spot) ->
 // Changes a patch by exclusive or. Where the picture is blank that draws the source, and flipping
 // it a second time undoes the first.
 pub inline fn flip(edit picture: [u8], stride: u32, patch: Patch, source: [u8], origin: Origin) {
-  // A patch that ran past the end of a row would paint into the next one.
-  require patch.left < patch.right <= stride
+  proved require patch.is_inside(picture.size, stride), patch.is_in_source(source.size, origin)
 
+  claim never panics
   claim every at in 0..picture.size {
     spot = spot_of(at, stride)
     picture[at]
@@ -67,8 +78,10 @@ inline fn flip_block(
   source: [u8],
   origin: Origin,
 ) {
-  proved require 0 <= block < patch.right <= stride, patch.left < block + block_size
+  proved require patch.is_inside(picture.size, stride), patch.is_in_source(source.size, origin)
+  proved require 0 <= block < patch.right, patch.left < block + block_size
 
+  claim never panics
   claim every i in 0..picture.size {
     spot = spot_of(i, stride)
     is_done = patch.has(spot) and block <= spot.x < block + block_size
@@ -151,15 +164,15 @@ proof fn row_is_contiguous(size: Int, stride: Int, y: Int) {
 
 // Whether a spot is in one of the blocks that the patch is in.
 pub spec fn Patch.blocks_have(self, spot: Spot) -> Bool {
-  @left / block_size <= spot.x / block_size <= (@right - 1) / block_size
-    and spot.x >= 0
+  @left - @left % block_size <= spot.x < (@right + block_size - 1) / block_size * block_size
     and @top <= spot.y < @bottom
 }
 
 // Blanks a patch, and the rest of the blocks that it's in.
 pub inline fn clear(edit picture: [u8], stride: u32, patch: Patch) {
-  require patch.left < patch.right <= stride
+  proved require patch.top >= patch.bottom or patch.is_inside(picture.size, stride)
 
+  claim never panics
   claim every at in 0..picture.size {
     picture[at] == if patch.blocks_have(spot_of(at, stride)) { 0 } else { (old picture)[at] }
   }
@@ -171,14 +184,19 @@ pub inline fn clear(edit picture: [u8], stride: u32, patch: Patch) {
       picture[at] == if patch.blocks_have(spot) and spot.x < block { 0 } else { (old picture)[at] }
     }
 
+    spec end = (patch.right + block_size - 1) / block_size * block_size
+    prove block % block_size == 0
+    prove block + block_size <= end
+      and (block + block_size < patch.right or block + block_size == end)
     clear_block(edit picture, stride, block, patch.top, patch.bottom)
   }
 }
 
 // Blanks these rows of the block that starts at this byte of each row.
 inline fn clear_block(edit picture: [u8], stride: u32, block: Int, top: u32, bottom: u32) {
-  proved require 0 <= block < stride, top <= bottom
+  proved require 0 <= block < stride, top <= bottom, bottom * stride <= picture.size
 
+  claim never panics
   claim is_cleared(picture, old picture, stride, block, top, bottom)
 
   var at = Int(top) * stride + block

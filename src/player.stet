@@ -20,6 +20,8 @@ pub type Player {
   changed: Rect?,
 }
   claim @song.can_load_any_page(@sprites)
+  claim @song.can_paint(@page, @sprites, @frame) and @song.has_highlight(@page, @lit)
+  claim @frame.has(@changed)
   claim every pub method { identical(@song, old @song) }
 
 // Starts at the beginning of the song, and isn't held.
@@ -54,6 +56,8 @@ pub fn Player.advance(edit self, elapsed: Duration) {
   require elapsed >= 0s
 
   claim never allocates
+  claim never panics
+  claim terminates
   claim @is_held() == (old self).is_held()
   claim @position() == (old self).position() + if @is_held() { 0s } else { elapsed }
 
@@ -63,6 +67,8 @@ pub fn Player.advance(edit self, elapsed: Duration) {
 // Takes effect at once, in the pictures too.
 pub fn Player.cue(edit self, cue: Cue) fails NoSuchLine {
   claim never allocates
+  claim never panics
+  claim terminates
   claim fails == (cue is :jump_to_line(line) and not 0 <= line < old @song.line_starts.size)
   claim if fails { identical(self, old self) }
   claim @is_held() == (cue is :hold or ((old self).is_held() and cue is not :resume))
@@ -85,6 +91,9 @@ pub fn Player.take_changed(edit self) -> Rect? { @changed.take() }
 // Time passing and every kind of jump come through here, so a jump has no painting of its own to
 // get wrong.
 fn Player.move_to(edit self, playhead: Playhead) {
+  claim never panics
+  claim @playhead == playhead and identical(@song, old @song)
+
   number = @song.page_at(playhead.position, near: @page)
   page = @song.page(number)
   lit = page.highlight(playhead.position, near: @lit)

@@ -4,7 +4,7 @@ import ./font { Font }
 import ./frame { Frame }
 import ./layout { lay_out }
 import ./page { Page }
-import ./paint { draw_page, move_highlight }
+import ./paint { draw_page, is_loaded, move_highlight }
 import ./runs { Pieces }
 import ./search { place_near }
 import ./sheet { BadSong, Line }
@@ -54,7 +54,7 @@ pub fn Song.render(self, at: Duration) -> Frame {
 internal fn Song.render_with(self, at: Duration, edit sprites: Sprites) -> Frame {
   proved require @can_load(@page_at(at), sprites)
 
-  claim sprites.is_like(old sprites)
+  claim sprites.is_like(old sprites) and @can_paint(@page_at(at), sprites, result)
 
   var frame = Frame.blank(@style.width, @style.height)
   number = @page_at(at)
@@ -76,6 +76,17 @@ internal spec fn Song.can_load(self, number: Int, sprites: Sprites) -> Bool {
 
 internal spec fn Song.can_load_any_page(self, sprites: Sprites) -> Bool {
   identical(sprites.art, @art()) and every page in @pages { sprites.has_room_for(page.slices) }
+}
+
+// The sprites have this page's pieces, and the frame is the size of the song's screen.
+internal spec fn Song.can_paint(self, number: Int, sprites: Sprites, frame: Frame) -> Bool {
+  @pages.get(number) is some(page)
+    and is_loaded(page.slices, sprites)
+    and (frame.width, frame.height) == (@style.width, @style.height)
+}
+
+internal spec fn Song.has_highlight(self, number: Int, lit: Highlight) -> Bool {
+  @pages.get(number) is some(page) and page.has_highlight(lit)
 }
 
 internal fn Song.load(self, number: Size, edit sprites: Sprites) {

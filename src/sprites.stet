@@ -220,11 +220,23 @@ fn Sprites.try_load(edit self, number: u32, pieces: Pieces) -> Bool {
 }
 
 inline fn Sprites.sprite(self, slice: Slice) -> Sprite {
-  @by_piece[slice.piece] else panic("a page is loaded before it's painted")
+  proved require @has(slice)
+
+  @by_piece[slice.piece] else never
 }
 
 // Returns where one row of a slice starts, in one plane.
 pub inline fn Sprites.origin(self, slice: Slice, row: u16, plane: Plane) -> Origin {
+  proved require @has(slice), row < slice.height, @has_key_flips or plane != :key_flips
+
+  claim never panics
+  claim block_size <= result.at
+  claim result.at
+      + (slice.height - 1 - row) * result.stride
+      + plane.depth * slice.width
+      + block_size
+    <= @bytes.size
+
   sprite = @sprite(slice)
   start = sprite.at + plane.offset * plane_size(sprite.width, sprite.height)
   Origin {
@@ -234,5 +246,10 @@ pub inline fn Sprites.origin(self, slice: Slice, row: u16, plane: Plane) -> Orig
 }
 
 pub inline fn Sprites.extents_of(self, slice: Slice) -> [Extent] {
+  proved require @has(slice)
+
+  claim never panics
+  claim result.size == slice.width and every extent in result { extent.is_within(slice.height) }
+
   @extents[@sprite(slice).first_column + slice.skipped..][..slice.width]
 }
