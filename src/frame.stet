@@ -6,6 +6,10 @@ internal fn Rect.right(self) -> Int { @x + @width }
 
 internal fn Rect.bottom(self) -> Int { @y + @height }
 
+internal spec fn Rect.has(self, x: Int, y: Int) -> Bool {
+  @x <= x < @x + @width and @y <= y < @y + @height
+}
+
 internal fn Rect.is_on_screen(self, width: u16, height: u16) -> Bool {
   0 <= @x <= width
     and 0 <= @width <= width - @x

@@ -31,11 +31,28 @@ pub inline fn Slice.crossed(self, from: Highlight, to: Highlight) -> Slice? {
   proved require from.syllable <= @syllable <= to.syllable
   proved require @x + @width <= u16.max_value(), @skipped + @width <= u16.max_value()
 
+  claim if result is some(part) { part.is_part_of(self) }
+  claim every x in @x..@x + @width {
+    (result is some(part) and part.has(x, @y))
+      == (@height > 0 and to.lights(@syllable, x) and not from.lights(@syllable, x))
+  }
+
   var left = @x, right = @x + @width
   if @syllable == from.syllable { left = max(left, from.x) }
   if @syllable == to.syllable { right = min(right, to.x) }
   if left >= right { return none }
   Slice { ..self, skipped: @skipped + (left - @x), x: left, width: right - left }
+}
+
+pub spec fn Slice.has(self, x: Int, y: Int) -> Bool {
+  @x <= x < @x + @width and @y <= y < @y + @height
+}
+
+// It's some of the other's columns, in the same place on the screen.
+pub spec fn Slice.is_part_of(self, other: Slice) -> Bool {
+  (@piece, @syllable, @y, @height) == (other.piece, other.syllable, other.y, other.height)
+    and other.x <= @x < @x + @width <= other.x + other.width
+    and @skipped - other.skipped == @x - other.x
 }
 
 pub spec fn Slice.is_on_screen(self, width: Int, height: Int) -> Bool {

@@ -1,9 +1,12 @@
 // Paints pages, and the highlight, from their sprites.
+part proofs/highlight
+
 import ./frame { Frame, Rect, include }
+import ./model { Art }
 import ./page { Page, Slice, slices_are_on_screen }
-import ./picture { Patch, block_size, clear, flip }
+import ./picture { Patch, Spot, block_size, clear, flip, spot_of }
 import ./planes { Extent, Plane }
-import ./sprites { Sprites }
+import ./sprites { Sprites, key_needs_no_flips }
 import ./sweep { Highlight }
 
 // The page is one of the sprites' song, and fits the frame.
@@ -28,28 +31,78 @@ pub simd fn move_highlight(
   sprites: Sprites,
   edit frame: Frame,
 ) -> Rect? {
+  spec art = sprites.art
+
   proved require is_for(page, sprites, frame), is_loaded(page.slices, sprites)
   proved require page.has_highlight(one), page.has_highlight(other)
 
   claim never panics
   claim frame.is_like(old frame) and frame.has(result)
 
-  proof slices_are_on_screen(page, frame.width, frame.height, sprites.art.pieces.all)
+  // It makes no difference how the highlight got to where it was.
+  claim if art.is_in(old frame, page.slices, one) { art.is_in(frame, page.slices, other) }
+
+  proof slices_are_on_screen(page, frame.width, frame.height, art.pieces.all)
   var changed: Rect? = none
   (from, to) = if one < other { (one, other) } else { (other, one) }
+  proof relit_in_place(frame, art, page.slices, from)
   for syllable in from.syllable..to.syllable + Int(to.x > 0) {
     invariant frame.is_like(old frame) and frame.has(changed)
+    invariant are_relit(frame, old frame, art, page.slices, from, reaching(syllable, from, to))
 
-    for slice in page.slices_around(syllable) {
-      invariant frame.is_like(old frame) and frame.has(changed)
+    spec (before, here, next) =
+      (frame, reaching(syllable, from, to), reaching(syllable + 1, from, to))
+    cross_syllable(page, syllable, from, to, sprites, edit frame, edit changed)
+    proof relit_twice(frame, before, old frame, art, page.slices, from, here, next)
+  }
 
-      if slice.syllable == syllable and slice.crossed(from, to) is some(crossed) {
-        if flip_slice(crossed, sprites, edit frame) is some(area) { include(edit changed, area) }
-      }
+  proof relit_either_way(frame, old frame, art, page.slices, from, to)
+  changed
+}
+
+// Paints one syllable's share of the way from one place to a later one.
+inline fn cross_syllable(
+  page: Page,
+  syllable: Size,
+  from: Highlight,
+  to: Highlight,
+  sprites: Sprites,
+  edit frame: Frame,
+  edit changed: Rect?,
+) {
+  spec art = sprites.art
+  spec slices = page.slices
+  spec here = reaching(syllable, from, to)
+  spec next = reaching(syllable + 1, from, to)
+
+  proved require syllable < page.sweeps.size, from.syllable <= syllable <= to.syllable, from <= to
+  proved require are_on_screen(slices, frame.width, frame.height), is_loaded(slices, sprites)
+  proved require frame.has(changed)
+
+  claim never panics
+  claim frame.is_like(old frame) and frame.has(changed)
+  claim are_relit(frame, old frame, art, slices, here, next)
+
+  spec span = page.spans[syllable]
+  proof nothing_to_relight(frame, art, here, next)
+  proof pass_over(frame, old frame, art, slices, here, next, 0, span.first)
+  for number, slice in page.slices_around(syllable) {
+    spec at = span.first + number
+
+    invariant frame.is_like(old frame) and frame.has(changed)
+    invariant are_relit(frame, old frame, art, slices[..at], here, next)
+
+    spec before = frame
+    prove slice == slices[at]
+    if slice.syllable == syllable and slice.crossed(from, to) is some(crossed) {
+      if flip_slice(crossed, sprites, edit frame) is some(area) { include(edit changed, area) }
+      proof relight_one_more(frame, before, old frame, art, slices, here, next, at, crossed)
+    } else {
+      proof pass_over(frame, old frame, art, slices, here, next, at, at + 1)
     }
   }
 
-  changed
+  proof pass_over(frame, old frame, art, slices, here, next, span.end, slices.size)
 }
 
 // Lights a slice if it's unsung, and puts it out if it's lit. Returns a rectangle around what has
@@ -58,8 +111,9 @@ inline fn flip_slice(slice: Slice, sprites: Sprites, edit frame: Frame) -> Rect?
   proved require sprites.has(slice), slice.is_on_screen(frame.width, frame.height)
 
   claim never panics
-  claim frame.is_like(old frame) and frame.has(result)
+  claim are_flipped(frame, old frame, sprites.art, slice) and frame.has(result)
 
+  proof if not sprites.has_key_flips { key_needs_no_flips(sprites, slice) }
   area = try flipped_area(slice, sprites)
   (width, top, bottom) = (frame.width, u16(area.y), u16(area.bottom()))
   frame.edit_pictures((edit color, edit key) => {
@@ -82,14 +136,36 @@ inline fn flipped_area(slice: Slice, sprites: Sprites) -> Rect? {
       and slice.y <= area.y < area.bottom() <= slice.y + slice.height
   }
 
+  claim every plane: Plane, spot: Spot {
+    sprites.art.byte(slice, plane.flips(), spot) == 0
+      or (result is some(area) and area.has(plane.column(spot), spot.y))
+  } by {
+    unfold sprites.art.byte(slice, plane.flips(), spot)
+  }
+
   var rows = Extent {}, left = slice.width, right = u16(0)
-  for x, extent in sprites.extents_of(slice) {
+  extents = sprites.extents_of(slice)
+  for x, extent in extents {
+    invariant every done, each in extents[..x] {
+      each.bottom == 0
+        or (left <= done < right and rows.top <= each.top and each.bottom <= rows.bottom)
+    }
+
     invariant rows.is_within(slice.height) and right <= x
     invariant right == 0 or (left < right and rows.top < rows.bottom)
 
     if extent.bottom == 0 { continue }
     rows = Extent { top: min(rows.top, extent.top), bottom: max(rows.bottom, extent.bottom) }
     (left, right) = (min(left, u16(x)), u16(x + 1))
+  }
+
+  prove every x in slice.x..slice.x + slice.width {
+    every y in slice.y..slice.y + slice.height {
+      sprites.art.shade(slice, x, y).flips == 0
+        or (left <= x - slice.x < right and rows.has(y - slice.y))
+    }
+  } by {
+    prove not extents[x - slice.x].has(y - slice.y)
   }
 
   if right == 0 { return none }
@@ -253,6 +329,12 @@ inline fn draw(
   proved require max(slice.y, top) < min(slice.y + slice.height, bottom)
 
   claim never panics
+  claim every at, byte in picture {
+    spot = spot_of(at, plane.depth * width)
+    byte
+      == (old picture)[at]
+        ^ if top <= spot.y < bottom { sprites.art.byte(slice, plane, spot) } else { 0 }
+  }
 
   patch = patch_of(slice, plane.depth, top, bottom)
   origin = sprites.origin(slice, u16(patch.top - slice.y), plane)

@@ -11,6 +11,10 @@ pub data Patch { left: u32, right: u32, top: u32, bottom: u32 }
 // Where a patch's top left byte is in some other bytes, and how long their rows are.
 pub data Origin { at: Size, stride: u32 }
 
+pub spec fn Origin.byte(self, source: [u8], x: Int, y: Int) -> u8 {
+  source.get(@at + y * @stride + x) else 0
+}
+
 // Byte x of row y.
 pub spec data Spot { x: Int, y: Int }
 
@@ -41,7 +45,7 @@ pub spec fn Patch.is_in_source(self, size: Int, origin: Origin) -> Bool {
 }
 
 pub spec fn Patch.source_byte(self, source: [u8], origin: Origin, spot: Spot) -> u8 {
-  source.get(origin.at + (spot.y - @top) * origin.stride + spot.x - @left) else 0
+  origin.byte(source, spot.x - @left, spot.y - @top)
 }
 
 // Changes a patch by exclusive or. Where the picture is blank that draws the source, and flipping

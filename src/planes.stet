@@ -1,4 +1,5 @@
 // Unpacks a piece's runs into planes, which are laid out as the pictures are.
+import ./picture { Spot }
 import ./runs {
   Dot, Palette, Piece, Shade, are_runs, are_runs_for, byte_of, dots_of, key_stays_put, longest_run,
 }
@@ -11,6 +12,15 @@ pub table Plane | depth: u32 | offset: u32 {
   key           | 1          | 3
   color_flips   | 3          | 4
   key_flips     | 1          | 7
+}
+
+pub spec fn Plane.flips(self) -> Plane {
+  if self is :color | :color_flips { :color_flips } else { :key_flips }
+}
+
+// The column of the screen that one of a picture's bytes is in.
+pub spec fn Plane.column(self, spot: Spot) -> Int {
+  if @depth == 3 { spot.x.floor_div(3) } else { spot.x }
 }
 
 // What this plane has for one of a pixel's bytes.

@@ -3,12 +3,13 @@ import ./cut { cut }
 import ./font { Font }
 import ./frame { Frame }
 import ./layout { lay_out }
+import ./model { Art }
 import ./page { Page }
 import ./paint { draw_page, is_loaded, move_highlight }
 import ./runs { Pieces }
 import ./search { place_near }
 import ./sheet { BadSong, Line }
-import ./sprites { Art, Sprites }
+import ./sprites { Sprites }
 import ./style { Style }
 import ./sweep { Highlight }
 import ./workshop { Patterns }

@@ -2,19 +2,14 @@
 // pictures' own layout. Painting them is then a matter of whole vectors.
 part proofs/sprites
 
+import ./model { Art }
 import ./page { Page, Slice }
-import ./picture { Origin, block_size }
-import ./planes { Extent, Plane, bytes_for, has_key_flips, is_unpacked, plane_size, unpack }
-import ./runs { Dot, Palette, Piece, Pieces, dots_of }
-import ./style { Style }
-
-// What a song's pieces look like. Sprites are only ever a copy of this.
-pub spec data Art { pieces: Pieces, style: Style }
-
-pub spec fn Art.dots(self, number: Size) -> [Dot] {
-  opaque
-  if number < @pieces.all.size { dots_of(@pieces.runs_of(number)) } else { [] }
+import ./picture { Origin, Spot, block_size }
+import ./planes {
+  Extent, Plane, bytes_for, has_key_flips, is_unpacked, plane_size, shade_at, unpack,
 }
+import ./runs { Palette, Piece, Pieces, key_stays_put }
+import ./style { Style }
 
 // Where a sprite's planes and its columns' extents start.
 data Sprite { at: Size, first_column: Size, width: u16, height: u16 }
@@ -236,6 +231,14 @@ pub inline fn Sprites.origin(self, slice: Slice, row: u16, plane: Plane) -> Orig
       + plane.depth * slice.width
       + block_size
     <= @bytes.size
+  claim every spot: Spot {
+    if slice.has(plane.column(spot), spot.y) and slice.y + row <= spot.y {
+      result.byte(@bytes, spot.x - plane.depth * slice.x, spot.y - slice.y - row)
+        == @art.byte(slice, plane, spot)
+    }
+  } by {
+    byte_is_unpacked(self, slice, plane, spot)
+  }
 
   sprite = @sprite(slice)
   start = sprite.at + plane.offset * plane_size(sprite.width, sprite.height)
@@ -250,6 +253,24 @@ pub inline fn Sprites.extents_of(self, slice: Slice) -> [Extent] {
 
   claim never panics
   claim result.size == slice.width and every extent in result { extent.is_within(slice.height) }
+  claim every x, extent in result {
+    every y in 0..slice.height {
+      extent.has(y) or @art.shade(slice, slice.x + x, slice.y + y).flips == 0
+    }
+  }
 
   @extents[@sprite(slice).first_column + slice.skipped..][..slice.width]
+}
+
+pub proof fn key_needs_no_flips(sprites: Sprites, slice: Slice) {
+  require not sprites.has_key_flips
+
+  claim every spot: Spot { sprites.art.byte(slice, :key_flips, spot) == 0 } by {
+    unfold sprites.art.byte(slice, :key_flips, spot)
+    prove every dot in sprites.art.dots(slice.piece) {
+      Plane.key_flips.byte(dot.shade(sprites.art.style), 0) == 0
+    } by {
+      key_stays_put(dot, sprites.art.style)
+    }
+  }
 }

@@ -1,4 +1,4 @@
-// Why there's always room to unpack a page.
+// Why there's always room to unpack a page, and why a sprite has its piece's bytes.
 part of sprites
 
 spec fn bytes_of(piece: Piece, style: Style) -> Int { bytes_for(piece.width, piece.height, style) }
@@ -62,5 +62,22 @@ proof fn one_more_fits(sprites: [Sprite?], pieces: [Piece], number: Int, style: 
   last = pieces.size - 1
   if last >= 0 {
     one_more_fits(sprites[..last], pieces[..last], number, style)
+  }
+}
+
+proof fn byte_is_unpacked(sprites: Sprites, slice: Slice, plane: Plane, spot: Spot) {
+  require sprites.has(slice), sprites.has_key_flips or plane != :key_flips
+
+  claim if slice.has(plane.column(spot), spot.y) and sprites.by_piece[slice.piece] is some(sprite) {
+    start = sprite.at + plane.offset * plane_size(sprite.width, sprite.height)
+    at = ((spot.y - slice.y) * sprite.width + slice.skipped - slice.x) * plane.depth + spot.x
+    sprites.bytes.get(start + at) == sprites.art.byte(slice, plane, spot)
+  }
+
+  if slice.has(plane.column(spot), spot.y) and sprites.by_piece[slice.piece] is some(sprite) {
+    pixel = (spot.y - slice.y) * sprite.width + slice.skipped + plane.column(spot) - slice.x
+    prove 0 <= pixel < sprite.width * sprite.height
+    unfold sprites.art.byte(slice, plane, spot)
+    cases plane
   }
 }

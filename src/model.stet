@@ -1,0 +1,52 @@
+// What a page looks like, a byte at a time. This is only for claims, and is never built.
+//
+// It knows nothing of sprites, blocks, bands or what was on the screen before.
+import ./frame { Frame }
+import ./page { Slice }
+import ./picture { Spot, spot_of }
+import ./planes { Plane, shade_at }
+import ./runs { Dot, Pieces, Shade, dots_of }
+import ./style { Style }
+import ./sweep { Highlight }
+
+// What a song's pieces look like. Sprites are only ever a copy of this.
+pub spec data Art { pieces: Pieces, style: Style }
+
+pub spec fn Art.dots(self, number: Size) -> [Dot] {
+  opaque
+  if number < @pieces.all.size { dots_of(@pieces.runs_of(number)) } else { [] }
+}
+
+// What a slice's runs give for a pixel of the screen.
+pub spec fn Art.shade(self, slice: Slice, x: Int, y: Int) -> Shade {
+  if not slice.has(x, y) { return Shade { unsung: 0, flips: 0 } }
+  width = @pieces.all.get(slice.piece)?.width else 0
+  shade_at(@dots(slice.piece), @style, (y - slice.y) * width + slice.skipped + x - slice.x)
+}
+
+pub spec fn Art.byte(self, slice: Slice, plane: Plane, spot: Spot) -> u8 {
+  opaque
+
+  claim slice.has(plane.column(spot), spot.y) or result == 0
+
+  plane.byte(@shade(slice, plane.column(spot), spot.y), spot.x.floor_mod(plane.depth))
+}
+
+// What one slice puts in a byte of the color picture or the key. Only its own syllable lights it.
+pub spec fn Art.drawn(self, slice: Slice, lit: Highlight, plane: Plane, spot: Spot) -> u8 {
+  is_sung = lit.lights(slice.syllable, plane.column(spot))
+  @byte(slice, plane, spot) ^ if is_sung { @byte(slice, plane.flips(), spot) } else { 0 }
+}
+
+// What all of these slices put there.
+pub spec fn Art.shown(self, slices: [Slice], lit: Highlight, plane: Plane, spot: Spot) -> u8 {
+  last = slices.last() else return 0
+  @shown(slices[..slices.size - 1], lit, plane, spot) ^ @drawn(last, lit, plane, spot)
+}
+
+// Both pictures have these slices, lit this far, and nothing else.
+pub spec fn Art.is_in(self, frame: Frame, slices: [Slice], lit: Highlight) -> Bool {
+  (every at, byte in frame.color {
+    byte == @shown(slices, lit, :color, spot_of(at, 3 * frame.width))
+  }) and every at, byte in frame.key { byte == @shown(slices, lit, :key, spot_of(at, frame.width)) }
+}
