@@ -10,6 +10,11 @@ internal spec fn Rect.has(self, x: Int, y: Int) -> Bool {
   @x <= x < @x + @width and @y <= y < @y + @height
 }
 
+// Whether both take up the same rows of the screen.
+internal fn Rect.is_level_with(self, other: Rect) -> Bool {
+  @y == other.y and @height == other.height
+}
+
 internal fn Rect.is_on_screen(self, width: u16, height: u16) -> Bool {
   0 <= @x <= width
     and 0 <= @width <= width - @x
@@ -28,6 +33,10 @@ pub fn Rect.joined(self, other: Rect) -> Rect {
 
 internal spec fn Frame.has(self, bounds: Rect?) -> Bool {
   if bounds is some(area) { area.is_on_screen(@width, @height) }
+}
+
+internal spec fn Frame.is_blank(self) -> Bool {
+  (every byte in @color { byte == 0 }) and every byte in @key { byte == 0 }
 }
 
 internal spec fn Frame.is_like(self, other: Frame) -> Bool {
@@ -52,7 +61,7 @@ pub type Frame {
 Frame is Equal
 
 internal fn Frame.blank(width: u16, height: u16) -> Frame {
-  claim result.width == width and result.height == height
+  claim result.width == width and result.height == height and result.is_blank()
 
   size = Int(width) * Int(height)
   Frame { width, height, color: zeros(3 * size), key: zeros(size) }

@@ -80,6 +80,7 @@ pub type Page {
 }
   where are_in_turn(sweeps)
     and (every n in 1..areas.size { areas[n - 1].y + areas[n - 1].height <= areas[n].y })
+    and areas.all(area => area.height >= 0)
     and rows.size == areas.size
     and every n, row in rows {
       row.first <= row.end <= slices.size and is_row(slices[row.first..row.end], areas[n])
@@ -240,12 +241,52 @@ pub fn Page.row_at(self, other: Rect) -> [Slice]? {
 
   claim never panics
   claim if result is some(slices) {
-    any number, area in @areas {
-      area.y == other.y and area.height == other.height and slices == @row(number)
-    }
+    @row_around(other.y) is some(number)
+      and @areas[number].is_level_with(other)
+      and slices == @row(number)
   }
 
+  claim if @row_around(other.y) is some(number) and @areas[number].is_level_with(other) {
+    result is not none
+  }
+
+  proof rows_are_stacked(self)
   number = @areas.partition_point(area => area.bottom() <= other.y)
   area = try @areas.get(number)
-  if area.y == other.y and area.height == other.height { @row(number) } else { none }
+  proof rows_are_apart(self, number)
+  if area.is_level_with(other) { @row(number) } else { none }
+}
+
+// Which of the page's rows has this row of the screen.
+pub spec fn Page.row_around(self, y: Int) -> Int? {
+  opaque
+
+  claim if result is some(number) {
+    @areas.get(number) is some(area) and area.y <= y < area.y + area.height
+  }
+
+  @areas.find_where(area => area.y <= y < area.y + area.height)
+}
+
+pub spec fn Page.slices_at(self, y: Int) -> [Slice] {
+  if @row_around(y) is some(number) { @slices[@rows[number].first..@rows[number].end] } else { [] }
+}
+
+proof fn rows_are_stacked(page: Page) {
+  claim every later in 0..page.areas.size {
+    every earlier in 0..later {
+      page.areas[earlier].y + page.areas[earlier].height <= page.areas[later].y
+    }
+  }
+}
+
+pub proof fn rows_are_apart(page: Page, number: Int) {
+  spec area = page.areas[number]
+
+  require 0 <= number < page.areas.size
+
+  claim every y in area.y..area.y + area.height { page.row_around(y) == number } by {
+    rows_are_stacked(page)
+    unfold page.row_around(y)
+  }
 }

@@ -1,9 +1,9 @@
 // Paints pages, and the highlight, from their sprites.
-part proofs/highlight
+part proofs/highlight, proofs/turn
 
 import ./frame { Frame, Rect, include }
 import ./model { Art }
-import ./page { Page, Slice, slices_are_on_screen }
+import ./page { Page, Slice, Span, rows_are_apart, slice_is_in_its_row, slices_are_on_screen }
 import ./picture { Patch, Spot, block_size, clear, flip, spot_of }
 import ./planes { Extent, Plane }
 import ./sprites { Sprites, key_needs_no_flips }
@@ -178,107 +178,166 @@ inline fn flipped_area(slice: Slice, sprites: Sprites) -> Rect? {
 }
 
 // Replaces one page, however much of it is lit, with another that's unsung.
-pub fn turn_page(was: Page, page: Page, sprites: Sprites, edit frame: Frame) {
+pub fn turn_page(
+  was: Page,
+  lit: ProofOnly<Highlight>,
+  page: Page,
+  sprites: Sprites,
+  edit frame: Frame,
+) {
+  spec art = sprites.art
+  spec was_up = art.is_in(old frame, was.slices, lit)
+
   proved require is_for(was, sprites, frame), is_for(page, sprites, frame)
   proved require is_loaded(page.slices, sprites)
 
   claim never panics
   claim frame.is_like(old frame)
 
-  proof slices_are_on_screen(was, frame.width, frame.height, sprites.art.pieces.all)
-  proof slices_are_on_screen(page, frame.width, frame.height, sprites.art.pieces.all)
+  // Nothing of the old page is left behind.
+  claim if was_up { art.is_in(frame, page.slices, Highlight {}) }
+
+  proof slices_are_on_screen(was, frame.width, frame.height, art.pieces.all)
+  proof slices_are_on_screen(page, frame.width, frame.height, art.pieces.all)
+  proof if was_up { turn_starts(frame, art, was, lit, page) }
 
   // Rows usually line up from page to page. One that doesn't is erased before any is drawn.
   for number, area in was.areas {
     invariant frame.is_like(old frame)
+    invariant if was_up { are_turning(frame, art, was, number, page, page.areas.size) }
 
-    if page.row_at(area) is none { replace_row(was.row(number), [], sprites, edit frame) }
+    proof rows_are_apart(was, number)
+    if page.row_at(area) is none {
+      replace_row(area, was.row(number), [], sprites, edit frame)
+    } else {
+      proof rows_are_apart(page, page.row_around(area.y) else 0)
+    }
   }
 
   // The highlight starts in the top row, so that goes last, and is still in the cache.
   for number, area in reverse page.areas {
     invariant frame.is_like(old frame)
+    invariant if was_up { are_turning(frame, art, was, was.areas.size, page, number) }
 
-    replace_row(was.row_at(area) else [], page.row(number), sprites, edit frame)
+    proof rows_are_apart(page, number)
+    old_row = was.row_at(area) else []
+    prove every y in area.y..area.y + area.height {
+      if line_up(was, page, y) { was.slices_at(y) == old_row }
+    } by {
+      rows_are_apart(was, was.row_around(y) else 0)
+    }
+
+    replace_row(area, old_row, page.row(number), sprites, edit frame)
   }
+
+  proof if was_up { rows_make_the_page(frame, art, page) }
 }
 
 // Draws a page, unsung, on a blank frame.
 pub fn draw_page(page: Page, sprites: Sprites, edit frame: Frame) {
-  proved require is_for(page, sprites, frame), is_loaded(page.slices, sprites)
+  proved require is_for(page, sprites, frame), is_loaded(page.slices, sprites), frame.is_blank()
 
   claim never panics
-  claim frame.is_like(old frame)
+  claim frame.is_like(old frame) and sprites.art.is_in(frame, page.slices, Highlight {})
 
   proof slices_are_on_screen(page, frame.width, frame.height, sprites.art.pieces.all)
-  for number in 0..page.areas.size {
-    invariant frame.is_like(old frame)
+  for number, area in page.areas {
+    invariant frame.is_like(old frame) and have_rows(frame, sprites.art, page, number)
 
-    replace_row([], page.row(number), sprites, edit frame)
+    proof rows_are_apart(page, number)
+    replace_row(area, [], page.row(number), sprites, edit frame)
   }
+
+  proof rows_make_the_page(frame, sprites.art, page)
 }
 
-fn replace_row(was: [Slice], slices: [Slice], sprites: Sprites, edit frame: Frame) {
+// Replaces some slices with others, in the rows of the screen that an area takes up.
+fn replace_row(area: Rect, was: [Slice], slices: [Slice], sprites: Sprites, edit frame: Frame) {
+  spec art = sprites.art
+
+  proved require area.is_on_screen(frame.width, frame.height), was.is_sorted_by(slice => slice.x)
   proved require are_on_screen(was, frame.width, frame.height)
   proved require are_on_screen(slices, frame.width, frame.height), is_loaded(slices, sprites)
 
   claim never panics
   claim frame.is_like(old frame)
+  claim is_replaced(
+    frame.color,
+    old frame.color,
+    frame.width,
+    :color,
+    art,
+    was,
+    slices,
+    area.y,
+    area.y + area.height,
+  )
+  claim is_replaced(
+    frame.key,
+    old frame.key,
+    frame.width,
+    :key,
+    art,
+    was,
+    slices,
+    area.y,
+    area.y + area.height,
+  )
 
-  (width, height) = (frame.width, frame.height)
+  proof row_goes_left_to_right(was)
+  (width, top, bottom) = (frame.width, u16(area.y), u16(area.bottom()))
   frame.edit_pictures((edit color, edit key) => {
-    replace_in(edit key, width, height, :key, was, slices, sprites)
-    replace_in(edit color, width, height, :color, was, slices, sprites)
+    replace_in(edit key, width, :key, top, bottom, was, slices, sprites)
+    replace_in(edit color, width, :color, top, bottom, was, slices, sprites)
   })
 }
 
 // A processor fetches ahead along about this many rows at once, but no more.
 const band_height = 32
 
-// A page is larger than the processor's nearest caches, so it's replaced a band at a time from left
-// to right, and each block is drawn soon after it's cleared. That way it's only fetched once.
+// A page is larger than the processor's nearest caches, so it's replaced a band at a time.
 simd fn replace_in(
   edit picture: [u8],
   width: u16,
-  height: u16,
   plane: Plane,
+  top: u16,
+  bottom: u16,
   was: [Slice],
   slices: [Slice],
   sprites: Sprites,
 ) {
-  proved require plane is :color | :key, picture.size == plane.depth * width * height
-  proved require are_on_screen(was, width, height)
-  proved require are_on_screen(slices, width, height), is_loaded(slices, sprites)
+  proved require can_replace(picture.size, width, plane, bottom, was, slices, sprites)
 
   claim never panics
-
-  var top = height, bottom = u16(0)
-  for slice in was {
-    invariant bottom <= height
-
-    (top, bottom) = (min(top, slice.y), max(bottom, slice.y + slice.height))
-  }
-
-  for slice in slices {
-    invariant bottom <= height
-
-    (top, bottom) = (min(top, slice.y), max(bottom, slice.y + slice.height))
-  }
+  claim is_replaced(picture, old picture, width, plane, sprites.art, was, slices, top, bottom)
 
   for band in Int(top)..bottom by band_height {
-    replace_band(
-      edit picture,
-      width,
-      plane,
-      u16(band),
-      u16(min(band + band_height, bottom)),
-      was,
-      slices,
-      sprites,
-    )
+    invariant is_replaced(picture, old picture, width, plane, sprites.art, was, slices, top, band)
+
+    end = min(band + band_height, bottom)
+    replace_band(edit picture, width, plane, u16(band), u16(end), was, slices, sprites)
   }
 }
 
+spec fn can_replace(
+  size: Int,
+  width: Int,
+  plane: Plane,
+  bottom: Int,
+  was: [Slice],
+  slices: [Slice],
+  sprites: Sprites,
+) -> Bool {
+  plane is :color | :key
+    and plane.depth * width * bottom <= size
+    and are_on_screen(was, width, u16.max_value())
+    and go_left_to_right(was)
+    and are_on_screen(slices, width, u16.max_value())
+    and is_loaded(slices, sprites)
+}
+
+// It goes from left to right, and each block is drawn soon after it's cleared. That way it's only
+// fetched once.
 inline fn replace_band(
   edit picture: [u8],
   width: u16,
@@ -289,18 +348,51 @@ inline fn replace_band(
   slices: [Slice],
   sprites: Sprites,
 ) {
-  proved require plane is :color | :key, plane.depth * width * bottom <= picture.size
-  proved require are_on_screen(was, width, u16.max_value())
-  proved require are_on_screen(slices, width, u16.max_value()), is_loaded(slices, sprites)
+  spec art = sprites.art
+
+  proved require can_replace(picture.size, width, plane, bottom, was, slices, sprites)
 
   claim never panics
+  claim is_replaced(picture, old picture, width, plane, art, was, slices, top, bottom)
 
   depth = plane.depth
   var cleared: Size = 0
-  for slice in slices {
+  for number, slice in slices {
+    invariant cleared <= was.size
+    invariant is_partly_replaced(
+      picture,
+      old picture,
+      width,
+      plane,
+      art,
+      was,
+      cleared,
+      slices[..number],
+      top,
+      bottom,
+    )
+    invariant is_behind_clearing(art, plane, was, cleared, slices[..number], top, bottom)
+
+    proof unsung_grows(art, slices, number, plane)
     patch = patch_of(slice, depth, top, bottom)
     if patch.top >= patch.bottom { continue }
     while cleared < was.size and depth * was[cleared].x < patch.right.round_up(block_size) {
+      invariant cleared <= was.size
+      invariant is_partly_replaced(
+        picture,
+        old picture,
+        width,
+        plane,
+        art,
+        was,
+        cleared,
+        slices[..number],
+        top,
+        bottom,
+      )
+      invariant is_behind_clearing(art, plane, was, cleared, slices[..number], top, bottom)
+
+      proof under_next(was, cleared, plane)
       clear(edit picture, depth * width, patch_of(was[cleared], depth, top, bottom))
       cleared += 1
     }
@@ -308,9 +400,26 @@ inline fn replace_band(
     draw(edit picture, width, plane, slice, top, bottom, sprites)
   }
 
-  for slice in was[cleared..] {
-    clear(edit picture, depth * width, patch_of(slice, depth, top, bottom))
+  for number in cleared..was.size {
+    invariant is_partly_replaced(
+      picture,
+      old picture,
+      width,
+      plane,
+      art,
+      was,
+      number,
+      slices,
+      top,
+      bottom,
+    )
+    invariant is_behind_clearing(art, plane, was, number, slices, top, bottom)
+
+    proof under_next(was, number, plane)
+    clear(edit picture, depth * width, patch_of(was[number], depth, top, bottom))
   }
+
+  proof under_none(was, plane)
 }
 
 // Flips one plane of a slice into the rows `top..bottom` of a picture.

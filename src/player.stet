@@ -101,7 +101,7 @@ fn Player.move_to(edit self, playhead: Playhead) {
   if number != @page {
     was = @song.page(@page)
     @song.load(number, edit @sprites)
-    turn_page(was, page, @sprites, edit @frame)
+    turn_page(was, proof_only(@lit), page, @sprites, edit @frame)
     for area in was.areas { include(edit @changed, area) }
     for area in page.areas { include(edit @changed, area) }
     @lit = Highlight {}
