@@ -219,6 +219,13 @@ pub inline fn Page.highlight(self, at: Duration, near: Highlight = Highlight {})
   Highlight { syllable, x: if @sweeps.get(syllable) is some(sweep) { sweep.edge(at) } else { 0 } }
 }
 
+pub proof fn guess_makes_no_difference(page: Page, at: Duration, near: Highlight) {
+  claim page.highlight(at, near) == page.highlight(at)
+
+  sweeps_are_in_order(page)
+  unfold Page.highlight
+}
+
 // Returns all of a syllable's slices, and perhaps some of its neighbors'.
 pub inline fn Page.slices_around(self, syllable: Size) -> [Slice] {
   proved require syllable < @sweeps.size

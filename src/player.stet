@@ -1,5 +1,6 @@
 // Keeps the two pictures in step with the singer, painting as little as it can.
 import ./frame { Frame, Rect, include }
+import ./page { guess_makes_no_difference }
 import ./paint { move_highlight, turn_page }
 import ./playhead { Cue, NoSuchLine, Playhead }
 import ./song { Song }
@@ -19,10 +20,16 @@ pub type Player {
   lit: Highlight,
   changed: Rect?,
 }
-  claim @song.can_load_any_page(@sprites)
-  claim @song.can_paint(@page, @sprites, @frame) and @song.has_highlight(@page, @lit)
+  claim @song.is_shown(@frame, @playhead.position)
+  claim @song.is_place_at(@page, @lit, @playhead.position)
+  claim @song.can_load_any_page(@sprites) and @song.has_loaded(@page, @sprites)
   claim @frame.has(@changed)
   claim every pub method { identical(@song, old @song) }
+
+// Whatever has been done to a player, jumps and all, both pictures match a fresh rendering.
+pub proof fn matches_a_fresh_rendering(player: Player) {
+  claim if player.song.render(player.position()) returns fresh { player.frame == fresh }
+}
 
 // Starts at the beginning of the song, and isn't held.
 pub fn Player.new(take song: Song) -> Player {
@@ -61,6 +68,9 @@ pub fn Player.advance(edit self, elapsed: Duration) {
   claim @is_held() == (old self).is_held()
   claim @position() == (old self).position() + if @is_held() { 0s } else { elapsed }
 
+  // While a note is held, nothing moves.
+  claim if @is_held() { identical(self, old self) }
+
   @move_to(@playhead.advanced(elapsed))
 }
 
@@ -97,6 +107,8 @@ fn Player.move_to(edit self, playhead: Playhead) {
   number = @song.page_at(playhead.position, near: @page)
   page = @song.page(number)
   lit = page.highlight(playhead.position, near: @lit)
+  prove number == @song.page_at(playhead.position)
+  proof guess_makes_no_difference(page, playhead.position, @lit)
 
   if number != @page {
     was = @song.page(@page)

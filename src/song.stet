@@ -48,6 +48,8 @@ pub fn Song.new(lines: [Line], font: Font, style: Style = Style {}) -> Song fail
 
 // Renders one moment of the song from nothing.
 pub fn Song.render(self, at: Duration) -> Frame {
+  claim @is_shown(result, at)
+
   var sprites = Sprites(@pages[@page_at(at)..][..1], 1, @pieces, @style)
   @render_with(at, edit sprites)
 }
@@ -55,7 +57,8 @@ pub fn Song.render(self, at: Duration) -> Frame {
 internal fn Song.render_with(self, at: Duration, edit sprites: Sprites) -> Frame {
   proved require @can_load(@page_at(at), sprites)
 
-  claim sprites.is_like(old sprites) and @can_paint(@page_at(at), sprites, result)
+  claim sprites.is_like(old sprites) and @has_loaded(@page_at(at), sprites)
+  claim @is_shown(result, at)
 
   var frame = Frame.blank(@style.width, @style.height)
   number = @page_at(at)
@@ -79,15 +82,19 @@ internal spec fn Song.can_load_any_page(self, sprites: Sprites) -> Bool {
   identical(sprites.art, @art()) and every page in @pages { sprites.has_room_for(page.slices) }
 }
 
-// The sprites have this page's pieces, and the frame is the size of the song's screen.
-internal spec fn Song.can_paint(self, number: Int, sprites: Sprites, frame: Frame) -> Bool {
-  @pages.get(number) is some(page)
-    and is_loaded(page.slices, sprites)
-    and (frame.width, frame.height) == (@style.width, @style.height)
+internal spec fn Song.has_loaded(self, number: Int, sprites: Sprites) -> Bool {
+  @pages.get(number) is some(page) and is_loaded(page.slices, sprites)
 }
 
-internal spec fn Song.has_highlight(self, number: Int, lit: Highlight) -> Bool {
-  @pages.get(number) is some(page) and page.has_highlight(lit)
+// Each byte of both pictures is what the model gives for this moment.
+internal spec fn Song.is_shown(self, frame: Frame, at: Duration) -> Bool {
+  page = @pages[@page_at(at)]
+  (frame.width, frame.height) == (@style.width, @style.height)
+    and @art().is_in(frame, page.slices, page.highlight(at))
+}
+
+internal spec fn Song.is_place_at(self, number: Int, lit: Highlight, at: Duration) -> Bool {
+  number == @page_at(at) and lit == @pages[number].highlight(at)
 }
 
 internal fn Song.load(self, number: Size, edit sprites: Sprites) {
