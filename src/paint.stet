@@ -22,6 +22,26 @@ spec fn are_on_screen(slices: [Slice], width: Int, height: Int) -> Bool {
   every slice in slices { slice.is_on_screen(width, height) }
 }
 
+// The patch is inside one slice, and each of its columns is lit at one place but not at the other.
+spec fn is_crossed(
+  patch: Patch,
+  stride: Int,
+  width: Int,
+  page: Page,
+  one: Highlight,
+  other: Highlight,
+) -> Bool {
+  plane = if stride == width { Plane.key } else { Plane.color }
+  any slice in page.slices {
+    every spot: Spot {
+      x = plane.column(spot)
+      if patch.has(spot) {
+        slice.has(x, spot.y) and one.lights(slice.syllable, x) != other.lights(slice.syllable, x)
+      }
+    }
+  }
+}
+
 // Moves the highlight either way, in a frame that shows this page. Returns a rectangle around what
 // has changed.
 pub simd fn move_highlight(
@@ -41,6 +61,12 @@ pub simd fn move_highlight(
 
   // It makes no difference how the highlight got to where it was.
   claim if art.is_in(old frame, page.slices, one) { art.is_in(frame, page.slices, other) }
+
+  // Only what the highlight crosses is painted.
+  claim never uses clear
+  claim before flip(_, stride, patch, _, _) {
+    is_crossed(patch, stride, old frame.width, page, one, other)
+  }
 
   proof slices_are_on_screen(page, frame.width, frame.height, art.pieces.all)
   var changed: Rect? = none

@@ -65,6 +65,8 @@ pub fn Player.advance(edit self, elapsed: Duration) {
   claim never allocates
   claim never panics
   claim terminates
+  claim Player.move_to.calls.size <= 1
+  claim never uses Frame.edit_pictures except [Player.move_to]
   claim @is_held() == (old self).is_held()
   claim @position() == (old self).position() + if @is_held() { 0s } else { elapsed }
 
@@ -79,6 +81,8 @@ pub fn Player.cue(edit self, cue: Cue) fails NoSuchLine {
   claim never allocates
   claim never panics
   claim terminates
+  claim Player.move_to.calls.size <= 1
+  claim never uses Frame.edit_pictures except [Player.move_to]
   claim fails == (cue is :jump_to_line(line) and not 0 <= line < old @song.line_starts.size)
   claim if fails { identical(self, old self) }
   claim @is_held() == (cue is :hold or ((old self).is_held() and cue is not :resume))
@@ -101,8 +105,21 @@ pub fn Player.take_changed(edit self) -> Rect? { @changed.take() }
 // Time passing and every kind of jump come through here, so a jump has no painting of its own to
 // get wrong.
 fn Player.move_to(edit self, playhead: Playhead) {
+  spec shown = old @song.page(@page)
+  spec next = shown.highlight(playhead.position, near: old @lit)
+  spec stays = old @song.page_at(playhead.position, near: @page) == old @page
+
   claim never panics
   claim @playhead == playhead and identical(@song, old @song)
+
+  // While a page stays up, all that's painted is the highlight's way from where it was.
+  claim if stays { turn_page never called }
+  claim move_highlight.calls.size <= 1
+  claim before move_highlight(_, from, to, _, _) {
+    if stays { from == old @lit and to == next }
+  }
+
+  claim never uses Frame.edit_pictures except [move_highlight, turn_page]
 
   number = @song.page_at(playhead.position, near: @page)
   page = @song.page(number)
