@@ -1,7 +1,8 @@
 // Keeps the two pictures in step with the singer, painting as little as it can.
+import cost
 import ./frame { Frame, Rect, include }
 import ./page { guess_makes_no_difference }
-import ./paint { move_highlight, turn_page }
+import ./paint { move_highlight, steps_to_cross, turn_page }
 import ./playhead { Cue, NoSuchLine, Playhead }
 import ./song { Song }
 import ./sprites { Sprites }
@@ -119,6 +120,7 @@ fn Player.move_to(edit self, playhead: Playhead) {
     if stays { from == old @lit and to == next }
   }
 
+  claim if stays { cost.steps() <= 200 + steps_to_cross(shown, old @lit, next) }
   claim never uses Frame.edit_pictures except [move_highlight, turn_page]
 
   number = @song.page_at(playhead.position, near: @page)

@@ -112,7 +112,13 @@ internal fn Song.new_sprites(self) -> Sprites {
   Sprites(@pages, 2, @pieces, @style)
 }
 
-internal fn Song.page(self, number: Size) -> read Page { @pages[number] }
+internal fn Song.page(self, number: Size) -> read Page {
+  proved require number < @pages.size
+
+  claim never panics
+
+  @pages[number]
+}
 
 // The page that's up is the last one whose time has come. The first page is also up before the song
 // starts, and the last stays up after it ends.
