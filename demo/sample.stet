@@ -2,7 +2,7 @@
 import lyrics { Font, Glyph, Line, Syllable }
 
 // font/make_glyphs.c describes this file.
-const glyphs: [u8] = embed "font/glyphs.bin"
+const glyph_file: [u8] = embed "font/glyphs.bin"
 
 pub fn font() -> Font { font_of(24, glyph => glyph) }
 
@@ -10,23 +10,34 @@ pub fn font() -> Font { font_of(24, glyph => glyph) }
 pub fn large_font() -> Font { font_of(48, glyph => doubled(glyph)) }
 
 fn font_of(space_width: u16, resized: fn(Glyph) -> Glyph) -> Font {
-  var font = Font.new(space_width), rest = glyphs
+  var font = Font.new(space_width)
+  for (letter, glyph) in glyphs() { font.add(letter, resized(glyph)) }
+  font
+}
+
+pub fn glyphs() -> List<(Text, Glyph)> {
+  var found = List<(Text, Glyph)>(), rest = glyph_file
   while not rest.is_empty() {
     letter = Char.of(rest.load_le16(0)) else panic("glyphs.bin has only characters")
     size = Int(rest[2]) * Int(rest[3])
-    font.add("{letter}", resized(Glyph {
-      width: rest[2],
-      height: rest[3],
-      left: i8.wrap(rest[4]),
-      top: i8.wrap(rest[5]),
-      advance: rest[6],
-      coverage: copy rest[7..7 + size],
-    }))
+    found.push(
+      (
+        "{letter}",
+        Glyph {
+          width: rest[2],
+          height: rest[3],
+          left: i8.wrap(rest[4]),
+          top: i8.wrap(rest[5]),
+          advance: rest[6],
+          coverage: copy rest[7..7 + size],
+        },
+      )
+    )
 
     rest = rest[7 + size..]
   }
 
-  font
+  found
 }
 
 // Interpolates, and then sharpens, so that an edge is as soft as a rasterizer would have made it.

@@ -13,7 +13,7 @@ test "a letter is the same pattern wherever it is, and so is a seam" {
 
 test "each column is in one strip, which has every glyph that reaches it" (seed: u32) {
   scene = scene_from(seed)
-  for row in lay_out(scene.lines, scene.font, scene.style).flat_map(page => page.rows) {
+  for row in lay_out(scene.lines, scene.typeface.font(), scene.style).flat_map(page => page.rows) {
     var patterns = Patterns()
     strips = cut(row, scene.style, edit patterns)
     by_number = patterns.numbers.keys()

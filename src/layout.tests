@@ -64,11 +64,11 @@ test "a refusal names the syllable" {
   expect pages_of(["o|\u{301}l"], style) fails :mark_without_letter(Place { line: 0, syllable: 1 })
 }
 
-// The plain renderer trusts the layout, so this checks the layout against the song's own text.
 test "every syllable is placed whole and in order, and no word is split" (seed: u32) {
   scene = scene_from(seed)
+  font = scene.typeface.font()
   var placed = List<(Int, Sweep, List<Placed>)>(), row_number = 0
-  for page in lay_out(scene.lines, scene.font, scene.style) {
+  for page in lay_out(scene.lines, font, scene.style) {
     var free_from = 0
     for row in page.rows {
       expect row.area.y >= free_from
@@ -87,7 +87,7 @@ test "every syllable is placed whole and in order, and no word is split" (seed: 
   for line in scene.lines {
     var row_of_word: Int? = none
     for syllable in line {
-      expected = scene.font.set(syllable.text.trim()).glyphs
+      expected = font.set(syllable.text.trim()).glyphs
       if not expected.is_empty() {
         (row, sweep, glyphs) = placed[next]
         next += 1

@@ -1,34 +1,24 @@
 // A slow, plain renderer to compare with. It works out each pixel by itself, from every pixel of
-// ink, and has no stamps, ranks or runs. It takes only the glyphs' places from the real code.
+// ink, and has no stamps, ranks or runs. It shares no code with the real one.
 import ./color { Color }
-import ./font { Font }
-import ./layout { lay_out }
+import ./plain_layout { Ink, plain_pages }
+import ./samples { Typeface }
 import ./sheet { Line }
 import ./style { Style }
 
 pub data Pictures { color: List<u8> = [], key: List<u8> = [] }
 
-data Ink { x: Int, y: Int, amount: Int, is_mark: Bool, syllable: Int }
-
-pub fn plain_render(lines: [Line], font: Font, style: Style, at: Duration) -> Pictures {
-  pages = lay_out(lines, font, style)
-  var page = pages[0]
-  for later in pages {
-    if later.shows_from <= at { page = later }
+pub fn plain_render(lines: [Line], typeface: Typeface, style: Style, at: Duration) -> Pictures {
+  pages = plain_pages(lines, typeface, style) else panic("the song fits")
+  var inks = pages[0].inks
+  for page in pages[1..] {
+    before = lines[page.first_line - 1]
+    (rest_start, rest_end) = (before[before.size - 1].end, lines[page.first_line][0].start)
+    if (rest_start.micros() + rest_end.micros()) / 2 <= at.micros() { inks = page.inks }
   }
 
-  var inks = List<Ink>()
-  for glyph in page.rows.flat_map(row => row.glyphs) {
-    shape = font.shape(glyph.placed)
-    box = glyph.placed.box
-    for i, amount in shape.coverage {
-      if amount == 0 { continue }
-      (x, y) = (box.x + i % box.width, box.y + i / box.width)
-      inks.push(Ink { x, y, amount, is_mark: shape.has_mark, syllable: glyph.syllable })
-    }
-  }
-
-  var columns = page.sweeps.map(_ => List<Int>())
+  syllables = lines.flat_map(line => line)
+  var columns = syllables.map(_ => List<Int>())
   for ink in inks { columns[ink.syllable].push(ink.x) }
   for edit inked in columns { inked.sort() }
 
@@ -43,8 +33,8 @@ pub fn plain_render(lines: [Line], font: Font, style: Style, at: Duration) -> Pi
 
       var look = style.unsung
       if (here.owner else caster.owner) is some(owner) {
-        sweep = page.sweeps[owner]
-        if is_lit(columns[owner], x, sweep.start, sweep.end, at) { look = style.sung }
+        timed = syllables[owner]
+        if is_lit(columns[owner], x, timed.start, timed.end, at) { look = style.sung }
       }
 
       var pixel = [0; 4]

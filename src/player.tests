@@ -1,7 +1,7 @@
 import unicode
 import ../demo/sample
 import ./plain { plain_render }
-import ./samples { bare_style, drawn, song_of, tiny_font }
+import ./samples { Typeface, bare_style, drawn, song_of, tiny_font, tiny_typeface }
 import ./scenes { Scene, scene_from, wide_scene_from }
 import ./style { Style }
 
@@ -19,7 +19,9 @@ fn Player.take_step(edit self, step: Step, scene: Scene) {
   }
 }
 
-fn player_for(scene: Scene) -> Player { Player(Song(scene.lines, scene.font, scene.style)) }
+fn player_for(scene: Scene) -> Player {
+  Player(Song(scene.lines, scene.typeface.font(), scene.style))
+}
 
 fn pixel(frame: Frame, at: Int) -> [u8; 4] {
   [frame.color[3 * at], frame.color[3 * at + 1], frame.color[3 * at + 2], frame.key[at]]
@@ -33,7 +35,7 @@ test "after any cues, both pictures match a fresh rendering" (seed: u32, steps: 
     expect player.frame == player.song.render(player.position())
   }
 
-  expected = plain_render(scene.lines, scene.font, scene.style, player.position())
+  expected = plain_render(scene.lines, scene.typeface, scene.style, player.position())
   expect player.frame.color == expected.color and player.frame.key == expected.key
 }
 
@@ -42,18 +44,20 @@ test "wide letters match the plain renderer after any cues" (seed: u32, steps: S
   scene = wide_scene_from(seed)
   var player = player_for(scene)
   for step in steps { player.take_step(step, scene) }
-  expected = plain_render(scene.lines, scene.font, scene.style, player.position())
+  expected = plain_render(scene.lines, scene.typeface, scene.style, player.position())
   expect player.frame.color == expected.color and player.frame.key == expected.key
 }
 
 test "a real font matches the plain renderer" {
   set_time_limit(120s)
-  (lines, font) = (song_of(["Ọ|lọ́", "yì|nrí"]), sample.font())
+  lines = song_of(["Ọ|lọ́", "yì|nrí"])
+  var typeface = Typeface { space_width: 24 }
+  for (letter, glyph) in sample.glyphs() { typeface.add(letter, glyph) }
   style = Style { width: 192, height: 96, margin: 0, lines_per_page: 1 }
-  var player = Player(Song(lines, font, style))
+  var player = Player(Song(lines, sample.font(), style))
   for at in [1300ms, 3700ms, 4100ms, 400ms] {
     player.cue(:jump(at))
-    expected = plain_render(lines, font, style, at)
+    expected = plain_render(lines, typeface, style, at)
     expect player.frame.color == expected.color and player.frame.key == expected.key
   }
 }
@@ -149,20 +153,20 @@ test "a leader lingers on a note, and then repeats the line from the next page" 
 }
 
 test "a song with more letters than a player keeps unpacked can be played in any order" {
-  var font = tiny_font(), texts = List<Text>()
+  var typeface = tiny_typeface(), texts = List<Text>()
   for n in 0..26 {
     letter = "{Char(u8('A') + u8(n))}"
-    font.add(letter, drawn(0, 2, 4, ["#".repeat(1 + n % 5), "+".repeat(1 + n % 5)]))
+    typeface.add(letter, drawn(0, 2, 4, ["#".repeat(1 + n % 5), "+".repeat(1 + n % 5)]))
     texts.push("{letter}|o")
   }
 
   lines = song_of(texts.map(text => text[..]))
   style = Style { ..bare_style(20, 8), lines_per_page: 1, outline: 1, shadow_right: 1 }
-  var player = Player(Song(lines, font, style))
+  var player = Player(Song(lines, typeface.font(), style))
   expect player.sprites.bytes.size < 26 * 7 * 32
   for n in 0..60 {
     player.cue(:jump(3s * (n * 7 % 26) + 1500ms))
-    expected = plain_render(lines, font, style, player.position())
+    expected = plain_render(lines, typeface, style, player.position())
     expect player.frame.color == expected.color and player.frame.key == expected.key
   }
 }
@@ -211,7 +215,7 @@ test "any song is either refused or plays" (
   }
 
   song = Song(lines, font, style) catch _ { return }
-  scene = Scene { lines, font, style, length: song.length }
+  scene = Scene { lines, typeface: Typeface { space_width: 0 }, style, length: song.length }
   var player = Player(song)
   for step in steps { player.take_step(step, scene) }
   expect player.frame == player.song.render(player.position())

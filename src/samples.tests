@@ -1,4 +1,5 @@
 // A tiny font, and small songs and screens, that the tests share.
+import unicode
 import ./font { Font, Glyph }
 import ./sheet { Line, Syllable }
 import ./style { Style }
@@ -19,10 +20,23 @@ pub fn drawn(left: i16, top: i16, advance: u16, rows: [Str]) -> Glyph {
   Glyph { width: u16(rows[0].size), height: u16(rows.size), left, top, advance, coverage }
 }
 
+// The bitmaps that a font is made from, by their decomposed letters.
+pub data Typeface { space_width: u16, glyphs: Map<Text, Glyph> = Map() }
+
+pub fn Typeface.add(edit self, letter: Str, glyph: Glyph) { @glyphs[unicode.nfd(letter)] = glyph }
+
+pub fn Typeface.font(self) -> Font {
+  var font = Font.new(@space_width)
+  for letter, glyph in @glyphs { font.add(unicode.nfc(letter), glyph) }
+  font
+}
+
+pub fn tiny_font() -> Font { tiny_typeface().font() }
+
 // Its marks are wider than its i, so they hang over the letters on either side. The f leans into
 // the next letter, and the j hooks under the one before.
-pub fn tiny_font() -> Font {
-  var font = Font.new(2)
+pub fn tiny_typeface() -> Typeface {
+  var font = Typeface { space_width: 2 }
   font.add("o", drawn(0, 3, 4, ["+#+", "#.#", "+#-"]))
   font.add("l", drawn(0, 6, 2, ["#", "#", "#", "#", "#", "#"]))
   font.add("i", drawn(0, 5, 2, ["#", ".", "#", "#", "#"]))

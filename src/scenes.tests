@@ -2,18 +2,18 @@
 // is crowded with overlaps, and still fits its screen.
 import random
 import ./color { Color, Look }
-import ./font { Font, Glyph }
-import ./samples { acute, grave, tiny_font, underdot }
+import ./font { Glyph }
+import ./samples { Typeface, acute, grave, tiny_typeface, underdot }
 import ./sheet { Line, Syllable }
 import ./style { Anchor, Style }
 
-pub data Scene { lines: List<Line>, font: Font, style: Style, length: Duration }
+pub data Scene { lines: List<Line>, typeface: Typeface, style: Style, length: Duration }
 
 pub fn scene_from(seed: u32) -> Scene {
   var rng = random.new(seed)
-  var font = tiny_font()
-  font.add("x", blot(edit rng))
-  if rng.below(2) == 0 { font.add(grave, blot(edit rng)) }
+  var typeface = tiny_typeface()
+  typeface.add("x", blot(edit rng))
+  if rng.below(2) == 0 { typeface.add(grave, blot(edit rng)) }
 
   var lines = List<Line>(), time = 0s
   for _ in 0..1 + rng.below(5) {
@@ -54,15 +54,15 @@ pub fn scene_from(seed: u32) -> Scene {
     },
   }
 
-  Scene { lines, font, style, length: time }
+  Scene { lines, typeface, style, length: time }
 }
 
 // The same song with a few wide glyphs, a thick outline and a long shadow. Its letters are wider
 // than a vector, and on half of the screens the rows start at a multiple of 64 bytes.
 pub fn wide_scene_from(seed: u32) -> Scene {
   var scene = scene_from(seed), rng = random.new(seed)
-  scene.font.add("x", stripes(edit rng))
-  scene.font.add("o", stripes(edit rng))
+  scene.typeface.add("x", stripes(edit rng))
+  scene.typeface.add("o", stripes(edit rng))
   scene.style = Style {
     ..scene.style,
     width: u16(256 + rng.below(2) * rng.below(64)),

@@ -58,15 +58,15 @@ test "the first page is up before the song, and the last stays after it" {
 test "a rendering matches the plain renderer's" (seed: u32, position: u8) {
   scene = scene_from(seed)
   at = scene.moment(position)
-  frame = Song(scene.lines, scene.font, scene.style).render(at)
-  expected = plain_render(scene.lines, scene.font, scene.style, at)
+  frame = Song(scene.lines, scene.typeface.font(), scene.style).render(at)
+  expected = plain_render(scene.lines, scene.typeface, scene.style, at)
   expect frame.key == expected.key
   expect frame.color == expected.color
 }
 
 test "nothing is drawn in the margin, and no color goes beyond the key" (seed: u32, position: u8) {
   scene = scene_from(seed)
-  frame = Song(scene.lines, scene.font, scene.style).render(scene.moment(position))
+  frame = Song(scene.lines, scene.typeface.font(), scene.style).render(scene.moment(position))
   margin = Int(scene.style.margin)
   for at, key in frame.key {
     (x, y) = (at % frame.width, at / frame.width)
