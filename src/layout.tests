@@ -87,6 +87,7 @@ test "every syllable is placed whole and in order, and no word is split" (seed: 
   for line in scene.lines {
     var row_of_word: Int? = none
     for syllable in line {
+      if syllable.text.starts_with(" ") { row_of_word = none }
       expected = font.set(syllable.text.trim()).glyphs
       if not expected.is_empty() {
         (row, sweep, glyphs) = placed[next]

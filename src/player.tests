@@ -1,5 +1,6 @@
 import unicode
 import ../demo/sample
+import ./font { Font }
 import ./plain { plain_render }
 import ./samples { Typeface, bare_style, drawn, song_of, tiny_font, tiny_typeface }
 import ./scenes { Scene, scene_from, wide_scene_from }
@@ -219,4 +220,24 @@ test "any song is either refused or plays" (
   var player = Player(song)
   for step in steps { player.take_step(step, scene) }
   expect player.frame == player.song.render(player.position())
+}
+
+test "a jump may go any distance before the song or after it" {
+  var player = Player(Song(song_of(["o|l", "ị́|o"]), tiny_font(), bare_style(10, 8)))
+  (unsung, sung) = (player.song.render(0s), player.song.render(1h))
+  player.cue(:jump(Duration.from_ms(Int.min_value())))
+  expect player.frame == unsung and player.line() == 0
+
+  player.cue(:jump(Duration.from_ms(Int.max_value())))
+  player.advance(Duration.from_ms(Int.max_value()))
+  expect player.frame == sung and player.line() == 1
+}
+
+test "a song with no ink at all plays, though its rows have no height" {
+  var font = Font.new(0)
+  font.add("_", drawn(0, 1, 0, ["."]))
+  style = Style { ..bare_style(each(0, 4), 0), row_gap: 0 }
+  var player = Player(Song(song_of(["_", "_ |_", " ", "_"]), font, style))
+  player.advance(1h)
+  expect player.frame == player.song.render(0s) and player.line() == 3
 }

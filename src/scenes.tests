@@ -1,8 +1,10 @@
 // Songs, fonts and styles for generated tests. They're drawn from a seed, so that nearly every one
 // is crowded with overlaps, and still fits its screen.
 import random
+import unicode
 import ./color { Color, Look }
 import ./font { Glyph }
+import ./plain_layout { plain_pages }
 import ./samples { Typeface, acute, grave, tiny_typeface, underdot }
 import ./sheet { Line, Syllable }
 import ./style { Anchor, Style }
@@ -15,16 +17,17 @@ pub fn scene_from(seed: u32) -> Scene {
   typeface.add("x", blot(edit rng))
   if rng.below(2) == 0 { typeface.add(grave, blot(edit rng)) }
 
+  // These come with their marks, or with one of them.
+  if rng.below(2) == 0 { typeface.add("ọ", blot(edit rng)) }
+  if rng.below(2) == 0 { typeface.add("í", blot(edit rng)) }
+
   var lines = List<Line>(), time = 0s
   for _ in 0..1 + rng.below(5) {
     var line = List<Syllable>()
     for number in 0..1 + rng.below(7) {
       start = time + 1ms * pick(edit rng, [0, 0, 0, 1, 400])
       time = start + 1ms * pick(edit rng, [0, 70, 300, 300, 1000])
-      letter = pick(edit rng, ["o", "l", "i", "f", "j", "x", "if"])
-      marks = pick(edit rng, ["", "", acute, grave, underdot, "{underdot}{acute}"])
-      space = if number % 3 == 2 or rng.below(4) == 0 { " " } else { "" }
-      line.push(Syllable { text: "{letter}{marks}{space}", start, end: time })
+      line.push(Syllable { text: any_text(number % 3 == 2, edit rng), start, end: time })
     }
 
     lines.push(line)
@@ -54,7 +57,33 @@ pub fn scene_from(seed: u32) -> Scene {
     },
   }
 
-  Scene { lines, typeface, style, length: time }
+  Scene { lines, typeface, style, length: time }.with_room()
+}
+
+// One syllable in eight is blank, and as many have a space before them or inside.
+fn any_text(ends_word: Bool, edit rng: random.Rng) -> Text {
+  if rng.below(8) == 0 {
+    return if ends_word { " " } else { pick(edit rng, ["", " ", "  "]) }
+  }
+
+  before = if rng.below(8) == 0 { pick(edit rng, [" ", "  "]) } else { "" }
+  inside = if rng.below(8) == 0 { pick(edit rng, ["l ", "x  "]) } else { "" }
+  letter = pick(edit rng, ["o", "l", "i", "f", "j", "x", "if"])
+  marks = pick(edit rng, ["", "", acute, grave, underdot, "{underdot}{acute}", "{acute}{grave}"])
+  after = if ends_word or rng.below(4) == 0 { " " } else { "" }
+  text = "{before}{inside}{letter}{marks}{after}"
+  if rng.below(2) == 0 { unicode.nfc(text) } else { text }
+}
+
+// A few songs need a larger screen.
+fn Scene.with_room(take self) -> Scene {
+  var scene = self
+  while plain_pages(scene.lines, scene.typeface, scene.style) is none {
+    scene.style.width += 5
+    scene.style.height += 5
+  }
+
+  scene
 }
 
 // The same song with a few wide glyphs, a thick outline and a long shadow. Its letters are wider
@@ -72,7 +101,7 @@ pub fn wide_scene_from(seed: u32) -> Scene {
     shadow_down: i8(rng.below(7) - 3),
   }
 
-  scene
+  scene.with_room()
 }
 
 // A moment from the start of the song to a little past its end.

@@ -1,4 +1,5 @@
 import ./plain { plain_render }
+import ./plain_layout { plain_pages }
 import ./samples { bare_style, song_of, tiny_font }
 import ./scenes { scene_from }
 
@@ -72,6 +73,53 @@ test "nothing is drawn in the margin, and no color goes beyond the key" (seed: u
     (x, y) = (at % frame.width, at / frame.width)
     expect key == 0 or (margin <= x < frame.width - margin and margin <= y < frame.height - margin)
     expect frame.color[3 * at..3 * at + 3].all(value => value <= key)
+  }
+}
+
+test "on a small screen, a song is only refused if it doesn't fit" (
+  seed: u32,
+  width: u8,
+  height: u8,
+  position: u8,
+) {
+  scene = scene_from(seed)
+  style = Style { ..scene.style, width: 12 + width % 24, height: 12 + height % 48 }
+  fits = plain_pages(scene.lines, scene.typeface, style) is not none
+  song = Song(scene.lines, scene.typeface.font(), style) catch problem {
+    expect not fits and problem is :word_too_wide(_) | :line_too_tall(_)
+    return
+  }
+
+  expect fits
+  frame = song.render(scene.moment(position))
+  expected = plain_render(scene.lines, scene.typeface, style, scene.moment(position))
+  expect frame.key == expected.key and frame.color == expected.color
+}
+
+// A moment that's drawn at random seldom lands on a page turn, or on a syllable's start or end.
+test "it matches the plain renderer on both sides of a moment when something changes" (
+  seed: u32,
+  choice: u8,
+) {
+  scene = scene_from(seed)
+  song = Song(scene.lines, scene.typeface.font(), scene.style)
+  syllables = scene.lines.flat_map(line => line)
+  (syllable, page) = (syllables[choice % syllables.size], song.pages[choice % song.pages.size])
+  moment = [page.shows_from, syllable.start, syllable.end][seed % 3]
+  for at in [moment - 1us, moment] {
+    (frame, expected) =
+      (song.render(at), plain_render(scene.lines, scene.typeface, scene.style, at))
+    expect frame.key == expected.key and frame.color == expected.color
+  }
+}
+
+test "each syllable's page is up for as long as it's being sung" (seed: u32) {
+  scene = scene_from(seed)
+  song = Song(scene.lines, scene.typeface.font(), scene.style)
+  for number, page in song.pages {
+    for sweep in page.sweeps.filter(sweep => sweep.start < sweep.end) {
+      expect song.page_at(sweep.start) == number and song.page_at(sweep.end - 1us) == number
+    }
   }
 }
 
