@@ -159,7 +159,7 @@ inline fn flip_vector(edit bytes: [u8], flips: [u8], mask: [u8; block_size]) {
   for k in 0..block_size { bytes[k] ^= flips[k] & mask[k] }
 }
 
-proof fn row_is_contiguous(size: Int, stride: Int, y: Int) {
+pub proof fn row_is_contiguous(size: Int, stride: Int, y: Int) {
   require stride > 0
 
   claim every at in 0..size {

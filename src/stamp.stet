@@ -9,8 +9,9 @@
 //   mark_ink + n       a mark covers it by n
 import masks
 import ./font { Shape }
+import ./picture { row_is_contiguous, spot_of }
 
-const letter_ink: u16 = 255 * 255
+pub const letter_ink: u16 = 255 * 255
 const mark_ink: u16 = letter_ink + 255
 
 // How many ranks fill a vector.
@@ -21,6 +22,40 @@ pub const lanes = 16
 pub data Stamp { width: Size, height: Size, stride: Size, fills: List<u8>, ranks: List<u16> }
 
 pub fn Stamp.index(self, x: Int, y: Int) -> Int { lanes + y * @stride + x }
+
+// How strongly a shape's ink lays claim to one of its pixels. Any mark beats any letter.
+pub spec fn strength_of(shape: Shape, x: Int, y: Int) -> Int {
+  ink = ink_of(shape, x, y)
+  if ink > 0 and shape.has_mark { 255 + ink } else { ink }
+}
+
+pub spec fn ink_of(shape: Shape, x: Int, y: Int) -> Int {
+  opaque
+
+  claim 0 <= result <= 255
+    and (result == 0 or (0 <= x < shape.box.width and 0 <= y < shape.box.height))
+
+  is_inside = 0 <= x < shape.box.width and 0 <= y < shape.box.height
+  if is_inside { shape.coverage.get(y * shape.box.width + x) else 0 } else { 0 }
+}
+
+// The stamp has the shape's ink at its strength, and nothing else in it ranks as high as ink does.
+pub spec fn Stamp.is_of(self, shape: Shape, radius: Int) -> Bool {
+  @width == shape.box.width + 2 * radius
+    and @height == shape.box.height + 2 * radius
+    and every y in 0..@height {
+      every x in -lanes..@width + lanes {
+        @has_strength(x, y, strength_of(shape, x - radius, y - radius))
+      }
+    }
+}
+
+pub spec fn Stamp.has_strength(self, x: Int, y: Int, strength: Int) -> Bool {
+  opaque
+  at = lanes + y * @stride + x
+  (fill, rank) = (@fills.get(at) else 0, @ranks.get(at) else 0)
+  if strength > 0 { fill > 0 and rank == letter_ink + strength } else { rank <= letter_ink }
+}
 
 // How far each pixel around a center is from it, in 255ths of a pixel. Each row goes on for a
 // vector past the outline's reach, on both sides.
@@ -37,7 +72,10 @@ pub fn Brush.new(radius: u8) -> Brush {
 }
 
 pub simd fn Stamp.new(shape: Shape, brush: Brush) -> Stamp {
-  require not shape.coverage.is_empty()
+  require not shape.coverage.is_empty(), shape.coverage.size == shape.box.width * shape.box.height
+  require shape.box.width > 0
+
+  claim result.is_of(shape, brush.radius)
 
   radius = Int(brush.radius)
   width = shape.box.width + 2 * radius
@@ -52,18 +90,58 @@ pub simd fn Stamp.new(shape: Shape, brush: Brush) -> Stamp {
     ranks: List.filled(size, u16(0)),
   }
 
-  for y, row in shape.coverage.chunks(shape.box.width) {
+  for y in 0..shape.box.height {
+    invariant has_ink(stamp.fills, stride, shape, radius, y)
+
+    row = shape.coverage[y * shape.box.width..][..shape.box.width]
+    proof row_is_contiguous(size, stride, radius + y)
+    prove every x in 0..row.size { row[x] == ink_of(shape, x, y) } by { unfold ink_of(shape, x, y) }
     stamp.fills[stamp.index(radius, radius + y)..][..row.size].copy_from(row)
   }
 
   if radius > 0 { stamp.grow_outline(brush) }
-  ink = if shape.has_mark { mark_ink } else { letter_ink }
-  edit ranks = stamp.ranks[..size]
-  for at, amount in stamp.fills[..size] {
-    ranks[at] = if amount > 0 { ink + amount } else { ranks[at] }
+  rank_ink(
+    edit stamp.ranks[..size],
+    stamp.fills[..size],
+    if shape.has_mark { mark_ink } else { letter_ink },
+  )
+  prove every y in 0..height {
+    every x in -lanes..width + lanes {
+      stamp.has_strength(x, y, strength_of(shape, x - radius, y - radius))
+    }
+  } by {
+    row_is_contiguous(size, stride, if x < 0 { y - 1 } else { y })
+    prove stamp.fills[lanes + y * stride + x] == ink_of(shape, x - radius, y - radius)
+    unfold stamp.has_strength(x, y, strength_of(shape, x - radius, y - radius))
   }
 
   stamp
+}
+
+// The fills have the first `rows` rows of the shape, and are otherwise blank.
+spec fn has_ink(fills: [u8], stride: Int, shape: Shape, radius: Int, rows: Int) -> Bool {
+  every at, fill in fills {
+    spot = spot_of(at - lanes, stride)
+    fill
+      == if at >= lanes and spot.y - radius < rows {
+        ink_of(shape, spot.x - radius, spot.y - radius)
+      } else {
+        0
+      }
+  }
+}
+
+// An outline never ranks above `letter_ink`. Capping it here spares a proof about the brush.
+inline fn rank_ink(edit ranks: [u16], fills: [u8], ink: u16) {
+  require ranks.size == fills.size, ink <= mark_ink
+
+  claim every at, amount in fills {
+    if amount > 0 { ranks[at] == ink + amount } else { ranks[at] <= letter_ink }
+  }
+
+  for at, amount in fills {
+    ranks[at] = if amount > 0 { ink + amount } else { min(ranks[at], letter_ink) }
+  }
 }
 
 // Ranks each pixel by how far inside the outline's edge it is. Partial ink reaches that much less
@@ -72,6 +150,8 @@ pub simd fn Stamp.new(shape: Shape, brush: Brush) -> Stamp {
 // Only the glyph's edges matter. If a pixel's neighbor has as much ink, that reaches at least as
 // far on its own side.
 simd fn Stamp.grow_outline(edit self, brush: Brush) {
+  claim identical(self, Stamp { ..old self, ranks: @ranks }) and @ranks.size == old @ranks.size
+
   (radius, stride) = (Int(brush.radius), @stride)
   for block in @index(0, radius)..@index(0, @height - radius) by lanes {
     beside = @fills[block - 1..][..lanes + 2]
