@@ -63,6 +63,8 @@ pub fn Font.add(edit self, letter: Str, glyph: Glyph) fails BadGlyph {
 
 internal fn Font.shape(self, placed: Placed) -> read Shape { @shapes[placed.shape] }
 
+internal spec fn Font.shape_numbered(self, number: Size) -> Shape? { @shapes.get(number) }
+
 internal fn Font.word_gap(self) -> Size { @space_width }
 
 // Sets a syllable's text. It makes no difference whether its letters were typed composed.

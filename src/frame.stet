@@ -10,6 +10,13 @@ internal spec fn Rect.has(self, x: Int, y: Int) -> Bool {
   @x <= x < @x + @width and @y <= y < @y + @height
 }
 
+internal spec fn Rect.holds(self, other: Rect) -> Bool {
+  @x <= other.x
+    and other.x + other.width <= @x + @width
+    and @y <= other.y
+    and other.y + other.height <= @y + @height
+}
+
 // Whether both take up the same rows of the screen.
 internal fn Rect.is_level_with(self, other: Rect) -> Bool {
   @y == other.y and @height == other.height

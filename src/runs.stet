@@ -4,6 +4,7 @@ part proofs/runs
 import masks
 import ./color { Coverage, Pixel }
 import ./frame { Rect }
+import ./picture { Spot }
 import ./style { Style }
 
 // What one syllable draws of a pattern. Its runs cover its box row by row, and may go on from the
@@ -11,9 +12,35 @@ import ./style { Style }
 pub type Drawing { pub readonly syllable: Size, pub readonly box: Rect, runs: List<u16> }
   claim are_runs_for(@runs, @box.width * @box.height)
 
+pub spec fn Drawing.draws(self, spot: Spot) -> Bool { are_drawn_at(@runs, @box, spot) }
+
+// Whether the runs of a box put anything at this pixel.
+spec fn are_drawn_at(runs: [u16], box: Rect, spot: Spot) -> Bool {
+  opaque
+  box.has(spot.x, spot.y)
+    and dots_of(runs).get((spot.y - box.y) * box.width + spot.x - box.x) is some(dot)
+    and dot.paint != 0
+}
+
+// No two of them draw the same pixel.
+pub spec fn are_apart(drawings: [Drawing]) -> Bool {
+  every later in 0..drawings.size {
+    every earlier in 0..later { drawings[earlier].is_apart_from(drawings[later]) }
+  }
+}
+
+spec fn Drawing.is_apart_from(self, other: Drawing) -> Bool {
+  every spot: Spot { not @draws(spot) or not other.draws(spot) }
+}
+
 // `paints` and `shadows` start with the box's pixels, row by row.
 pub fn Drawing.new(syllable: Size, box: Rect, paints: [u16], shadows: [u8]) -> Drawing {
   proved require paints.all(paint => is_paint(paint))
+
+  claim result.syllable == syllable and every spot: Spot {
+    at = (spot.y - box.y) * box.width + spot.x - box.x
+    result.draws(spot) == (box.has(spot.x, spot.y) and (paints.get(at) else 0) != 0)
+  }
 
   Drawing { syllable, box, runs: encode(paints, shadows, box.width * box.height) }
 }
@@ -146,6 +173,7 @@ spec fn encodes(runs: [u16], paints: [u16], shadows: [u8], count: Int) -> Bool {
 // Under any fill the outline is whole, or else the style has none, so it needn't be kept.
 pub inline fn paint_of(fill: u16, outline: u16, shadow: u16) -> u16 {
   claim if fill <= 255 and outline <= 255 and shadow <= 255 { is_paint(result) }
+  claim fill == 0 or result != 0
 
   behind = if shadow == 0 {
     u16(0)

@@ -34,7 +34,8 @@ pub fn Patterns.prepare(self, font: Font, style: Style) -> (Pieces, List<Size>) 
     parallel.map(shapes.values(), placed => (placed.shape, Stamp(font.shape(placed), brush)))
   )
 
-  drawings = parallel.map(patterns, pattern => drawings_of(pattern, stamps, style))
+  source: ProofOnly<Font> = proof_only(font)
+  drawings = parallel.map(patterns, pattern => drawings_of(pattern, source, stamps, style))
   var starts: List<Size> = [0]
   for made in drawings { starts.push(starts[starts.size - 1] + made.size) }
   (Pieces(drawings), starts)
