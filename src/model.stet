@@ -4,7 +4,7 @@
 import ./frame { Frame }
 import ./page { Slice }
 import ./picture { Spot, spot_of }
-import ./planes { Plane, shade_at }
+import ./planes { Plane }
 import ./runs { Dot, Pieces, Shade, dots_of }
 import ./style { Style }
 import ./sweep { Highlight }
@@ -17,11 +17,27 @@ pub spec fn Art.dots(self, number: Size) -> [Dot] {
   if number < @pieces.all.size { dots_of(@pieces.runs_of(number)) } else { [] }
 }
 
-// What a slice's runs give for a pixel of the screen.
-pub spec fn Art.shade(self, slice: Slice, x: Int, y: Int) -> Shade {
-  if not slice.has(x, y) { return Shade { unsung: 0, flips: 0 } }
+// What a slice's runs have for a pixel of the screen.
+pub spec fn Art.dot(self, slice: Slice, x: Int, y: Int) -> Dot? {
+  if not slice.has(x, y) { return none }
   width = @pieces.all.get(slice.piece)?.width else 0
-  shade_at(@dots(slice.piece), @style, (y - slice.y) * width + slice.skipped + x - slice.x)
+  @dots(slice.piece).get((y - slice.y) * width + slice.skipped + x - slice.x)
+}
+
+pub spec fn Art.draws(self, slice: Slice, x: Int, y: Int) -> Bool {
+  @dot(slice, x, y) is some(dot) and dot.paint != 0
+}
+
+pub spec fn Art.shade(self, slice: Slice, x: Int, y: Int) -> Shade {
+  @dot(slice, x, y)?.shade(@style) else Shade { unsung: 0, flips: 0 }
+}
+
+pub proof fn slice_draws_its_piece(art: Art, slice: Slice, x: Int, y: Int) {
+  spec corner = slice.corner(art.pieces.all[slice.piece])
+
+  require slice.is_cut_from(art.pieces.all), art.draws(slice, x, y)
+
+  claim art.pieces.draws(slice.piece, Spot { x: x - corner.0, y: y - corner.1 })
 }
 
 pub spec fn Art.byte(self, slice: Slice, plane: Plane, spot: Spot) -> u8 {

@@ -71,7 +71,7 @@ pub type Page {
   // One for each row. The page draws nothing outside them.
   pub readonly areas: List<Rect>,
 
-  // Row by row, and from left to right. No two draw the same pixel.
+  // Row by row, and from left to right.
   pub readonly slices: List<Slice>,
   pub readonly rows: List<Span>,
 
@@ -107,6 +107,55 @@ pub fn is_row(slices: [Slice], area: Rect) -> Bool {
 pub fn Page.fits(self, width: u16, height: u16, pieces: [Piece]) -> Bool {
   @areas.all(area => area.is_on_screen(width, height))
     and @slices.all(slice => slice.is_cut_from(pieces))
+}
+
+// Whether slices only share columns if they're different pieces of one pattern, put in one place.
+// Those have no pixel in common.
+pub fn Page.keeps_apart(self, pieces: [Piece]) -> Bool {
+  claim if result {
+    every row in @rows { are_apart(@slices[row.first..row.end], pieces) }
+  }
+
+  @rows.all(row => row_keeps_apart(@slices[row.first..row.end], pieces))
+}
+
+fn row_keeps_apart(slices: [Slice], pieces: [Piece]) -> Bool {
+  claim if result and slices.is_sorted_by(slice => slice.x) { are_apart(slices, pieces) }
+
+  for number, slice in slices {
+    invariant if slices.is_sorted_by(each => each.x) {
+      every earlier in 0..number {
+        every later in earlier + 1..slices.size {
+          slices[earlier].is_apart_from(slices[later], pieces)
+        }
+      }
+    }
+
+    for next in slices[number + 1..] {
+      if Int(slice.x) + slice.width <= next.x { break }
+      if not slice.is_apart_from(next, pieces) { return false }
+    }
+  }
+
+  true
+}
+
+fn Slice.is_apart_from(self, later: Slice, pieces: [Piece]) -> Bool {
+  if Int(@x) + @width <= later.x { return true }
+  one = pieces.get(@piece) else return false
+  other = pieces.get(later.piece) else return false
+  @piece != later.piece and one.pattern == other.pattern and @corner(one) == later.corner(other)
+}
+
+// Where the top left corner of the piece's pattern is on the screen.
+pub fn Slice.corner(self, piece: Piece) -> (Int, Int) {
+  (Int(@x) - @skipped - piece.x, Int(@y) - piece.y)
+}
+
+pub spec fn are_apart(slices: [Slice], pieces: [Piece]) -> Bool {
+  every later in 0..slices.size {
+    every earlier in 0..later { slices[earlier].is_apart_from(slices[later], pieces) }
+  }
 }
 
 // Each slice is in a row, and so on the screen.

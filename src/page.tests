@@ -1,6 +1,6 @@
 const area = Rect { x: 10, y: 20, width: 8, height: 5 }
 const whole = Slice { piece: 0, syllable: 0, skipped: 0, x: 10, y: 20, width: 8, height: 5 }
-const piece = Piece { first_run: 0, syllable: 0, x: 0, y: 0, width: 8, height: 5 }
+const piece = Piece { first_run: 0, pattern: 0, syllable: 0, x: 0, y: 0, width: 8, height: 5 }
 
 fn page_with(areas: List<Rect>) -> Page {
   rows = areas.map(_ => Span { first: 0, end: 0 })
@@ -38,4 +38,19 @@ test "a row only lines up with one that has the same top and bottom" {
   page = page_with([Rect { ..area, y: 15 }, Rect { ..area, height: 0 }, area])
   expect page.row_at(Rect { ..area, x: 0, width: 99 }) is not none
   expect page.row_at(each(Rect { ..area, y: 18 }, Rect { ..area, height: 4 })) is none
+}
+
+test "slices only share columns if they're different pieces of one pattern, in one place" {
+  pieces = [piece, Piece { ..piece, x: 2 }, Piece { ..piece, pattern: 1, x: 2 }]
+  expect row_keeps_apart([whole, Slice { ..whole, x: 18 }], pieces)
+  expect row_keeps_apart([whole, Slice { ..whole, piece: 1, x: 12 }], pieces)
+
+  wrong = each(
+    Slice { ..whole, x: 17 },
+    Slice { ..whole, piece: 1, x: 13 },
+    Slice { ..whole, piece: 1, x: 12, y: 21 },
+    Slice { ..whole, piece: 2, x: 12 },
+  )
+
+  expect not row_keeps_apart([whole, wrong], pieces)
 }
