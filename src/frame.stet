@@ -1,4 +1,5 @@
 // The two pictures that go to the video mixer.
+import ./color { Pixel }
 
 pub data Rect { x: Int, y: Int, width: Int, height: Int }
 
@@ -40,6 +41,13 @@ pub fn Rect.joined(self, other: Rect) -> Rect {
 
 internal spec fn Frame.has(self, bounds: Rect?) -> Bool {
   if bounds is some(area) { area.is_on_screen(@width, @height) }
+}
+
+internal spec fn Frame.has_pixel(self, x: Int, y: Int, pixel: Pixel) -> Bool {
+  at = y * @width + x
+  0 <= at < @key.size
+    and (@color[3 * at], @color[3 * at + 1], @color[3 * at + 2], @key[at])
+      == (pixel.red, pixel.green, pixel.blue, pixel.key)
 }
 
 internal spec fn Frame.is_blank(self) -> Bool {

@@ -5,7 +5,7 @@ import ./frame { Frame }
 import ./page { Slice }
 import ./picture { Spot, spot_of }
 import ./planes { Plane }
-import ./runs { Dot, Pieces, Shade, dots_of }
+import ./runs { Dot, Pieces, Shade, dots_of, shade_has_both_looks }
 import ./style { Style }
 import ./sweep { Highlight }
 
@@ -65,4 +65,50 @@ pub spec fn Art.is_in(self, frame: Frame, slices: [Slice], lit: Highlight) -> Bo
   (every at, byte in frame.color {
     byte == @shown(slices, lit, :color, spot_of(at, 3 * frame.width))
   }) and every at, byte in frame.key { byte == @shown(slices, lit, :key, spot_of(at, frame.width)) }
+}
+
+pub proof fn undrawn_adds_nothing(
+  art: Art,
+  slice: Slice,
+  lit: Highlight,
+  plane: Plane,
+  spot: Spot,
+) {
+  require not art.draws(slice, plane.column(spot), spot.y)
+
+  claim art.drawn(slice, lit, plane, spot) == 0
+
+  if art.dot(slice, plane.column(spot), spot.y) is some(dot) {
+    shade_has_both_looks(dot, art.style)
+  }
+
+  unfold art.byte(slice, plane, spot)
+  unfold art.byte(slice, plane.flips(), spot)
+}
+
+// A byte comes from slices `first..end` alone, if the others put nothing in it.
+pub proof fn others_add_nothing(
+  art: Art,
+  slices: [Slice],
+  first: Int,
+  end: Int,
+  lit: Highlight,
+  plane: Plane,
+  spot: Spot,
+) {
+  require 0 <= first <= end <= slices.size
+  require every at, slice in slices { first <= at < end or art.drawn(slice, lit, plane, spot) == 0 }
+  decreases slices.size
+
+  claim art.shown(slices, lit, plane, spot) == art.shown(slices[first..end], lit, plane, spot)
+
+  last = slices.size - 1
+  if last >= 0 {
+    others_add_nothing(art, slices[..last], min(first, last), min(end, last), lit, plane, spot)
+    if first <= last < end {
+      prove slices[first..end][..end - first - 1] == slices[..last][first..last]
+    } else {
+      prove slices[..last][min(first, last)..min(end, last)] == slices[first..end]
+    }
+  }
 }

@@ -3,7 +3,7 @@ part proofs/highlight, proofs/turn
 
 import cost
 import ./frame { Frame, Rect, include }
-import ./model { Art }
+import ./model { Art, others_add_nothing, undrawn_adds_nothing }
 import ./page { Page, Slice, Span, rows_are_apart, slice_is_in_its_row, slices_are_on_screen }
 import ./picture { Patch, Spot, block_size, clear, flip, spot_of }
 import ./planes { Extent, Plane }

@@ -376,6 +376,22 @@ pub spec fn Dot.shade(self, style: Style) -> Shade {
   shade_of(coverage_of(@paint, @partial_shadow, style), style)
 }
 
+// What a dot looks like, before it's sung or after.
+pub spec fn Dot.pixel(self, style: Style, is_sung: Bool) -> Pixel {
+  look = if is_sung { style.sung } else { style.unsung }
+  look.blend(coverage_of(@paint, @partial_shadow, style))
+}
+
+pub proof fn shade_has_both_looks(dot: Dot, style: Style) {
+  spec shade = dot.shade(style)
+
+  claim is_packed(shade.unsung, dot.pixel(style, false))
+  claim is_packed(shade.unsung ^ shade.flips, dot.pixel(style, true))
+  claim if dot.paint == 0 { shade == Shade { unsung: 0, flips: 0 } }
+
+  unfold dot.shade(style)
+}
+
 pub proof fn key_stays_put(dot: Dot, style: Style) {
   require style.sung.has_key_of(style.unsung)
 

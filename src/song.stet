@@ -1,13 +1,17 @@
 // A whole song, prepared ahead of time so that a jump to any part of it has only painting to do.
+part pixels
+
+import ./color { Pixel }
 import ./cut { cut }
 import ./font { Font }
 import ./frame { Frame }
 import ./layout { lay_out }
-import ./model { Art, slice_draws_its_piece }
-import ./page { Page, are_apart, rows_are_apart, slice_is_in_its_row }
+import ./model { Art, others_add_nothing, slice_draws_its_piece, undrawn_adds_nothing }
+import ./page { Page, Slice, are_apart, rows_are_apart, slice_is_in_its_row }
 import ./paint { draw_page, is_loaded, move_highlight }
-import ./picture { Spot }
-import ./runs { Pieces, pieces_are_apart }
+import ./picture { Spot, row_is_contiguous }
+import ./planes { Plane }
+import ./runs { Pieces, byte_of, pieces_are_apart, shade_has_both_looks }
 import ./search { place_near }
 import ./sheet { BadSong, Line }
 import ./sprites { Sprites }
@@ -46,33 +50,6 @@ pub fn Song.new(lines: [Line], font: Font, style: Style = Style {}) -> Song fail
   last_line = lines[lines.size - 1]
   length = last_line[last_line.size - 1].end
   Song { style, pages, pieces, line_starts, length }
-}
-
-// No two of a page's slices draw the same pixel, so neither garbles the other's bits.
-pub proof fn no_pixel_is_drawn_twice(song: Song, page: Page, one: Int, other: Int, x: Int, y: Int) {
-  spec art = song.art()
-
-  require song.pages.has(page), 0 <= one < other < page.slices.size
-
-  claim not art.draws(page.slices[one], x, y) or not art.draws(page.slices[other], x, y)
-
-  (first, second) = (page.slices[one], page.slices[other])
-  if art.draws(first, x, y) and art.draws(second, x, y) {
-    slice_is_in_its_row(page, one)
-    slice_is_in_its_row(page, other)
-    rows_are_apart(page, page.row_of(one))
-    rows_are_apart(page, page.row_of(other))
-    row = page.rows[page.row_of(one)]
-    slices = page.slices[row.first..row.end]
-    prove page.keeps_apart(song.pieces.all)
-    prove are_apart(slices, song.pieces.all)
-    prove slices[one - row.first] == first and slices[other - row.first] == second
-    (left, top) = first.corner(song.pieces.all[first.piece])
-    prove second.corner(song.pieces.all[second.piece]) == (left, top)
-    slice_draws_its_piece(art, first, x, y)
-    slice_draws_its_piece(art, second, x, y)
-    pieces_are_apart(song.pieces, first.piece, second.piece, Spot { x: x - left, y: y - top })
-  }
 }
 
 // Renders one moment of the song from nothing.

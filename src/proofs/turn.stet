@@ -127,38 +127,6 @@ proof fn unsung_grows(art: Art, slices: [Slice], at: Int, plane: Plane) {
   }
 }
 
-// Only the slices that have a byte make any difference to it.
-proof fn others_add_nothing(
-  art: Art,
-  slices: [Slice],
-  first: Int,
-  end: Int,
-  lit: Highlight,
-  plane: Plane,
-  spot: Spot,
-) {
-  require 0 <= first <= end <= slices.size
-  require every at, slice in slices {
-    first <= at < end or not slice.has(plane.column(spot), spot.y)
-  }
-
-  decreases slices.size
-
-  claim art.shown(slices, lit, plane, spot) == art.shown(slices[first..end], lit, plane, spot)
-
-  last = slices.size - 1
-  if last >= 0 {
-    others_add_nothing(art, slices[..last], min(first, last), min(end, last), lit, plane, spot)
-    prove plane.flips().column(spot) == plane.column(spot)
-    if first <= last < end {
-      prove slices[first..end][..end - first - 1] == slices[..last][first..last]
-    } else {
-      prove art.drawn(slices[last], lit, plane, spot) == 0
-      prove slices[..last][min(first, last)..min(end, last)] == slices[first..end]
-    }
-  }
-}
-
 // What's shown in a row of the screen comes from the one row of the page that's there.
 proof fn only_its_row_shows(art: Art, page: Page, lit: Highlight, plane: Plane, spot: Spot) {
   spec row = page.slices_at(spot.y)
@@ -177,6 +145,12 @@ proof fn only_its_row_shows(art: Art, page: Page, lit: Highlight, plane: Plane, 
   } by {
     slice_is_in_its_row(page, at)
     rows_are_apart(page, page.row_of(at))
+  }
+
+  prove every slice: Slice {
+    slice.has(plane.column(spot), spot.y) or art.drawn(slice, lit, plane, spot) == 0
+  } by {
+    undrawn_adds_nothing(art, slice, lit, plane, spot)
   }
 
   others_add_nothing(art, page.slices, span.first, span.end, lit, plane, spot)
