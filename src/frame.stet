@@ -1,5 +1,6 @@
 // The two pictures that go to the video mixer.
 import ./color { Pixel }
+import ./picture { spot_of }
 
 pub data Rect { x: Int, y: Int, width: Int, height: Int }
 
@@ -56,6 +57,23 @@ internal spec fn Frame.is_blank(self) -> Bool {
 
 internal spec fn Frame.is_like(self, other: Frame) -> Bool {
   @width == other.width and @height == other.height
+}
+
+// No pixel outside the bounds is different.
+internal spec fn Frame.differs_within(self, other: Frame, bounds: Rect?) -> Bool {
+  @is_like(other)
+    and (every at, byte in @color {
+      spot = spot_of(at, 3 * @width)
+      byte == other.color[at] or (bounds is some(area) and area.has(spot.x / 3, spot.y))
+    })
+    and every at, byte in @key {
+      spot = spot_of(at, @width)
+      byte == other.key[at] or (bounds is some(area) and area.has(spot.x, spot.y))
+    }
+}
+
+pub spec fn holds(bounds: Rect?, inner: Rect?) -> Bool {
+  if inner is some(area) { bounds is some(outer) and outer.holds(area) }
 }
 
 // Grows `bounds` to hold `area`.

@@ -2,7 +2,7 @@
 part proofs/highlight, proofs/turn
 
 import cost
-import ./frame { Frame, Rect, include }
+import ./frame { Frame, Rect, holds, include }
 import ./model { Art, others_add_nothing, undrawn_adds_nothing }
 import ./page { Page, Slice, Span, rows_are_apart, slice_is_in_its_row, slices_are_on_screen }
 import ./picture { Patch, Spot, block_size, clear, flip, spot_of }
@@ -89,7 +89,7 @@ pub simd fn move_highlight(
   proved require page.has_highlight(one), page.has_highlight(other)
 
   claim never panics
-  claim frame.is_like(old frame) and frame.has(result)
+  claim frame.differs_within(old frame, result) and frame.has(result)
 
   // It makes no difference how the highlight got to where it was.
   claim if art.is_in(old frame, page.slices, one) { art.is_in(frame, page.slices, other) }
@@ -106,7 +106,7 @@ pub simd fn move_highlight(
   (from, to) = if one < other { (one, other) } else { (other, one) }
   proof relit_in_place(frame, art, page.slices, from)
   for syllable in from.syllable..to.syllable + Int(to.x > 0) {
-    invariant frame.is_like(old frame) and frame.has(changed)
+    invariant frame.differs_within(old frame, changed) and frame.has(changed)
     invariant are_relit(frame, old frame, art, page.slices, from, reaching(syllable, from, to))
 
     spec (before, here, next) =
@@ -139,7 +139,8 @@ inline fn cross_syllable(
   proved require frame.has(changed)
 
   claim never panics
-  claim frame.is_like(old frame) and frame.has(changed)
+  claim frame.differs_within(old frame, changed) and frame.has(changed)
+  claim holds(changed, old changed)
   claim are_relit(frame, old frame, art, slices, here, next)
   claim cost.steps() <= syllable_steps(page, syllable, from, to)
 
@@ -149,7 +150,8 @@ inline fn cross_syllable(
   for number, slice in page.slices_around(syllable) {
     spec at = span.first + number
 
-    invariant frame.is_like(old frame) and frame.has(changed)
+    invariant frame.differs_within(old frame, changed) and frame.has(changed)
+    invariant holds(changed, old changed)
     invariant are_relit(frame, old frame, art, slices[..at], here, next)
 
     spec before = frame
@@ -172,7 +174,8 @@ inline fn flip_slice(slice: Slice, sprites: Sprites, edit frame: Frame) -> Rect?
 
   claim never panics
   claim cost.steps() <= steps_for(slice.width, slice.height)
-  claim are_flipped(frame, old frame, sprites.art, slice) and frame.has(result)
+  claim are_flipped(frame, old frame, sprites.art, slice)
+  claim frame.differs_within(old frame, result) and frame.has(result)
 
   proof if not sprites.has_key_flips { key_needs_no_flips(sprites, slice) }
   area = try flipped_area(slice, sprites)
@@ -292,6 +295,28 @@ pub fn turn_page(
   }
 
   proof if was_up { rows_make_the_page(frame, art, page) }
+}
+
+// Two pages only differ where one of them has a row.
+pub proof fn pages_differ_in_their_rows(
+  art: Art,
+  one: Frame,
+  was: Page,
+  lit: Highlight,
+  other: Frame,
+  page: Page,
+  bounds: Rect?,
+) {
+  require other.is_like(one),
+    art.is_in(one, was.slices, lit),
+    art.is_in(other, page.slices, Highlight {})
+  require every area in was.areas { holds(bounds, area) }
+  require every area in page.areas { holds(bounds, area) }
+
+  claim other.differs_within(one, bounds)
+
+  drawn_in_its_rows(art, was, lit, bounds)
+  drawn_in_its_rows(art, page, Highlight {}, bounds)
 }
 
 // Draws a page, unsung, on a blank frame.

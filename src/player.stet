@@ -1,8 +1,8 @@
 // Keeps the two pictures in step with the singer, painting as little as it can.
 import cost
-import ./frame { Frame, Rect, include }
+import ./frame { Frame, Rect, holds, include }
 import ./page { guess_makes_no_difference }
-import ./paint { move_highlight, steps_to_cross, turn_page }
+import ./paint { move_highlight, pages_differ_in_their_rows, steps_to_cross, turn_page }
 import ./playhead { Cue, NoSuchLine, Playhead }
 import ./song { Song }
 import ./sprites { Sprites }
@@ -26,6 +26,11 @@ pub type Player {
   claim @song.can_load_any_page(@sprites) and @song.has_loaded(@page, @sprites)
   claim @frame.has(@changed)
   claim every pub method { identical(@song, old @song) }
+
+  // No change goes unreported.
+  claim every pub method except [take_changed] {
+    @frame.differs_within(old @frame, @changed) and holds(@changed, old @changed)
+  }
 
 // Whatever has been done to a player, jumps and all, both pictures match a fresh rendering.
 pub proof fn matches_a_fresh_rendering(player: Player) {
@@ -101,7 +106,12 @@ pub fn Player.cue(edit self, cue: Cue) fails NoSuchLine {
 
 // Returns a rectangle around all that has changed since the last call, for a caller that only sends
 // on the changes. The first call returns the whole frame.
-pub fn Player.take_changed(edit self) -> Rect? { @changed.take() }
+pub fn Player.take_changed(edit self) -> Rect? {
+  claim never panics
+  claim result == old @changed and identical(self, Player { ..old self, changed: none })
+
+  @changed.take()
+}
 
 // Time passing and every kind of jump come through here, so a jump has no painting of its own to
 // get wrong.
@@ -112,6 +122,7 @@ fn Player.move_to(edit self, playhead: Playhead) {
 
   claim never panics
   claim @playhead == playhead and identical(@song, old @song)
+  claim @frame.differs_within(old @frame, @changed) and holds(@changed, old @changed)
 
   // While a page stays up, all that's painted is the highlight's way from where it was.
   claim if stays { turn_page never called }
@@ -133,8 +144,9 @@ fn Player.move_to(edit self, playhead: Playhead) {
     was = @song.page(@page)
     @song.load(number, edit @sprites)
     turn_page(was, proof_only(@lit), page, @sprites, edit @frame)
-    for area in was.areas { include(edit @changed, area) }
-    for area in page.areas { include(edit @changed, area) }
+    include_all(edit @changed, was.areas, proof_only(@frame))
+    include_all(edit @changed, page.areas, proof_only(@frame))
+    proof pages_differ_in_their_rows(@sprites.art, old @frame, was, @lit, @frame, page, @changed)
     @lit = Highlight {}
   }
 
@@ -145,4 +157,15 @@ fn Player.move_to(edit self, playhead: Playhead) {
   @playhead = playhead
   @page = number
   @lit = lit
+}
+
+fn include_all(edit bounds: Rect?, areas: [Rect], frame: ProofOnly<Frame>) {
+  proved require frame.has(bounds), every area in areas { frame.has(area) }
+
+  claim never panics
+  claim frame.has(bounds)
+    and holds(bounds, old bounds)
+    and every area in areas { holds(bounds, area) }
+
+  for area in areas { include(edit bounds, area) }
 }

@@ -271,6 +271,15 @@ fn coverage_of(paint: u16, partial_shadow: u8, style: Style) -> Coverage {
   }
 }
 
+// A dot gives back the coverage that it was made from.
+pub proof fn paint_keeps_its_coverage(coverage: Coverage, style: Style) {
+  spec dot = dot_of(paint_of(coverage.fill, coverage.outline, coverage.shadow), coverage.shadow)
+
+  require coverage.fill == 0 or coverage.outline == if style.outline > 0 { 255 } else { 0 }
+
+  claim coverage_of(dot.paint, dot.partial_shadow, style) == coverage
+}
+
 // How far past its last pixel `encode` reads.
 pub const lookahead = 65
 

@@ -257,3 +257,19 @@ proof fn rows_make_the_page(frame: Frame, art: Art, page: Page) {
     only_its_row_shows(art, page, Highlight {}, plane, spot)
   }
 }
+
+proof fn drawn_in_its_rows(art: Art, page: Page, lit: Highlight, bounds: Rect?) {
+  require every area in page.areas { holds(bounds, area) }
+
+  claim every plane: Plane, spot: Spot {
+    art.shown(page.slices, lit, plane, spot) == 0
+      or (bounds is some(area) and area.has(plane.column(spot), spot.y))
+  } by {
+    prove every at, slice in page.slices { art.drawn(slice, lit, plane, spot) == 0 } by {
+      slice_is_in_its_row(page, at)
+      undrawn_adds_nothing(art, slice, lit, plane, spot)
+    }
+
+    others_add_nothing(art, page.slices, 0, 0, lit, plane, spot)
+  }
+}
