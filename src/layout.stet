@@ -1,7 +1,7 @@
 // Decides which page each line is on, and where on the screen each of its glyphs goes.
 import ./font { Font, Placed }
 import ./frame { Rect }
-import ./sheet { BadSong, Line, Place, check_timings }
+import ./sheet { BadSong, Line, Place, are_timed, check_timings }
 import ./style { Style }
 import ./sweep { Sweep }
 import ./wrap { wrap }
@@ -26,6 +26,8 @@ data Padding { left: Size, right: Size, top: Size, bottom: Size }
 data Grid { style: Style, padding: Padding, word_gap: Size, baseline: Int, row_height: Int }
 
 pub fn lay_out(lines: [Line], font: Font, style: Style) -> List<PageLayout> fails BadSong {
+  claim if succeeds { are_timed(lines) }
+
   check_timings(lines)
   var words = List<List<Word>>()
   for number, line in lines { words.push(set_words(line, number, font)) }
@@ -53,6 +55,12 @@ pub fn lay_out(lines: [Line], font: Font, style: Style) -> List<PageLayout> fail
 // A page turns halfway through the rest before its first line. That leaves time to call for a
 // repeat of the old page, and time to read the new one.
 fn turn_time(lines: [Line], first_line: Int) -> Duration {
+  // It never cuts the last page's singing short, or keeps the new one from its first syllable.
+  claim if lines.get(first_line - 1)?.last() is some(last)
+      and lines.get(first_line)?.first() is some(next) {
+    if 0s <= last.end <= next.start { last.end <= result <= next.start }
+  }
+
   if first_line == 0 { return 0s }
   before = lines[first_line - 1]
   rest_start = before[before.size - 1].end

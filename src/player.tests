@@ -2,7 +2,7 @@ import unicode
 import ../demo/sample
 import ./font { Font }
 import ./plain { plain_render }
-import ./samples { Typeface, bare_style, drawn, song_of, tiny_font, tiny_typeface }
+import ./samples { Typeface, acute, bare_style, drawn, song_of, tiny_font, tiny_typeface }
 import ./scenes { Scene, scene_from, wide_scene_from }
 import ./style { Style }
 
@@ -240,4 +240,46 @@ test "a song with no ink at all plays, though its rows have no height" {
   var player = Player(Song(song_of(["_", "_ |_", " ", "_"]), font, style))
   player.advance(1h)
   expect player.frame == player.song.render(0s) and player.line() == 3
+}
+
+// One side of the screen is as long as it can be, and everything is spread out along that side.
+test "with any measurements at all, a song is either refused or plays" (
+  is_tall: Bool,
+  letter: i16,
+  mark: i16,
+  advance: u16,
+  gap: u16,
+  style: Style,
+  steps: Steps,
+) {
+  var font = Font.new(if is_tall { 1 } else { gap })
+  if is_tall {
+    font.add("o", drawn(0, letter, 2, ["#+", ".#"]))
+    font.add(acute, drawn(0, mark, advance, ["+##"]))
+  } else {
+    font.add("o", drawn(letter, 2, advance / 4, ["#+", ".#"]))
+    font.add(acute, drawn(mark, 4, advance, ["+##"]))
+  }
+
+  screen = Style {
+    ..style,
+    width: if is_tall { 24 } else { 65_535 },
+    height: if is_tall { 65_535 } else { 24 },
+    margin: style.margin % 2,
+    row_gap: if is_tall { gap } else { 0 },
+    outline: style.outline % 3,
+    shadow_right: if is_tall { 1 } else { style.shadow_right },
+    shadow_down: if is_tall { style.shadow_down } else { -1 },
+  }
+
+  lines = song_of(["o|ó |o o", "ó", "o |o"])
+  song = Song(lines, font, screen) catch problem {
+    expect problem is :word_too_wide(_) | :line_too_tall(_)
+    return
+  }
+
+  scene = Scene { lines, typeface: tiny_typeface(), style: screen, length: song.length }
+  var player = Player(song)
+  for step in steps { player.take_step(step, scene) }
+  expect player.frame == player.song.render(player.position())
 }

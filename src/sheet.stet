@@ -37,14 +37,38 @@ BadSong is Shown {
   }
 }
 
+// There's a line, each line has a syllable, and none starts before the one before it has ended.
+pub spec fn are_timed(lines: [Line]) -> Bool {
+  not lines.is_empty() and every number in 0..lines.size { is_timed(lines, number) }
+}
+
+spec fn is_timed(lines: [Line], number: Int) -> Bool {
+  line = lines.get(number) else return false
+  not line.is_empty() and every at, syllable in line {
+    before = if at > 0 { line[at - 1].end } else { end_of(lines, number - 1) }
+    before <= syllable.start <= syllable.end
+  }
+}
+
+spec fn end_of(lines: [Line], number: Int) -> Duration { lines.get(number)?.last()?.end else 0s }
+
 // There's one highlight, so it can't follow two syllables at once.
 pub fn check_timings(lines: [Line]) fails BadSong {
+  claim succeeds == are_timed(lines)
+
   if lines.is_empty() { fail :no_lines }
 
   var sung_until = 0s
   for line, syllables in lines {
+    invariant sung_until == end_of(lines, line - 1)
+      and every done in 0..line { is_timed(lines, done) }
+
+    prove if are_timed(lines) { is_timed(lines, line) }
     if syllables.is_empty() { fail :empty_line(line) }
     for syllable, timed in syllables {
+      invariant sung_until
+        == if syllable > 0 { syllables[syllable - 1].end } else { end_of(lines, line - 1) }
+
       if not sung_until <= timed.start <= timed.end { fail :out_of_order(Place { line, syllable }) }
       sung_until = timed.end
     }

@@ -13,7 +13,7 @@ import ./picture { Spot, row_is_contiguous }
 import ./planes { Plane }
 import ./runs { Pieces, byte_of, pieces_are_apart, shade_has_both_looks }
 import ./search { place_near }
-import ./sheet { BadSong, Line }
+import ./sheet { BadSong, Line, are_timed }
 import ./sprites { Sprites }
 import ./style { Style }
 import ./sweep { Highlight }
@@ -35,6 +35,10 @@ pub type Song {
     and pages.all(page => page.keeps_apart(pieces.all))
 
 pub fn Song.new(lines: [Line], font: Font, style: Style = Style {}) -> Song fails BadSong {
+  claim if succeeds {
+    are_timed(lines) and lines.last()?.last()?.end == result.length
+  }
+
   claim if succeeds {
     result.line_starts.size == lines.size
       and every number, line in lines { line.first()?.start == result.line_starts[number] }
