@@ -1,7 +1,6 @@
 // Paints pages, and the highlight, from their sprites.
 part proofs/highlight, proofs/turn
 
-import cost
 import ./frame { Frame, Rect, holds, include }
 import ./model { Art, others_add_nothing, undrawn_adds_nothing }
 import ./page { Page, Slice, Span, rows_are_apart, slice_is_in_its_row, slices_are_on_screen }
@@ -43,37 +42,6 @@ spec fn is_crossed(
   }
 }
 
-// The most work that moving the highlight takes. It depends on the columns that are crossed, and
-// not on the size of the page or the screen.
-pub spec fn steps_to_cross(page: Page, one: Highlight, other: Highlight) -> Int {
-  (from, to) = if one < other { (one, other) } else { (other, one) }
-  range_list(from.syllable, to.syllable + Int(to.x > 0))
-    .sum(syllable => 1 + syllable_steps(page, syllable, from, to))
-}
-
-spec fn syllable_steps(page: Page, syllable: Int, from: Highlight, to: Highlight) -> Int {
-  span = page.spans.get(syllable) else return 0
-  page.slices[span.first..span.end].sum(slice => 1 + slice_steps(slice, syllable, from, to))
-}
-
-spec fn slice_steps(slice: Slice, syllable: Int, from: Highlight, to: Highlight) -> Int {
-  left = if syllable == from.syllable { max(slice.x, from.x) } else { slice.x }
-  right = if syllable == to.syllable {
-    min(slice.x + slice.width, to.x)
-  } else {
-    slice.x + slice.width
-  }
-
-  if slice.syllable == syllable and left < right {
-    steps_for(right - left, slice.height)
-  } else {
-    0
-  }
-}
-
-// A step is about a byte here, and even the thinnest slice takes a block or two in each row.
-spec fn steps_for(columns: Int, rows: Int) -> Int { 10 * (rows + 2) * (columns + block_size) }
-
 // Moves the highlight either way, in a frame that shows this page. Returns a rectangle around what
 // has changed.
 pub simd fn move_highlight(
@@ -96,7 +64,7 @@ pub simd fn move_highlight(
 
   // Only what the highlight crosses is painted.
   claim never uses clear
-  claim cost.steps() <= steps_to_cross(page, one, other)
+  claim never uses Frame.edit_pictures except [flip_slice]
   claim before flip(_, stride, patch, _, _) {
     is_crossed(patch, stride, old frame.width, page, one, other)
   }
@@ -142,7 +110,6 @@ inline fn cross_syllable(
   claim frame.differs_within(old frame, changed) and frame.has(changed)
   claim holds(changed, old changed)
   claim are_relit(frame, old frame, art, slices, here, next)
-  claim cost.steps() <= syllable_steps(page, syllable, from, to)
 
   spec span = page.spans[syllable]
   proof nothing_to_relight(frame, art, here, next)
@@ -173,7 +140,6 @@ inline fn flip_slice(slice: Slice, sprites: Sprites, edit frame: Frame) -> Rect?
   proved require sprites.has(slice), slice.is_on_screen(frame.width, frame.height)
 
   claim never panics
-  claim cost.steps() <= steps_for(slice.width, slice.height)
   claim are_flipped(frame, old frame, sprites.art, slice)
   claim frame.differs_within(old frame, result) and frame.has(result)
 

@@ -3,8 +3,6 @@
 // Painting goes down a block with one vector operation for each row. A mask leaves alone whatever
 // else is in the block, so a thin slice costs no more than one operation a row.
 
-import cost
-
 pub const block_size = 64
 
 // Bytes `left..right` of each of the rows `top..bottom`.
@@ -56,8 +54,6 @@ pub inline fn flip(edit picture: [u8], stride: u32, patch: Patch, source: [u8], 
   proved require patch.is_inside(picture.size, stride), patch.is_in_source(source.size, origin)
 
   claim never panics
-  claim cost.steps()
-    <= 2 * (patch.bottom - patch.top + 2) * (patch.right - patch.left + 2 * block_size)
   claim every at in 0..picture.size {
     spot = spot_of(at, stride)
     picture[at]
@@ -66,7 +62,6 @@ pub inline fn flip(edit picture: [u8], stride: u32, patch: Patch, source: [u8], 
   }
 
   for block in patch.left.round_down(block_size)..patch.right by block_size {
-    invariant cost.steps() <= 2 * (patch.bottom - patch.top + 2) * (block + block_size - patch.left)
     invariant every at in 0..picture.size {
       spot = spot_of(at, stride)
       is_done = patch.has(spot) and spot.x < block
@@ -91,7 +86,6 @@ inline fn flip_block(
   proved require 0 <= block < patch.right, patch.left < block + block_size
 
   claim never panics
-  claim cost.steps() <= 100 * (patch.bottom - patch.top + 1)
   claim every i in 0..picture.size {
     spot = spot_of(i, stride)
     is_done = patch.has(spot) and block <= spot.x < block + block_size

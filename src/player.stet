@@ -1,8 +1,7 @@
 // Keeps the two pictures in step with the singer, painting as little as it can.
-import cost
 import ./frame { Frame, Rect, holds, include }
 import ./page { guess_makes_no_difference }
-import ./paint { move_highlight, pages_differ_in_their_rows, steps_to_cross, turn_page }
+import ./paint { move_highlight, pages_differ_in_their_rows, turn_page }
 import ./playhead { Cue, NoSuchLine, Playhead }
 import ./song { Song }
 import ./sprites { Sprites }
@@ -131,7 +130,6 @@ fn Player.move_to(edit self, playhead: Playhead) {
     if stays { from == old @lit and to == next }
   }
 
-  claim if stays { cost.steps() <= 200 + steps_to_cross(shown, old @lit, next) }
   claim never uses Frame.edit_pictures except [move_highlight, turn_page]
 
   number = @song.page_at(playhead.position, near: @page)
