@@ -107,9 +107,9 @@ test "on one page, the rectangle is the smallest that does" (seed: u32, from: u8
   expect player.take_changed() == expected
 }
 
-// Covers the frame with a color, which then shows wherever the player hasn't painted.
-fn Player.spoil(edit self) {
-  @frame.edit_pictures((edit color, edit key) => {
+// Covers the frame with a color, which then shows wherever nothing has been painted.
+fn spoil(edit frame: Frame) {
+  frame.edit_pictures((edit color, edit key) => {
     for at, edit byte in color { byte = spoiled[at % 3] }
     key.fill(spoiled[3])
   })
@@ -122,15 +122,17 @@ test "on one page, only the pixels that change are painted" (seed: u32, from: u8
   scene = scene_from(seed)
   var player = player_for(scene)
   player.cue(:jump(scene.moment(from)))
-  (before, page) = (copy player.frame, player.page)
-
-  player.spoil()
+  (before, page, lit) = (copy player.frame, player.page, player.lit)
   player.cue(:jump(player.position() + 5ms * step))
   if player.page != page { return }
+
+  var frame = copy before
+  spoil(edit frame)
+  _ = move_highlight(player.song.page(page), lit, player.lit, player.sprites, edit frame)
   after = player.song.render(player.position())
   for at in 0..after.key.size {
     (was, now) = (pixel(before, at), pixel(after, at))
-    for k, byte in pixel(player.frame, at) { expect byte == spoiled[k] ^ was[k] ^ now[k] }
+    for k, byte in pixel(frame, at) { expect byte == spoiled[k] ^ was[k] ^ now[k] }
   }
 }
 
