@@ -27,3 +27,16 @@ test "a message counts from 1" {
   problem = BadSong.missing_glyph(Place { line: 2, syllable: 0 }, "ṣ")
   expect "{problem}" == "line 3, syllable 1: the font can't draw \"ṣ\""
 }
+
+const place = Place { line: 0, syllable: 1 }
+
+fn message(problem: BadSong) -> Text { "{problem}" }
+
+test message {
+  :no_lines                   => "the song has no lines"
+  :empty_line(0)              => "line 1 has no syllables"
+  :out_of_order(place)        => "line 1, syllable 2: its times go backward, or overlap the syllable before"
+  :mark_without_letter(place) => "line 1, syllable 2: a mark has no letter before it"
+  :word_too_wide(place)       => "line 1, syllable 2: its word is too wide for the screen"
+  :line_too_tall(4)           => "line 5 is too tall for the screen"
+}
