@@ -68,6 +68,8 @@ pub fn drawings_of(
   require pattern.glyphs.is_sorted_by(glyph => glyph.syllable)
   proved require are_stamps_of(stamps, font, style.outline)
 
+  claim terminates
+
   // No pixel is drawn twice, and each that has ink is drawn by the syllable that's strongest there.
   claim are_apart(result)
   claim every glyph in pattern.glyphs { is_drawn(glyph, pattern, font, result) }

@@ -16,6 +16,8 @@ data Letter { first: Size, end: Size, left: Int, right: Int }
 
 // Returns a row's strips from left to right, and adds their patterns. No two share a column.
 pub fn cut(row: Row, style: Style, edit patterns: Patterns) -> List<Strip> {
+  claim terminates
+
   letters = letters_of(row.glyphs, style)
   var strips = List<Strip>(), meeting = List<Letter>(), pattern = Row { area: row.area, glyphs: [] }
 

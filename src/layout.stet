@@ -26,6 +26,7 @@ data Padding { left: Size, right: Size, top: Size, bottom: Size }
 data Grid { style: Style, padding: Padding, word_gap: Size, baseline: Int, row_height: Int }
 
 pub fn lay_out(lines: [Line], font: Font, style: Style) -> List<PageLayout> fails BadSong {
+  claim terminates
   claim if succeeds { are_timed(lines) }
 
   check_timings(lines)

@@ -75,6 +75,7 @@ pub simd fn Stamp.new(shape: Shape, brush: Brush) -> Stamp {
   require not shape.coverage.is_empty(), shape.coverage.size == shape.box.width * shape.box.height
   require shape.box.width > 0
 
+  claim terminates
   claim result.is_of(shape, brush.radius)
 
   radius = Int(brush.radius)
