@@ -75,13 +75,13 @@ pub fn drawings_of(
   claim every glyph in pattern.glyphs { is_drawn(glyph, pattern, font, result) }
 
   glyphs = pattern.glyphs
-  prove are_in_order(glyphs)
   canvas = Canvas.of(glyphs, reach_of(glyphs, pattern, style), font, stamps, style)
 
   var drawings = List<Drawing>(), first: Size = 0
   while first < glyphs.size {
-    invariant first <= glyphs.size and are_apart(drawings)
+    // Each syllable so far has drawn all that it won, and only what it owns.
     invariant every glyph in glyphs[..first] { is_drawn(glyph, pattern, font, drawings) }
+    invariant first <= glyphs.size and are_apart(drawings)
     invariant every drawing in drawings { canvas.owns(drawing, style) }
     invariant every drawing in drawings {
       first == glyphs.size or drawing.syllable < glyphs[first].syllable
@@ -103,7 +103,6 @@ pub fn drawings_of(
     }
 
     if made is some(drawing) { drawings.push(drawing) }
-    prove every glyph in own { is_drawn(glyph, pattern, font, drawings) }
     first = end
   }
 
@@ -151,7 +150,6 @@ fn Canvas.of(
     stamp = stamps.get(glyph.placed.shape) else panic("each shape has a stamp")
     spec shape = font.shape_numbered(glyph.placed.shape) else never
     canvas.press(stamp, proof_only(shape), box.x, box.y, style.outline, u32(glyph.syllable))
-    prove glyphs[..number + 1][..number] == glyphs[..number]
   }
 
   canvas
@@ -168,11 +166,7 @@ fn reach_of(glyphs: [Tagged], pattern: Row, style: Style) -> Rect {
   }
 
   var ink = glyphs[0].placed.box
-  for number, glyph in glyphs {
-    invariant every done in glyphs[..number] { ink.holds(done.placed.box) }
-
-    ink = ink.joined(glyph.placed.box)
-  }
+  for glyph in glyphs { ink = ink.joined(glyph.placed.box) }
 
   reach = style.reach(ink)
   x = max(reach.x, 0)
@@ -230,8 +224,6 @@ simd fn Canvas.press(
 
   (start, first_row) = (left - radius - @area.x, top - radius - @area.y)
   for x in max(0, start).round_down(lanes)..min(start + stamp.width, @area.width) by lanes {
-    invariant @is_pressed(old self, shape, ink_x, ink_y, syllable, x, first_row)
-
     var at = first_row * @area.width + x, from = stamp.index(x - start, 0)
     for y in 0..stamp.height {
       invariant at == (first_row + y) * @area.width + x
@@ -248,25 +240,12 @@ simd fn Canvas.press(
         } else {
           new_ranks[k] <= letter_ink
         }
-      } by {
-        prove stamp.has_strength(
-          x + k - start,
-          y,
-          strength_of(shape, x + k - start - radius, y - radius),
-        )
-        unfold stamp.has_strength(
-          x + k - start,
-          y,
-          strength_of(shape, x + k - start - radius, y - radius),
-        )
       }
 
       @press_vector(at, new_fills, new_ranks, syllable)
       at += @area.width
       from += stamp.stride
     }
-
-    prove @is_pressed(old self, shape, ink_x, ink_y, syllable, x + lanes, first_row)
   }
 }
 
@@ -323,8 +302,6 @@ fn Canvas.drawing(self, syllable: Size, box: Rect, style: Style) -> Drawing? {
       at = (spot.y - box.y) * box.width + spot.x - box.x
       0 <= at < size and @allows(paints[at] != 0, syllable, spot.x, spot.y, style)
     }
-  } by {
-    row_is_contiguous(size, box.width, spot.y - box.y)
   }
 
   top = (try paints[..size].find_where(paint => paint != 0)) / box.width
@@ -365,9 +342,7 @@ simd fn Canvas.read(
   hiding_outline = hiding_coverage(style.unsung.outline, style.sung.outline)
   for y in 0..box.height {
     invariant paints.all(paint => is_paint(paint))
-    invariant @has_read(paints, y * box.width, syllable, box, style)
 
-    proof row_is_contiguous(paints.size, box.width, y)
     row = (box.y + y - @area.y) * @area.width + box.x - @area.x
     for x in 0..box.width by lanes {
       invariant paints.all(paint => is_paint(paint))
@@ -406,8 +381,6 @@ simd fn Canvas.read(
       prove every k in 0..lanes {
         @allows(paint[k] != 0, syllable, box.x + x + k, box.y + y, style)
       } by {
-        prove @index(box.x + x + k, box.y + y) == at + k
-        prove @index(box.x + x + k - style.shadow_right, box.y + y - style.shadow_down) == from + k
         unfold @allows(paint[k] != 0, syllable, box.x + x + k, box.y + y, style)
       }
 

@@ -81,9 +81,6 @@ pub proof fn undrawn_adds_nothing(
   if art.dot(slice, plane.column(spot), spot.y) is some(dot) {
     shade_has_both_looks(dot, art.style)
   }
-
-  unfold art.byte(slice, plane, spot)
-  unfold art.byte(slice, plane.flips(), spot)
 }
 
 // A byte comes from slices `first..end` alone, if the others put nothing in it.
@@ -105,10 +102,5 @@ pub proof fn others_add_nothing(
   last = slices.size - 1
   if last >= 0 {
     others_add_nothing(art, slices[..last], min(first, last), min(end, last), lit, plane, spot)
-    if first <= last < end {
-      prove slices[first..end][..end - first - 1] == slices[..last][first..last]
-    } else {
-      prove slices[..last][min(first, last)..min(end, last)] == slices[first..end]
-    }
   }
 }

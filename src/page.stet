@@ -178,9 +178,6 @@ pub proof fn slice_is_in_its_row(page: Page, at: Int) {
 
   claim 0 <= number < page.rows.size and page.rows[number].first <= at < page.rows[number].end
   claim page.slices[at].is_inside(page.areas[number])
-
-  row = page.rows[number]
-  prove page.slices[row.first..row.end][at - row.first].is_inside(page.areas[number])
 }
 
 // `strips` has those of each of the layout's rows, and `starts` each pattern's first piece.
@@ -224,8 +221,6 @@ fn spans_of(slices: [Slice], syllable_count: Size) -> List<Span> {
 
   var spans = List.filled(syllable_count, Span { first: 0, end: 0 })
   for number, slice in slices {
-    invariant are_spans_of(spans, slices[..number])
-
     edit span = spans[slice.syllable]
     if span.end == 0 { span.first = u32(number) }
     span.end = u32(number + 1)
@@ -252,18 +247,11 @@ pub spec fn Page.is_highlight_at(self, lit: Highlight, at: Duration) -> Bool {
   }
 }
 
-proof fn sweeps_are_in_order(page: Page) {
-  claim every later in 0..page.sweeps.size {
-    every earlier in 0..later { page.sweeps[earlier].end <= page.sweeps[later].start }
-  }
-}
-
 // Returns where the highlight is at this moment in the song.
 pub inline fn Page.highlight(self, at: Duration, near: Highlight = Highlight {}) -> Highlight {
   claim never panics
   claim @is_highlight_at(result, at)
 
-  proof sweeps_are_in_order(self)
   syllable = place_near(@sweeps, near.syllable, sweep => sweep.end <= at)
   Highlight { syllable, x: if @sweeps.get(syllable) is some(sweep) { sweep.edge(at) } else { 0 } }
 }
@@ -271,7 +259,6 @@ pub inline fn Page.highlight(self, at: Duration, near: Highlight = Highlight {})
 pub proof fn guess_makes_no_difference(page: Page, at: Duration, near: Highlight) {
   claim page.highlight(at, near) == page.highlight(at)
 
-  sweeps_are_in_order(page)
   unfold Page.highlight
 }
 
@@ -306,10 +293,8 @@ pub fn Page.row_at(self, other: Rect) -> [Slice]? {
     result is not none
   }
 
-  proof rows_are_stacked(self)
   number = @areas.partition_point(area => area.bottom() <= other.y)
   area = try @areas.get(number)
-  proof rows_are_apart(self, number)
   if area.is_level_with(other) { @row(number) } else { none }
 }
 
@@ -328,21 +313,10 @@ pub spec fn Page.slices_at(self, y: Int) -> [Slice] {
   if @row_around(y) is some(number) { @slices[@rows[number].first..@rows[number].end] } else { [] }
 }
 
-proof fn rows_are_stacked(page: Page) {
-  claim every later in 0..page.areas.size {
-    every earlier in 0..later {
-      page.areas[earlier].y + page.areas[earlier].height <= page.areas[later].y
-    }
-  }
-}
-
 pub proof fn rows_are_apart(page: Page, number: Int) {
   spec area = page.areas[number]
 
   require 0 <= number < page.areas.size
 
-  claim every y in area.y..area.y + area.height { page.row_around(y) == number } by {
-    rows_are_stacked(page)
-    unfold page.row_around(y)
-  }
+  claim every y in area.y..area.y + area.height { page.row_around(y) == number }
 }

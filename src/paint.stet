@@ -2,7 +2,7 @@
 part proofs/highlight, proofs/turn
 
 import ./frame { Frame, Rect, holds, include }
-import ./model { Art, others_add_nothing, undrawn_adds_nothing }
+import ./model { Art, others_add_nothing }
 import ./page { Page, Slice, Span, rows_are_apart, slice_is_in_its_row, slices_are_on_screen }
 import ./picture { Patch, Spot, block_size, clear, flip, spot_of }
 import ./planes { Extent, Plane }
@@ -74,7 +74,7 @@ pub simd fn move_highlight(
   (from, to) = if one < other { (one, other) } else { (other, one) }
   proof relit_in_place(frame, art, page.slices, from)
   for syllable in from.syllable..to.syllable + Int(to.x > 0) {
-    invariant frame.differs_within(old frame, changed) and frame.has(changed)
+    // The frame is lit as far as the start of this syllable.
     invariant are_relit(frame, old frame, art, page.slices, from, reaching(syllable, from, to))
 
     spec (before, here, next) =
@@ -118,7 +118,6 @@ inline fn cross_syllable(
     spec at = span.first + number
 
     invariant frame.differs_within(old frame, changed) and frame.has(changed)
-    invariant holds(changed, old changed)
     invariant are_relit(frame, old frame, art, slices[..at], here, next)
 
     spec before = frame
@@ -181,9 +180,6 @@ inline fn flipped_area(slice: Slice, sprites: Sprites) -> Rect? {
         or (left <= done < right and rows.top <= each.top and each.bottom <= rows.bottom)
     }
 
-    invariant rows.is_within(slice.height) and right <= x
-    invariant right == 0 or (left < right and rows.top < rows.bottom)
-
     if extent.bottom == 0 { continue }
     rows = Extent { top: min(rows.top, extent.top), bottom: max(rows.bottom, extent.bottom) }
     (left, right) = (min(left, u16(x)), u16(x + 1))
@@ -194,8 +190,6 @@ inline fn flipped_area(slice: Slice, sprites: Sprites) -> Rect? {
       sprites.art.shade(slice, x, y).flips == 0
         or (left <= x - slice.x < right and rows.has(y - slice.y))
     }
-  } by {
-    prove not extents[x - slice.x].has(y - slice.y)
   }
 
   if right == 0 { return none }
@@ -336,7 +330,6 @@ fn replace_row(area: Rect, was: [Slice], slices: [Slice], sprites: Sprites, edit
     area.y + area.height,
   )
 
-  proof row_goes_left_to_right(was)
   (width, top, bottom) = (frame.width, u16(area.y), u16(area.bottom()))
   frame.edit_pictures((edit color, edit key) => {
     replace_in(edit key, width, :key, top, bottom, was, slices, sprites)
@@ -364,6 +357,7 @@ simd fn replace_in(
   claim is_replaced(picture, old picture, width, plane, sprites.art, was, slices, top, bottom)
 
   for band in Int(top)..bottom by band_height {
+    // The rows above this band are done, and the rest haven't been touched.
     invariant is_replaced(picture, old picture, width, plane, sprites.art, was, slices, top, band)
 
     end = min(band + band_height, bottom)
@@ -410,7 +404,6 @@ inline fn replace_band(
   depth = plane.depth
   var cleared: Size = 0
   for number, slice in slices {
-    invariant cleared <= was.size
     invariant is_partly_replaced(
       picture,
       old picture,
@@ -429,7 +422,6 @@ inline fn replace_band(
     patch = patch_of(slice, depth, top, bottom)
     if patch.top >= patch.bottom { continue }
     while cleared < was.size and depth * was[cleared].x < patch.right.round_up(block_size) {
-      invariant cleared <= was.size
       invariant is_partly_replaced(
         picture,
         old picture,
@@ -465,13 +457,10 @@ inline fn replace_band(
       top,
       bottom,
     )
-    invariant is_behind_clearing(art, plane, was, number, slices, top, bottom)
 
     proof under_next(was, number, plane)
     clear(edit picture, depth * width, patch_of(was[number], depth, top, bottom))
   }
-
-  proof under_none(was, plane)
 }
 
 // Flips one plane of a slice into the rows `top..bottom` of a picture.

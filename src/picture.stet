@@ -101,7 +101,6 @@ inline fn flip_block(
   while at < whole_end {
     invariant patch.top <= y and at == y * stride + block
     invariant from == origin.at + (y - patch.top) * origin.stride + block - patch.left
-    invariant y <= max(patch.top, patch.bottom)
     invariant every i in 0..picture.size {
       spot = spot_of(i, stride)
       is_done = patch.has(spot) and block <= spot.x < block + block_size and spot.y < y
@@ -109,8 +108,6 @@ inline fn flip_block(
         == (old picture)[i] ^ if is_done { patch.source_byte(source, origin, spot) } else { 0 }
     }
 
-    proof row_is_contiguous(picture.size, stride, y)
-    prove y < patch.bottom
     flip_vector(edit picture[at..at + block_size], source[from..from + block_size], mask)
     at += stride
     from += origin.stride
@@ -188,10 +185,7 @@ pub inline fn clear(edit picture: [u8], stride: u32, patch: Patch) {
       picture[at] == if patch.blocks_have(spot) and spot.x < block { 0 } else { (old picture)[at] }
     }
 
-    spec end = (patch.right + block_size - 1) / block_size * block_size
     prove block % block_size == 0
-    prove block + block_size <= end
-      and (block + block_size < patch.right or block + block_size == end)
     clear_block(edit picture, stride, block, patch.top, patch.bottom)
   }
 }
@@ -211,7 +205,6 @@ inline fn clear_block(edit picture: [u8], stride: u32, block: Int, top: u32, bot
       invariant top <= y <= bottom and at == y * stride + block
       invariant is_cleared(picture, old picture, stride, block, top, y)
 
-      proof row_is_contiguous(picture.size, stride, y)
       picture[at..at + block_size].copy_from([u8(0); block_size])
       at += stride
       spec y += 1
@@ -221,7 +214,6 @@ inline fn clear_block(edit picture: [u8], stride: u32, block: Int, top: u32, bot
       invariant top <= y <= bottom and at == y * stride + block
       invariant is_cleared(picture, old picture, stride, block, top, y)
 
-      proof row_is_contiguous(picture.size, stride, y)
       picture[at..at + stride - block].fill(0)
       at += stride
       spec y += 1

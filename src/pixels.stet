@@ -13,17 +13,12 @@ proof fn no_pixel_is_drawn_twice(song: Song, page: Page, one: Int, other: Int, x
   if art.draws(first, x, y) and art.draws(second, x, y) {
     slice_is_in_its_row(page, one)
     slice_is_in_its_row(page, other)
-    rows_are_apart(page, page.row_of(one))
-    rows_are_apart(page, page.row_of(other))
     row = page.rows[page.row_of(one)]
     slices = page.slices[row.first..row.end]
-    prove page.keeps_apart(song.pieces.all)
     prove are_apart(slices, song.pieces.all)
     prove slices[one - row.first] == first and slices[other - row.first] == second
     (left, top) = first.corner(song.pieces.all[first.piece])
-    prove second.corner(song.pieces.all[second.piece]) == (left, top)
     slice_draws_its_piece(art, first, x, y)
-    slice_draws_its_piece(art, second, x, y)
     pieces_are_apart(song.pieces, first.piece, second.piece, Spot { x: x - left, y: y - top })
   }
 }
@@ -77,21 +72,13 @@ proof fn slice_has_its_bytes(art: Art, slice: Slice, lit: Highlight, x: u16, y: 
   prove every channel in 0..4 {
     byte_of(shade.unsung ^ shade.flips, channel)
       == byte_of(shade.unsung, channel) ^ byte_of(shade.flips, channel)
-  } by {
-    cases channel
   }
 
-  prove art.byte(slice, :key, Spot { x, y }) == byte_of(shade.unsung, 3)
-  prove art.byte(slice, :key_flips, Spot { x, y }) == byte_of(shade.flips, 3)
   prove every channel in 0..3 {
     spot = Spot { x: 3 * x + channel, y }
     Plane.color.column(spot) == x
       and art.byte(slice, :color, spot) == byte_of(shade.unsung, channel)
       and art.byte(slice, :color_flips, spot) == byte_of(shade.flips, channel)
-  } by {
-    prove (3 * x + channel).floor_div(3) == x and (3 * x + channel).floor_mod(3) == channel
-    unfold art.byte(slice, :color, Spot { x: 3 * x + channel, y })
-    unfold art.byte(slice, :color_flips, Spot { x: 3 * x + channel, y })
   }
 }
 
@@ -149,8 +136,6 @@ proof fn pixel_is_shown(
       == art.shown(slices[first..end], lit, :color, Spot { x: 3 * x + channel, y })
   }
 
-  row_is_contiguous(frame.key.size, frame.width, y)
-  row_is_contiguous(frame.color.size, 3 * frame.width, y)
   prove every plane: Plane, spot: Spot {
     if plane.column(spot) == x and spot.y == y {
       art.shown(slices, lit, plane, spot) == art.shown(slices[first..end], lit, plane, spot)

@@ -73,7 +73,6 @@ pub simd fn unpack(
     edit planes[7 * size..],
   )
   widen(edit extents, planes[4 * size..7 * size], 3, piece.height)
-  spec of_color = extents
   if planes.size > 7 * size { widen(edit extents, planes[7 * size..], 1, piece.height) }
   prove every x, extent in extents {
     every y in 0..piece.height {
@@ -82,23 +81,17 @@ pub simd fn unpack(
   } by {
     at = y * piece.width + x
     shade = shade_at(dots_of(runs), palette.style, at)
-    prove 0 <= at < piece.width * piece.height
-    prove not of_color[x].has(y)
     prove every channel in 0..3 { byte_of(shade.flips, channel) == 0 } by {
-      prove planes[4 * size..7 * size][3 * at + channel] == byte_of(shade.flips, channel)
       prove is_still(planes[4 * size..7 * size], 3 * piece.width, 3 * x + channel, y)
     }
 
     prove byte_of(shade.flips, 3) == 0 by {
       if planes.size > 7 * size {
         prove is_still(planes[7 * size..], piece.width, x, y)
-        prove planes[7 * size..][at] == byte_of(shade.flips, 3)
       } else {
         key_stays_put(dots_of(runs)[at], palette.style)
       }
     }
-
-    prove byte_of(shade.flips, 0) == 0, byte_of(shade.flips, 1) == 0, byte_of(shade.flips, 2) == 0
   }
 }
 
@@ -165,16 +158,12 @@ simd fn spread(
 
   var next: Size = 0, at: Size = 0
   while next < runs.size {
-    invariant next <= runs.size and are_runs(runs[next..])
     invariant at <= dots.size and dots[at..] == dots_of(runs[next..])
     invariant has_plane(color, :color, dots, style, at), has_plane(key, :key, dots, style, at)
     invariant has_plane(color_flips, :color_flips, dots, style, at)
     invariant key_flips.is_empty() or has_plane(key_flips, :key_flips, dots, style, at)
 
     (shade, length) = palette.read_run(runs, edit next)
-    prove every i in at..at + length { shade_at(dots, style, i) == shade } by {
-      prove dots[i] == dots[at..][..length][i - at]
-    }
 
     key[at..at + longest_run].copy_from([u8(shade.unsung >> 24); longest_run])
     color[3 * at..3 * (at + longest_run)].copy_from(repeated_color(shade.unsung))
@@ -209,18 +198,10 @@ inline fn widen(edit extents: [Extent], flips: [u8], depth: Int, height: u16) {
 
   stride = depth * extents.size
   for start in 0..height by 255 {
-    invariant has_grown(extents, old extents, height)
-    invariant holds_flips(extents, flips, depth, stride, start)
-
     count = u8(min(255, height - start))
     for block in 0..stride by 32 {
-      invariant has_grown(extents, old extents, height)
-      invariant holds_flips(extents, flips, depth, stride, start)
-      invariant holds_flips(extents, flips, depth, block, start + count)
-
       (rises, falls) = survey(flips, stride, block, start, count)
       for k in 0..min(32, stride - block) {
-        invariant has_grown(extents, old extents, height)
         invariant holds_flips(extents, flips, depth, stride, start)
         invariant holds_flips(extents, flips, depth, block + k, start + count)
 
@@ -265,9 +246,6 @@ inline fn survey(
     }
 
     row = flips[at..at + 32]
-    prove every k in 0..32 {
-      is_still(flips, stride, block + k, start + y) == (row[k] == 0)
-    }
 
     for k in 0..32 {
       rises[k] = max(rises[k], if row[k] == 0 { 0 } else { u8(count - y) })

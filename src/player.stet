@@ -135,7 +135,6 @@ fn Player.move_to(edit self, playhead: Playhead) {
   number = @song.page_at(playhead.position, near: @page)
   page = @song.page(number)
   lit = page.highlight(playhead.position, near: @lit)
-  prove number == @song.page_at(playhead.position)
   proof guess_makes_no_difference(page, playhead.position, @lit)
 
   if number != @page {

@@ -98,9 +98,6 @@ pub fn Pieces.new(groups: [List<Drawing>]) -> Pieces {
   all.reserve_exact(groups.sum(drawings => Int(drawings.size)))
   runs.reserve_exact(groups.sum(drawings => drawings.sum(drawing => Int(drawing.runs.size))))
   for pattern, drawings in groups {
-    invariant are_kept(all, runs, runs.size) and are_kept_apart(all, runs)
-    invariant every piece in all { piece.pattern < pattern }
-
     spec first = all.size
     for number, drawing in drawings {
       invariant are_kept(all, runs, runs.size) and are_kept_apart(all, runs)
@@ -303,7 +300,6 @@ simd fn encode(paints: [u16], shadows: [u8], count: Size) -> List<u16> {
     prove every k in 0..64 { has_bit(ends, k) == is_end(paints, count, block + k) }
     while ends != 0 {
       invariant 0 <= start <= min(count, block + 64) and encodes(runs, paints, shadows, start)
-      invariant every at in start..block { not is_end(paints, count, at) }
       invariant every k in 0..64 {
         has_bit(ends, k) == (start <= block + k and is_end(paints, count, block + k))
       }
@@ -311,9 +307,7 @@ simd fn encode(paints: [u16], shadows: [u8], count: Size) -> List<u16> {
       k = masks.first_set_bit(ends)
       ends = masks.clear_first_set_bit(ends)
       paint = these[k]
-      prove every at in start..block + k { not is_end(paints, count, at) } by {
-        prove at < block or not has_bit(ends, at - block)
-      }
+      prove every at in start..block + k { not is_end(paints, count, at) }
 
       proof stretch_is_even(paints, count, start, block + k)
       while block + k - start >= longest_run {
@@ -333,10 +327,6 @@ simd fn encode(paints: [u16], shadows: [u8], count: Size) -> List<u16> {
       start = block + k + 1
     }
 
-    prove every at in max(start, block)..block + 64 { not is_end(paints, count, at) } by {
-      prove not has_bit(ends, at - block)
-    }
-
     prove start == count or is_end(paints, count, count - 1)
   }
 
@@ -352,9 +342,6 @@ inline fn ends_in(paints: [u16], left: Int) -> u64 {
   ends = masks.bitmask_x64(k => (paints[k] != paints[k + 1]) | (paints[k] >= over_partial_shadow))
   if left > 64 { return ends }
   last = u64(1) << (left - 1)
-  prove every k in 0..64 {
-    has_bit((ends & (last - 1)) | last, k) == (k == left - 1 or (k < left and has_bit(ends, k)))
-  } by bits
 
   (ends & (last - 1)) | last
 }
@@ -397,16 +384,12 @@ pub proof fn shade_has_both_looks(dot: Dot, style: Style) {
   claim is_packed(shade.unsung, dot.pixel(style, false))
   claim is_packed(shade.unsung ^ shade.flips, dot.pixel(style, true))
   claim if dot.paint == 0 { shade == Shade { unsung: 0, flips: 0 } }
-
-  unfold dot.shade(style)
 }
 
 pub proof fn key_stays_put(dot: Dot, style: Style) {
   require style.sung.has_key_of(style.unsung)
 
   claim byte_of(dot.shade(style).flips, 3) == 0
-
-  unfold dot.shade(style)
 }
 
 // The shade of each paint that doesn't depend on a partial shadow.
@@ -421,10 +404,6 @@ pub fn Palette.new(style: Style) -> Palette {
 
   var shades = List.filled(over_partial_shadow, Shade { unsung: 0, flips: 0 })
   for paint in 0..over_partial_shadow {
-    invariant every done in 0..paint {
-      if is_paint(done) { shades[done] == dot_of(u16(done), 0).shade(style) }
-    }
-
     if is_paint(paint) {
       shades[paint] = shade_of(coverage_of(u16(paint), 0, style), style)
     }

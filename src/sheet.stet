@@ -60,10 +60,6 @@ pub fn check_timings(lines: [Line]) fails BadSong {
 
   var sung_until = 0s
   for line, syllables in lines {
-    invariant sung_until == end_of(lines, line - 1)
-      and every done in 0..line { is_timed(lines, done) }
-
-    prove if are_timed(lines) { is_timed(lines, line) }
     if syllables.is_empty() { fail :empty_line(line) }
     for syllable, timed in syllables {
       invariant sung_until

@@ -7,9 +7,9 @@ import ./font { Font }
 import ./frame { Frame }
 import ./layout { lay_out }
 import ./model { Art, others_add_nothing, slice_draws_its_piece, undrawn_adds_nothing }
-import ./page { Page, Slice, are_apart, rows_are_apart, slice_is_in_its_row }
+import ./page { Page, Slice, are_apart, slice_is_in_its_row }
 import ./paint { draw_page, is_loaded, move_highlight }
-import ./picture { Spot, row_is_contiguous }
+import ./picture { Spot }
 import ./planes { Plane }
 import ./runs { Pieces, byte_of, pieces_are_apart, shade_has_both_looks }
 import ./search { place_near }

@@ -5,9 +5,7 @@ part proofs/sprites
 import ./model { Art }
 import ./page { Page, Slice }
 import ./picture { Origin, Spot, block_size }
-import ./planes {
-  Extent, Plane, bytes_for, has_key_flips, is_unpacked, plane_size, shade_at, unpack,
-}
+import ./planes { Extent, Plane, bytes_for, has_key_flips, is_unpacked, plane_size, unpack }
 import ./runs { Palette, Piece, Pieces, key_stays_put }
 import ./style { Style }
 
@@ -159,7 +157,6 @@ fn Sprites.try_load_all(edit self, slices: [Slice], pieces: Pieces) -> Bool {
   }
 
   for at, slice in slices {
-    invariant @is_like(old self) and every done in slices[..at] { @has(done) }
     invariant if was_empty {
       @used.bytes <= page_bytes(slices[..at], @art)
         and @used.columns <= page_columns(slices[..at], @art)
@@ -266,7 +263,6 @@ pub proof fn key_needs_no_flips(sprites: Sprites, slice: Slice) {
   require not sprites.has_key_flips
 
   claim every spot: Spot { sprites.art.byte(slice, :key_flips, spot) == 0 } by {
-    unfold sprites.art.byte(slice, :key_flips, spot)
     prove every dot in sprites.art.dots(slice.piece) {
       Plane.key_flips.byte(dot.shade(sprites.art.style), 0) == 0
     } by {

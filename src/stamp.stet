@@ -9,7 +9,7 @@
 //   mark_ink + n       a mark covers it by n
 import masks
 import ./font { Shape }
-import ./picture { row_is_contiguous, spot_of }
+import ./picture { spot_of }
 
 pub const letter_ink: u16 = 255 * 255
 const mark_ink: u16 = letter_ink + 255
@@ -95,8 +95,6 @@ pub simd fn Stamp.new(shape: Shape, brush: Brush) -> Stamp {
     invariant has_ink(stamp.fills, stride, shape, radius, y)
 
     row = shape.coverage[y * shape.box.width..][..shape.box.width]
-    proof row_is_contiguous(size, stride, radius + y)
-    prove every x in 0..row.size { row[x] == ink_of(shape, x, y) } by { unfold ink_of(shape, x, y) }
     stamp.fills[stamp.index(radius, radius + y)..][..row.size].copy_from(row)
   }
 
@@ -106,15 +104,6 @@ pub simd fn Stamp.new(shape: Shape, brush: Brush) -> Stamp {
     stamp.fills[..size],
     if shape.has_mark { mark_ink } else { letter_ink },
   )
-  prove every y in 0..height {
-    every x in -lanes..width + lanes {
-      stamp.has_strength(x, y, strength_of(shape, x - radius, y - radius))
-    }
-  } by {
-    row_is_contiguous(size, stride, if x < 0 { y - 1 } else { y })
-    prove stamp.fills[lanes + y * stride + x] == ink_of(shape, x - radius, y - radius)
-    unfold stamp.has_strength(x, y, strength_of(shape, x - radius, y - radius))
-  }
 
   stamp
 }

@@ -49,6 +49,7 @@ fn fill_rows(widths: [Size], gap: Size, room: Size) -> List<Size> {
 
   var ends = List<Size>(), start: Size = 0
   while start < widths.size {
+    // No row so far could have taken another word.
     invariant start == (ends.last() else 0) and are_full(ends, widths, gap, room)
 
     start = row_end(widths, start, gap, room)

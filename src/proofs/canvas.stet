@@ -121,13 +121,6 @@ proof fn strongest_is_drawn(
 
   claim canvas.cell(canvas.index(spot.x, spot.y)).fill > 0
   claim canvas.is_owner(hold.syllable, spot.x, spot.y, style)
-
-  prove 0 <= canvas.index(spot.x, spot.y) < canvas.area.width * canvas.area.height
-  row_is_contiguous(
-    canvas.area.width * canvas.area.height,
-    canvas.area.width,
-    spot.y - canvas.area.y,
-  )
 }
 
 spec fn are_in_order(glyphs: [Tagged]) -> Bool {

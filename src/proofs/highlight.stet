@@ -32,9 +32,7 @@ proof fn difference_grows(
     == difference(art, slices[..at], one, other, plane, spot)
       ^ if is_crossed { art.byte(slices[at], plane.flips(), spot) } else { 0 }
 
-  prove slices[..at + 1][..at] == slices[..at]
   unfold difference(art, slices[..at + 1], one, other, plane, spot)
-  unfold difference(art, slices[..at], one, other, plane, spot)
   prove art.shown(slices[..at + 1], one, plane, spot)
     == art.shown(slices[..at], one, plane, spot) ^ art.drawn(slices[at], one, plane, spot)
   prove art.shown(slices[..at + 1], other, plane, spot)
@@ -122,8 +120,6 @@ proof fn relit_either_way(
     (first, second) = (art.shown(slices, one, plane, spot), art.shown(slices, other, plane, spot))
     bits = difference(art, slices, one, other, plane, spot)
     first ^ bits == second and second ^ bits == first
-  } by {
-    unfold difference(art, slices, one, other, plane, spot)
   }
 }
 
@@ -141,15 +137,6 @@ proof fn relit_twice(
   require are_relit(between, was, art, slices, a, b), are_relit(now, between, art, slices, b, c)
 
   claim are_relit(now, was, art, slices, a, c)
-
-  prove every plane: Plane, spot: Spot {
-    difference(art, slices, a, c, plane, spot)
-      == difference(art, slices, a, b, plane, spot) ^ difference(art, slices, b, c, plane, spot)
-  } by {
-    unfold difference(art, slices, a, c, plane, spot)
-    unfold difference(art, slices, a, b, plane, spot)
-    unfold difference(art, slices, b, c, plane, spot)
-  }
 }
 
 // Slices `first..end` need no painting if they're lit alike at both places.
@@ -180,23 +167,6 @@ proof fn pass_over(
   }
 }
 
-proof fn part_looks_the_same(art: Art, part: Slice, slice: Slice, plane: Plane, spot: Spot) {
-  require part.is_part_of(slice)
-
-  claim art.byte(part, plane, spot)
-    == if part.x <= plane.column(spot) < part.x + part.width {
-      art.byte(slice, plane, spot)
-    } else {
-      0
-    }
-
-  unfold art.byte(part, plane, spot)
-  unfold art.byte(slice, plane, spot)
-  prove if part.has(plane.column(spot), spot.y) {
-    art.shade(part, plane.column(spot), spot.y) == art.shade(slice, plane.column(spot), spot.y)
-  }
-}
-
 // Flipping the columns of a slice that are lit at only one of two places relights it.
 proof fn relight_one_more(
   now: Frame,
@@ -224,8 +194,6 @@ proof fn relight_one_more(
         ^ art.byte(crossed, plane.flips(), spot)
   } by {
     difference_grows(art, slices, at, one, other, plane, spot)
-    part_looks_the_same(art, crossed, slices[at], plane.flips(), spot)
-    prove plane.flips().column(spot) == plane.column(spot)
   }
 
   flip_adds(
@@ -257,18 +225,4 @@ proof fn flip_adds(
   }
 
   claim is_relit(now, was, width, plane, art, slices[..count + 1], one, other)
-
-  prove plane.flips().depth == plane.depth
-  prove every at, byte in now {
-    byte
-      == was[at]
-        ^ difference(art, slices[..count + 1], one, other, plane, spot_of(at, plane.depth * width))
-  } by {
-    spot = spot_of(at, plane.depth * width)
-    earlier = difference(art, slices[..count], one, other, plane, spot)
-    bits = art.byte(crossed, plane.flips(), spot)
-    prove between[at] == was[at] ^ earlier
-    prove byte == between[at] ^ bits
-    prove (was[at] ^ earlier) ^ bits == was[at] ^ (earlier ^ bits)
-  }
 }

@@ -16,10 +16,7 @@ proof fn stretch_is_even(paints: [u16], count: Int, start: Int, last: Int) {
     paints[at] == paints[last] and paints[at] < over_partial_shadow
   }
 
-  if start < last {
-    stretch_is_even(paints, count, start + 1, last)
-    prove not is_end(paints, count, start)
-  }
+  if start < last { stretch_is_even(paints, count, start + 1, last) }
 }
 
 proof fn runs_join(runs: [u16], more: [u16]) {
@@ -29,10 +26,7 @@ proof fn runs_join(runs: [u16], more: [u16]) {
   claim are_runs(runs + more) == are_runs(more)
   claim dots_of(runs + more) == dots_of(runs) + dots_of(more)
 
-  if runs.first() is some(first) {
-    runs_join(runs[size_of(first)..], more)
-    prove (runs + more)[size_of(first)..] == runs[size_of(first)..] + more
-  }
+  if runs.first() is some(first) { runs_join(runs[size_of(first)..], more) }
 }
 
 proof fn one_more_run(runs: [u16], paints: [u16], shadows: [u8], start: Int, length: Int) {
@@ -48,7 +42,4 @@ proof fn one_more_run(runs: [u16], paints: [u16], shadows: [u8], start: Int, len
 
   runs_join(runs, more)
   prove are_runs(more) by { unfold are_runs(more) 2 }
-  prove dots_of(more) == repeated(dot_of(paints[start], shadows[start]), length) by {
-    unfold dots_of(more) 2
-  }
 }

@@ -88,32 +88,17 @@ spec fn go_left_to_right(slices: [Slice]) -> Bool {
   }
 }
 
-proof fn row_goes_left_to_right(slices: [Slice]) {
-  require slices.is_sorted_by(slice => slice.x)
-
-  claim go_left_to_right(slices)
-}
-
 proof fn under_next(slices: [Slice], first: Int, plane: Plane) {
   require 0 <= first < slices.size, go_left_to_right(slices)
 
   claim every spot: Spot {
     is_under(slices, first, plane, spot)
       == (slices[first].has(plane.column(spot), spot.y) or is_under(slices, first + 1, plane, spot))
-  } by {
-    unfold is_under(slices, first, plane, spot)
-    unfold is_under(slices, first + 1, plane, spot)
   }
 
   claim every spot: Spot {
     if is_under(slices, first, plane, spot) { plane.depth * slices[first].x <= spot.x }
-  } by {
-    unfold is_under(slices, first, plane, spot)
   }
-}
-
-proof fn under_none(slices: [Slice], plane: Plane) {
-  claim every spot: Spot { not is_under(slices, slices.size, plane, spot) }
 }
 
 proof fn unsung_grows(art: Art, slices: [Slice], at: Int, plane: Plane) {
@@ -122,8 +107,6 @@ proof fn unsung_grows(art: Art, slices: [Slice], at: Int, plane: Plane) {
   claim every spot: Spot {
     unsung(art, slices[..at + 1], plane, spot)
       == unsung(art, slices[..at], plane, spot) ^ art.byte(slices[at], plane, spot)
-  } by {
-    prove slices[..at + 1][..at] == slices[..at]
   }
 }
 
@@ -144,20 +127,10 @@ proof fn only_its_row_shows(art: Art, page: Page, lit: Highlight, plane: Plane, 
     span.first <= at < span.end or not slice.has(plane.column(spot), spot.y)
   } by {
     slice_is_in_its_row(page, at)
-    rows_are_apart(page, page.row_of(at))
-  }
-
-  prove every slice: Slice {
-    slice.has(plane.column(spot), spot.y) or art.drawn(slice, lit, plane, spot) == 0
-  } by {
-    undrawn_adds_nothing(art, slice, lit, plane, spot)
   }
 
   others_add_nothing(art, page.slices, span.first, span.end, lit, plane, spot)
-  if not is_under(row, 0, plane, spot) {
-    unfold is_under(row, 0, plane, spot)
-    others_add_nothing(art, row, 0, 0, lit, plane, spot)
-  }
+  if not is_under(row, 0, plane, spot) { others_add_nothing(art, row, 0, 0, lit, plane, spot) }
 }
 
 // Both pages have a row here, with the same top and bottom.
@@ -216,7 +189,6 @@ proof fn turn_starts(frame: Frame, art: Art, was: Page, lit: Highlight, page: Pa
       or (is_under(was.slices_at(spot.y), 0, plane, spot) and was.row_around(spot.y) is not none)
   } by {
     only_its_row_shows(art, was, lit, plane, spot)
-    under_none([], plane)
   }
 }
 
@@ -267,7 +239,6 @@ proof fn drawn_in_its_rows(art: Art, page: Page, lit: Highlight, bounds: Rect?) 
   } by {
     prove every at, slice in page.slices { art.drawn(slice, lit, plane, spot) == 0 } by {
       slice_is_in_its_row(page, at)
-      undrawn_adds_nothing(art, slice, lit, plane, spot)
     }
 
     others_add_nothing(art, page.slices, 0, 0, lit, plane, spot)

@@ -21,8 +21,6 @@ proof fn more_words_are_wider(
   require 0 <= first <= start <= end <= last <= widths.size
 
   claim row_width(widths[start..end], gap) <= row_width(widths[first..last], gap)
-
-  prove widths[first..last] == widths[first..start] + widths[start..end] + widths[end..last]
 }
 
 // After any number of rows, full ones have used at least as many words as any others.
