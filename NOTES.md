@@ -14,11 +14,12 @@ SPEC.md is a brief. These were decided without the owner.
 5. The transparency picture matches the color picture: no color shows where the key says there's nothing.
 6. While a note is held, nothing moves, and the song resumes from where it stopped.
 7. While a page stays up, only the pixels that the highlight crosses are repainted. The others that share a vector with them keep their values.
+8. Once a player has been made, no cue or frame can make it panic, short of an `elapsed` that's negative.
 
 ## Other rules
 - A page turns halfway through the rest before its first line. The first page is up from the start, and the last stays up after the end.
 - A line is never split across pages. One that's too tall for the screen is refused.
-- A line takes as few rows as it can, and they're made as even as they can be.
+- A line takes as few rows as it can, and they're evened out, so that the widest is as narrow as it can be.
 - A space inside a syllable's text is drawn, but the line doesn't wrap there. Every space is the font's `space_width` wide, and several between words count as one.
 - A blank syllable takes its time and draws nothing. A blank line takes one of its page's lines, but no room.
 - Syllables can't overlap in time. One that takes no time lights all at once.

@@ -69,16 +69,37 @@ demo/service.stet times a long service. It prepares 20 songs of 40 lines, and pl
 demo/bench.stet times single calls at 1920 by 1080. A frame takes 0.3 µs on average, a jump to another page 75 µs, and a rendering from nothing 0.5 ms.
 
 ## What's proved
-- A hold stops the song's position, a resume goes on from there, and each jump lands where it was asked to. A jump to a line that isn't there changes nothing. Recording when each line starts is only tested.
-- `advance` and `cue` never allocate memory.
-- A syllable's count of lit columns is 0 before its start, all of them from its end, and never falls as the song goes on. Painting those columns is only tested.
-- Given the widths of a line's words, wrapping puts each word whole in one row, in order, and no row is too wide. Finding and measuring the words is only tested.
-- A blended pixel never has more color than its key allows. Keeping it as runs, and getting it into the pictures, is only tested.
+**Playing.** These hold for any song that has been prepared, whatever its player has been through.
+- After every frame and every cue, both pictures are byte for byte what `render` returns for that moment. So it makes no difference how the highlight got there, and a page turn leaves nothing behind.
+- `advance` and `cue` never panic, hang or allocate memory, so long as `elapsed` isn't negative. There's always room to unpack a page, and no painting runs past the end of a row.
+- A hold stops the song's position and the pictures, a resume goes on from there, and each jump lands where it was asked to. A jump to a line that isn't there changes nothing. A line starts when its first syllable does, and `line()` is the last that has begun, or else the first.
+- While a page stays up, nothing is erased, and each patch that's painted is in the columns of one slice that the highlight has just crossed. The claims are about the painter's calls, and not its time. It goes 64 bytes at once, and writes the rest of those back as they were.
+- `take_changed` holds every pixel that has changed since it was last called.
+
+**Each pixel.** These start from a page's slices, which are runs that have been given a place and a syllable.
+- No two slices draw the same pixel, and a pixel that none draws is clear.
+- A pixel lights by the times of its slice's syllable, and no other's: not before its start, a column at a time in between, and wholly from its end.
+- No pixel has more color than its key allows.
+
+**Preparing.** These are about single steps. What joins them up is only tested.
+- A pattern is a letter, or a seam where letters meet. In one, each pixel of ink is drawn by the syllable whose ink is strongest there, and any mark is stronger than any letter. So a mark keeps its pixels from the neighbors that it hangs over, unless their marks are there too.
+- Runs give back the pixels that they were made from.
+- Given the widths of a line's words, wrapping puts each word whole in one row, in order, and no row is too wide. No other breaks give fewer rows, or as few with a narrower widest row.
+- The check of a song's timings passes just when it has lines, none of them is empty, and no time is negative, goes backward or overlaps.
+
+src/model.stet says what a page's bytes should be, src/pixels.stet has the claims about each pixel, and `stet prove --list-claims` lists them all.
+
+## What's checked at run time
+The proofs of playing rest on these, which `Song(…)` checks. It panics if one is false, so a mistake in the layout would show up as a song is prepared, and not during a service.
+- Rows are on the screen and don't overlap. Each row's slices are inside it, go from left to right, and only share columns if they're from one pattern.
+- Each syllable's ink is in columns that a screen can have, and the syllables and the page turns are in order.
+
+Indexes and arithmetic are checked at run time in `font.add`, `Song(…)`, `Player(…)` and `render`, which aren't proved never to panic. So is that `elapsed` isn't negative.
 
 ## What's only tested
-These are tested on generated songs, styles and cues, with glyphs that overlap.
-- After any jump or frame, both pictures match a fresh rendering exactly.
-- A fresh rendering matches a slow renderer that works out each pixel by itself, including which syllable an overhanging mark lights with. The two share the layout, which has its own tests. They're compared in a real font too.
-- While a page stays up, only the bits that should change do, and `take_changed` returns the smallest rectangle around one move of the highlight. Painting goes 64 bytes at a time, and writes the rest of those back as they were.
+A slow renderer works out each pixel by itself, from the caller's bitmaps, and has a layout of its own. The real code is compared with it on generated songs, styles and cues, with glyphs that overlap, blank syllables and odd spaces, and in a real font. That's the check of:
+- Finding and measuring words, placing marks and rows, choosing pages and when they turn, and refusing only a song that doesn't fit.
+- Giving each glyph its syllable and that syllable's times, cutting rows into patterns, and putting those back as slices. So that a mark lights with its own syllable is proved within a pattern and from the slices on, and tested before and between.
+- The shapes of outlines and shadows, which syllable they go with, and the blended colors.
 
-Indexes and arithmetic are checked at run time, and so is that `elapsed` isn't negative.
+Other tests check that `take_changed` returns the smallest rectangle around one move of the highlight, that a frame takes under a twentieth of the time of a jump to another page, and that the benchmark's service gives the pictures that it did before it was tuned.
