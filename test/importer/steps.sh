@@ -1,0 +1,36 @@
+# What the release_*.sh scripts share. They start in the package's folder.
+
+# Prints README.md's example, which is a whole program.
+readme_example() {
+  awk '/^```/ { is_code = ($0 == "```stet"); next } is_code' README.md
+}
+
+# Prints that example up to where it makes its player, and then standard input, which ends `main`.
+with_readme_song() {
+  readme_example | sed '/var player = /,$d'
+  cat
+}
+
+# release_and_run NAME EXPECTED
+# Does what a user would with the program on standard input: makes a project, adds the package as
+# NAME, proves it at the ordinary effort, releases it, and runs the release, which has to print
+# EXPECTED. The cache starts empty, as on a machine that has never proved the package.
+release_and_run() (
+  package=$PWD
+  scratch=$(mktemp -d)
+  trap 'rm -rf "$scratch"' EXIT
+  export STET_CACHE="$scratch/cache"
+
+  stet new "$scratch/program" tool empty > /dev/null
+  cd "$scratch/program"
+  cat > src/main.stet
+  stet add "$package" "$1"
+  stet prove
+  stet release
+
+  printed=$(out/main)
+  if [ "$printed" != "$2" ]; then
+    printf 'The release printed:\n%s\nIt should have printed:\n%s\n' "$printed" "$2" >&2
+    exit 1
+  fi
+)
