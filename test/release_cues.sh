@@ -2,7 +2,9 @@
 # A program that jumps, holds and takes what has changed can be released.
 set -eu
 . test/importer/steps.sh
-with_readme_song <<'STET' | release_and_run church/lyrics "0s, line 0, held true, unchanged true, fresh true"
+expected="0s, line 0, held true, unchanged true, fresh true"
+
+with_readme_song <<'STET' | release_and_run church/lyrics "$expected"
   var player = Player(song)
   player.cue(:jump(2s))
   player.cue(:hold)

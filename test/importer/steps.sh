@@ -1,4 +1,4 @@
-# What the release_*.sh scripts share. They start in the package's folder.
+# Shared by the scripts that check what an importer gets. They start in the package's folder.
 
 # Prints README.md's example, which is a whole program.
 readme_example() {
@@ -9,6 +9,19 @@ readme_example() {
 with_readme_song() {
   readme_example | sed '/var player = /,$d'
   cat
+}
+
+# Stet saves a proof that took a long search in proofs/found/. `stet add` doesn't copy those, and
+# each importer's search goes a little differently, so one that's long here may run out for them.
+expect_no_long_searches() {
+  for saved in proofs/found/*; do
+    if [ -e "$saved" ]; then
+      ls proofs/found >&2
+      echo "Each of these took a long search, which an importer may not finish. Add steps until" >&2
+      echo "'stet prove --fresh' no longer saves it, with comments so that --prune keeps them." >&2
+      exit 1
+    fi
+  done
 }
 
 # release_and_run NAME EXPECTED
@@ -27,6 +40,7 @@ release_and_run() (
   stet add "$package" "$1"
   stet prove
   stet release
+  expect_no_long_searches
 
   printed=$(out/main)
   if [ "$printed" != "$2" ]; then

@@ -1,0 +1,57 @@
+#!/bin/sh
+# Which of the package's claims an importer has to prove depends on what it calls and claims. So
+# this program makes every call, and has claims that rest on theirs. Add any new call to it.
+set -eu
+. test/importer/steps.sh
+expected="500ms, 0s, 2000 wide, fresh true
+line 1, syllable 1: its word is too wide for the screen
+\"Ol\" isn't one letter or one mark
+the song has no line at index 1"
+
+with_readme_song <<'STET' | release_and_run church/lyrics "$expected"
+  var player = Player(song)
+  cues: List<lyrics.Cue> = [:jump(2s), :hold, :jump_to_line(0), :resume, :repeat_line]
+  for cue in cues { follow(edit player, cue, 500ms) }
+
+  changed = player.take_changed() else panic("the first change is the whole frame")
+  around = changed.joined(lyrics.Rect { x: -80, y: 0, width: 1, height: 1 })
+  is_fresh = player.frame == player.song.render(player.position())
+  Console.print("{player.position()}, {line_start(player)}, {around.width} wide, fresh {is_fresh}")
+
+  _ = length_of([[Syllable { text: "Oluwa", start: 0s, end: 1s }]], font) catch e {
+    Console.print("{e}")
+  }
+
+  font.add("Ol", block(30, 36, 36)) catch e { Console.print("{e}") }
+  player.cue(:jump_to_line(1)) catch e { Console.print("{e}") }
+}
+
+fn follow(edit player: Player, cue: lyrics.Cue, elapsed: Duration) {
+  require elapsed >= 0s
+
+  claim never panics
+  claim never allocates
+  claim terminates
+  claim if cue is :hold { player.is_held() and player.position() == (old player).position() }
+
+  player.cue(cue) catch _ { return }
+  player.advance(elapsed)
+}
+
+fn line_start(player: Player) -> Duration {
+  claim never panics
+  claim result <= player.position() or player.line() == 0
+
+  player.song.line_starts[player.line()]
+}
+
+fn length_of(lines: [lyrics.Line], font: Font) -> Duration fails lyrics.BadSong {
+  claim if succeeds { lines.last()?.last()?.end == result }
+
+  Song(lines, font, lyrics.Style { width: 200 }).length
+}
+
+pub proof fn follows_the_song(player: Player) {
+  claim if player.song.render(player.position()) returns fresh { player.frame == fresh }
+}
+STET
