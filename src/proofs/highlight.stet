@@ -32,12 +32,29 @@ proof fn difference_grows(
     == difference(art, slices[..at], one, other, plane, spot)
       ^ if is_crossed { art.byte(slices[at], plane.flips(), spot) } else { 0 }
 
-  unfold difference(art, slices[..at + 1], one, other, plane, spot)
-  prove art.shown(slices[..at + 1], one, plane, spot)
-    == art.shown(slices[..at], one, plane, spot) ^ art.drawn(slices[at], one, plane, spot)
-  prove art.shown(slices[..at + 1], other, plane, spot)
-    == art.shown(slices[..at], other, plane, spot) ^ art.drawn(slices[at], other, plane, spot)
+  (before_one, before_other) =
+    (art.shown(slices[..at], one, plane, spot), art.shown(slices[..at], other, plane, spot))
+  (last_one, last_other) =
+    (art.drawn(slices[at], one, plane, spot), art.drawn(slices[at], other, plane, spot))
+
+  // At each place, the byte is what the earlier slices show, with this one's drawn over it.
+  prove difference(art, slices[..at + 1], one, other, plane, spot)
+      == (before_one ^ last_one) ^ (before_other ^ last_other) by {
+    unfold difference(art, slices[..at + 1], one, other, plane, spot)
+    prove art.shown(slices[..at + 1], one, plane, spot) == before_one ^ last_one
+    prove art.shown(slices[..at + 1], other, plane, spot) == before_other ^ last_other
+  }
+
+  // So the earlier slices' difference and this one's can be taken apart.
+  xor_regroups(before_one, last_one, before_other, last_other)
+
+  // This one's is its flips, if it's lit at just one of the places.
+  prove last_one ^ last_other
+    == if is_crossed { art.byte(slices[at], plane.flips(), spot) } else { 0 }
 }
+
+// On plain bytes this is quick. Among the model's terms, the search for it can reach its limit.
+proof fn xor_regroups(a: u8, b: u8, c: u8, d: u8) { claim (a ^ b) ^ (c ^ d) == (a ^ c) ^ (b ^ d) }
 
 // `now` is `was` with these slices lit to one place, where they were lit to the other.
 spec fn is_relit(
