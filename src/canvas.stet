@@ -369,6 +369,9 @@ simd fn Canvas.read(
         paint[k] = paint_of(fills[k], outline[k], shadow[k])
       }
 
+      // Any ink has a paint, until it's known whose it is.
+      prove every k in 0..lanes { fills[k] == 0 or paint[k] != 0 }
+      spec anyones = paint
       if not @owners.is_empty() {
         (owners, casters) = (@owners[at..at + lanes], @owners[from..from + lanes])
         for k in 0..lanes {
@@ -378,9 +381,18 @@ simd fn Canvas.read(
         }
       }
 
+      // The syllable keeps just its own. Without this step, the next takes a long search.
+      prove every k in 0..lanes {
+        decider = if ranks[k] > 0 { at + k } else { from + k }
+        paint[k] == if @owners.is_empty() or @owners[decider] == syllable { anyones[k] } else { 0 }
+      }
+
       prove every k in 0..lanes {
         @allows(paint[k] != 0, syllable, box.x + x + k, box.y + y, style)
       } by {
+        // These are the pixel's own cell, and the one that casts a shadow on it.
+        prove @index(box.x + x + k, box.y + y) == at + k
+          and @index(box.x + x + k - style.shadow_right, box.y + y - style.shadow_down) == from + k
         unfold @allows(paint[k] != 0, syllable, box.x + x + k, box.y + y, style)
       }
 

@@ -5,7 +5,9 @@ part proofs/sprites
 import ./model { Art }
 import ./page { Page, Slice }
 import ./picture { Origin, Spot, block_size }
-import ./planes { Extent, Plane, bytes_for, has_key_flips, is_unpacked, plane_size, unpack }
+import ./planes {
+  Extent, Plane, bytes_for, has_key_flips, is_unpacked, plane_size, shade_at, unpack,
+}
 import ./runs { Palette, Piece, Pieces, key_stays_put }
 import ./style { Style }
 
@@ -254,6 +256,9 @@ pub inline fn Sprites.extents_of(self, slice: Slice) -> [Extent] {
     every y in 0..slice.height {
       extent.has(y) or @art.shade(slice, slice.x + x, slice.y + y).flips == 0
     }
+  } by {
+    // Without this, it takes a long search.
+    extent_has_the_flips(self, slice, x, y)
   }
 
   @extents[@sprite(slice).first_column + slice.skipped..][..slice.width]

@@ -81,3 +81,20 @@ proof fn byte_is_unpacked(sprites: Sprites, slice: Slice, plane: Plane, spot: Sp
     cases plane
   }
 }
+
+proof fn extent_has_the_flips(sprites: Sprites, slice: Slice, x: Int, y: Int) {
+  spec shade = sprites.art.shade(slice, slice.x + x, slice.y + y)
+
+  require sprites.has(slice), 0 <= x < slice.width, 0 <= y < slice.height
+
+  claim if sprites.by_piece[slice.piece] is some(sprite) {
+    sprites.extents[sprite.first_column + slice.skipped + x].has(y) or shade.flips == 0
+  }
+
+  if sprites.by_piece[slice.piece] is some(sprite) {
+    pixel = y * sprite.width + slice.skipped + x
+
+    // The slice's pixel is this one of its piece's, which is how `is_unpacked` counts them.
+    prove shade == shade_at(sprites.art.dots(slice.piece), sprites.art.style, pixel)
+  }
+}
