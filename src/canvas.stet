@@ -341,11 +341,9 @@ simd fn Canvas.read(
   hiding_fill = hiding_coverage(style.unsung.fill, style.sung.fill)
   hiding_outline = hiding_coverage(style.unsung.outline, style.sung.outline)
   for y in 0..box.height {
-    invariant paints.all(paint => is_paint(paint))
-
     row = (box.y + y - @area.y) * @area.width + box.x - @area.x
     for x in 0..box.width by lanes {
-      invariant paints.all(paint => is_paint(paint))
+      // The paints are right as far as this vector.
       invariant @has_read(paints, y * box.width + x, syllable, box, style)
 
       (at, from, to) = (row + x, row + x + to_caster, y * box.width + x)
@@ -393,7 +391,6 @@ simd fn Canvas.read(
         // These are the pixel's own cell, and the one that casts a shadow on it.
         prove @index(box.x + x + k, box.y + y) == at + k
           and @index(box.x + x + k - style.shadow_right, box.y + y - style.shadow_down) == from + k
-        unfold @allows(paint[k] != 0, syllable, box.x + x + k, box.y + y, style)
       }
 
       paints[to..to + lanes].copy_from(paint)

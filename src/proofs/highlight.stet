@@ -39,11 +39,7 @@ proof fn difference_grows(
 
   // At each place, the byte is what the earlier slices show, with this one's drawn over it.
   prove difference(art, slices[..at + 1], one, other, plane, spot)
-      == (before_one ^ last_one) ^ (before_other ^ last_other) by {
-    unfold difference(art, slices[..at + 1], one, other, plane, spot)
-    prove art.shown(slices[..at + 1], one, plane, spot) == before_one ^ last_one
-    prove art.shown(slices[..at + 1], other, plane, spot) == before_other ^ last_other
-  }
+    == (before_one ^ last_one) ^ (before_other ^ last_other)
 
   // So the earlier slices' difference and this one's can be taken apart.
   xor_regroups(before_one, last_one, before_other, last_other)
