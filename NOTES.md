@@ -1,10 +1,7 @@
 # Notes
 
 ## Open questions
-SPEC.md is a brief. These were decided without the owner.
-- **What does the mixer expect?** The color picture is RGB that's already multiplied by the key, which mixers call a shaped or premultiplied fill. A mixer that only takes an unshaped one would show darker edges.
-- **Should a jump end a hold?** It doesn't, so that an operator can cue up a line and wait for the leader. A repeat after a held note therefore needs a resume too.
-- **What about a word that's wider than the screen?** The song is refused when it's prepared, since lines wrap only between words, and a word that's cut off is worse to find during a service.
+None.
 
 ## Rules that must always hold
 1. After any jump, and after any other cue or frame, both pictures are exactly what a fresh rendering of that moment gives.
@@ -15,6 +12,10 @@ SPEC.md is a brief. These were decided without the owner.
 6. While a note is held, nothing moves, and the song resumes from where it stopped.
 7. While a page stays up, only the pixels that the highlight crosses are repainted. The others that share a vector with them keep their values.
 8. Once a player has been made, no cue or frame can make it panic, short of an `elapsed` that's negative.
+9. The color picture is already multiplied by the key, which mixers call a shaped or premultiplied fill.
+10. A jump doesn't end a hold, so an operator can cue up a line and wait for the leader. A repeat after a held note needs a resume too.
+11. A song with a word that's too wide for the screen is refused when it's prepared.
+12. A correct program that uses any of the package's calls can be proved and released with only what `stet add` gives it, at the ordinary effort, on a machine that has never proved it. So no claim may need a saved proof in proofs/found/, which `stet add` doesn't copy.
 
 ## Other rules
 - A page turns halfway through the rest before its first line. The first page is up from the start, and the last stays up after the end.

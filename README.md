@@ -103,3 +103,5 @@ A slow renderer works out each pixel by itself, from the caller's bitmaps, and h
 - The shapes of outlines and shadows, which syllable they go with, and the blended colors.
 
 Other tests check that `take_changed` returns the smallest rectangle around one move of the highlight, that a frame takes under a twentieth of the time of a jump to another page, and that the benchmark's service gives the pictures that it did before it was tuned.
+
+A program that imports the package proves some of its claims again, which takes about half a minute the first time. That this passes is tested with six programs, one of which makes every call. The scripts test/release_*.sh add the package to a new project with an empty cache, and prove, release and run each one. They fail if any proof takes a long search, since it might run out in another program, and test/short_proofs.sh asks the same of all of the package's claims.
