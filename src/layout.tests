@@ -19,6 +19,11 @@ test "a line wraps between words, and never between syllables" {
   expect pages_of([line], bare_style(11, 40)) fails :word_too_wide(_)
 }
 
+test "a syllable of nothing but spaces ends a word, whatever kind they are" {
+  between = each("\u{a0}", "\u{a0} ", "\u{200b} ", "\u{3000}")
+  expect glyph_counts(["o|{between}|o"], bare_style(9, 40)) == [[1, 1]]
+}
+
 test "a word that's too wide with its marks, outline and shadow is refused" {
   style = Style { ..bare_style(11, 40), margin: 1, outline: 1, shadow_right: -2 }
   expect pages_of(["l |í"], style) succeeds
