@@ -1,4 +1,4 @@
-import ./samples { bare_style, song_of, tiny_font }
+import ./samples { bare_style, drawn, song_of, tiny_font }
 import ./scenes { scene_from }
 import ./style { Anchor }
 
@@ -22,6 +22,26 @@ test "a line wraps between words, and never between syllables" {
 test "a syllable of nothing but spaces ends a word, whatever kind they are" {
   between = each("\u{a0}", "\u{a0} ", "\u{200b} ", "\u{3000}")
   expect glyph_counts(["o|{between}|o"], bare_style(9, 40)) == [[1, 1]]
+}
+
+// The font can draw only the letters on either side, which just fit in one row if they're one word.
+test "a blank syllable parts two words just if it has a space, and no other is left out" {
+  var font = Font.new(2)
+  font.add("o", drawn(0, 1, 1, ["#"]))
+  for code in u32(0)..0x10000 {
+    c = Char.of(code) else continue
+    if c == 'o' or c == '|' { continue }
+    for between in ["{c}", "{c} ", " {c}", "{c} {c}"] {
+      pages = lay_out(song_of(["o|{between}|o"]), font, bare_style(2, 9)) catch _ {
+        expect not between.is_blank()
+        continue
+      }
+
+      expect between.is_blank()
+      expect (between, pages[0].rows.size)
+        == (between, if between.char_list().any(each => each.is_space()) { 2 } else { 1 })
+    }
+  }
 }
 
 test "a word that's too wide with its marks, outline and shadow is refused" {
