@@ -22,7 +22,7 @@ None.
 - A line is never split across pages. One that's too tall for the screen is refused.
 - A line takes as few rows as it can, and they're evened out, so that the widest is as narrow as it can be.
 - A space inside a syllable's text is drawn, but the line doesn't wrap there. Every space is the font's `space_width` wide, and several between words count as one.
-- A blank syllable takes its time and draws nothing. A blank line takes one of its page's lines, but no room.
+- A blank syllable takes its time and draws nothing. If it has a space of any kind, even a no-break one, it ends the word. A blank line takes one of its page's lines, but no room.
 - Syllables can't overlap in time. One that takes no time lights all at once.
 - The highlight crosses a syllable's ink, marks included, at a steady pace, a whole column at a time.
 - Where syllables overlap, a pixel lights with a mark that's on it, or else the letter with the most ink there, or else the nearest outline, or else the shadow. A tie goes to the earlier syllable. A glyph that comes with its marks counts as a mark.

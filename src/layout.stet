@@ -73,9 +73,14 @@ fn set_words(line: Line, line_number: Size, font: Font) -> List<Word> fails BadS
   for number, syllable in line {
     place = Place { line: line_number, syllable: number }
     text = syllable.text
-    if text.trim_start() != text { is_in_word = false }
-    if text.is_blank() { continue }
 
+    // It may have any of Unicode's spaces, or only characters that have no width.
+    if text.is_blank() {
+      if text.char_list().any(c => c.is_space()) { is_in_word = false }
+      continue
+    }
+
+    if text.trim_start() != text { is_in_word = false }
     shaped = font.set(text.trim()) catch e {
       match e {
         :missing_glyph(letter) => fail BadSong.missing_glyph(place, letter)
