@@ -1,6 +1,6 @@
 import ./plain { plain_render }
 import ./plain_layout { plain_pages }
-import ./samples { bare_style, song_of, tiny_font }
+import ./samples { bare_style, drawn, song_of, tiny_font }
 import ./scenes { scene_from }
 
 // Shows the default style's gold fill as #, and its white fill as a dash.
@@ -40,6 +40,21 @@ test "marks that hang over both neighbors light with their own syllable" {
     "###.#.---.",
     "..........",
     "..#####...",
+  ]
+}
+
+test "a mark keeps its pixels from a neighbor whose glyph comes with an underdot" {
+  var font = tiny_font()
+  font.add("ḷ", drawn(0, 6, 2, ["#", "#", "#", "#", "#", "#", ".", "#"]))
+  expect picture(Song(song_of(["ḷ|í"]), font, bare_style(5, 8)).render(1s)) == [
+    "#.---",
+    "---..",
+    "#....",
+    "#.-..",
+    "#.-..",
+    "#.-..",
+    ".....",
+    "#....",
   ]
 }
 
