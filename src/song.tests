@@ -1,3 +1,5 @@
+import unicode
+import ./font { Glyph }
 import ./plain { plain_render }
 import ./plain_layout { plain_pages }
 import ./samples { bare_style, drawn, song_of, tiny_font }
@@ -56,6 +58,49 @@ test "a mark keeps its pixels from a neighbor whose glyph comes with an underdot
     ".....",
     "#....",
   ]
+}
+
+// Returns one glyph with all that the font draws for a letter and its marks.
+fn in_one_glyph(font: Font, letter: Str) -> Glyph {
+  shaped = font.set(letter)
+  var box = shaped.glyphs[0].box
+  for placed in shaped.glyphs { box = box.joined(placed.box) }
+
+  var coverage = List.filled(box.width * box.height, u8(0))
+  for placed in shaped.glyphs {
+    own = placed.moved(-box.x, -box.y).box
+    for at, amount in font.shape(placed).coverage {
+      coverage[(own.y + at / own.width) * box.width + own.x + at % own.width] = amount
+    }
+  }
+
+  Glyph {
+    width: u16(box.width),
+    height: u16(box.height),
+    left: i16(box.x),
+    top: i16(-box.y),
+    advance: u16(shaped.advance),
+    coverage,
+  }
+}
+
+test "pixels light the same whether or not the font's letters come with their marks" (seed: u32) {
+  scene = scene_from(seed)
+  var apart = tiny_font()
+  apart.add("x", scene.typeface.glyphs["x"])
+  var together = copy apart
+  syllables = scene.lines.flat_map(line => line)
+  for syllable in syllables {
+    for letter in unicode.graphemes(unicode.nfd(syllable.text)) {
+      if letter.char_count() > 1 { together.add(letter, in_one_glyph(apart, letter)) }
+    }
+  }
+
+  style = Style { ..scene.style, width: 80, height: 80 }
+  (one, other) = (Song(scene.lines, apart, style), Song(scene.lines, together, style))
+  for syllable in syllables {
+    expect one.render(syllable.end) == other.render(syllable.end)
+  }
 }
 
 test "the highlight goes on from one row to the next" {
