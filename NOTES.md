@@ -25,7 +25,8 @@ None.
 - A blank syllable takes its time and draws nothing. If it has a space of any kind, even a no-break one, it ends the word. A blank line takes one of its page's lines, but no room.
 - Syllables can't overlap in time. One that takes no time lights all at once.
 - The highlight crosses a syllable's ink, marks included, at a steady pace, a whole column at a time.
-- Where syllables overlap, a pixel lights with a mark that's on it, or else the letter with the most ink there, or else the nearest outline, or else the shadow. A tie goes to the earlier syllable. A glyph that comes with its marks counts as a mark.
+- Where syllables overlap, a pixel lights with a mark that's on it, or else the letter with the most ink there, or else the nearest outline, or else the shadow. A tie goes to the earlier syllable.
+- In a glyph that comes with its marks, blank rows tell them from the letter. If a mark touches its letter, both count as a mark.
 - A mark is centered on its letter, and moved up or down only to clear that letter or another mark. Composed and decomposed text look the same.
 - A letter that the font can't draw, or a syllable that starts with a mark, is refused.
 - All of a song's rows are as tall as its highest mark and lowest underdot need.

@@ -82,7 +82,7 @@ demo/bench.stet times single calls at 1920 by 1080. A frame takes 0.3 µs on ave
 - No pixel has more color than its key allows.
 
 **Preparing.** These are about single steps. What joins them up is only tested.
-- A pattern is a letter, or a seam where letters meet. In one, each pixel of ink is drawn by the syllable whose ink is strongest there, and any mark is stronger than any letter. So a mark keeps its pixels from the neighbors that it hangs over, unless their marks are there too.
+- A pattern is a letter, or a seam where letters meet. In one, each pixel of ink is drawn by the syllable whose ink is strongest there, and any mark is stronger than any letter. So a mark keeps its pixels from the neighbors that it hangs over, unless their marks are there too. Telling which ink is a mark's is only tested.
 - Runs give back the pixels that they were made from.
 - Given the widths of a line's words, wrapping puts each word whole in one row, in order, and no row is too wide. No other breaks give fewer rows, or as few with a narrower widest row.
 - The check of a song's timings passes just when it has lines, none of them is empty, and no time is negative, goes backward or overlaps.
@@ -102,6 +102,6 @@ A slow renderer works out each pixel by itself, from the caller's bitmaps, and h
 - Giving each glyph its syllable and that syllable's times, cutting rows into patterns, and putting those back as slices. So that a mark lights with its own syllable is proved within a pattern and from the slices on, and tested before and between.
 - The shapes of outlines and shadows, which syllable they go with, and the blended colors.
 
-Other tests check that `take_changed` returns the smallest rectangle around one move of the highlight, that a frame takes under a twentieth of the time of a jump to another page, and that the benchmark's service gives the pictures that it did before it was tuned.
+Other tests check that a song lights the same whether or not the font's letters come with their marks, that no character is silently left out, that `take_changed` returns the smallest rectangle around one move of the highlight, that a frame takes under a twentieth of the time of a jump to another page, and that the benchmark's service gives the pictures that it did before it was tuned.
 
 A program that imports the package proves some of its claims again, which takes about half a minute the first time. That this passes is tested with six programs, one of which makes every call. The scripts test/release_*.sh add the package to a new project with an empty cache, and prove, release and run each one. They fail if any proof takes a long search, since it might run out in another program, and test/short_proofs.sh asks the same of all of the package's claims.

@@ -7,7 +7,7 @@ import ./frame { Rect }
 import ./layout { Row, Tagged }
 import ./picture { Spot, row_is_contiguous, spot_of }
 import ./runs { Drawing, are_apart, is_paint, lookahead, paint_of }
-import ./stamp { Stamp, ink_of, lanes, letter_ink, outline_coverage, strength_of }
+import ./stamp { Stamp, ink_of, is_mark_row, lanes, letter_ink, outline_coverage, strength_of }
 import ./style { Style }
 
 // For each pixel of an area, row by row: the most ink that any glyph has there, the highest rank,
@@ -34,7 +34,7 @@ spec fn strength_at(glyph: Tagged, font: Font, x: Int, y: Int) -> Int {
 
 spec fn has_mark_at(glyph: Tagged, font: Font, x: Int, y: Int) -> Bool {
   font.shape_numbered(glyph.placed.shape) is some(shape)
-    and shape.has_mark
+    and is_mark_row(shape, y - glyph.placed.box.y)
     and ink_of(shape, x - glyph.placed.box.x, y - glyph.placed.box.y) > 0
 }
 

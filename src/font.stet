@@ -32,8 +32,12 @@ BadGlyph is Shown {
 
 pub type BadText = missing_glyph(Text) | mark_without_letter
 
-// A glyph without its blank edges. Its box is measured from the pen, with y going down.
-pub data Shape { box: Rect, advance: Int, coverage: List<u8>, has_mark: Bool }
+// A glyph without its blank edges. Its box is measured from the pen, with y going down. The ink in
+// the rows `letter` is the letter's, and any other is a mark's.
+pub data Shape { box: Rect, advance: Int, coverage: List<u8>, letter: Rows }
+
+// Rows `top..bottom` of a shape.
+pub data Rows { top: Size = 0, bottom: Size = 0 }
 
 // One of a font's shapes, and where its box has been put.
 pub data Placed { shape: Size, box: Rect }
@@ -58,7 +62,7 @@ pub fn Font.add(edit self, letter: Str, glyph: Glyph) fails BadGlyph {
 
   spelling = unicode.nfd(letter)
   @by_letter[spelling] = @shapes.size
-  @shapes.push(trimmed(glyph, spelling.char_list().any(is_mark)))
+  @shapes.push(trimmed(glyph, spelling))
 }
 
 internal fn Font.shape(self, placed: Placed) -> read Shape { @shapes[placed.shape] }
@@ -77,9 +81,7 @@ internal fn Font.set(self, text: Str) -> Shaped fails BadText {
     }
 
     // Such a mark was split from its letter, and would light with the wrong syllable.
-    if letter.trim_start().char_list().first() is some(first) and is_mark(first) {
-      fail :mark_without_letter
-    }
+    if starts_with_mark(letter.trim_start()) { fail :mark_without_letter }
 
     (base, marks) = @spell(letter) else fail :missing_glyph(unicode.nfc(letter))
     @set_letter(base, marks, edit shaped)
@@ -145,10 +147,14 @@ fn Shaped.place(edit self, shape: Size, box: Rect) {
 
 fn is_mark(c: Char) -> Bool { unicode.category(c) is :nonspacing_mark }
 
+fn starts_with_mark(text: Str) -> Bool {
+  text.decode_char(0) is some((first, _)) and is_mark(first)
+}
+
 fn is_above(box: Rect) -> Bool { 2 * box.y + box.height < 0 }
 
 // Blank edges would put marks off center, and make the highlight pause.
-fn trimmed(glyph: Glyph, has_mark: Bool) -> Shape {
+fn trimmed(glyph: Glyph, spelling: Str) -> Shape {
   width = Int(glyph.width)
   var ink: Rect? = none
   for at, amount in glyph.coverage {
@@ -158,11 +164,40 @@ fn trimmed(glyph: Glyph, has_mark: Bool) -> Shape {
   }
 
   kept = ink else Rect { x: 0, y: 0, width: 0, height: 0 }
-  var coverage = List<u8>()
-  for y in kept.y..kept.y + kept.height {
-    coverage.extend(glyph.coverage[y * width + kept.x..][..kept.width])
+  var coverage = List<u8>(), bands = List<Rows>()
+  for y in 0..kept.height {
+    row = glyph.coverage[(kept.y + y) * width + kept.x..][..kept.width]
+    coverage.extend(row)
+    if row.all(amount => amount == 0) { continue }
+    if edit bands.last() is some(band) and band.bottom == y {
+      band.bottom = y + 1
+    } else {
+      bands.push(Rows { top: y, bottom: y + 1 })
+    }
   }
 
   box = Rect { ..kept, x: kept.x + glyph.left, y: kept.y - glyph.top }
-  Shape { box, advance: glyph.advance, coverage, has_mark }
+  Shape { box, advance: glyph.advance, coverage, letter: letter_rows(spelling, bands) }
+}
+
+// Blank rows divide a glyph's ink into bands. Each of its marks takes one, from the top or the
+// bottom, and the letter has what's left. So a mark that touches its letter takes that with it, and
+// never counts as a letter itself.
+fn letter_rows(spelling: Str, bands: [Rows]) -> Rows {
+  if starts_with_mark(spelling) { return Rows {} }
+
+  var first = 0, end = bands.size
+  for c in spelling.chars {
+    match c {
+      '\u{300}'..='\u{30f}' => first += 1       // The tone marks, and other accents.
+      '\u{323}'..='\u{332}' => end -= 1         // The underdot, and others that go below.
+      else => if is_mark(c) { return Rows {} }  // It might be anywhere.
+    }
+  }
+
+  if first < end {
+    Rows { top: bands[first].top, bottom: bands[end - 1].bottom }
+  } else {
+    Rows {}
+  }
 }

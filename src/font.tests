@@ -41,6 +41,25 @@ test "blank edges are trimmed, and a blank glyph only moves the pen" {
   expect font.shapes[0].coverage == [255, 128, 0, 255]
 }
 
+// Which rows are the letter's, in a glyph that's one column wide.
+fn letter_in(letter: Str, column: Str) -> (Int, Int) {
+  var font = Font.new(1)
+  font.add(letter, drawn(0, 0, 1, List.filled_by(column.size, y => column[y..y + 1])))
+  (font.shapes[0].letter.top, font.shapes[0].letter.bottom)
+}
+
+test letter_in {
+  "i", "#.###"        => (0, 5)
+  "ó", ".#..###"      => (3, 6)
+  "ị", "#.###.#"      => (0, 5)
+  "ọ́", "#.###.#"      => (2, 5)
+  "\u{301}", "#.#"    => (0, 0)
+  "ó", "#-###"        => (0, 0)  // The marks of these three touch their letters.
+  "ọ́", "#.###-#"      => (0, 0)
+  "ị", "#.###-#"      => (0, 1)
+  "o\u{35c}", "###.#" => (0, 0)
+}
+
 test "text that can't be drawn is refused" {
   expect tiny_font().set("ox") fails :missing_glyph("x")
   expect tiny_font().set("ō") fails :missing_glyph("ō")

@@ -2,7 +2,7 @@
 // the caller's own bitmaps, and shares no code with the real one.
 import unicode
 import ./font { Glyph }
-import ./samples { Typeface }
+import ./samples { Typeface, underdot }
 import ./sheet { Line, Syllable }
 import ./style { Style }
 
@@ -114,8 +114,8 @@ fn Word.write(edit self, text: Str, syllable: Int, typeface: Typeface) {
     }
 
     (base, marks) = spelled(letter, typeface)
-    (glyph, is_marked) = (typeface.glyphs[base], base.char_count() > 1)
-    @inks.append(moved(inks_of(glyph, is_marked, syllable), @pen, 0))
+    glyph = typeface.glyphs[base]
+    @inks.append(moved(with_own_marks(inks_of(glyph, false, syllable), base), @pen, 0))
 
     var taken = bounds_of(glyph)
     for mark in marks {
@@ -154,6 +154,21 @@ fn spelled(letter: Str, typeface: Typeface) -> (Text, List<Glyph>) {
   }
 
   (base, marks)
+}
+
+// In a glyph that comes with its marks, ink is the letter's only if there's a gap above it for each
+// tone mark, and one below it for each underdot.
+fn with_own_marks(inks: [Ink], letter: Str) -> List<Ink> {
+  marks = letter.char_list()[1..].map(mark => "{mark}")
+  dots = marks.count(mark => mark == underdot)
+  if marks.is_empty() { return copy inks }
+
+  rows = Set.of(inks.map(ink => ink.y))
+  inks.map(ink => {
+    gaps_above = rows.count(y => y < ink.y and not rows.has(y + 1))
+    gaps_below = rows.count(y => y > ink.y and not rows.has(y - 1))
+    Ink { ..ink, is_mark: gaps_above < marks.size - dots or gaps_below < dots }
+  })
 }
 
 fn is_above(mark: Glyph) -> Bool { bounds_of(mark).top + bounds_of(mark).bottom < 0 }

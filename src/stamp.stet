@@ -26,7 +26,11 @@ pub fn Stamp.index(self, x: Int, y: Int) -> Int { lanes + y * @stride + x }
 // How strongly a shape's ink lays claim to one of its pixels. Any mark beats any letter.
 pub spec fn strength_of(shape: Shape, x: Int, y: Int) -> Int {
   ink = ink_of(shape, x, y)
-  if ink > 0 and shape.has_mark { 255 + ink } else { ink }
+  if ink > 0 and is_mark_row(shape, y) { 255 + ink } else { ink }
+}
+
+pub spec fn is_mark_row(shape: Shape, y: Int) -> Bool {
+  not shape.letter.top <= y < shape.letter.bottom
 }
 
 pub spec fn ink_of(shape: Shape, x: Int, y: Int) -> Int {
@@ -102,7 +106,8 @@ pub simd fn Stamp.new(shape: Shape, brush: Brush) -> Stamp {
   rank_ink(
     edit stamp.ranks[..size],
     stamp.fills[..size],
-    if shape.has_mark { mark_ink } else { letter_ink },
+    stamp.index(0, radius + shape.letter.top),
+    stamp.index(0, radius + shape.letter.bottom),
   )
 
   stamp
@@ -121,15 +126,18 @@ spec fn has_ink(fills: [u8], stride: Int, shape: Shape, radius: Int, rows: Int) 
   }
 }
 
-// An outline never ranks above `letter_ink`. Capping it here spares a proof about the brush.
-inline fn rank_ink(edit ranks: [u16], fills: [u8], ink: u16) {
-  require ranks.size == fills.size, ink <= mark_ink
+// The ink in `first..end` is the letter's, and the rest is a mark's. An outline never ranks above
+// `letter_ink`. Capping it here spares a proof about the brush.
+inline fn rank_ink(edit ranks: [u16], fills: [u8], first: Int, end: Int) {
+  require ranks.size == fills.size
 
   claim every at, amount in fills {
+    ink = if first <= at < end { letter_ink } else { mark_ink }
     if amount > 0 { ranks[at] == ink + amount } else { ranks[at] <= letter_ink }
   }
 
   for at, amount in fills {
+    ink = if first <= at < end { letter_ink } else { mark_ink }
     ranks[at] = if amount > 0 { ink + amount } else { min(ranks[at], letter_ink) }
   }
 }

@@ -1,11 +1,12 @@
+import ./font { Rows }
 import ./frame { Rect }
 
-fn bar(coverage: List<u8>, has_mark: Bool = false) -> Shape {
+fn bar(coverage: List<u8>, is_mark: Bool = false) -> Shape {
   Shape {
     box: Rect { x: 0, y: 0, width: coverage.size, height: 1 },
     advance: 0,
     coverage,
-    has_mark,
+    letter: Rows { bottom: if is_mark { 0 } else { 1 } },
   }
 }
 
@@ -36,7 +37,7 @@ test "a soft edge gives a soft outline" {
 }
 
 test "the faintest mark outranks a solid letter, and the faintest letter the thickest outline" {
-  expect ranks_of(Stamp.new(bar([1], has_mark: true), Brush(0)))[0]
+  expect ranks_of(Stamp.new(bar([1], is_mark: true), Brush(0)))[0]
     > ranks_of(Stamp.new(bar([255]), Brush(0)))[0]
 
   thickest = Stamp.new(bar([255]), Brush(255))
@@ -56,7 +57,10 @@ test "growing from the edges is the same as growing from all the ink" (
 
   // Glyphs are mostly solid or blank.
   coverage = amounts[..width * box.height].map(n => [0, 255, 255, n][n % 4])
-  stamp = Stamp.new(Shape { box, advance: 0, coverage, has_mark: false }, Brush(radius))
+  stamp = Stamp.new(
+    Shape { box, advance: 0, coverage, letter: Rows { bottom: box.height } },
+    Brush(radius),
+  )
   var expected = List.filled(stamp.ranks.size, u16(0))
   for at, amount in coverage {
     if amount == 0 { continue }
