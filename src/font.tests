@@ -72,3 +72,7 @@ test "a bad glyph is refused" {
   expect font.add(each("", "gb"), dot) fails :not_one_letter(_)
   expect font.add("a", Glyph { ..dot, width: 2 }) fails :wrong_size("a")
 }
+
+test "a letter with half a million marks is set in good time" {
+  expect tiny_font().set("o" + acute.repeat(500_000)).glyphs.size == 500_001
+}
