@@ -193,3 +193,29 @@ const built_in = short_song()
 test "a song can be prepared as the program is built" {
   expect picture(built_in.render(1s))[0] == "###."
 }
+
+// If the work grew with the square of any of these, the test would run out of steps.
+test "a song is prepared or refused in good time, whichever part of it is long" {
+  var font = tiny_font()
+  font.add("z", drawn(0, 1, 0, ["#"]))  // These pile up in one place.
+  font.add("\u{304}", drawn(0, 0, 0, ["."]))
+  (part, count, fits) = each(
+    ("\u{301}", 500_000, false),
+    ("\u{304}", 500_000, true),
+    (" ", 500_000, true),
+    ("o", 200_000, false),
+    ("|o", 200_000, false),
+    (" |o", 200_000, false),
+    ("z", 200_000, true),
+    ("|z", 200_000, true),
+    ("\no", 200_000, true),
+  )
+
+  text = "o" + part.repeat(count)
+  song = Song(song_of(text.lines()), font, bare_style(10, 10)) catch _ {
+    expect not fits
+    return
+  }
+
+  expect fits and song.render(0s).key.has(255)
+}
