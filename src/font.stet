@@ -49,7 +49,14 @@ pub fn Placed.moved(self, right: Int, down: Int) -> Placed {
 // Glyphs along a baseline, which is at y = 0. The pen starts at x = 0 and ends at `advance`.
 pub data Shaped { glyphs: List<Placed> = [], advance: Int = 0 }
 
-pub type Font { space_width: u16, shapes: List<Shape>, by_letter: Map<Text, Size> }
+pub type Font {
+  space_width: u16,
+  shapes: List<Shape>,
+  by_letter: Map<Text, Size>,
+  longest_spelling: Size = 0,
+}
+  // So there's no need to look up anything longer.
+  claim every spelling, _ in @by_letter { spelling.size <= @longest_spelling }
 
 const dotless_i = "ı"
 
@@ -61,6 +68,7 @@ pub fn Font.add(edit self, letter: Str, glyph: Glyph) fails BadGlyph {
   if glyph.coverage.size != Int(glyph.width) * Int(glyph.height) { fail :wrong_size(letter) }
 
   spelling = unicode.nfd(letter)
+  @longest_spelling = max(@longest_spelling, spelling.size)
   @by_letter[spelling] = @shapes.size
   @shapes.push(trimmed(glyph, spelling))
 }
@@ -90,7 +98,7 @@ internal fn Font.set(self, text: Str) -> Shaped fails BadText {
   shaped
 }
 
-// Returns the shape that has the most of this letter, and the shapes of the marks that it lacks.
+// Returns the shape for the longest start of this letter, and those of the marks that follow it.
 fn Font.spell(self, letter: Str) -> (Size, List<Size>)? {
   if @by_letter.get(letter) is some(whole) { return (whole, []) }
 
@@ -104,6 +112,7 @@ fn Font.spell(self, letter: Str) -> (Size, List<Size>)? {
 
   starts = unicode.char_indices(letter).map(((at, _)) => at)
   for at in reverse starts {
+    if at > @longest_spelling { continue }
     if @by_letter.get(letter[..at]) is some(base) and @marks(letter[at..]) is some(marks) {
       return (base, marks)
     }
