@@ -1,7 +1,10 @@
 # Notes
 
 ## Open questions
-None.
+1. Should a line that takes no time be refused? Today it's accepted. If the next line starts at that same moment, a jump to it lands on the next line, and its page may never be shown. Refusing it would catch a song whose timings were left at 0.
+2. Should `ọ́` be drawn from a font that has `ó` and the underdot, but no separate tone mark? Today the song is refused, since a glyph is only used if it has all of the letter's marks, or the first of them in Unicode's order, where the underdot comes first. Adding the separate tone marks to the font avoids it.
+3. Should a no-break space, or another that isn't ASCII, end a word when it's in a syllable with letters? Today it's treated as a letter: the line doesn't wrap there, and the song is refused if the font has no glyph for it.
+4. Should a glyph whose mark touches its letter be refused? Today it's accepted, and all of it counts as a mark, so it can take pixels from a neighbor's mark that hangs over it. That's an exception to rule 2, as is a pixel that two syllables' marks share.
 
 ## Rules that must always hold
 1. After any jump, and after any other cue or frame, both pictures are exactly what a fresh rendering of that moment gives.
@@ -29,6 +32,6 @@ None.
 - In a glyph that comes with its marks, blank rows tell them from the letter. If a mark touches its letter, both count as a mark.
 - A mark is centered on its letter, and moved up or down only to clear that letter or another mark. Composed and decomposed text look the same.
 - A letter that the font can't draw, or a syllable that starts with a mark, is refused.
-- All of a song's rows are as tall as its highest mark and lowest underdot need.
+- All of a song's rows are as tall as its highest mark and lowest underdot need. So a line can be refused as too tall because of a mark in another.
 - A repeat goes back to the start of the last line that has begun, or to the first line if none has.
 - A jump may go before the song's start, for a count-in, or past its end.

@@ -48,7 +48,7 @@ demo/main.stet plays a Yoruba song in a real font, and saves pictures of it in t
 | `font.add(letter, glyph)` | Adds a letter, a combining mark, or a letter with its marks. Add `ı` too, so that a tone mark can replace the dot of an i. |
 | `Song(lines, font, style)` | Wraps the lines, puts them on pages and prepares their runs. It fails with a `BadSong` that names the line or syllable at fault. |
 | `song.render(at)` | Renders one moment from nothing. |
-| `player.advance(elapsed)` | Lets time pass. Call it for each video frame. If a frame isn't a whole number of microseconds, pass the difference between two readings of your clock. |
+| `player.advance(elapsed)` | Lets time pass. Call it for each video frame. If a frame isn't a whole number of microseconds, pass the difference between two readings of `Clock.monotonic()`. Don't use the time of day, which can go backward: a negative `elapsed` panics. |
 | `player.cue(cue)` | `:hold`, `:resume`, `:jump(time)`, `:jump_to_line(index)` or `:repeat_line`. A jump doesn't end a hold. |
 | `player.frame` | `color` has red, green and blue bytes, **already multiplied by the key**, so set the mixer's keyer to premultiplied. `key` has a byte for each pixel, and 0 is clear. Both are full range, row by row. |
 | `player.take_changed()` | Returns a rectangle around what has changed since you last asked, or none. |

@@ -2,7 +2,7 @@
 import unicode
 import ./frame { Rect }
 
-// A bitmap with its measurements, which mean what they do in FreeType.
+// A bitmap with its measurements, which mean what they do in FreeType, but are all in whole pixels.
 pub data Glyph {
   width: u16,
   height: u16,

@@ -60,6 +60,11 @@ test "a page takes as many lines as it's allowed, if they fit" {
   expect pages_of(lines, bare_style(12, 6)) fails :line_too_tall(2)
 }
 
+test "a mark in one line can make another too tall" {
+  expect pages_of(["o |o", "o"], bare_style(5, 7)) succeeds
+  expect pages_of(["o |o", "ó"], bare_style(5, 7)) fails :line_too_tall(0)
+}
+
 test "a page turns halfway through the rest before it" {
   pages = pages_of(["o|o", "o", "o"], Style { ..bare_style(20, 20), lines_per_page: 1 })
   expect pages.map(page => page.shows_from) == [0s, 2500ms, 4500ms]
