@@ -1,4 +1,4 @@
-import ./samples { bare_style, drawn, song_of, tiny_font }
+import ./samples { bare_style, drawn, song_of, tiny_font, white_space }
 import ./scenes { scene_from }
 import ./style { Anchor }
 
@@ -40,6 +40,19 @@ test "a blank syllable parts two words just if it has a space, and no other is l
       expect between.is_blank()
       expect (between, pages[0].rows.size)
         == (between, if between.char_list().any(each => each.is_space()) { 2 } else { 1 })
+    }
+  }
+}
+
+test "beside a letter, a character that the font lacks is accepted just if it's white space" {
+  var font = Font.new(2)
+  font.add("o", drawn(0, 1, 1, ["#"]))
+  for code in u32(0)..0x10000 {
+    c = Char.of(code) else continue
+    if c == 'o' or c == '|' { continue }
+    for text in ["{c}o", "o{c}o", "o{c}"] {
+      is_accepted = lay_out(song_of([text]), font, bare_style(9, 9)) succeeds
+      expect (text, is_accepted) == (text, white_space.has(c))
     }
   }
 }

@@ -2,7 +2,7 @@
 // the caller's own bitmaps, and shares no code with the real one.
 import unicode
 import ./font { Glyph }
-import ./samples { Typeface, underdot }
+import ./samples { Typeface, underdot, white_space }
 import ./sheet { Line, Syllable }
 import ./style { Style }
 
@@ -94,13 +94,16 @@ fn width_of(words: [Word], gap: Int) -> Int {
 fn words_of(line: [Syllable], first_syllable: Int, typeface: Typeface) -> List<Word> {
   var words = List<Word>(), is_after_space = true
   for number, syllable in line {
-    letters = syllable.text.trim()
+    var text = copy syllable.text
+    for space in white_space { text = text.replace("{space}", " ") }
+
+    letters = text.trim()
     if not letters.is_empty() {
-      if is_after_space or syllable.text.starts_with(" ") { words.push(Word {}) }
+      if is_after_space or text.starts_with(" ") { words.push(Word {}) }
       words[words.size - 1].write(letters, first_syllable + number, typeface)
     }
 
-    if not syllable.text.is_empty() { is_after_space = syllable.text.ends_with(" ") }
+    if not text.is_empty() { is_after_space = text.ends_with(" ") }
   }
 
   words

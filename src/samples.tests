@@ -8,6 +8,13 @@ pub const acute = "\u{301}"
 pub const grave = "\u{300}"
 pub const underdot = "\u{323}"
 
+// All that Unicode calls white space.
+pub const white_space: List<Char> = [
+  '\t', '\n', '\u{b}', '\u{c}', '\r', ' ', '\u{85}', '\u{a0}', '\u{1680}', '\u{2000}', '\u{2001}',
+  '\u{2002}', '\u{2003}', '\u{2004}', '\u{2005}', '\u{2006}', '\u{2007}', '\u{2008}', '\u{2009}',
+  '\u{200a}', '\u{2028}', '\u{2029}', '\u{202f}', '\u{205f}', '\u{3000}',
+]
+
 // Makes a glyph from a picture, in which # is solid, + is half and - is faint.
 pub fn drawn(left: i16, top: i16, advance: u16, rows: [Str]) -> Glyph {
   coverage = rows.flat_map(row => row.bytes.map(c => match c {

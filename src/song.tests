@@ -1,8 +1,9 @@
+import random
 import unicode
 import ./font { Glyph }
 import ./plain { plain_render }
 import ./plain_layout { plain_pages }
-import ./samples { bare_style, drawn, song_of, tiny_font }
+import ./samples { bare_style, drawn, song_of, tiny_font, white_space }
 import ./scenes { scene_from }
 
 // Shows the default style's gold fill as #, and its white fill as a dash.
@@ -100,6 +101,76 @@ test "pixels light the same whether or not the font's letters come with their ma
   (one, other) = (Song(scene.lines, apart, style), Song(scene.lines, together, style))
   for syllable in syllables {
     expect one.render(syllable.end) == other.render(syllable.end)
+  }
+}
+
+// Types each ordinary space as one of any kind.
+fn with_any_spaces(lines: [Line], edit rng: random.Rng) -> List<Line> {
+  var retyped = copy lines
+  for edit line in retyped {
+    for edit syllable in line {
+      var text = ""
+      for c in syllable.text.chars {
+        text.push_char(if c == ' ' { white_space[rng.below(white_space.size)] } else { c })
+      }
+
+      syllable.text = text
+    }
+  }
+
+  retyped
+}
+
+fn with_glyphs_for_spaces(take font: Font) -> Font {
+  var added = font
+  for space in white_space { added.add("{space}", drawn(0, 2, 3, ["##", "##"])) }
+  added
+}
+
+test "a song with any kinds of space matches the plain renderer" (seed: u32, position: u8) {
+  scene = scene_from(seed)
+  var rng = random.new(seed), font = scene.typeface.font()
+  if seed % 2 == 0 { font = with_glyphs_for_spaces(font) }
+
+  (lines, at) = (with_any_spaces(scene.lines, edit rng), scene.moment(position))
+  frame = Song(lines, font, scene.style).render(at)
+  expected = plain_render(lines, scene.typeface, scene.style, at)
+  expect frame.key == expected.key and frame.color == expected.color
+}
+
+type Outcome = drawn(Frame) | refused(BadSong)
+
+fn outcome(lines: [Line], font: Font) -> Outcome {
+  song = Song(lines, font, bare_style(12, 20)) catch problem { return :refused(problem) }
+  :drawn(song.render(1500ms))
+}
+
+// Each goes between two letters, and "|" starts a syllable. Among them are a mark, characters that
+// have no width, and ones that join up with a space before or after them.
+const odd_parts: List<Text> = [
+  "",
+  " ",
+  "o",
+  "|",
+  "x",
+  "\u{301}",
+  "\u{200b}",
+  "\u{200d}",
+  "\u{feff}",
+  "\u{600}",
+]
+
+test "the kind of space never changes the pictures, or why a song is refused" {
+  font = if each(false, true) { with_glyphs_for_spaces(tiny_font()) } else { tiny_font() }
+  for before in odd_parts {
+    for after in odd_parts {
+      for spaces in white_space.map(space => "{space}") + ["\r\n"] {
+        typed = "o{before}{spaces}{after}o"
+        ordinary = "o{before}{" ".repeat(spaces.char_count())}{after}o"
+        expect (typed, outcome(song_of([typed]), font))
+          == (typed, outcome(song_of([ordinary]), tiny_font()))
+      }
+    }
   }
 }
 
