@@ -72,11 +72,11 @@ fn set_words(line: Line, line_number: Size, font: Font) -> List<Word> fails BadS
   var words = List<Word>(), is_in_word = false, pen = 0
   for number, syllable in line {
     place = Place { line: line_number, syllable: number }
-    text = syllable.text
+    text = with_ordinary_spaces(syllable.text)
 
-    // It may have any of Unicode's spaces, or only characters that have no width.
+    // It may have spaces, or only characters that have no width.
     if text.is_blank() {
-      if text.char_list().any(c => c.is_space()) { is_in_word = false }
+      if text.has(' ') { is_in_word = false }
       continue
     }
 
@@ -101,6 +101,16 @@ fn set_words(line: Line, line_number: Size, font: Font) -> List<Word> fails BadS
   }
 
   words
+}
+
+// From here on there's only one kind of space, so it can't matter which was typed.
+fn with_ordinary_spaces(typed: Str) -> Text {
+  var text = ""
+  for c in typed.chars {
+    text.push_char(if c.is_space() { ' ' } else { c })
+  }
+
+  text
 }
 
 fn Word.add_syllable(edit self, glyphs: [Placed], start: Duration, end: Duration) {

@@ -1,7 +1,7 @@
 // A song's words and timings as the caller gives them, and what can be wrong with them.
 
-// A space at either end of the text ends a word, as in "O", "lú", "wa ". The times are from the
-// start of the song.
+// A space at either end of the text ends a word, as in "O", "lú", "wa ". Any of Unicode's white
+// space counts as an ordinary space. The times are from the start of the song.
 pub data Syllable { text: Text, start: Duration, end: Duration }
 
 pub type Line = List<Syllable>
