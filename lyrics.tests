@@ -22,3 +22,13 @@ test "a tab between a syllable's letters is drawn as a space" {
   with_space = Song([[Syllable { text: "wa mi", start: 0s, end: 2s }]], sample.font())
   expect with_tab.render(1500ms) == with_space.render(1500ms)
 }
+
+fn refusal(lines: [Line], style: Style = Style {}) -> Text? {
+  _ = Song(lines, sample.font(), style) catch problem { return "{problem}" }
+  none
+}
+
+test "the message for a letter that can't be seen says which it is" {
+  expect refusal(song_of(["\u{feff}wa|mi"]))
+    == "line 1, syllable 1: the font can't draw \"\u{feff}\" (U+FEFF)"
+}
