@@ -28,6 +28,16 @@ test "a message counts from 1" {
   expect "{problem}" == "line 3, syllable 1: the font can't draw \"ṣ\""
 }
 
+test "the letter that the font can't draw can be told from its code points alone" (letter: Text) {
+  if letter.is_empty() { return }
+  (_, listed) = message(:missing_glyph(place, letter)).cut_last('(')
+  codes = (listed else "").trim_suffix(")")
+    .words()
+    .filter_map(word => { (try word.strip_prefix("U+")).parse_digits(16) })
+
+  expect codes.map(code => Int(code)) == letter.char_list().map(c => Int(c))
+}
+
 const place = Place { line: 0, syllable: 1 }
 
 fn message(problem: BadSong) -> Text { "{problem}" }
