@@ -31,7 +31,7 @@
 - Where syllables overlap, a pixel lights with a mark that's on it, or else the letter with the most ink there, or else the nearest outline, or else the shadow. A tie goes to the earlier syllable.
 - In a glyph that comes with its marks, blank rows tell them from the letter. If a mark touches its letter, both count as a mark.
 - A mark is centered on its letter, and moved up or down only to clear that letter or another mark. Composed and decomposed text look the same.
-- A letter that the font can't draw, or a syllable that starts with a mark, is refused.
+- A letter that the font can't draw, or a syllable that starts with a mark, is refused. The message gives such a letter's code points, in their composed form, since some can't be seen.
 - All of a song's rows are as tall as its highest mark and lowest underdot need. So a line can be refused as too tall because of a mark in another.
 - A repeat goes back to the start of the last line that has begun, or to the first line if none has.
 - A jump may go before the song's start, for a count-in, or past its end.

@@ -29,12 +29,18 @@ BadSong is Shown {
       :no_lines => "the song has no lines"
       :empty_line(line) => "line {line + 1} has no syllables"
       :out_of_order(place) => "{place}: its times go backward, or overlap the syllable before"
-      :missing_glyph(place, letter) => "{place}: the font can't draw \"{letter}\""
+      :missing_glyph(place, letter) =>
+        "{place}: the font can't draw \"{letter}\" ({code_points(letter)})"
       :mark_without_letter(place) => "{place}: a mark has no letter before it"
       :word_too_wide(place) => "{place}: its word is too wide for the screen"
       :line_too_tall(line) => "line {line + 1} is too tall for the screen"
     }
   }
+}
+
+// Some characters can't be seen, and others look alike.
+fn code_points(letter: Str) -> Text {
+  letter.char_list().map(c => "U+{Int(c).hex(4).upper_ascii()}").join(" ")
 }
 
 // There's a line, each line has a syllable, and none starts before the one before it has ended.

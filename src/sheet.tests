@@ -25,7 +25,11 @@ test "a song and its lines can't be empty" {
 
 test "a message counts from 1" {
   problem = BadSong.missing_glyph(Place { line: 2, syllable: 0 }, "ṣ")
-  expect "{problem}" == "line 3, syllable 1: the font can't draw \"ṣ\""
+  expect "{problem}" == "line 3, syllable 1: the font can't draw \"ṣ\" (U+1E63)"
+}
+
+test "each of a letter's code points has at least four digits" {
+  expect code_points("x\u{301}\u{1d165}") == "U+0078 U+0301 U+1D165"
 }
 
 test "the letter that the font can't draw can be told from its code points alone" (letter: Text) {
