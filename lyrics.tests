@@ -2,6 +2,8 @@
 import ./demo/sample
 import ./src/samples { drawn, song_of }
 
+fn sung(text: Str, start: Duration, end: Duration) -> Syllable { Syllable { text, start, end } }
+
 fn halfway_through_mi(line: Str, font: Font) -> Frame { Song(song_of([line]), font).render(1500ms) }
 
 test "a pasted space at either end of a syllable ends the word, as an ordinary one does" {
@@ -18,8 +20,8 @@ test "a font's glyph for a space is never used" {
 }
 
 test "a tab between a syllable's letters is drawn as a space" {
-  with_tab = Song([[Syllable { text: "wa\tmi", start: 0s, end: 2s }]], sample.font())
-  with_space = Song([[Syllable { text: "wa mi", start: 0s, end: 2s }]], sample.font())
+  with_tab = Song([[sung("wa\tmi", 0s, 2s)]], sample.font())
+  with_space = Song([[sung("wa mi", 0s, 2s)]], sample.font())
   expect with_tab.render(1500ms) == with_space.render(1500ms)
 }
 
@@ -31,4 +33,34 @@ fn refusal(lines: [Line], style: Style = Style {}) -> Text? {
 test "the message for a letter that can't be seen says which it is" {
   expect refusal(song_of(["\u{feff}wa|mi"]))
     == "line 1, syllable 1: the font can't draw \"\u{feff}\" (U+FEFF)"
+}
+
+const line_by_line = Style { lines_per_page: 1 }
+
+test "a line that takes no time is refused, even if it's blank or a rest follows" {
+  (text, next_start) = (each("Amin", " ", ""), each(1s, 2s))
+  lines: List<Line> = [[sung("Ope", 0s, 1s)], [sung(text, 1s, 1s)], [sung("Oluwa", next_start, 3s)]]
+  expect refusal(lines, line_by_line) == "line 2 takes no time: it ends when it starts"
+}
+
+test "a song whose timings were all left at 0 is refused at its first line" {
+  line = List.filled(each(1, 2), sung("Amin", 0s, 0s))
+  expect refusal(List.filled(5, line)) == "line 1 takes no time: it ends when it starts"
+}
+
+test "a line that takes a microsecond is shown after a jump to it" {
+  lines: List<Line> = [
+    [sung("Ope", 0s, 1s)],
+    [sung("A", 1s, 1s), sung("min", 1s, 1s + 1us)],
+    [sung("Oluwa", 1s + 1us, 3s)],
+  ]
+
+  var player = Player(Song(lines, sample.font(), line_by_line))
+  player.cue(:jump_to_line(1))
+  expect player.position() == 1s and player.line() == 1
+
+  // In this one, "A" ends and "min" starts at 3 s.
+  unhurried = Song(song_of(["Ope", "A|min", "Oluwa"]), sample.font(), line_by_line)
+  expect player.frame == unhurried.render(3s)
+  expect player.frame != unhurried.render(2s) and player.frame != unhurried.render(4s)
 }
