@@ -1,13 +1,19 @@
 // Decides which page each line is on, and where on the screen each of its glyphs goes.
 import ./font { Font, Placed }
 import ./frame { Rect }
-import ./sheet { BadSong, Line, Place, are_timed, check_timings }
+import ./sheet { BadSong, Line, Place, are_timed, check_timings, start_of }
 import ./style { Style }
 import ./sweep { Sweep }
 import ./wrap { wrap }
 
-// `sweeps` has one item for each syllable that has any ink, in the order that they're sung.
-pub data PageLayout { shows_from: Duration, rows: List<Row>, sweeps: List<Sweep> }
+// The page has the song's lines from `first_line` up to the next page's. `sweeps` has one item for
+// each syllable that has any ink, in the order that they're sung.
+pub data PageLayout {
+  first_line: ProofOnly<Size>,
+  shows_from: Duration,
+  rows: List<Row>,
+  sweeps: List<Sweep>,
+}
 
 // The area holds all that the glyphs draw, outline and shadow too, and no two rows' areas overlap.
 pub data Row { area: Rect, glyphs: List<Tagged> }
@@ -28,6 +34,10 @@ data Grid { style: Style, padding: Padding, word_gap: Size, baseline: Int, row_h
 pub fn lay_out(lines: [Line], font: Font, style: Style) -> List<PageLayout> fails BadSong {
   claim terminates
   claim if succeeds { are_timed(lines) }
+  claim if succeeds {
+    result.first()?.first_line == 0
+      and every page in result { is_time_for(lines, page.first_line, page.shows_from) }
+  }
 
   check_timings(lines)
   var words = List<List<Word>>()
@@ -41,7 +51,7 @@ pub fn lay_out(lines: [Line], font: Font, style: Style) -> List<PageLayout> fail
 
     is_full = number - first_line == style.lines_per_page
     if is_full or not grid.has_room_for(rows.size + wrapped.size) {
-      pages.push(grid.page(rows, turn_time(lines, first_line)))
+      pages.push(grid.page(rows, proof_only(first_line), turn_time(lines, first_line)))
       rows.clear()
       first_line = number
     }
@@ -49,8 +59,16 @@ pub fn lay_out(lines: [Line], font: Font, style: Style) -> List<PageLayout> fail
     rows.append(wrapped)
   }
 
-  pages.push(grid.page(rows, turn_time(lines, first_line)))
+  pages.push(grid.page(rows, proof_only(first_line), turn_time(lines, first_line)))
   pages
+}
+
+// A page that shows from this time is up when its first line starts, and not when an earlier one
+// does.
+pub spec fn is_time_for(lines: [Line], first_line: Int, shows_from: Duration) -> Bool {
+  every line in 0..lines.size {
+    (first_line <= line) == (shows_from <= start_of(lines, line))
+  }
 }
 
 // A page turns halfway through the rest before its first line. That leaves time to call for a
@@ -163,8 +181,13 @@ fn Grid.spare_height(self, row_count: Size) -> Int {
 
 fn Grid.has_room_for(self, row_count: Size) -> Bool { @spare_height(row_count) >= 0 }
 
-fn Grid.page(self, rows: [[Word]], shows_from: Duration) -> PageLayout {
-  var page = PageLayout { shows_from, rows: [], sweeps: [] }
+fn Grid.page(
+  self,
+  rows: [[Word]],
+  first_line: ProofOnly<Size>,
+  shows_from: Duration,
+) -> PageLayout {
+  var page = PageLayout { first_line, shows_from, rows: [], sweeps: [] }
   var y = Int(@style.margin) + match @style.anchor {
     :top => 0
     :middle => @spare_height(rows.size) / 2

@@ -65,6 +65,7 @@ pub data Span { first: u32, end: u32 }
 // Painting relies on all of these rules. Those after `where` are checked as a song is prepared, so
 // that a mistake in the layout shows up then, and not during a service.
 pub type Page {
+  pub readonly first_line: ProofOnly<Size>,
   pub readonly shows_from: Duration,
   pub readonly sweeps: List<Sweep>,
 
@@ -213,7 +214,8 @@ pub fn Page.new(
   spans = spans_of(slices, layout.sweeps.size)
   slices.shrink_to_fit()
   areas = layout.rows.map(row => row.area)
-  Page { shows_from: layout.shows_from, sweeps: layout.sweeps, areas, slices, rows, spans }
+  (first_line, shows_from) = (layout.first_line, layout.shows_from)
+  Page { first_line, shows_from, sweeps: layout.sweeps, areas, slices, rows, spans }
 }
 
 fn spans_of(slices: [Slice], syllable_count: Size) -> List<Span> {

@@ -4,7 +4,7 @@ const piece = Piece { first_run: 0, pattern: 0, syllable: 0, x: 0, y: 0, width: 
 
 fn page_with(areas: List<Rect>) -> Page {
   rows = areas.map(_ => Span { first: 0, end: 0 })
-  Page { shows_from: 0s, sweeps: [], areas, slices: [], rows, spans: [] }
+  Page { first_line: proof_only(0), shows_from: 0s, sweeps: [], areas, slices: [], rows, spans: [] }
 }
 
 test "a row's slices have to be inside it, and go from left to right" {

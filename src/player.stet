@@ -100,6 +100,11 @@ pub fn Player.cue(edit self, cue: Cue) fails NoSuchLine {
     }
   }
 
+  // No line can be lost: after a jump to one, it's the current line, and its page is up.
+  claim if succeeds and cue is :jump_to_line(line) {
+    @line() == line and @song.is_page_of(@page, line)
+  }
+
   @move_to(@playhead.cued(cue, @song.line_starts))
 }
 

@@ -1,7 +1,9 @@
+import random
 import unicode
 import ../demo/sample
 import ./font { Font }
 import ./plain { plain_render }
+import ./plain_layout { plain_pages }
 import ./samples { Typeface, acute, bare_style, drawn, song_of, tiny_font, tiny_typeface }
 import ./scenes { Scene, scene_from, wide_scene_from }
 import ./style { Style }
@@ -153,6 +155,41 @@ test "a leader lingers on a note, and then repeats the line from the next page" 
   player.cue(:repeat_line)
   expect player.frame == player.song.render(0s)
   expect player.cue(:jump_to_line(2)) fails NoSuchLine { line: 2 }
+}
+
+// Its syllables and rests take a microsecond or no time, so that there are ties everywhere.
+fn hurried_scene_from(seed: u32) -> Scene {
+  var scene = scene_from(seed), rng = random.new(seed)
+  scene.length = 0s
+  for edit line in scene.lines {
+    for edit syllable in line {
+      syllable.start = scene.length + if rng.below(8) == 0 { 1us } else { 0s }
+      syllable.end = syllable.start + if rng.below(3) == 0 { 1us } else { 0s }
+      scene.length = syllable.end
+    }
+  }
+
+  scene
+}
+
+test "a song is refused at its first line that takes no time, or else a jump shows any line" (
+  seed: u32,
+) {
+  scene = hurried_scene_from(seed)
+  timeless = scene.lines.find_where(line => line[0].start == line[line.size - 1].end)
+  var player = player_for(scene) catch problem {
+    expect timeless is some(line) and "{problem}".starts_with("line {line + 1} takes no time")
+    return
+  }
+
+  pages = plain_pages(scene.lines, scene.typeface, scene.style) else panic("the song fits")
+  for line in 0..scene.lines.size {
+    player.cue(:jump_to_line(line))
+    expect player.line() == line
+    expect player.page == pages.find_last_where(page => page.first_line <= line)
+  }
+
+  expect timeless is none
 }
 
 test "a song with more letters than a player keeps unpacked can be played in any order" {

@@ -56,6 +56,10 @@ spec fn is_timed(lines: [Line], number: Int) -> Bool {
   }
 }
 
+pub spec fn start_of(lines: [Line], number: Int) -> Duration {
+  lines.get(number)?.first()?.start else 0s
+}
+
 spec fn end_of(lines: [Line], number: Int) -> Duration { lines.get(number)?.last()?.end else 0s }
 
 // There's one highlight, so it can't follow two syllables at once.

@@ -33,6 +33,14 @@ pub type Song {
     and pages.is_sorted_by(page => page.shows_from)
     and pages.all(page => page.fits(style.width, style.height, pieces.all))
     and pages.all(page => page.keeps_apart(pieces.all))
+  // Each line has a moment of its own to jump to, and its page is up then.
+  claim every later, start in @line_starts {
+    every earlier in 0..later { @line_starts[earlier] < start }
+  }
+
+  claim @pages[0].first_line == 0 and every page in @pages {
+    every line, start in @line_starts { (page.first_line <= line) == (page.shows_from <= start) }
+  }
 
 pub fn Song.new(lines: [Line], font: Font, style: Style = Style {}) -> Song fails BadSong {
   claim if succeeds {
@@ -136,6 +144,13 @@ pub spec fn Song.is_page_at(self, number: Int, at: Duration) -> Bool {
   0 <= number < @pages.size
     and (number == 0 or @pages[number].shows_from <= at)
     and every later in number + 1..@pages.size { at < @pages[later].shows_from }
+}
+
+// A line is on the last page that starts with it, or with an earlier one.
+pub spec fn Song.is_page_of(self, number: Int, line: Int) -> Bool {
+  0 <= number < @pages.size
+    and @pages[number].first_line <= line
+    and every later in number + 1..@pages.size { line < @pages[later].first_line }
 }
 
 internal fn Song.page_at(self, at: Duration, near: Size = 0) -> Size {
