@@ -1,9 +1,8 @@
 # Notes
 
 ## Open questions
-1. Should a line that takes no time be refused? Today it's accepted. If the next line starts at that same moment, a jump to it lands on the next line, and its page may never be shown. Refusing it would catch a song whose timings were left at 0.
-2. Should `ọ́` be drawn from a font that has `ó` and the underdot, but no separate tone mark? Today the song is refused, since a glyph is only used if it has all of the letter's marks, or the first of them in Unicode's order, where the underdot comes first. Adding the separate tone marks to the font avoids it.
-3. Should a glyph whose mark touches its letter be refused? Today it's accepted, and all of it counts as a mark, so it can take pixels from a neighbor's mark that hangs over it. That's an exception to rule 2, as is a pixel that two syllables' marks share.
+1. Should `ọ́` be drawn from a font that has `ó` and the underdot, but no separate tone mark? Today the song is refused, since a glyph is only used if it has all of the letter's marks, or the first of them in Unicode's order, where the underdot comes first. Adding the separate tone marks to the font avoids it.
+2. Should a glyph whose mark touches its letter be refused? Today it's accepted, and all of it counts as a mark, so it can take pixels from a neighbor's mark that hangs over it. That's an exception to rule 2, as is a pixel that two syllables' marks share.
 
 ## Rules that must always hold
 1. After any jump, and after any other cue or frame, both pictures are exactly what a fresh rendering of that moment gives.
@@ -19,6 +18,7 @@
 11. A song with a word that's too wide for the screen is refused when it's prepared.
 12. A correct program that uses any of the package's calls can be proved and released with only what `stet add` gives it, at the ordinary effort, on a machine that has never proved it. So no claim may need a saved proof in proofs/found/, which `stet add` doesn't copy.
 13. Which kind of space was typed never changes the pictures, or whether a song is accepted. Every character that Unicode calls white space, tabs and line breaks included, does just what an ordinary space would in its place, and a font's glyph for it is never used.
+14. After a jump to a line, that line is the current one, and its page is up.
 
 ## Other rules
 - A page turns halfway through the rest before its first line. The first page is up from the start, and the last stays up after the end.
@@ -27,6 +27,7 @@
 - A space at either end of a syllable ends the word. One between its letters is drawn, but the line doesn't wrap there. Every space is the font's `space_width` wide, and several between words count as one.
 - A blank syllable takes its time and draws nothing. It may have characters of no width, such as U+200B and U+FEFF, and it ends the word if it has a space. A blank line takes one of its page's lines, but no room.
 - Syllables can't overlap in time. One that takes no time lights all at once.
+- A line whose last syllable ends when its first starts takes no time, and the song is refused, even if the line is blank or a rest follows it. Timings are checked before the text, and the refusal names the first line with any fault in them.
 - The highlight crosses a syllable's ink, marks included, at a steady pace, a whole column at a time.
 - Where syllables overlap, a pixel lights with a mark that's on it, or else the letter with the most ink there, or else the nearest outline, or else the shadow. A tie goes to the earlier syllable.
 - In a glyph that comes with its marks, blank rows tell them from the letter. If a mark touches its letter, both count as a mark.

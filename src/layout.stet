@@ -1,7 +1,7 @@
 // Decides which page each line is on, and where on the screen each of its glyphs goes.
 import ./font { Font, Placed }
 import ./frame { Rect }
-import ./sheet { BadSong, Line, Place, are_timed, check_timings, start_of }
+import ./sheet { BadSong, Line, Place, are_timed, check_timings, lines_are_in_turn, start_of }
 import ./style { Style }
 import ./sweep { Sweep }
 import ./wrap { wrap }
@@ -78,6 +78,13 @@ fn turn_time(lines: [Line], first_line: Int) -> Duration {
   claim if lines.get(first_line - 1)?.last() is some(last)
       and lines.get(first_line)?.first() is some(next) {
     if 0s <= last.end <= next.start { last.end <= result <= next.start }
+  }
+
+  // So a jump to any line finds that line's page up.
+  claim if are_timed(lines) and 0 <= first_line < lines.size {
+    is_time_for(lines, first_line, result)
+  } by {
+    lines_are_in_turn(lines)
   }
 
   if first_line == 0 { return 0s }

@@ -30,6 +30,12 @@ pub fn scene_from(seed: u32) -> Scene {
       line.push(Syllable { text: any_text(number % 3 == 2, edit rng), start, end: time })
     }
 
+    // A line has to take some time.
+    if time == line[0].start {
+      time += 1us
+      line[line.size - 1].end = time
+    }
+
     lines.push(line)
   }
 

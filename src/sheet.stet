@@ -13,6 +13,7 @@ pub type BadSong =
   | no_lines
   | empty_line(Size)
   | out_of_order(Place)
+  | line_takes_no_time(Size)
   | missing_glyph(Place, Text)
   | mark_without_letter(Place)
   | word_too_wide(Place)
@@ -29,6 +30,7 @@ BadSong is Shown {
       :no_lines => "the song has no lines"
       :empty_line(line) => "line {line + 1} has no syllables"
       :out_of_order(place) => "{place}: its times go backward, or overlap the syllable before"
+      :line_takes_no_time(line) => "line {line + 1} takes no time: it ends when it starts"
       :missing_glyph(place, letter) =>
         "{place}: the font can't draw \"{letter}\" ({code_points(letter)})"
       :mark_without_letter(place) => "{place}: a mark has no letter before it"
@@ -43,17 +45,20 @@ fn code_points(letter: Str) -> Text {
   letter.char_list().map(c => "U+{Int(c).hex(4).upper_ascii()}").join(" ")
 }
 
-// There's a line, each line has a syllable, and none starts before the one before it has ended.
+// There's a line, each line has a syllable and takes some time, and no syllable starts before the
+// one before it has ended.
 pub spec fn are_timed(lines: [Line]) -> Bool {
   not lines.is_empty() and every number in 0..lines.size { is_timed(lines, number) }
 }
 
 spec fn is_timed(lines: [Line], number: Int) -> Bool {
   line = lines.get(number) else return false
-  not line.is_empty() and every at, syllable in line {
-    before = if at > 0 { line[at - 1].end } else { end_of(lines, number - 1) }
-    before <= syllable.start <= syllable.end
-  }
+  not line.is_empty()
+    and start_of(lines, number) < end_of(lines, number)
+    and every at, syllable in line {
+      before = if at > 0 { line[at - 1].end } else { end_of(lines, number - 1) }
+      before <= syllable.start <= syllable.end
+    }
 }
 
 pub spec fn start_of(lines: [Line], number: Int) -> Duration {
@@ -62,9 +67,15 @@ pub spec fn start_of(lines: [Line], number: Int) -> Duration {
 
 spec fn end_of(lines: [Line], number: Int) -> Duration { lines.get(number)?.last()?.end else 0s }
 
-// There's one highlight, so it can't follow two syllables at once.
+// There's one highlight, so it can't follow two syllables at once. And a line that takes no time
+// may never be shown, since the next can start at the same moment.
 pub fn check_timings(lines: [Line]) fails BadSong {
   claim succeeds == are_timed(lines)
+  claim if fails :line_takes_no_time(line) {
+    line < lines.size
+      and start_of(lines, line) == end_of(lines, line)
+      and every earlier in 0..line { is_timed(lines, earlier) }
+  }
 
   if lines.is_empty() { fail :no_lines }
 
@@ -78,5 +89,17 @@ pub fn check_timings(lines: [Line]) fails BadSong {
       if not sung_until <= timed.start <= timed.end { fail :out_of_order(Place { line, syllable }) }
       sung_until = timed.end
     }
+
+    if sung_until == syllables[0].start { fail :line_takes_no_time(line) }
+  }
+}
+
+// A line is over before any later one starts, so no two start together.
+pub proof fn lines_are_in_turn(lines: [Line]) {
+  require are_timed(lines)
+
+  claim every line in 0..lines.size { 0s <= start_of(lines, line) < end_of(lines, line) }
+  claim every later in 0..lines.size {
+    every earlier in 0..later { end_of(lines, earlier) <= start_of(lines, later) }
   }
 }

@@ -50,6 +50,7 @@ test message {
   :no_lines                   => "the song has no lines"
   :empty_line(0)              => "line 1 has no syllables"
   :out_of_order(place)        => "line 1, syllable 2: its times go backward, or overlap the syllable before"
+  :line_takes_no_time(1)      => "line 2 takes no time: it ends when it starts"
   :mark_without_letter(place) => "line 1, syllable 2: a mark has no letter before it"
   :word_too_wide(place)       => "line 1, syllable 2: its word is too wide for the screen"
   :line_too_tall(4)           => "line 5 is too tall for the screen"

@@ -13,7 +13,7 @@ import ./picture { Spot }
 import ./planes { Plane }
 import ./runs { Pieces, byte_of, pieces_are_apart, shade_has_both_looks }
 import ./search { place_near }
-import ./sheet { BadSong, Line, are_timed }
+import ./sheet { BadSong, Line, are_timed, lines_are_in_turn }
 import ./sprites { Sprites }
 import ./style { Style }
 import ./sweep { Highlight }
@@ -61,6 +61,7 @@ pub fn Song.new(lines: [Line], font: Font, style: Style = Style {}) -> Song fail
   line_starts = lines.map(line => line[0].start)
   last_line = lines[lines.size - 1]
   length = last_line[last_line.size - 1].end
+  proof lines_are_in_turn(lines)
   Song { style, pages, pieces, line_starts, length }
 }
 
