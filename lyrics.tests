@@ -64,3 +64,19 @@ test "a line that takes a microsecond is shown after a jump to it" {
   expect player.frame == unhurried.render(3s)
   expect player.frame != unhurried.render(2s) and player.frame != unhurried.render(4s)
 }
+
+test "a clock that steps back counts as no time, and later frames count in full" {
+  var player = Player(Song(song_of(["wa"]), sample.font()))
+  player.advance(500ms)
+  _ = player.take_changed()
+  player.advance(-1ms)
+  expect player.position() == 500ms and player.take_changed() is none
+  expect player.frame == player.song.render(500ms)
+
+  player.advance(20ms)
+  expect player.position() == 520ms
+
+  player.cue(:hold)
+  player.advance(Duration.from_ms(Int.min_value()))
+  expect player.is_held() and player.position() == 520ms
+}
