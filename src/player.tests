@@ -272,6 +272,22 @@ test "a jump may go any distance before the song or after it" {
   expect player.frame == sung and player.line() == 1
 }
 
+test "after any cues, any time that's negative changes nothing" (
+  seed: u32,
+  steps: Steps,
+  elapsed: Duration,
+) {
+  scene = scene_from(seed)
+  var player = player_for(scene)
+  for step in steps {
+    player.take_step(step, scene)
+    _ = player.take_changed()
+    (playhead, frame) = (player.playhead, copy player.frame)
+    player.advance(-elapsed.abs())
+    expect player.playhead == playhead and player.frame == frame and player.take_changed() is none
+  }
+}
+
 test "a song with no ink at all plays, though its rows have no height" {
   var font = Font.new(0)
   font.add("_", drawn(0, 1, 0, ["."]))

@@ -26,9 +26,8 @@ with_readme_song <<'STET' | release_and_run church/lyrics "$expected"
   player.cue(:jump_to_line(1)) catch e { Console.print("{e}") }
 }
 
+// It asks nothing of its arguments, so no cue and no time can make a player panic.
 fn follow(edit player: Player, cue: lyrics.Cue, elapsed: Duration) {
-  require elapsed >= 0s
-
   claim never panics
   claim never allocates
   claim terminates
