@@ -12,7 +12,7 @@
 5. The transparency picture matches the color picture: no color shows where the key says there's nothing.
 6. While a note is held, nothing moves, and the song resumes from where it stopped.
 7. While a page stays up, only the pixels that the highlight crosses are repainted. The others that share a vector with them keep their values.
-8. Once a player has been made, no cue or frame can make it panic, short of an `elapsed` that's negative.
+8. Once a player has been made, no cue and no elapsed time can make it panic. A negative one counts as no time, and later frames count in full.
 9. The color picture is already multiplied by the key, which mixers call a shaped or premultiplied fill.
 10. A jump doesn't end a hold, so an operator can cue up a line and wait for the leader. A repeat after a held note needs a resume too.
 11. A song with a word that's too wide for the screen is refused when it's prepared.

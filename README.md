@@ -48,7 +48,7 @@ demo/main.stet plays a Yoruba song in a real font, and saves pictures of it in t
 | `font.add(letter, glyph)` | Adds a letter, a combining mark, or a letter with its marks. Add `ı` too, so that a tone mark can replace the dot of an i. |
 | `Song(lines, font, style)` | Wraps the lines, puts them on pages and prepares their runs. It fails with a `BadSong` that names the line or syllable at fault. |
 | `song.render(at)` | Renders one moment from nothing. |
-| `player.advance(elapsed)` | Lets time pass. Call it for each video frame. If a frame isn't a whole number of microseconds, pass the difference between two readings of `Clock.monotonic()`. Don't use the time of day, which can go backward: a negative `elapsed` panics. |
+| `player.advance(elapsed)` | Lets time pass. Call it for each video frame. If a frame isn't a whole number of microseconds, pass the difference between two readings of `Clock.monotonic()`. A negative `elapsed` counts as no time. |
 | `player.cue(cue)` | `:hold`, `:resume`, `:jump(time)`, `:jump_to_line(index)` or `:repeat_line`. A jump doesn't end a hold. |
 | `player.frame` | `color` has red, green and blue bytes, **already multiplied by the key**, so set the mixer's keyer to premultiplied. `key` has a byte for each pixel, and 0 is clear. Both are full range, row by row. |
 | `player.take_changed()` | Returns a rectangle around what has changed since you last asked, or none. |
@@ -71,7 +71,8 @@ demo/bench.stet times single calls at 1920 by 1080. A frame takes 0.3 µs on ave
 ## What's proved
 **Playing.** These hold for any song that has been prepared, whatever its player has been through.
 - After every frame and every cue, both pictures are byte for byte what `render` returns for that moment. So it makes no difference how the highlight got there, and a page turn leaves nothing behind.
-- `advance` and `cue` never panic, hang or allocate memory, so long as `elapsed` isn't negative. There's always room to unpack a page, and no painting runs past the end of a row.
+- `advance` and `cue` never panic, hang or allocate memory, whatever they're given. There's always room to unpack a page, and no painting runs past the end of a row.
+- A negative `elapsed` changes nothing, and only a cue can take the song backward.
 - A hold stops the song's position and the pictures, a resume goes on from there, and each jump lands where it was asked to. A jump to a line that isn't there changes nothing. A line starts when its first syllable does, and `line()` is the last that has begun, or else the first.
 - While a page stays up, nothing is erased, and each patch that's painted is in the columns of one slice that the highlight has just crossed. The claims are about the painter's calls, and not its time. It goes 64 bytes at once, and writes the rest of those back as they were.
 - `take_changed` holds every pixel that has changed since it was last called.
@@ -94,7 +95,7 @@ The proofs of playing rest on these, which `Song(…)` checks. It panics if one 
 - Rows are on the screen and don't overlap. Each row's slices are inside it, go from left to right, and only share columns if they're from one pattern.
 - Each syllable's ink is in columns that a screen can have, and the syllables and the page turns are in order.
 
-Indexes and arithmetic are checked at run time in `font.add`, `Song(…)`, `Player(…)` and `render`, which aren't proved never to panic. So is that `elapsed` isn't negative.
+Indexes and arithmetic are checked at run time in `font.add`, `Song(…)`, `Player(…)` and `render`, which aren't proved never to panic.
 
 ## What's only tested
 A slow renderer works out each pixel by itself, from the caller's bitmaps, and has a layout of its own. The real code is compared with it on generated songs, styles and cues, with glyphs that overlap, blank syllables and odd spaces, and in a real font. That's the check of:

@@ -63,20 +63,22 @@ pub fn Player.line(self) -> Size {
   @playhead.line(@song.line_starts)
 }
 
-// Lets time pass. Call it for each video frame, even during a hold.
+// Lets time pass. Call it for each video frame, even during a hold. A negative time, as from a
+// clock that has stepped back, counts as none.
 pub fn Player.advance(edit self, elapsed: Duration) {
-  require elapsed >= 0s
-
   claim never allocates
   claim never panics
   claim terminates
   claim Player.move_to.calls.size <= 1
   claim never uses Frame.edit_pictures except [Player.move_to]
   claim @is_held() == (old self).is_held()
-  claim @position() == (old self).position() + if @is_held() { 0s } else { elapsed }
+  claim @position() == (old self).position() + if @is_held() or elapsed < 0s { 0s } else { elapsed }
 
-  // While a note is held, nothing moves.
-  claim if @is_held() { identical(self, old self) }
+  // While a note is held, nothing moves, and nor does it unless time has passed.
+  claim if @is_held() or elapsed <= 0s { identical(self, old self) }
+
+  // Only a cue can take the song backward.
+  claim @position() >= (old self).position()
 
   @move_to(@playhead.advanced(elapsed))
 }

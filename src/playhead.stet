@@ -13,7 +13,7 @@ NoSuchLine is Shown {
 pub data Playhead { position: Duration = 0s, is_held: Bool = false }
 
 pub fn Playhead.advanced(self, elapsed: Duration) -> Playhead {
-  if @is_held { self } else { Playhead { ..self, position: @position + elapsed } }
+  if @is_held { self } else { Playhead { ..self, position: @position + max(elapsed, 0s) } }
 }
 
 pub fn Playhead.cued(self, cue: Cue, line_starts: [Duration]) -> Playhead fails NoSuchLine {
