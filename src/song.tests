@@ -3,7 +3,7 @@ import unicode
 import ./font { Glyph }
 import ./plain { plain_render }
 import ./plain_layout { plain_pages }
-import ./samples { bare_style, drawn, song_of, tiny_font, white_space }
+import ./samples { acute, bare_style, drawn, song_of, tiny_font, white_space }
 import ./scenes { scene_from }
 
 // Shows the default style's gold fill as #, and its white fill as a dash.
@@ -61,6 +61,55 @@ test "a mark keeps its pixels from a neighbor whose glyph comes with an underdot
   ]
 }
 
+// A solid glyph that's as wide as its advance, and may have one blank row.
+fn slab(width: Size, height: Size, top: i16, blank_row: Int? = none) -> Glyph {
+  (solid, blank) = ("#".repeat(width), ".".repeat(width))
+  drawn(
+    0,
+    top,
+    u16(width),
+    List.filled_by(height, y => if y == blank_row { blank[..] } else { solid[..] }),
+  )
+}
+
+fn before_a_tone_mark(letter: Str, glyph: Glyph) -> List<Text> {
+  var font = Font.new(1)
+  font.add(letter, glyph)
+  font.add("a", slab(2, 4, 4))
+  font.add(acute, slab(6, 2, 7))
+  picture(Song(song_of(["{letter}|á"]), font, bare_style(8, 10)).render(1s))
+}
+
+test "a mark keeps its pixels from a neighbor whose glyph comes with a macron" {
+  expect before_a_tone_mark("Ō", slab(4, 10, 10, blank_row: 1)) == [
+    "####....",
+    "........",
+    "####....",
+    "##------",
+    "##------",
+    "####....",
+    "####--..",
+    "####--..",
+    "####--..",
+    "####--..",
+  ]
+}
+
+test "a mark keeps its pixels from a neighbor whose glyph comes with a vertical line below" {
+  expect before_a_tone_mark("O\u{329}", slab(4, 10, 8, blank_row: 8)) == [
+    "####....",
+    "##------",
+    "##------",
+    "####....",
+    "####--..",
+    "####--..",
+    "####--..",
+    "####--..",
+    "........",
+    "####....",
+  ]
+}
+
 // Returns one glyph with all that the font draws for a letter and its marks.
 fn in_one_glyph(font: Font, letter: Str) -> Glyph {
   shaped = font.set(letter)
@@ -101,6 +150,38 @@ test "pixels light the same whether or not the font's letters come with their ma
   (one, other) = (Song(scene.lines, apart, style), Song(scene.lines, together, style))
   for syllable in syllables {
     expect one.render(syllable.end) == other.render(syllable.end)
+  }
+}
+
+// Returns each of these marks, and no mark at all.
+fn marks_or_none(first: Char, last: Char) -> List<Text> {
+  var marks: List<Text> = [""]
+  for code in Int(first)..=Int(last) {
+    marks.push("{Char.of(u32(code)) else panic("it's a mark")}")
+  }
+
+  marks
+}
+
+// The l's marks hang over the tall letter before it, and the tone mark after it hangs over the l.
+test "each mark above or below lights the same whether or not it comes with its letter" {
+  for above in marks_or_none('\u{300}', '\u{30f}') {
+    for below in marks_or_none('\u{323}', '\u{332}') {
+      var apart = tiny_font()
+      apart.add("t", slab(1, 11, 9))
+      if above != "" { apart.add(above, slab(5, 2, 6)) }
+      if below != "" { apart.add(below, slab(5, 1, -1)) }
+
+      letter = "l{below}{above}"
+      var together = copy apart
+      together.add(letter, in_one_glyph(apart, letter))
+
+      (lines, style) = (song_of(["t|{letter}|í"]), bare_style(7, 11))
+      (one, other) = (Song(lines, apart, style), Song(lines, together, style))
+      for at in [1s, 2s] {
+        expect (letter, picture(other.render(at))) == (letter, picture(one.render(at)))
+      }
+    }
   }
 }
 
