@@ -1,12 +1,11 @@
 # Notes
 
 ## Open questions
-1. Should `ọ́` be drawn from a font that has `ó` and the underdot, but no separate tone mark? Today the song is refused, since a glyph is only used if it has all of the letter's marks, or the first of them in Unicode's order, where the underdot comes first. Adding the separate tone marks to the font avoids it.
-2. Should a glyph whose mark touches its letter be refused? Today it's accepted, and all of it counts as a mark, so it can take pixels from a neighbor's mark that hangs over it. That's an exception to rule 2, as is a pixel that two syllables' marks share.
+None.
 
 ## Rules that must always hold
 1. After any jump, and after any other cue or frame, both pictures are exactly what a fresh rendering of that moment gives.
-2. A tone mark or an underdot lights with its own syllable, even where it hangs over a neighbor.
+2. A tone mark or an underdot lights with its own syllable, even where it hangs over a neighbor whose glyph comes with its own marks. The exception is a pixel where the neighbor's ink counts as a mark too.
 3. Nothing of a syllable lights before it's sung, and all of it is lit once it has been.
 4. Lines wrap only between words, and no word or mark is lost or cut off.
 5. The transparency picture matches the color picture: no color shows where the key says there's nothing.
@@ -30,7 +29,9 @@
 - A line whose last syllable ends when its first starts takes no time, and the song is refused, even if the line is blank or a rest follows it. Timings are checked before the text, and the refusal names the first line with any fault in them.
 - The highlight crosses a syllable's ink, marks included, at a steady pace, a whole column at a time.
 - Where syllables overlap, a pixel lights with a mark that's on it, or else the letter with the most ink there, or else the nearest outline, or else the shadow. A tie goes to the earlier syllable.
-- In a glyph that comes with its marks, blank rows tell them from the letter. If a mark touches its letter, both count as a mark.
+- In a glyph that comes with its marks, blank rows tell them from the letter. A glyph whose mark touches its letter is accepted, and all of it counts as a mark, but for a part that stands clear on the other side, such as the dot of `ị`.
+- The marks that are told apart that way are U+0300 to U+030F above, and U+0323 to U+0332 below. A glyph that comes with any other counts wholly as a mark.
+- A glyph is only used if it has all of a letter's marks, or the first of them in Unicode's order, where the underdot comes first. So a font that has `ó` and an underdot, but no separate tone mark, can't draw `ọ́`, and the song is refused.
 - A mark is centered on its letter, and moved up or down only to clear that letter or another mark. Composed and decomposed text look the same.
 - A letter that the font can't draw, or a syllable that starts with a mark, is refused. The message gives such a letter's code points, in their composed form, since some can't be seen.
 - All of a song's rows are as tall as its highest mark and lowest underdot need. So a line can be refused as too tall because of a mark in another.

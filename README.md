@@ -56,6 +56,10 @@ demo/main.stet plays a Yoruba song in a real font, and saves pictures of it in t
 
 The style is optional. By default it's two lines at the foot of a 1920 by 1080 screen, in white that turns gold. src/style.stet has its sizes and colors, and NOTES.md has the finer rules. Text goes left to right, with no kerning or ligatures.
 
+## Limits on fonts
+- A font that has `ó` and an underdot, but no separate tone mark, can't draw `ọ́`, and the song is refused. So add the tone marks by themselves too.
+- A glyph whose mark touches its letter is accepted, and all of it counts as a mark, so it can take pixels from a neighbor's mark that hangs over it. Leave a blank row between the two, or add them as separate glyphs.
+
 ## How it works, and how fast
 A line is prepared as runs of fill, outline and shadow, tagged by syllable. Each letter, and each seam where letters touch, is prepared once for the song, on whatever cores are idle. A player unpacks those runs the first time that it shows them, into room that it set aside at the start. Moving the highlight either way then flips the bits that differ between sung and unsung, in the columns that it crosses. A player uses only the caller's thread.
 

@@ -66,6 +66,13 @@ test "text that can't be drawn is refused" {
   expect tiny_font().set(each("{acute}o", "o {acute}")) fails :mark_without_letter
 }
 
+test "a font with no separate tone mark can't put one over a letter with an underdot" {
+  var font = Font.new(1)
+  for letter in ["o", "ó", underdot] { font.add(letter, drawn(0, 1, 1, ["#"])) }
+  expect font.set("óọ") succeeds
+  expect font.set("ọ́") fails :missing_glyph("\u{1ecd}\u{301}")
+}
+
 test "a bad glyph is refused" {
   var font = Font.new(1)
   dot = drawn(0, 1, 1, ["#"])
