@@ -46,7 +46,7 @@ demo/main.stet plays a Yoruba song in a real font, and saves pictures of it in t
 | Call | What it does |
 |-|-|
 | `font.add(letter, glyph)` | Adds a letter, a combining mark, or a letter with its marks. Add `ı` too, so that a tone mark can replace the dot of an i. |
-| `Song(lines, font, style)` | Wraps the lines, puts them on pages and prepares their runs. It fails with a `BadSong` that names the line or syllable at fault. |
+| `Song(lines, font, style)` | Wraps the lines, puts them on pages and prepares their runs. Any of Unicode's white space counts as an ordinary space, and each line has to take some time. It fails with a `BadSong` that names the line or syllable at fault. |
 | `song.render(at)` | Renders one moment from nothing. |
 | `player.advance(elapsed)` | Lets time pass. Call it for each video frame. If a frame isn't a whole number of microseconds, pass the difference between two readings of `Clock.monotonic()`. A negative `elapsed` counts as no time. |
 | `player.cue(cue)` | `:hold`, `:resume`, `:jump(time)`, `:jump_to_line(index)` or `:repeat_line`. A jump doesn't end a hold. |
@@ -78,6 +78,7 @@ demo/bench.stet times single calls at 1920 by 1080. A frame takes 0.3 µs on ave
 - `advance` and `cue` never panic, hang or allocate memory, whatever they're given. There's always room to unpack a page, and no painting runs past the end of a row.
 - A negative `elapsed` changes nothing, and only a cue can take the song backward.
 - A hold stops the song's position and the pictures, a resume goes on from there, and each jump lands where it was asked to. A jump to a line that isn't there changes nothing. A line starts when its first syllable does, and `line()` is the last that has begun, or else the first.
+- After a jump to a line, that line is the current one, and the page that the layout gave it is up. That the page's rows have that line's words is only tested.
 - While a page stays up, nothing is erased, and each patch that's painted is in the columns of one slice that the highlight has just crossed. The claims are about the painter's calls, and not its time. It goes 64 bytes at once, and writes the rest of those back as they were.
 - `take_changed` holds every pixel that has changed since it was last called.
 
@@ -90,7 +91,7 @@ demo/bench.stet times single calls at 1920 by 1080. A frame takes 0.3 µs on ave
 - A pattern is a letter, or a seam where letters meet. In one, each pixel of ink is drawn by the syllable whose ink is strongest there, and any mark is stronger than any letter. So a mark keeps its pixels from the neighbors that it hangs over, unless their marks are there too. Telling which ink is a mark's is only tested.
 - Runs give back the pixels that they were made from.
 - Given the widths of a line's words, wrapping puts each word whole in one row, in order, and no row is too wide. No other breaks give fewer rows, or as few with a narrower widest row.
-- The check of a song's timings passes just when it has lines, none of them is empty, and no time is negative, goes backward or overlaps.
+- The check of a song's timings passes just when it has lines, none of them is empty or takes no time, and no time is negative, goes backward or overlaps. A line that's refused for taking no time is the first such line.
 
 src/model.stet says what a page's bytes should be, src/pixels.stet has the claims about each pixel, and `stet prove --list-claims` lists them all.
 
@@ -103,10 +104,10 @@ Indexes and arithmetic are checked at run time in `font.add`, `Song(…)`, `Play
 
 ## What's only tested
 A slow renderer works out each pixel by itself, from the caller's bitmaps, and has a layout of its own. The real code is compared with it on generated songs, styles and cues, with glyphs that overlap, blank syllables and odd spaces, and in a real font. That's the check of:
-- Finding and measuring words, placing marks and rows, choosing pages and when they turn, and refusing only a song that doesn't fit.
+- Finding and measuring words, placing marks and rows, choosing pages and where in a rest they turn, and refusing only a song that doesn't fit.
 - Giving each glyph its syllable and that syllable's times, cutting rows into patterns, and putting those back as slices. So that a mark lights with its own syllable is proved within a pattern and from the slices on, and tested before and between.
 - The shapes of outlines and shadows, which syllable they go with, and the blended colors.
 
-Other tests check that a song lights the same whether or not the font's letters come with their marks, that no character is silently left out, that `take_changed` returns the smallest rectangle around one move of the highlight, that a frame takes under a twentieth of the time of a jump to another page, and that the benchmark's service gives the pictures that it did before it was tuned.
+Other tests check that a song lights the same whether or not the font's letters come with their marks, that the kind of space that was typed never changes the pictures or a refusal, that no character is silently left out, that `take_changed` returns the smallest rectangle around one move of the highlight, that a frame takes under a twentieth of the time of a jump to another page, and that the benchmark's service gives the pictures that it did before it was tuned.
 
 A program that imports the package proves some of its claims again, which takes about half a minute the first time. That this passes is tested with six programs, one of which makes every call. The scripts test/release_*.sh add the package to a new project with an empty cache, and prove, release and run each one. They fail if any proof takes a long search, since it might run out in another program, and test/short_proofs.sh asks the same of all of the package's claims.
