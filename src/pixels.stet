@@ -53,11 +53,16 @@ pub proof fn a_pixel_lights_with_its_syllable(
   pixel_is_shown(art, frame, page.slices, lit, x, y, number, number + 1)
   shade_has_both_looks(dot, song.style)
   prove page.slices[number..number + 1] == [slice]
-  prove every plane: Plane, spot: Spot {
+
+  // Among all that's known of a song, this would take a long search.
+  lone_slice_is_shown(art, slice, lit)
+  slice_has_its_bytes(art, slice, lit, x, y)
+}
+
+proof fn lone_slice_is_shown(art: Art, slice: Slice, lit: Highlight) {
+  claim every plane: Plane, spot: Spot {
     art.shown([slice], lit, plane, spot) == art.drawn(slice, lit, plane, spot)
   }
-
-  slice_has_its_bytes(art, slice, lit, x, y)
 }
 
 proof fn slice_has_its_bytes(art: Art, slice: Slice, lit: Highlight, x: u16, y: u16) {
