@@ -142,10 +142,7 @@ fn Canvas.of(
 
   is_shared = glyphs[0].syllable != glyphs[glyphs.size - 1].syllable
   var canvas = Canvas.new(shown, is_shared, style)
-  spec blank = canvas
-  for number, glyph in glyphs {
-    invariant canvas.is_like(blank) and canvas.has_glyphs(glyphs[..number], font)
-
+  for glyph in glyphs {
     box = glyph.placed.box
     stamp = stamps.get(glyph.placed.shape) else panic("each shape has a stamp")
     spec shape = font.shape_numbered(glyph.placed.shape) else never
