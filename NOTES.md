@@ -1,7 +1,7 @@
 # Notes
 
 ## Open questions
-None.
+1. **In a looped section of several pages, should a page still turn halfway through a rest?** The ticket says that while a section loops, the current line's page is up. But a page turns halfway through a rest, and a line stays current until the next begins. So with the ticket's verse looping, at 7.5 s the current line is "Iyin" and the page with "Ogo" is up. That's kept, as it is with no loop. Holding the page back would break rule 1, and making "Ogo" current early would have a late "line again" repeat the wrong line. Rule 16 has this one exception.
 
 ## Rules that must always hold
 1. After any jump, and after any other cue or frame, both pictures are exactly what a fresh rendering of that moment gives.
@@ -9,15 +9,18 @@ None.
 3. Nothing of a syllable lights before it's sung, and all of it is lit once it has been.
 4. Lines wrap only between words, and no word or mark is lost or cut off.
 5. The transparency picture matches the color picture: no color shows where the key says there's nothing.
-6. While a note is held, nothing moves, and the song resumes from where it stopped.
+6. While a note is held, time moves nothing, and the song or the wait resumes from where it stopped.
 7. While a page stays up, only the pixels that the highlight crosses are repainted. The others that share a vector with them keep their values.
-8. Once a player has been made, no cue and no elapsed time can make it panic. A negative one counts as no time, and later frames count in full.
+8. Once a player has been made, no cue and no elapsed time can make it panic, hang or allocate, and years of looping in one step take about as long as one jump. A negative time counts as none, and later frames count in full.
 9. The color picture is already multiplied by the key, which mixers call a shaped or premultiplied fill.
-10. A jump doesn't end a hold, so an operator can cue up a line and wait for the leader. A repeat after a held note needs a resume too.
+10. Neither a jump nor a plan ends a hold, so an operator can cue up a line and wait for the leader. A repeat after a held note needs a resume too.
 11. A song with a word that's too wide for the screen is refused when it's prepared.
 12. A correct program that uses any of the package's calls can be proved and released with only what `stet add` gives it, at the ordinary effort, on a machine that has never proved it. So no claim may need a saved proof in proofs/found/, which `stet add` doesn't copy.
 13. Which kind of space was typed never changes the pictures, or whether a song is accepted. Every character that Unicode calls white space, tabs and line breaks included, does just what an ordinary space would in its place, and a font's glyph for it is never used.
 14. After a jump to a line, that line is the current one, and its page is up.
+15. How the same time is cut into frames never changes the position, the wait, the plan or the pictures.
+16. While a line or section loops, the current line is always one of its lines, and that line's page is up. The exception is the second half of a rest between two of the section's lines, when the next one's page is up. So no page is ever up that has none of the loop's lines.
+17. A cue that names a line or section that isn't there fails, and changes nothing.
 
 ## Other rules
 - A page turns halfway through the rest before its first line. The first page is up from the start, and the last stays up after the end.
@@ -35,5 +38,14 @@ None.
 - A mark is centered on its letter, and moved up or down only to clear that letter or another mark. Composed and decomposed text look the same.
 - A letter that the font can't draw, or a syllable that starts with a mark, is refused. The message gives such a letter's code points, in their composed form, since some can't be seen.
 - All of a song's rows are as tall as its highest mark and lowest underdot need. So a line can be refused as too tall because of a mark in another.
+- A section runs up to the next, and always starts a new page. Names may repeat. A song that's given no sections, or an empty list, has one with an empty name.
+- The first section must start at index 0, and each other at a later line of the song, or the song is refused, naming the first section at fault. That's checked after the timings, and before the text.
+- The current section is the one that has the current line.
+- A plan follows the current line, or the current section's last line. It goes to that line or section again, once or in a loop, or once to a given section. Both lines are fixed when it's made, and a new plan replaces any old one.
+- A plan takes effect halfway through the rest after the line that it follows, at the microsecond when a page would turn there. The position goes to the start of the planned line, and waits for what's left of the rest. A loop stays, and any other plan is used up.
+- For a plan, the last line has a rest as long as the one before it, or none if it's the only line. It's cut short where a Duration ends, some 36,000 years into a song.
+- A plan that's made at or after that halfway moment takes effect at once, even in a hold, and waits for whatever is left of the rest.
+- Time goes to the wait, and then to the song. During a wait the planned line is the current one, and the pictures are those of its start. So if its first syllable takes no time, that's already lit, as after a jump there.
+- Neither cancelling nor replacing a plan ends a wait, and cancelling when there's no plan does nothing. Any jump, or a repeat, drops both the plan and the wait.
 - A repeat goes back to the start of the last line that has begun, or to the first line if none has.
 - A jump may go before the song's start, for a count-in, or past its end.
