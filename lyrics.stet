@@ -20,6 +20,7 @@ pub type BadGlyph = font.BadGlyph
 
 pub type Syllable = sheet.Syllable
 pub type Line = sheet.Line
+pub type Section = sheet.Section
 pub type Place = sheet.Place
 pub type BadSong = sheet.BadSong
 

@@ -1,6 +1,6 @@
 // What a caller sees, in the demo's font and the default style.
 import ./demo/sample
-import ./src/samples { drawn, song_of }
+import ./src/samples { drawn, sections_at, song_of }
 
 fn sung(text: Str, start: Duration, end: Duration) -> Syllable { Syllable { text, start, end } }
 
@@ -79,4 +79,55 @@ test "a clock that steps back counts as no time, and later frames count in full"
   player.cue(:hold)
   player.advance(Duration.from_ms(Int.min_value()))
   expect player.is_held() and player.position() == 520ms
+}
+
+const praise: List<Line> = [
+  [sung("Ope", 1s, 3s)],
+  [sung("Iyin", 4s, 6s)],
+  [sung("Ogo", 8s, 10s)],
+  [sung("Oluwa", 10s, 12s)],
+  [sung("Amin", 13s, 16s)],
+]
+
+const verse_and_chorus: List<Section> = [
+  Section { name: "Verse", first_line: 0 },
+  Section { name: "Chorus", first_line: 3 },
+]
+
+fn praise_song() -> Song { Song(praise, sample.font(), sections: verse_and_chorus) }
+
+// What the screen shows if it has just these lines. Its rows are as tall as the whole song's, since
+// a last page has all of the song's letters.
+fn screen_of(lines: [Line], at: Duration) -> Frame {
+  others: List<Line> = [[sung("Ope Iyin Ogo Oluwa Amin", 1h, 2h)]]
+  Song(lines + others, sample.font(), Style { lines_per_page: lines.size }).render(at)
+}
+
+test "a section starts a new page" {
+  expect praise_song().render(9s) == screen_of(praise[2..3], 9s)
+  expect praise_song().render(10s) == screen_of(praise[3..5], 10s)
+  expect Song(praise, sample.font()).render(9s) == screen_of(praise[2..4], 9s)
+}
+
+test "a song has the sections that it was given, or else one with no name" {
+  expect praise_song().sections == verse_and_chorus
+  expect Song(praise, sample.font()).sections == [Section { name: "", first_line: 0 }]
+}
+
+fn section_at_fault(first_lines: List<Int>) -> Int? {
+  _ = Song(praise, sample.font(), sections: sections_at(first_lines)) catch problem {
+    :misplaced_section(section) = problem else panic("only the sections are wrong")
+    return section
+  }
+
+  none
+}
+
+test section_at_fault {
+  [1]             => 0
+  [0, 3, 3]       => 2
+  [0, 5]          => 1
+  [-1, 0]         => 0
+  [0, 3, 2, 9]    => 2
+  [0, 1, 2, 3, 4] => none
 }

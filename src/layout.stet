@@ -1,7 +1,10 @@
 // Decides which page each line is on, and where on the screen each of its glyphs goes.
 import ./font { Font, Placed }
 import ./frame { Rect }
-import ./sheet { BadSong, Line, Place, are_timed, check_timings, lines_are_in_turn, start_of }
+import ./sheet {
+  BadSong, Line, Place, Section, are_placed, are_timed, check_sections, check_timings,
+  lines_are_in_turn, start_of,
+}
 import ./style { Style }
 import ./sweep { Sweep }
 import ./wrap { wrap }
@@ -31,26 +34,35 @@ data Padding { left: Size, right: Size, top: Size, bottom: Size }
 // What all of a song's rows have in common. `baseline` is measured from a row's top.
 data Grid { style: Style, padding: Padding, word_gap: Size, baseline: Int, row_height: Int }
 
-pub fn lay_out(lines: [Line], font: Font, style: Style) -> List<PageLayout> fails BadSong {
+pub fn lay_out(
+  lines: [Line],
+  font: Font,
+  style: Style,
+  sections: [Section] = [],
+) -> List<PageLayout> fails BadSong {
   claim terminates
-  claim if succeeds { are_timed(lines) }
+  claim if succeeds { are_timed(lines) and are_placed(sections, lines.size) }
   claim if succeeds {
     result.first()?.first_line == 0
       and every page in result { is_time_for(lines, page.first_line, page.shows_from) }
   }
 
   check_timings(lines)
+  check_sections(sections, lines.size)
   var words = List<List<Word>>()
   for number, line in lines { words.push(set_words(line, number, font)) }
   grid = Grid.new(style, font.word_gap(), words)
 
-  var pages = List<PageLayout>(), rows = List<[Word]>(), first_line = 0
+  var pages = List<PageLayout>(), rows = List<[Word]>(), first_line = 0, next_section = 1
   for number, line in words {
     wrapped = grid.wrap(line)
     if not grid.has_room_for(wrapped.size) { fail :line_too_tall(number) }
 
+    starts_section = sections.get(next_section)?.first_line == number
+    if starts_section { next_section += 1 }
+
     is_full = number - first_line == style.lines_per_page
-    if is_full or not grid.has_room_for(rows.size + wrapped.size) {
+    if starts_section or is_full or not grid.has_room_for(rows.size + wrapped.size) {
       pages.push(grid.page(rows, proof_only(first_line), turn_time(lines, first_line)))
       rows.clear()
       first_line = number

@@ -1,4 +1,4 @@
-import ./samples { bare_style, drawn, song_of, tiny_font, white_space }
+import ./samples { bare_style, drawn, sections_at, song_of, tiny_font, white_space }
 import ./scenes { scene_from }
 import ./style { Anchor }
 
@@ -71,6 +71,22 @@ test "a page takes as many lines as it's allowed, if they fit" {
   expect glyph_counts(lines, bare_style(12, 40)) == [[1, 2], [3, 2, 1], [2]]
   expect glyph_counts(lines, bare_style(12, 7)) == [[1, 2], [3, 2], [1, 2]]
   expect pages_of(lines, bare_style(12, 6)) fails :line_too_tall(2)
+}
+
+test "a section starts a new page, which takes as many lines as any other" {
+  lines = song_of(["o", " ", "o", "o", "o", "o"])
+  pages = lay_out(lines, tiny_font(), bare_style(12, 40), sections_at([0, 1, 2, 5]))
+  expect pages.map(page => Int(page.rows.size)) == [1, 0, 2, 1, 1]
+  expect pages.map(page => page.shows_from) == [0s, 1500ms, 3500ms, 7500ms, 9500ms]
+}
+
+test "sections are checked after the timings, and before the text" {
+  var lines = song_of(["x", "o"])
+  (font, style, sections) = (tiny_font(), bare_style(12, 40), sections_at([1]))
+  expect lay_out(lines, font, style, sections) fails :misplaced_section(0)
+
+  lines[1][0].end = 0s
+  expect lay_out(lines, font, style, sections) fails :out_of_order(_)
 }
 
 test "a mark in one line can make another too tall" {

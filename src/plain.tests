@@ -3,13 +3,19 @@
 import ./color { Color }
 import ./plain_layout { Ink, plain_pages }
 import ./samples { Typeface }
-import ./sheet { Line }
+import ./sheet { Line, Section }
 import ./style { Style }
 
 pub data Pictures { color: List<u8> = [], key: List<u8> = [] }
 
-pub fn plain_render(lines: [Line], typeface: Typeface, style: Style, at: Duration) -> Pictures {
-  pages = plain_pages(lines, typeface, style) else panic("the song fits")
+pub fn plain_render(
+  lines: [Line],
+  typeface: Typeface,
+  style: Style,
+  at: Duration,
+  sections: [Section] = [],
+) -> Pictures {
+  pages = plain_pages(lines, typeface, style, sections) else panic("the song fits")
   var inks = pages[0].inks
   for page in pages[1..] {
     before = lines[page.first_line - 1]

@@ -3,7 +3,7 @@
 import unicode
 import ./font { Glyph }
 import ./samples { Typeface, underdot, white_space }
-import ./sheet { Line, Syllable }
+import ./sheet { Line, Section, Syllable }
 import ./style { Style }
 
 // `syllable` counts through the whole song, blank ones included.
@@ -17,7 +17,12 @@ data Bounds { left: Int, right: Int, top: Int, bottom: Int }
 data Word { inks: List<Ink> = [], pen: Int = 0, bounds: Bounds = point(0, 0) }
 
 // Returns none if a word is too wide for the screen, or a line too tall.
-pub fn plain_pages(lines: [Line], typeface: Typeface, style: Style) -> List<PlainPage>? {
+pub fn plain_pages(
+  lines: [Line],
+  typeface: Typeface,
+  style: Style,
+  sections: [Section] = [],
+) -> List<PlainPage>? {
   var words_by_line = List<List<Word>>(), sung = 0
   for line in lines {
     words_by_line.push(words_of(line, sung, typeface))
@@ -38,6 +43,7 @@ pub fn plain_pages(lines: [Line], typeface: Typeface, style: Style) -> List<Plai
     rows = try even_rows(words, gap, across)
     if max(0, rows.size * pitch - style.row_gap) > height { return none }
     if edit pages.last() is some(page)
+        and not sections.any(section => section.first_line == number)
         and number - page.0 < style.lines_per_page
         and (page.1.size + rows.size) * pitch - style.row_gap <= height {
       page.1.append(rows)

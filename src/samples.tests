@@ -1,7 +1,7 @@
 // A tiny font, and small songs and screens, that the tests share.
 import unicode
 import ./font { Font, Glyph }
-import ./sheet { Line, Syllable }
+import ./sheet { Line, Section, Syllable }
 import ./style { Style }
 
 pub const acute = "\u{301}"
@@ -72,6 +72,10 @@ pub fn song_of(lines: [Str]) -> List<Line> {
   }
 
   song
+}
+
+pub fn sections_at(first_lines: [Int]) -> List<Section> {
+  first_lines.map(first_line => Section { name: "Chorus", first_line })
 }
 
 // A screen with no margin, outline or shadow.

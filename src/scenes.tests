@@ -5,8 +5,8 @@ import unicode
 import ./color { Color, Look }
 import ./font { Glyph }
 import ./plain_layout { plain_pages }
-import ./samples { Typeface, acute, grave, tiny_typeface, underdot }
-import ./sheet { Line, Syllable }
+import ./samples { Typeface, acute, grave, sections_at, tiny_typeface, underdot }
+import ./sheet { Line, Section, Syllable }
 import ./style { Anchor, Style }
 
 pub data Scene { lines: List<Line>, typeface: Typeface, style: Style, length: Duration }
@@ -108,6 +108,16 @@ pub fn wide_scene_from(seed: u32) -> Scene {
   }
 
   scene.with_room()
+}
+
+// Each of the bits says whether one of the lines starts a section.
+pub fn Scene.sections(self, bits: u8) -> List<Section> {
+  var first_lines = List<Int>()
+  for line in 0..@lines.size {
+    if line == 0 or ((bits >> (line % 8)) & 1) == 1 { first_lines.push(line) }
+  }
+
+  sections_at(first_lines)
 }
 
 // A moment from the start of the song to a little past its end.

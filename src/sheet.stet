@@ -6,6 +6,10 @@ pub data Syllable { text: Text, start: Duration, end: Duration }
 
 pub type Line = List<Syllable>
 
+// It runs up to the next section, and starts a new page. The name is for the operator's display,
+// and `first_line` counts from 0.
+pub data Section { name: Text, first_line: Int }
+
 // Both count from 0, and the syllable is counted within its line.
 pub data Place { line: Size, syllable: Size }
 
@@ -14,6 +18,7 @@ pub type BadSong =
   | empty_line(Size)
   | out_of_order(Place)
   | line_takes_no_time(Size)
+  | misplaced_section(Size)
   | missing_glyph(Place, Text)
   | mark_without_letter(Place)
   | word_too_wide(Place)
@@ -31,6 +36,9 @@ BadSong is Shown {
       :empty_line(line) => "line {line + 1} has no syllables"
       :out_of_order(place) => "{place}: its times go backward, or overlap the syllable before"
       :line_takes_no_time(line) => "line {line + 1} takes no time: it ends when it starts"
+      :misplaced_section(0) => "section 1 has to start at the song's first line"
+      :misplaced_section(section) =>
+        "section {section + 1} has to start at a later line of the song than section {section}"
       :missing_glyph(place, letter) =>
         "{place}: the font can't draw \"{letter}\" ({code_points(letter)})"
       :mark_without_letter(place) => "{place}: a mark has no letter before it"
@@ -101,5 +109,35 @@ pub proof fn lines_are_in_turn(lines: [Line]) {
   claim every line in 0..lines.size { 0s <= start_of(lines, line) < end_of(lines, line) }
   claim every later in 0..lines.size {
     every earlier in 0..later { end_of(lines, earlier) <= start_of(lines, later) }
+  }
+}
+
+// The first section starts at the first line, and each other at a later line of the song.
+pub spec fn are_placed(sections: [Section], line_count: Int) -> Bool {
+  every number in 0..sections.size { is_placed(sections, number, line_count) }
+}
+
+spec fn is_placed(sections: [Section], number: Int, line_count: Int) -> Bool {
+  section = sections.get(number) else return false
+  before = sections.get(number - 1) else return section.first_line == 0
+  before.first_line < section.first_line < line_count
+}
+
+pub fn check_sections(sections: [Section], line_count: Size) fails BadSong {
+  claim succeeds == are_placed(sections, line_count)
+  claim if fails :misplaced_section(number) {
+    number < sections.size
+      and not is_placed(sections, number, line_count)
+      and every earlier in 0..number { is_placed(sections, earlier, line_count) }
+  }
+
+  for number, section in sections {
+    is_in_place = if number == 0 {
+      section.first_line == 0
+    } else {
+      sections[number - 1].first_line < section.first_line < line_count
+    }
+
+    if not is_in_place { fail :misplaced_section(number) }
   }
 }

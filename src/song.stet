@@ -13,7 +13,7 @@ import ./picture { Spot }
 import ./planes { Plane }
 import ./runs { Pieces, byte_of, pieces_are_apart, shade_has_both_looks }
 import ./search { place_near }
-import ./sheet { BadSong, Line, are_timed, lines_are_in_turn }
+import ./sheet { BadSong, Line, Section, are_placed, are_timed, lines_are_in_turn }
 import ./sprites { Sprites }
 import ./style { Style }
 import ./sweep { Highlight }
@@ -24,6 +24,7 @@ pub type Song {
   pages: List<Page>,
   pieces: Pieces,
   pub readonly line_starts: List<Duration>,
+  pub readonly sections: List<Section>,
 
   // When the last syllable ends.
   pub readonly length: Duration,
@@ -38,11 +39,18 @@ pub type Song {
     every earlier in 0..later { @line_starts[earlier] < start }
   }
 
+  claim not @sections.is_empty() and are_placed(@sections, @line_starts.size)
   claim @pages[0].first_line == 0 and every page in @pages {
     every line, start in @line_starts { (page.first_line <= line) == (page.shows_from <= start) }
   }
 
-pub fn Song.new(lines: [Line], font: Font, style: Style = Style {}) -> Song fails BadSong {
+// A song that's given no sections has one, with an empty name.
+pub fn Song.new(
+  lines: [Line],
+  font: Font,
+  style: Style = Style {},
+  sections: [Section] = [],
+) -> Song fails BadSong {
   claim if succeeds {
     are_timed(lines) and lines.last()?.last()?.end == result.length
   }
@@ -52,7 +60,9 @@ pub fn Song.new(lines: [Line], font: Font, style: Style = Style {}) -> Song fail
       and every number, line in lines { line.first()?.start == result.line_starts[number] }
   }
 
-  layouts = lay_out(lines, font, style)
+  claim if succeeds and not sections.is_empty() { result.sections == sections }
+
+  layouts = lay_out(lines, font, style, sections)
   var patterns = Patterns()
   strips = layouts.map(layout => layout.rows.map(row => cut(row, style, edit patterns)))
   (pieces, starts) = patterns.prepare(font, style)
@@ -62,7 +72,9 @@ pub fn Song.new(lines: [Line], font: Font, style: Style = Style {}) -> Song fail
   last_line = lines[lines.size - 1]
   length = last_line[last_line.size - 1].end
   proof lines_are_in_turn(lines)
-  Song { style, pages, pieces, line_starts, length }
+  var named = copy sections
+  if named.is_empty() { named.push(Section { name: "", first_line: 0 }) }
+  Song { style, pages, pieces, line_starts, sections: named, length }
 }
 
 // Renders one moment of the song from nothing.

@@ -277,6 +277,14 @@ test "a rendering matches the plain renderer's" (seed: u32, position: u8) {
   expect frame.color == expected.color
 }
 
+test "a song with sections matches the plain renderer" (seed: u32, bits: u8, position: u8) {
+  scene = scene_from(seed)
+  (sections, at) = (scene.sections(bits), scene.moment(position))
+  frame = Song(scene.lines, scene.typeface.font(), scene.style, sections).render(at)
+  expected = plain_render(scene.lines, scene.typeface, scene.style, at, sections)
+  expect frame.key == expected.key and frame.color == expected.color
+}
+
 test "nothing is drawn in the margin, and no color goes beyond the key" (seed: u32, position: u8) {
   scene = scene_from(seed)
   frame = Song(scene.lines, scene.typeface.font(), scene.style).render(scene.moment(position))
