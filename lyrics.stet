@@ -37,3 +37,4 @@ pub type Rect = frame.Rect
 pub type Player = player.Player
 pub type Cue = playhead.Cue
 pub type NoSuchLine = playhead.NoSuchLine
+pub type NoSuchSection = playhead.NoSuchSection

@@ -131,3 +131,23 @@ test section_at_fault {
   [0, 3, 2, 9]    => 2
   [0, 1, 2, 3, 4] => none
 }
+
+fn player_at(position: Duration) -> Player {
+  var player = Player(praise_song())
+  player.cue(:jump(position))
+  player
+}
+
+test "a jump to a section lands on its first line" {
+  var player = player_at(9s)
+  expect player.section() == 0 and player.frame == screen_of(praise[2..3], 9s)
+
+  player.cue(:jump_to_section(1))
+  expect player.position() == 10s and player.section() == 1
+  expect player.frame == screen_of(praise[3..5], 10s)
+}
+
+test "the current section is the one that has the current line" {
+  (position, section) = each((-1h, 0), (10s - 1us, 0), (10s, 1), (1h, 1))
+  expect player_at(position).section() == section
+}

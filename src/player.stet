@@ -2,7 +2,7 @@
 import ./frame { Frame, Rect, holds, include }
 import ./page { guess_makes_no_difference }
 import ./paint { move_highlight, pages_differ_in_their_rows, turn_page }
-import ./playhead { Cue, NoSuchLine, Playhead }
+import ./playhead { Cue, NoSuchLine, NoSuchSection, Playhead }
 import ./song { Song }
 import ./sprites { Sprites }
 import ./sweep { Highlight }
@@ -63,6 +63,17 @@ pub fn Player.line(self) -> Size {
   @playhead.line(@song.line_starts)
 }
 
+// Returns the section that has the current line, as an index into `song.sections`.
+pub fn Player.section(self) -> Size {
+  spec sections = @song.sections
+
+  claim never panics
+  claim result < sections.size and sections[result].first_line <= @line()
+  claim every later in result + 1..sections.size { @line() < sections[later].first_line }
+
+  @song.timeline().section_of(@line())
+}
+
 // Lets time pass. Call it for each video frame, even during a hold. A negative time, as from a
 // clock that has stepped back, counts as none.
 pub fn Player.advance(edit self, elapsed: Duration) {
@@ -84,13 +95,18 @@ pub fn Player.advance(edit self, elapsed: Duration) {
 }
 
 // Takes effect at once, in the pictures too.
-pub fn Player.cue(edit self, cue: Cue) fails NoSuchLine {
+pub fn Player.cue(edit self, cue: Cue) fails NoSuchLine | NoSuchSection {
   claim never allocates
   claim never panics
   claim terminates
   claim Player.move_to.calls.size <= 1
   claim never uses Frame.edit_pictures except [Player.move_to]
-  claim fails == (cue is :jump_to_line(line) and not 0 <= line < old @song.line_starts.size)
+  claim fails == match cue {
+    :jump_to_line(line) => not 0 <= line < old @song.line_starts.size
+    :jump_to_section(section) => not 0 <= section < old @song.sections.size
+    else => false
+  }
+
   claim if fails { identical(self, old self) }
   claim @is_held() == (cue is :hold or ((old self).is_held() and cue is not :resume))
   claim if succeeds {
@@ -98,6 +114,7 @@ pub fn Player.cue(edit self, cue: Cue) fails NoSuchLine {
       :hold | :resume => (old self).position()
       :jump(position) => position
       :jump_to_line(line) => @song.line_starts[line]
+      :jump_to_section(section) => @song.line_starts[@song.sections[section].first_line]
       :repeat_line => @song.line_starts[(old self).line()]
     }
   }
@@ -107,7 +124,11 @@ pub fn Player.cue(edit self, cue: Cue) fails NoSuchLine {
     @line() == line and @song.is_page_of(@page, line)
   }
 
-  @move_to(@playhead.cued(cue, @song.line_starts))
+  claim if succeeds and cue is :jump_to_section(section) {
+    @section() == section and @song.is_page_of(@page, @song.sections[section].first_line)
+  }
+
+  @move_to(@playhead.cued(cue, @song.timeline()))
 }
 
 // Returns a rectangle around all that has changed since the last call, for a caller that only sends

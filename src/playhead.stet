@@ -1,13 +1,26 @@
 // Where the singer is in the song, and what the operator's cues do to that.
+import ./timeline { Timeline }
 
-// Lines count from 0. A jump of any kind leaves a hold in place, so that a line can be cued up
-// before the leader comes in.
-pub type Cue = hold | resume | jump(Duration) | jump_to_line(Int) | repeat_line
+// Lines and sections count from 0. A jump of any kind leaves a hold in place, so that a line can be
+// cued up before the leader comes in.
+pub type Cue =
+  | hold
+  | resume
+  | jump(Duration)
+  | jump_to_line(Int)
+  | jump_to_section(Int)
+  | repeat_line
 
 pub data NoSuchLine { line: Int }
 
 NoSuchLine is Shown {
   fn text(self) -> Text { "the song has no line at index {@line}" }
+}
+
+pub data NoSuchSection { section: Int }
+
+NoSuchSection is Shown {
+  fn text(self) -> Text { "the song has no section at index {@section}" }
 }
 
 pub data Playhead { position: Duration = 0s, is_held: Bool = false }
@@ -16,9 +29,11 @@ pub fn Playhead.advanced(self, elapsed: Duration) -> Playhead {
   if @is_held { self } else { Playhead { ..self, position: @position + max(elapsed, 0s) } }
 }
 
-pub fn Playhead.cued(self, cue: Cue, line_starts: [Duration]) -> Playhead fails NoSuchLine {
-  require not line_starts.is_empty()
+pub fn Playhead.cued(self, cue: Cue, timeline: Timeline) -> Playhead
+    fails NoSuchLine | NoSuchSection {
+  proved require timeline.is_in_order()
 
+  line_starts = timeline.line_starts
   match cue {
     :hold => Playhead { ..self, is_held: true }
     :resume => Playhead { ..self, is_held: false }
@@ -27,8 +42,16 @@ pub fn Playhead.cued(self, cue: Cue, line_starts: [Duration]) -> Playhead fails 
       ..self,
       position: line_starts.get(line) else fail NoSuchLine { line },
     }
+    :jump_to_section(section) => Playhead {
+      ..self,
+      position: line_starts[first_line_of(section, timeline)],
+    }
     :repeat_line => Playhead { ..self, position: line_starts[@line(line_starts)] }
   }
+}
+
+fn first_line_of(section: Int, timeline: Timeline) -> Int fails NoSuchSection {
+  timeline.sections.get(section)?.first_line else fail NoSuchSection { section }
 }
 
 // Returns the last line that has begun, or the first if none has. So in the rest after a line, it's

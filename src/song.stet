@@ -13,10 +13,11 @@ import ./picture { Spot }
 import ./planes { Plane }
 import ./runs { Pieces, byte_of, pieces_are_apart, shade_has_both_looks }
 import ./search { place_near }
-import ./sheet { BadSong, Line, Section, are_placed, are_timed, lines_are_in_turn }
+import ./sheet { BadSong, Line, Section, are_timed, lines_are_in_turn }
 import ./sprites { Sprites }
 import ./style { Style }
 import ./sweep { Highlight }
+import ./timeline { Timeline }
 import ./workshop { Patterns }
 
 pub type Song {
@@ -39,7 +40,7 @@ pub type Song {
     every earlier in 0..later { @line_starts[earlier] < start }
   }
 
-  claim not @sections.is_empty() and are_placed(@sections, @line_starts.size)
+  claim @timeline().is_in_order()
   claim @pages[0].first_line == 0 and every page in @pages {
     every line, start in @line_starts { (page.first_line <= line) == (page.shows_from <= start) }
   }
@@ -98,6 +99,10 @@ internal fn Song.render_with(self, at: Duration, edit sprites: Sprites) -> Frame
   draw_page(page, sprites, edit frame)
   _ = move_highlight(page, Highlight {}, page.highlight(at), sprites, edit frame)
   frame
+}
+
+internal fn Song.timeline(self) -> Timeline {
+  Timeline { line_starts: @line_starts, sections: @sections }
 }
 
 internal spec fn Song.art(self) -> Art { Art { pieces: @pieces, style: @style } }
