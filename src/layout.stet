@@ -7,6 +7,7 @@ import ./sheet {
 }
 import ./style { Style }
 import ./sweep { Sweep }
+import ./timeline { rest_after }
 import ./wrap { wrap }
 
 // The page has the song's lines from `first_line` up to the next page's. `sweeps` has one item for
@@ -99,10 +100,7 @@ fn turn_time(lines: [Line], first_line: Int) -> Duration {
     lines_are_in_turn(lines)
   }
 
-  if first_line == 0 { return 0s }
-  before = lines[first_line - 1]
-  rest_start = before[before.size - 1].end
-  rest_start + (lines[first_line][0].start - rest_start) / 2
+  if first_line == 0 { 0s } else { rest_after(lines, first_line - 1).halfway }
 }
 
 fn set_words(line: Line, line_number: Size, font: Font) -> List<Word> fails BadSong {

@@ -1,9 +1,17 @@
 import ./samples { sections_at }
+import ./timeline { Rest }
 
 const line_starts = [2s, 10s, 20s]
+
+const rests = [
+  Rest { halfway: 9s, end: 10s },
+  Rest { halfway: 20s, end: 20s },
+  Rest { halfway: 30s, end: 30s },
+]
+
 const sections = sections_at([0, 2])
 
-fn timeline() -> Timeline { Timeline { line_starts, sections } }
+fn timeline() -> Timeline { Timeline { line_starts, rests, sections } }
 
 fn after(position: Duration, cue: Cue) -> Duration {
   Playhead { position }.cued(cue, timeline()).position

@@ -17,7 +17,7 @@ import ./sheet { BadSong, Line, Section, are_timed, lines_are_in_turn }
 import ./sprites { Sprites }
 import ./style { Style }
 import ./sweep { Highlight }
-import ./timeline { Timeline }
+import ./timeline { Rest, Timeline, rest_after }
 import ./workshop { Patterns }
 
 pub type Song {
@@ -25,6 +25,7 @@ pub type Song {
   pages: List<Page>,
   pieces: Pieces,
   pub readonly line_starts: List<Duration>,
+  rests: List<Rest>,
   pub readonly sections: List<Section>,
 
   // When the last syllable ends.
@@ -70,12 +71,13 @@ pub fn Song.new(
   pages = List.filled_by(layouts.size, n => Page(layouts[n], strips[n], pieces.all, starts))
 
   line_starts = lines.map(line => line[0].start)
+  rests = List.filled_by(lines.size, number => rest_after(lines, number))
   last_line = lines[lines.size - 1]
   length = last_line[last_line.size - 1].end
   proof lines_are_in_turn(lines)
   var named = copy sections
   if named.is_empty() { named.push(Section { name: "", first_line: 0 }) }
-  Song { style, pages, pieces, line_starts, sections: named, length }
+  Song { style, pages, pieces, line_starts, rests, sections: named, length }
 }
 
 // Renders one moment of the song from nothing.
@@ -102,7 +104,7 @@ internal fn Song.render_with(self, at: Duration, edit sprites: Sprites) -> Frame
 }
 
 internal fn Song.timeline(self) -> Timeline {
-  Timeline { line_starts: @line_starts, sections: @sections }
+  Timeline { line_starts: @line_starts, rests: @rests, sections: @sections }
 }
 
 internal spec fn Song.art(self) -> Art { Art { pieces: @pieces, style: @style } }

@@ -1,12 +1,37 @@
 // When a song's lines are sung, and which section each is in. It's all that a playhead needs.
-import ./sheet { Section, are_placed }
+import ./sheet { Line, Section, are_placed }
 
-pub data Timeline { line_starts: [Duration], sections: [Section] }
+// The time between a line and the next. Pages turn and plans take effect halfway through it.
+pub data Rest { halfway: Duration, end: Duration }
+
+// The last line's rest is as long as the one before it, and an only line's takes no time.
+pub fn rest_after(lines: [Line], number: Int) -> Rest {
+  start = ending(lines[number])
+  length = if number + 1 < lines.size {
+    lines[number + 1][0].start - start
+  } else if number > 0 {
+    lines[number][0].start - ending(lines[number - 1])
+  } else {
+    0s
+  }
+
+  Rest { halfway: start + length / 2, end: start + length }
+}
+
+fn ending(line: Line) -> Duration { line[line.size - 1].end }
+
+// `rests` has the one after each line.
+pub data Timeline { line_starts: [Duration], rests: [Rest], sections: [Section] }
 
 pub spec fn Timeline.is_in_order(self) -> Bool {
   not @line_starts.is_empty()
     and not @sections.is_empty()
     and are_placed(@sections, @line_starts.size)
+    and @rests.size == @line_starts.size
+    and every line, rest in @rests {
+      0s <= @line_starts[line] < rest.halfway <= rest.end
+        and every later in line + 1..@line_starts.size { rest.end <= @line_starts[later] }
+    }
 }
 
 // A line is in the last section that starts with it, or with an earlier one.
