@@ -36,5 +36,8 @@ pub type Rect = frame.Rect
 
 pub type Player = player.Player
 pub type Cue = playhead.Cue
+pub type Passage = playhead.Passage
+pub type Sequel = playhead.Sequel
+pub type Plan = playhead.Plan
 pub type NoSuchLine = playhead.NoSuchLine
 pub type NoSuchSection = playhead.NoSuchSection

@@ -2,7 +2,7 @@
 import ./frame { Frame, Rect, holds, include }
 import ./page { guess_makes_no_difference }
 import ./paint { move_highlight, pages_differ_in_their_rows, turn_page }
-import ./playhead { Cue, NoSuchLine, NoSuchSection, Playhead }
+import ./playhead { Cue, NoSuchLine, NoSuchSection, Plan, Playhead }
 import ./song { Song }
 import ./sprites { Sprites }
 import ./sweep { Highlight }
@@ -20,6 +20,7 @@ pub type Player {
   lit: Highlight,
   changed: Rect?,
 }
+  claim @playhead.fits(@song.timeline())
   claim @song.is_shown(@frame, @playhead.position)
   claim @song.is_place_at(@page, @lit, @playhead.position)
   claim @song.can_load_any_page(@sprites) and @song.has_loaded(@page, @sprites)
@@ -39,6 +40,7 @@ pub proof fn matches_a_fresh_rendering(player: Player) {
 // Starts at the beginning of the song, and isn't held.
 pub fn Player.new(take song: Song) -> Player {
   claim result.position() == 0s and not result.is_held() and identical(result.song, song)
+  claim result.plan() is none and result.wait() == 0s
 
   var sprites = song.new_sprites()
   frame = song.render_with(0s, edit sprites)
@@ -52,7 +54,13 @@ pub fn Player.position(self) -> Duration { @playhead.position }
 
 pub fn Player.is_held(self) -> Bool { @playhead.is_held }
 
-// Returns the line that's being sung, or has just been. It's the one that `:repeat_line` repeats.
+// Returns how much longer the position waits at the start of a planned line.
+pub fn Player.wait(self) -> Duration { @playhead.wait }
+
+pub fn Player.plan(self) -> Plan? { @playhead.plan }
+
+// Returns the line that's being sung, has just been, or is being waited for. It's the one that
+// `:repeat_line` repeats.
 pub fn Player.line(self) -> Size {
   spec starts = @song.line_starts
 
@@ -83,18 +91,30 @@ pub fn Player.advance(edit self, elapsed: Duration) {
   claim Player.move_to.calls.size <= 1
   claim never uses Frame.edit_pictures except [Player.move_to]
   claim @is_held() == (old self).is_held()
-  claim @position() == (old self).position() + if @is_held() or elapsed < 0s { 0s } else { elapsed }
+
+  // Until a plan takes effect, time goes to the wait, and then to the song.
+  spec passed = if (old self).is_held() or elapsed < 0s { 0s } else { elapsed }
+  spec waited = min(passed, (old self).wait())
+  spec reached = (old self).position() + (passed - waited)
+  spec is_due =
+    (old self).plan() is some(plan) and reached >= old @song.timeline().rests[plan.follows].halfway
+
+  claim if not is_due {
+    @position() == reached
+      and @wait() == (old self).wait() - waited
+      and @plan() == (old self).plan()
+  }
 
   // While a note is held, nothing moves, and nor does it unless time has passed.
   claim if @is_held() or elapsed <= 0s { identical(self, old self) }
 
-  // Only a cue can take the song backward.
-  claim @position() >= (old self).position()
+  // Only a cue or a plan can take the song backward.
+  claim if (old self).plan() is none { @position() >= (old self).position() }
 
-  @move_to(@playhead.advanced(elapsed))
+  @move_to(@playhead.advanced(elapsed, @song.timeline()))
 }
 
-// Takes effect at once, in the pictures too.
+// Takes effect at once, in the pictures too, unless it's a plan for later.
 pub fn Player.cue(edit self, cue: Cue) fails NoSuchLine | NoSuchSection {
   claim never allocates
   claim never panics
@@ -103,19 +123,23 @@ pub fn Player.cue(edit self, cue: Cue) fails NoSuchLine | NoSuchSection {
   claim never uses Frame.edit_pictures except [Player.move_to]
   claim fails == match cue {
     :jump_to_line(line) => not 0 <= line < old @song.line_starts.size
-    :jump_to_section(section) => not 0 <= section < old @song.sections.size
+    :jump_to_section(section) | :plan(_, :section(section)) =>
+      not 0 <= section < old @song.sections.size
     else => false
   }
 
   claim if fails { identical(self, old self) }
   claim @is_held() == (cue is :hold or ((old self).is_held() and cue is not :resume))
   claim if succeeds {
-    @position() == match cue {
-      :hold | :resume => (old self).position()
-      :jump(position) => position
-      :jump_to_line(line) => @song.line_starts[line]
-      :jump_to_section(section) => @song.line_starts[@song.sections[section].first_line]
-      :repeat_line => @song.line_starts[(old self).line()]
+    match cue {
+      :hold | :resume => @playhead == Playhead { ..old @playhead, is_held: @is_held() }
+      :jump(position) => @has_jumped_to(position)
+      :jump_to_line(line) => @has_jumped_to(@song.line_starts[line])
+      :jump_to_section(section) =>
+        @has_jumped_to(@song.line_starts[@song.sections[section].first_line])
+      :repeat_line => @has_jumped_to(@song.line_starts[(old self).line()])
+      :plan(_, _) => true
+      :cancel_plan => @playhead == Playhead { ..old @playhead, plan: none }
     }
   }
 
@@ -131,6 +155,10 @@ pub fn Player.cue(edit self, cue: Cue) fails NoSuchLine | NoSuchSection {
   @move_to(@playhead.cued(cue, @song.timeline()))
 }
 
+spec fn Player.has_jumped_to(self, position: Duration) -> Bool {
+  @position() == position and @wait() == 0s and @plan() is none
+}
+
 // Returns a rectangle around all that has changed since the last call, for a caller that only sends
 // on the changes. The first call returns the whole frame.
 pub fn Player.take_changed(edit self) -> Rect? {
@@ -143,6 +171,8 @@ pub fn Player.take_changed(edit self) -> Rect? {
 // Time passing and every kind of jump come through here, so a jump has no painting of its own to
 // get wrong.
 fn Player.move_to(edit self, playhead: Playhead) {
+  proved require playhead.fits(@song.timeline())
+
   spec shown = old @song.page(@page)
   spec next = shown.highlight(playhead.position, near: old @lit)
   spec stays = old @song.page_at(playhead.position, near: @page) == old @page

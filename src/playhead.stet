@@ -1,7 +1,7 @@
 // Where the singer is in the song, and what the operator's cues do to that.
 import ./timeline { Timeline }
 
-// Lines and sections count from 0. A jump of any kind leaves a hold in place, so that a line can be
+// Lines and sections count from 0. A jump or a plan leaves a hold in place, so that a line can be
 // cued up before the leader comes in.
 pub type Cue =
   | hold
@@ -10,6 +10,14 @@ pub type Cue =
   | jump_to_line(Int)
   | jump_to_section(Int)
   | repeat_line
+  | plan(Passage, Sequel)
+  | cancel_plan
+
+// What a plan follows: the current line, or the current section.
+pub type Passage = line | section
+
+// What's sung next: that passage once more, or the section with this index.
+pub type Sequel = again | section(Int)
 
 pub data NoSuchLine { line: Int }
 
@@ -23,31 +31,99 @@ NoSuchSection is Shown {
   fn text(self) -> Text { "the song has no section at index {@section}" }
 }
 
-pub data Playhead { position: Duration = 0s, is_held: Bool = false }
+// After the line `follows`, the song goes to the line `goes_to`.
+pub data Plan { follows: Size, goes_to: Size }
 
-pub fn Playhead.advanced(self, elapsed: Duration) -> Playhead {
-  if @is_held { self } else { Playhead { ..self, position: @position + max(elapsed, 0s) } }
+// `wait` is how long the position stays where it is, which is the start of a planned line.
+pub data Playhead {
+  position: Duration = 0s,
+  is_held: Bool = false,
+  wait: Duration = 0s,
+  plan: Plan? = none,
+}
+
+// A wait is at the start of a line, and a plan is between two of the song's lines and isn't due
+// yet.
+pub spec fn Playhead.fits(self, timeline: Timeline) -> Bool {
+  (@wait == 0s or (@wait > 0s and timeline.line_starts.has(@position)))
+    and if @plan is some(plan) {
+      timeline.rests.get(plan.follows) is some(rest)
+        and @position < rest.halfway
+        and plan.goes_to < timeline.line_starts.size
+    }
+}
+
+pub fn Playhead.advanced(self, elapsed: Duration, timeline: Timeline) -> Playhead {
+  proved require timeline.is_in_order(), @fits(timeline)
+
+  claim result.fits(timeline)
+
+  if @is_held or elapsed <= 0s { return self }
+  straight_on = @played(elapsed)
+  plan = @plan else return straight_on
+  rest = timeline.rests[plan.follows]
+  if straight_on.position < rest.halfway { return straight_on }
+
+  left_over = elapsed - @wait - (rest.halfway - @position)
+  @diverted(plan, rest.end - rest.halfway, timeline).played(left_over)
+}
+
+// Time goes to the wait, and then to the song.
+fn Playhead.played(self, time: Duration) -> Playhead {
+  waited = min(time, @wait)
+  Playhead { ..self, position: @position + (time - waited), wait: @wait - waited }
+}
+
+// The plan takes effect.
+fn Playhead.diverted(self, plan: Plan, wait: Duration, timeline: Timeline) -> Playhead {
+  Playhead { ..self, position: timeline.line_starts[plan.goes_to], wait, plan: none }
 }
 
 pub fn Playhead.cued(self, cue: Cue, timeline: Timeline) -> Playhead
     fails NoSuchLine | NoSuchSection {
-  proved require timeline.is_in_order()
+  proved require timeline.is_in_order(), @fits(timeline)
+
+  claim if succeeds { result.fits(timeline) }
 
   line_starts = timeline.line_starts
   match cue {
     :hold => Playhead { ..self, is_held: true }
     :resume => Playhead { ..self, is_held: false }
-    :jump(position) => Playhead { ..self, position }
-    :jump_to_line(line) => Playhead {
-      ..self,
-      position: line_starts.get(line) else fail NoSuchLine { line },
-    }
-    :jump_to_section(section) => Playhead {
-      ..self,
-      position: line_starts[first_line_of(section, timeline)],
-    }
-    :repeat_line => Playhead { ..self, position: line_starts[@line(line_starts)] }
+    :jump(position) => @jumped(position)
+    :jump_to_line(line) => @jumped(line_starts.get(line) else fail NoSuchLine { line })
+    :jump_to_section(section) => @jumped(line_starts[first_line_of(section, timeline)])
+    :repeat_line => @jumped(line_starts[@line(line_starts)])
+    :plan(passage, sequel) => @planned(@plan_for(passage, sequel, timeline), timeline)
+    :cancel_plan => Playhead { ..self, plan: none }
   }
+}
+
+// A jump drops the plan and the wait.
+fn Playhead.jumped(self, position: Duration) -> Playhead {
+  Playhead { position, is_held: @is_held }
+}
+
+fn Playhead.plan_for(self, passage: Passage, sequel: Sequel, timeline: Timeline) -> Plan
+    fails NoSuchSection {
+  proved require timeline.is_in_order()
+
+  line = @line(timeline.line_starts)
+  (first, last) = match passage {
+    :line => (line, line)
+    :section => timeline.lines_of(timeline.section_of(line))
+  }
+
+  match sequel {
+    :again => Plan { follows: last, goes_to: first }
+    :section(section) => Plan { follows: last, goes_to: first_line_of(section, timeline) }
+  }
+}
+
+// A plan that's made late takes effect at once, and still keeps the beat.
+fn Playhead.planned(self, plan: Plan, timeline: Timeline) -> Playhead {
+  rest = timeline.rests[plan.follows]
+  if @position < rest.halfway { return Playhead { ..self, plan } }
+  @diverted(plan, max(rest.end - @position, 0s), timeline)
 }
 
 fn first_line_of(section: Int, timeline: Timeline) -> Int fails NoSuchSection {

@@ -29,13 +29,13 @@ test after {
 }
 
 test "a held note resumes from where it stopped" {
-  held = Playhead {}.advanced(3s).cued(:hold, timeline()).advanced(1h)
-  expect held.cued(:resume, timeline()).advanced(1s).position == 4s
+  held = Playhead {}.advanced(3s, timeline()).cued(:hold, timeline()).advanced(1h, timeline())
+  expect held.cued(:resume, timeline()).advanced(1s, timeline()).position == 4s
 }
 
 test "a line can be cued up during a hold" {
   cued = Playhead { is_held: true }.cued(:jump_to_line(1), timeline())
-  expect cued.advanced(1s) == Playhead { position: 10s, is_held: true }
+  expect cued.advanced(1s, timeline()) == Playhead { position: 10s, is_held: true }
 }
 
 test "a jump to a line that isn't there is refused" {

@@ -43,3 +43,11 @@ pub fn Timeline.section_of(self, line: Size) -> Size {
 
   @sections[1..].partition_point(section => section.first_line <= line)
 }
+
+// Returns a section's first line and its last.
+pub fn Timeline.lines_of(self, section: Size) -> (Size, Size) {
+  proved require @is_in_order(), section < @sections.size
+
+  end = @sections.get(section + 1)?.first_line else @line_starts.size
+  (@sections[section].first_line, end - 1)
+}
