@@ -223,3 +223,84 @@ test "cancelling or replacing a plan keeps the wait, and any jump drops both" {
   player.cue(cue)
   expect place(player) == expected and player.plan() is none
 }
+
+test "a line with no rest after it loops until that's cancelled" {
+  var player = player_at(9s)
+  player.cue(:plan(:line, :over_and_over))
+  player.advance(1s)
+  expect place(player) == (8s, 0s) and player.line() == 2
+  player.advance(4.5s)
+  expect place(player) == (8.5s, 0s)
+
+  player.cue(:cancel_plan)
+  player.advance(2s)
+  expect place(player) == (10.5s, 0s)
+}
+
+test "the last section loops the same in one step, in many frames, or for years" {
+  (frames, frame_time) = each((1, 5.75s), (575, 10ms), (1, 700_000_005.75s))
+  var player = player_at(11s)
+  player.cue(:plan(:section, :over_and_over))
+  for _ in 0..frames { player.advance(frame_time) }
+  expect place(player) == (10s, 250ms)
+  expect player.plan() == Plan { follows: 4, goes_to: 3, loops: true }
+  expect player.frame == screen_of(praise[3..], 10s)
+}
+
+test "a new plan replaces a loop" {
+  var player = player_at(2s)
+  player.cue(:plan(:section, :over_and_over))
+  player.cue(:plan(:line, :section(1)))
+  player.advance(2.25s)
+  expect place(player) == (10.25s, 0s) and player.section() == 1 and player.plan() is none
+}
+
+test "during a wait, the planned line is the current one, and can be looped" {
+  var player = player_at(11s)
+  player.cue(:plan(:section, :section(0)))
+  player.advance(5.5s)
+  expect place(player) == (1s, 500ms) and player.line() == 0
+
+  player.cue(:plan(:line, :over_and_over))
+  expect place(player) == (1s, 500ms)
+  player.advance(3s)
+  expect place(player) == (1s, 500ms)
+
+  player.cue(:cancel_plan)
+  player.advance(4s)
+  expect place(player) == (4.5s, 0s)
+}
+
+test "a cue that fails leaves a loop alone, and a jump drops it" {
+  var player = player_at(5s)
+  player.cue(:plan(:section, :over_and_over))
+  expect player.cue(:plan(each(:line, :section), :section(2))) fails NoSuchSection { section: 2 }
+  expect player.cue(:jump_to_section(-1)) fails NoSuchSection { section: -1 }
+  expect player.cue(:jump_to_line(9)) fails NoSuchLine { line: 9 }
+  player.advance(6s)
+  expect place(player) == (2s, 0s)
+
+  player.cue(:jump(5s))
+  expect player.plan() is none
+  player.advance(6s)
+  expect place(player) == (11s, 0s)
+}
+
+test "a loop that's made late takes effect at once, and stays" {
+  var player = player_at(7.6s)
+  player.cue(:plan(:line, :over_and_over))
+  expect place(player) == (4s, 400ms)
+  player.advance(3.4s)
+  expect place(player) == (4s, 1s) and player.plan() == Plan { follows: 1, goes_to: 1, loops: true }
+}
+
+// NOTES.md has an open question about this.
+test "inside a looped section, a page turns when it always does" {
+  var player = player_at(5s)
+  player.cue(:plan(:section, :over_and_over))
+  player.advance(2.5s)
+  expect player.line() == 1 and player.frame == screen_of(praise[2..3], 7.5s)
+
+  player.cue(:plan(:line, :again))
+  expect place(player) == (4s, 500ms)
+}

@@ -16,8 +16,8 @@ pub type Cue =
 // What a plan follows: the current line, or the current section.
 pub type Passage = line | section
 
-// What's sung next: that passage once more, or the section with this index.
-pub type Sequel = again | section(Int)
+// What's sung next: that passage once more, that passage in a loop, or the section with this index.
+pub type Sequel = again | over_and_over | section(Int)
 
 pub data NoSuchLine { line: Int }
 
@@ -31,8 +31,8 @@ NoSuchSection is Shown {
   fn text(self) -> Text { "the song has no section at index {@section}" }
 }
 
-// After the line `follows`, the song goes to the line `goes_to`.
-pub data Plan { follows: Size, goes_to: Size }
+// After the line `follows`, the song goes to the line `goes_to`. A loop does so every time.
+pub data Plan { follows: Size, goes_to: Size, loops: Bool = false }
 
 // `wait` is how long the position stays where it is, which is the start of a planned line.
 pub data Playhead {
@@ -50,6 +50,7 @@ pub spec fn Playhead.fits(self, timeline: Timeline) -> Bool {
       timeline.rests.get(plan.follows) is some(rest)
         and @position < rest.halfway
         and plan.goes_to < timeline.line_starts.size
+        and if plan.loops { plan.goes_to <= @line(timeline.line_starts) <= plan.follows }
     }
 }
 
@@ -64,7 +65,10 @@ pub fn Playhead.advanced(self, elapsed: Duration, timeline: Timeline) -> Playhea
   rest = timeline.rests[plan.follows]
   if straight_on.position < rest.halfway { return straight_on }
 
-  left_over = elapsed - @wait - (rest.halfway - @position)
+  var left_over = elapsed - @wait - (rest.halfway - @position)
+
+  // Each whole lap of a loop ends where it began, so none of them has to be played.
+  if plan.loops { left_over %= rest.end - timeline.line_starts[plan.goes_to] }
   @diverted(plan, rest.end - rest.halfway, timeline).played(left_over)
 }
 
@@ -74,9 +78,10 @@ fn Playhead.played(self, time: Duration) -> Playhead {
   Playhead { ..self, position: @position + (time - waited), wait: @wait - waited }
 }
 
-// The plan takes effect.
+// The plan takes effect, and is used up unless it's a loop.
 fn Playhead.diverted(self, plan: Plan, wait: Duration, timeline: Timeline) -> Playhead {
-  Playhead { ..self, position: timeline.line_starts[plan.goes_to], wait, plan: none }
+  position = timeline.line_starts[plan.goes_to]
+  Playhead { ..self, position, wait, plan: if plan.loops { plan } else { none } }
 }
 
 pub fn Playhead.cued(self, cue: Cue, timeline: Timeline) -> Playhead
@@ -115,6 +120,7 @@ fn Playhead.plan_for(self, passage: Passage, sequel: Sequel, timeline: Timeline)
 
   match sequel {
     :again => Plan { follows: last, goes_to: first }
+    :over_and_over => Plan { follows: last, goes_to: first, loops: true }
     :section(section) => Plan { follows: last, goes_to: first_line_of(section, timeline) }
   }
 }
