@@ -4,11 +4,22 @@ import ../demo/sample
 import ./font { Font }
 import ./plain { plain_render }
 import ./plain_layout { plain_pages }
+import ./plain_playhead { PlainPlayhead }
+import ./playhead { Passage, Sequel }
 import ./samples { Typeface, acute, bare_style, drawn, song_of, tiny_font, tiny_typeface }
 import ./scenes { Scene, scene_from, wide_scene_from }
 import ./style { Style }
 
-type Step = wait(u8) | hold | resume | jump(u8) | jump_to_line(u8) | repeat_line
+type Step =
+  | wait(u8)
+  | hold
+  | resume
+  | jump(u8)
+  | jump_to_line(u8)
+  | repeat_line
+  | plan(Passage, Bool)
+  | cancel_plan
+
 type Steps = List<Step> where it.size <= 24
 
 fn Player.take_step(edit self, step: Step, scene: Scene) {
@@ -19,6 +30,8 @@ fn Player.take_step(edit self, step: Step, scene: Scene) {
     :jump(position) => @cue(:jump(scene.moment(position)))
     :jump_to_line(line) => @cue(:jump_to_line(Int(line) % scene.lines.size))
     :repeat_line => @cue(:repeat_line)
+    :plan(passage, loops) => @cue(:plan(passage, if loops { :over_and_over } else { :again }))
+    :cancel_plan => @cue(:cancel_plan)
   }
 }
 
@@ -337,4 +350,108 @@ test "with any measurements at all, a song is either refused or plays" (
   var player = Player(song)
   for step in steps { player.take_step(step, scene) }
   expect player.frame == player.song.render(player.position())
+}
+
+// Its syllables and rests take a few microseconds, so that cues and frames often land just as a
+// plan is due, and one frame can hold several laps of a loop.
+fn brisk_scene_from(seed: u32) -> Scene {
+  var scene = hurried_scene_from(seed), rng = random.new(seed)
+  var delay = 0s
+  for edit line in scene.lines {
+    delay += 1us * [0, 0, 1, 2, 3, 8][rng.below(6)]
+    for edit syllable in line {
+      syllable.start += delay
+      syllable.end += delay
+    }
+
+    delay += 1us
+    line[line.size - 1].end += 1us
+  }
+
+  scene.length += delay
+  scene
+}
+
+// Some of them name a line or a section that isn't there.
+fn any_cue(scene: Scene, section_count: Size, edit rng: random.Rng) -> Cue {
+  (passage, section) = (Passage.all[rng.below(2)], rng.below(section_count + 2) - 1)
+  match rng.below(14) {
+    0 => :hold
+    1 | 2 => :resume
+    3 => :jump(1us * (rng.below(scene.length.micros() + 16) - 4))
+    4 => :jump_to_line(rng.below(scene.lines.size + 2) - 1)
+    5 => :jump_to_section(section)
+    6 => :repeat_line
+    7 => :cancel_plan
+    8 | 9 => :plan(passage, :again)
+    10 | 11 => :plan(passage, :over_and_over)
+    else => :plan(passage, :section(section))
+  }
+}
+
+fn expect_alike(player: Player, plain: PlainPlayhead) {
+  expect (player.position(), player.wait(), player.plan(), player.is_held())
+    == (plain.position, plain.wait, plain.plan, plain.is_held)
+  expect (player.line(), player.section()) == (plain.line(), plain.section())
+}
+
+test "after any cues and frames, a player is where the plain playhead is" (seed: u32, bits: u8) {
+  scene = brisk_scene_from(seed)
+  sections = scene.sections(bits)
+  var player = Player(Song(scene.lines, scene.typeface.font(), scene.style, sections))
+  var plain = PlainPlayhead { lines: scene.lines, sections }, rng = random.new(seed)
+  for _ in 0..100 {
+    cue = any_cue(scene, sections.size, edit rng)
+    expect (player.cue(cue) succeeds) == plain.cue(cue)
+    expect_alike(player, plain)
+
+    ticks = rng.below([1, 4, 12, 100][rng.below(4)])
+    player.advance(1us * ticks)
+    for _ in 0..ticks { plain.tick() }
+    expect_alike(player, plain)
+  }
+
+  expected = plain_render(scene.lines, scene.typeface, scene.style, plain.position, sections)
+  expect player.frame.color == expected.color and player.frame.key == expected.key
+}
+
+test "how time is cut into frames changes nothing, however long they are" (
+  seed: u32,
+  bits: u8,
+  from: Duration,
+  first: Duration,
+  second: Duration,
+) {
+  scene = brisk_scene_from(seed)
+  sections = scene.sections(bits)
+  var whole = Player(Song(scene.lines, scene.typeface.font(), scene.style, sections))
+  var rng = random.new(seed)
+  whole.cue(:jump(from))
+  for _ in 0..3 {
+    whole.cue(any_cue(scene, sections.size, edit rng)) catch _ {}
+  }
+
+  var in_two = copy whole
+  total = max(first.abs(), second.abs())
+  part = min(first.abs(), second.abs())
+  whole.advance(total)
+  in_two.advance(part)
+  in_two.advance(total - part)
+  expect in_two.playhead == whole.playhead and in_two.frame == whole.frame
+}
+
+test "a loop can be planned at either end of time" {
+  forever = Duration.from_ms(Int.max_value())
+  var lines = song_of(["o", "l"])
+  lines[1][0].end = forever
+  var player = Player(Song(lines, tiny_font(), bare_style(10, 8)))
+  player.cue(:jump(-forever))
+  player.cue(:plan(:line, :over_and_over))
+  player.advance(forever)
+  expect player.position() == 0s and player.wait() == 0s
+
+  player.cue(:jump(forever))
+  player.cue(:plan(:line, :over_and_over))
+  player.advance(forever)
+  expect player.position() == 4s and player.wait() == 0s
 }
