@@ -23,6 +23,11 @@ fn main() {
 
   check(player)
 
+  // The song has one section, so this lands on another page nearly every time too.
+  player.cue(:plan(:section, :over_and_over))
+  report("looping for ten years", 1000, _ => player.advance(24h * 3653 + 37_130ms))
+  check(player)
+
   var ink = 0
   report("rendering from nothing", 1000, n => {
     ink += player.song.render(37_130ms * n % length).key[950 * 1920 + 960]
