@@ -56,6 +56,10 @@ pub fn lay_out(
 
   var pages = List<PageLayout>(), rows = List<[Word]>(), first_line = 0, next_section = 1
   for number, line in words {
+    invariant 0 <= first_line <= number and first_line < lines.size
+    invariant if pages.is_empty() { first_line == 0 } else { pages[0].first_line == 0 }
+    invariant every page in pages { is_time_for(lines, page.first_line, page.shows_from) }
+
     wrapped = grid.wrap(line)
     if not grid.has_room_for(wrapped.size) { fail :line_too_tall(number) }
 
