@@ -2,7 +2,7 @@
 import ./font { Font, Placed }
 import ./frame { Rect }
 import ./sheet {
-  BadSong, Line, Place, Section, are_placed, are_timed, check_sections, check_timings,
+  BadSong, Line, Place, Section, are_placed, are_timed, check_sections, check_timings, end_of,
   lines_are_in_turn, start_of,
 }
 import ./style { Style }
@@ -48,6 +48,16 @@ pub fn lay_out(
       and every page in result { is_time_for(lines, page.first_line, page.shows_from) }
   }
 
+  claim if succeeds {
+    every n in 1..result.size {
+      turns_in_a_rest(lines, result[n].first_line, result[n].shows_from)
+    }
+  }
+
+  claim if succeeds {
+    every section in sections { result.any(page => page.first_line == section.first_line) }
+  }
+
   check_timings(lines)
   check_sections(sections, lines.size)
   var words = List<List<Word>>()
@@ -59,6 +69,18 @@ pub fn lay_out(
     invariant 0 <= first_line <= number and first_line < lines.size
     invariant if pages.is_empty() { first_line == 0 } else { pages[0].first_line == 0 }
     invariant every page in pages { is_time_for(lines, page.first_line, page.shows_from) }
+    invariant if number == 0 { rows.is_empty() }
+    invariant if not pages.is_empty() { first_line > 0 }
+    invariant every n in 1..pages.size {
+      turns_in_a_rest(lines, pages[n].first_line, pages[n].shows_from)
+    }
+
+    invariant 1 <= next_section
+      and if sections.get(next_section) is some(next) { max(1, number) <= next.first_line }
+    invariant every n in 0..min(next_section, sections.size) {
+      sections[n].first_line == first_line
+        or pages.any(page => page.first_line == sections[n].first_line)
+    }
 
     wrapped = grid.wrap(line)
     if not grid.has_room_for(wrapped.size) { fail :line_too_tall(number) }
@@ -86,6 +108,12 @@ pub spec fn is_time_for(lines: [Line], first_line: Int, shows_from: Duration) ->
   every line in 0..lines.size {
     (first_line <= line) == (shows_from <= start_of(lines, line))
   }
+}
+
+pub spec fn turns_in_a_rest(lines: [Line], first_line: Int, shows_from: Duration) -> Bool {
+  rest_start = end_of(lines, first_line - 1)
+  0 < first_line < lines.size
+    and shows_from == rest_start + (start_of(lines, first_line) - rest_start) / 2
 }
 
 // A page turns halfway through the rest before its first line. That leaves time to call for a

@@ -73,7 +73,9 @@ pub spec fn start_of(lines: [Line], number: Int) -> Duration {
   lines.get(number)?.first()?.start else 0s
 }
 
-spec fn end_of(lines: [Line], number: Int) -> Duration { lines.get(number)?.last()?.end else 0s }
+pub spec fn end_of(lines: [Line], number: Int) -> Duration {
+  lines.get(number)?.last()?.end else 0s
+}
 
 // There's one highlight, so it can't follow two syllables at once. And a line that takes no time
 // may never be shown, since the next can start at the same moment.

@@ -46,6 +46,13 @@ pub type Song {
     every line, start in @line_starts { (page.first_line <= line) == (page.shows_from <= start) }
   }
 
+  // A page turns at the very moment when a plan would take effect there.
+  claim every n in 1..@pages.size {
+    @rests.get(@pages[n].first_line - 1)?.halfway == @pages[n].shows_from
+  }
+
+  claim every section in @sections { @pages.any(page => page.first_line == section.first_line) }
+
 // A song that's given no sections has one, with an empty name.
 pub fn Song.new(
   lines: [Line],
@@ -60,6 +67,10 @@ pub fn Song.new(
   claim if succeeds {
     result.line_starts.size == lines.size
       and every number, line in lines { line.first()?.start == result.line_starts[number] }
+  }
+
+  claim if succeeds {
+    every number, rest in result.timeline().rests { rest.is_after(lines, number) }
   }
 
   claim if succeeds and not sections.is_empty() { result.sections == sections }

@@ -1,11 +1,19 @@
 // When a song's lines are sung, and which section each is in. It's all that a playhead needs.
-import ./sheet { Line, Section, are_placed }
+import ./sheet { Line, Section, are_placed, are_timed, end_of, start_of }
 
 // The time between a line and the next. Pages turn and plans take effect halfway through it.
 pub data Rest { halfway: Duration, end: Duration }
 
+pub spec fn Rest.is_after(self, lines: [Line], number: Int) -> Bool {
+  before = min(number, lines.size - 2)
+  length = if lines.size == 1 { 0s } else { start_of(lines, before + 1) - end_of(lines, before) }
+  @halfway == end_of(lines, number) + length / 2 and @end == end_of(lines, number) + length
+}
+
 // The last line's rest is as long as the one before it, and an only line's takes no time.
 pub fn rest_after(lines: [Line], number: Int) -> Rest {
+  claim if are_timed(lines) { result.is_after(lines, number) }
+
   start = ending(lines[number])
   length = if number + 1 < lines.size {
     lines[number + 1][0].start - start
