@@ -95,14 +95,16 @@ pub fn Player.advance(edit self, elapsed: Duration) {
   // Until a plan takes effect, time goes to the wait, and then to the song.
   spec passed = if (old self).is_held() or elapsed < 0s { 0s } else { elapsed }
   spec waited = min(passed, (old self).wait())
-  spec reached = (old self).position() + (passed - waited)
-  spec is_due =
-    (old self).plan() is some(plan) and reached >= old @song.timeline().rests[plan.follows].halfway
+  spec is_due = old @playhead.is_due_within(elapsed, @song.timeline())
 
   claim if not is_due {
-    @position() == reached
+    @position() == (old self).position() + (passed - waited)
       and @wait() == (old self).wait() - waited
       and @plan() == (old self).plan()
+  }
+
+  claim if is_due {
+    @playhead.has_kept_the_beat(old @playhead, elapsed, @song.timeline())
   }
 
   // While a note is held, nothing moves, and nor does it unless time has passed.
@@ -130,17 +132,24 @@ pub fn Player.cue(edit self, cue: Cue) fails NoSuchLine | NoSuchSection {
 
   claim if fails { identical(self, old self) }
   claim @is_held() == (cue is :hold or ((old self).is_held() and cue is not :resume))
-  claim if succeeds {
-    match cue {
-      :hold | :resume => @playhead == Playhead { ..old @playhead, is_held: @is_held() }
-      :jump(position) => @has_jumped_to(position)
-      :jump_to_line(line) => @has_jumped_to(@song.line_starts[line])
-      :jump_to_section(section) =>
-        @has_jumped_to(@song.line_starts[@song.sections[section].first_line])
-      :repeat_line => @has_jumped_to(@song.line_starts[(old self).line()])
-      :plan(_, _) => true
-      :cancel_plan => @playhead == Playhead { ..old @playhead, plan: none }
+  claim if succeeds and cue is not :plan(_, _) {
+    @position() == match cue {
+      :jump(position) => position
+      :jump_to_line(line) => @song.line_starts[line]
+      :jump_to_section(section) => @song.line_starts[@song.sections[section].first_line]
+      :repeat_line => @song.line_starts[(old self).line()]
+      else => (old self).position()
     }
+  }
+
+  // A jump or a repeat drops the plan and the wait. Cancelling drops just the plan.
+  claim if succeeds and cue is not :plan(_, _) {
+    @plan() == (if cue is :hold | :resume { (old self).plan() } else { none })
+      and @wait() == if cue is :hold | :resume | :cancel_plan { (old self).wait() } else { 0s }
+  }
+
+  claim if succeeds and cue is :plan(passage, sequel) {
+    @playhead.has_planned(old @playhead, passage, sequel, @song.timeline())
   }
 
   // No line can be lost: after a jump to one, it's the current line, and its page is up.
@@ -153,10 +162,6 @@ pub fn Player.cue(edit self, cue: Cue) fails NoSuchLine | NoSuchSection {
   }
 
   @move_to(@playhead.cued(cue, @song.timeline()))
-}
-
-spec fn Player.has_jumped_to(self, position: Duration) -> Bool {
-  @position() == position and @wait() == 0s and @plan() is none
 }
 
 // Returns a rectangle around all that has changed since the last call, for a caller that only sends

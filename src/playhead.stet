@@ -1,4 +1,6 @@
 // Where the singer is in the song, and what the operator's cues do to that.
+part plans
+
 import ./timeline { Timeline }
 
 // Lines and sections count from 0. A jump or a plan leaves a hold in place, so that a line can be
@@ -58,6 +60,15 @@ pub fn Playhead.advanced(self, elapsed: Duration, timeline: Timeline) -> Playhea
   proved require timeline.is_in_order(), @fits(timeline)
 
   claim result.fits(timeline)
+  claim if @is_due_within(elapsed, timeline) { result.has_kept_the_beat(self, elapsed, timeline) }
+
+  // Until then, time goes to the wait, and then to the song.
+  spec passed = if @is_held { 0s } else { max(elapsed, 0s) }
+  spec waited = min(passed, @wait)
+
+  claim if not @is_due_within(elapsed, timeline) {
+    result == Playhead { ..self, position: @position + (passed - waited), wait: @wait - waited }
+  }
 
   if @is_held or elapsed <= 0s { return self }
   straight_on = @played(elapsed)
@@ -89,6 +100,9 @@ pub fn Playhead.cued(self, cue: Cue, timeline: Timeline) -> Playhead
   proved require timeline.is_in_order(), @fits(timeline)
 
   claim if succeeds { result.fits(timeline) }
+  claim if succeeds and cue is :plan(passage, sequel) {
+    result.has_planned(self, passage, sequel, timeline)
+  }
 
   line_starts = timeline.line_starts
   match cue {

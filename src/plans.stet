@@ -1,0 +1,72 @@
+// What plans and waits do, in the words of the claims.
+part of playhead
+
+// A plan is made for the current line or section. If it's late, it takes effect at once.
+pub spec fn Playhead.has_planned(
+  self,
+  before: Playhead,
+  passage: Passage,
+  sequel: Sequel,
+  timeline: Timeline,
+) -> Bool {
+  opaque
+
+  (starts, sections) = (timeline.line_starts, timeline.sections)
+  line = before.line(starts)
+  (first, follows) = match passage {
+    :line => (Int(line), Int(line))
+    :section => {
+      current = timeline.section_of(line)
+      (sections[current].first_line, (sections.get(current + 1)?.first_line else starts.size) - 1)
+    }
+  }
+
+  goes_to = if sequel is :section(section) { sections[section].first_line } else { first }
+  loops = sequel is :over_and_over
+  is_kept = @plan is some(plan)
+    and plan.follows == follows
+    and plan.goes_to == goes_to
+    and plan.loops == loops
+  rest = timeline.rests[follows]
+  if before.position < rest.halfway {
+    is_kept and @position == before.position and @wait == before.wait
+  } else {
+    @position == starts[goes_to]
+      and @wait == max(rest.end - before.position, 0s)
+      and if loops { is_kept } else { @plan is none }
+  }
+}
+
+// Whether this much time would take the song to the moment when its plan takes effect.
+pub spec fn Playhead.is_due_within(self, elapsed: Duration, timeline: Timeline) -> Bool {
+  not @is_held
+    and @plan is some(plan)
+    and timeline.rests.get(plan.follows) is some(rest)
+    and @straight_on(elapsed) >= rest.halfway.micros()
+}
+
+// Where the song would get to with no plan, in microseconds.
+spec fn Playhead.straight_on(self, elapsed: Duration) -> Int {
+  @position.micros() + max(elapsed.micros() - @wait.micros(), 0)
+}
+
+// The planned line is sung just when the next would have been, and a loop's is again in every lap.
+pub spec fn Playhead.has_kept_the_beat(
+  self,
+  before: Playhead,
+  elapsed: Duration,
+  timeline: Timeline,
+) -> Bool {
+  opaque
+
+  plan = before.plan else return false
+  rest = timeline.rests.get(plan.follows) else return false
+  start = timeline.line_starts.get(plan.goes_to) else return false
+  lap = rest.end.micros() - start.micros()
+  overrun = before.straight_on(elapsed) - rest.halfway.micros()
+  since = if plan.loops and lap > 0 { overrun % lap } else { overrun }
+  sung = since - (rest.end.micros() - rest.halfway.micros())
+  @wait.micros() == max(-sung, 0)
+    and @position == start + 1us * max(sung, 0)
+    and @plan == if plan.loops { plan } else { none }
+}
