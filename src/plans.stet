@@ -70,3 +70,38 @@ pub spec fn Playhead.has_kept_the_beat(
     and @position == start + 1us * max(sung, 0)
     and @plan == if plan.loops { plan } else { none }
 }
+
+// Two frames do just what one does that's as long as both, and so any number of them do.
+pub proof fn frames_add_up(
+  playhead: Playhead,
+  first: Duration,
+  second: Duration,
+  timeline: Timeline,
+) {
+  require timeline.is_in_order(), playhead.fits(timeline), first >= 0s, second >= 0s
+
+  // A Duration can hold the two together.
+  require (first + second).micros() == first.micros() + second.micros()
+
+  claim playhead.advanced(first, timeline).advanced(second, timeline)
+    == playhead.advanced(first + second, timeline)
+
+  between = playhead.advanced(first, timeline)
+  plan = playhead.plan else return
+  if plan.loops and playhead.is_due_within(first, timeline) {
+    rest = timeline.rests[plan.follows]
+    lap = rest.end.micros() - timeline.line_starts[plan.goes_to].micros()
+    overrun = playhead.straight_on(first) - rest.halfway.micros()
+    laps_drop_out(overrun, second.micros(), lap)
+    prove between.position.micros() - between.wait.micros()
+      == rest.halfway.micros() - lap + overrun % lap
+  }
+}
+
+proof fn laps_drop_out(time: Int, more: Int, lap: Int) {
+  require time >= 0, more >= 0, lap > 0
+
+  spec into_lap = time % lap + more
+
+  claim (time + more) % lap == if into_lap < lap { into_lap } else { (into_lap - lap) % lap }
+}

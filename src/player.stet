@@ -37,6 +37,21 @@ pub proof fn matches_a_fresh_rendering(player: Player) {
   claim if player.song.render(player.position()) returns fresh { player.frame == fresh }
 }
 
+// A loop never leaves its lines. The current line's page is up until halfway through the rest after
+// it. That moment only comes if the next line is in the loop too, and then it's that line's page.
+pub proof fn a_loop_shows_its_own_lines(player: Player) {
+  spec line = player.line()
+
+  claim if player.plan() is some(plan) and plan.loops {
+    plan.goes_to <= line <= plan.follows
+      and if player.position() < player.song.timeline().rests[line].halfway {
+        player.song.is_page_of(player.page, line)
+      } else {
+        line < plan.follows and player.song.is_page_of(player.page, line + 1)
+      }
+  }
+}
+
 // Starts at the beginning of the song, and isn't held.
 pub fn Player.new(take song: Song) -> Player {
   claim result.position() == 0s and not result.is_held() and identical(result.song, song)
@@ -106,6 +121,9 @@ pub fn Player.advance(edit self, elapsed: Duration) {
   claim if is_due {
     @playhead.has_kept_the_beat(old @playhead, elapsed, @song.timeline())
   }
+
+  // So `frames_add_up` holds of a player, whose pictures follow from its position.
+  claim @playhead == old @playhead.advanced(elapsed, @song.timeline())
 
   // While a note is held, nothing moves, and nor does it unless time has passed.
   claim if @is_held() or elapsed <= 0s { identical(self, old self) }

@@ -59,7 +59,7 @@ pub spec fn Playhead.fits(self, timeline: Timeline) -> Bool {
 pub fn Playhead.advanced(self, elapsed: Duration, timeline: Timeline) -> Playhead {
   proved require timeline.is_in_order(), @fits(timeline)
 
-  claim result.fits(timeline)
+  claim result.fits(timeline) and result.is_held == @is_held
   claim if @is_due_within(elapsed, timeline) { result.has_kept_the_beat(self, elapsed, timeline) }
 
   // Until then, time goes to the wait, and then to the song.
