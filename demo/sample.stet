@@ -1,5 +1,5 @@
 // A font and a short Yoruba praise song, for the demo and the benchmark.
-import lyrics { Font, Glyph, Line, Syllable }
+import lyrics { Font, Glyph, Line, Section, Syllable }
 
 // font/make_glyphs.c describes this file.
 const glyph_file: [u8] = embed "font/glyphs.bin"
@@ -76,6 +76,11 @@ pub const verse: List<Text> = [
   "Ọ|lọ́|run |wa |tó|bi |pú|pọ̀",
   "Ì|fẹ́ |Rẹ̀ |dú|ró |tí|tí |lá|é",
   "À|wa |yó|ò |má|a |yìn |Ọ́ |ní |ò|wú|rọ̀ |à|ti |ní |a|lẹ́, |lá|ti |ì|ran |dé |ì|ran",
+]
+
+pub const sections: List<Section> = [
+  Section { name: "Verse", first_line: 0 },
+  Section { name: "Chorus", first_line: 2 },
 ]
 
 const beat = 400ms
