@@ -6,7 +6,9 @@ set -eu
 expected="500ms, 0s, 2000 wide, fresh true
 line 1, syllable 1: its word is too wide for the screen
 \"Ol\" isn't one letter or one mark
-the song has no line at index 1"
+the song has no line at index 1
+the song has no section at index 1
+section 0 of 1, 0s to wait, and line 0 follows line 0, looping true"
 
 with_readme_song <<'STET' | release_and_run church/lyrics "$expected"
   var player = Player(song)
@@ -24,6 +26,15 @@ with_readme_song <<'STET' | release_and_run church/lyrics "$expected"
 
   font.add("Ol", block(30, 36, 36)) catch e { Console.print("{e}") }
   player.cue(:jump_to_line(1)) catch e { Console.print("{e}") }
+  player.cue(:plan(:line, :section(1))) catch e { Console.print("{e}") }
+
+  plans: List<lyrics.Cue> = [:jump_to_section(0), :plan(:line, :again), :cancel_plan]
+  for cue in plans { follow(edit player, cue, 500ms) }
+  follow(edit player, :plan(:section, :over_and_over), 24h)
+  plan = player.plan() else panic("a loop stays")
+  place = "section {player.section()} of {player.song.sections.size}, {player.wait()} to wait"
+  next = "line {plan.goes_to} follows line {plan.follows}"
+  Console.print("{place}, and {next}, looping {plan.loops}")
 }
 
 // It asks nothing of its arguments, so no cue and no time can make a player panic.
