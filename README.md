@@ -1,5 +1,5 @@
 # lyrics
-Sweeps color through outlined song lyrics, syllable by syllable, and follows a leader who holds a note or repeats a line. You give it glyph bitmaps, timings and live cues. It keeps a color picture and a matching transparency picture (the key) up to date for a video mixer. It reads no clock, file or device.
+Sweeps color through outlined song lyrics, syllable by syllable, and follows a leader who holds a note, repeats a line or loops a chorus. You give it glyph bitmaps, timings and live cues. It keeps a color picture and a matching transparency picture (the key) up to date for a video mixer. It reads no clock, file or device.
 
 Add it with `stet add PATH/TO/lyrics church/lyrics`. This is a whole program:
 
@@ -40,21 +40,49 @@ fn main() {
 }
 ```
 
-demo/main.stet plays a Yoruba song in a real font, and saves pictures of it in tmp/. Build and run it with `stet build demo/main.stet -o tmp/demo && tmp/demo`.
+demo/main.stet plays a Yoruba song in a real font, loops its chorus, and saves pictures of it in tmp/. Build and run it with `stet build demo/main.stet -o tmp/demo && tmp/demo`.
+
+## Looping a chorus
+Give the song its sections, and plan what follows while the leader is still singing. With the font above:
+
+```stet
+  lines: List<lyrics.Line> = [
+    [Syllable { text: "Oluwa", start: 1s, end: 3s }],
+    [Syllable { text: "Olu", start: 4s, end: 6s }],
+    [Syllable { text: "Oluwa o", start: 7s, end: 9s }],
+  ]
+
+  sections = [
+    lyrics.Section { name: "Verse", first_line: 0 },
+    lyrics.Section { name: "Chorus", first_line: 1 },
+  ]
+
+  var player = Player(Song(lines, font, sections: sections))
+  player.cue(:jump_to_section(1))
+  player.cue(:plan(:section, :over_and_over))
+  player.advance(59750ms)  // The chorus has been sung ten times.
+
+  name = player.song.sections[player.section()].name
+  Console.print("{name} again in {player.wait()}")  // Chorus again in 250ms
+  player.cue(:cancel_plan)  // This time is the last.
+```
+
+A plan takes effect halfway through the rest after the line that it follows, when a page would turn. The position goes to the planned line and waits there for what's left of the rest, so the beat is kept. A plan that's made later than that takes effect at once. A new plan replaces the old one, and any jump or `:repeat_line` drops both the plan and the wait.
 
 ## The calls
 | Call | What it does |
 |-|-|
 | `font.add(letter, glyph)` | Adds a letter, a combining mark, or a letter with its marks. Add `ı` too, so that a tone mark can replace the dot of an i. |
-| `Song(lines, font, style)` | Wraps the lines, puts them on pages and prepares their runs. Any of Unicode's white space counts as an ordinary space, and each line has to take some time. It fails with a `BadSong` that names the line or syllable at fault. |
+| `Song(lines, font, style, sections)` | Wraps the lines, puts them on pages and prepares their runs. Each section starts a new page, and a song that's given none has one with an empty name. Any of Unicode's white space counts as an ordinary space, and each line has to take some time. It fails with a `BadSong` that names the line, syllable or section at fault. |
 | `song.render(at)` | Renders one moment from nothing. |
 | `player.advance(elapsed)` | Lets time pass. Call it for each video frame. If a frame isn't a whole number of microseconds, pass the difference between two readings of `Clock.monotonic()`. A negative `elapsed` counts as no time. |
-| `player.cue(cue)` | `:hold`, `:resume`, `:jump(time)`, `:jump_to_line(index)` or `:repeat_line`. A jump doesn't end a hold. |
+| `player.cue(cue)` | `:hold`, `:resume`, `:jump(time)`, `:jump_to_line(index)`, `:jump_to_section(index)`, `:repeat_line`, `:plan(passage, sequel)` or `:cancel_plan`. Neither a jump nor a plan ends a hold. It fails with `NoSuchLine` or `NoSuchSection` if an index isn't there. |
+| `player.cue(:plan(passage, sequel))` | Plans what follows the current `:line` or `:section`. That's the same passage `:again` or `:over_and_over`, or else `:section(index)`, once. |
 | `player.frame` | `color` has red, green and blue bytes, **already multiplied by the key**, so set the mixer's keyer to premultiplied. `key` has a byte for each pixel, and 0 is clear. Both are full range, row by row. |
 | `player.take_changed()` | Returns a rectangle around what has changed since you last asked, or none. |
-| `player.position()`, `line()`, `is_held()` | For the operator's display. |
+| `player.position()`, `line()`, `section()`, `is_held()`, `wait()`, `plan()` | For the operator's display. `section()` is an index into `song.sections`, and `wait()` is what's left of the wait. `plan()` is none, or has the line that it `follows`, the line that it `goes_to`, and whether it `loops`. |
 
-The style is optional. By default it's two lines at the foot of a 1920 by 1080 screen, in white that turns gold. src/style.stet has its sizes and colors, and NOTES.md has the finer rules. Text goes left to right, with no kerning or ligatures.
+The style and the sections are optional. By default the style is two lines at the foot of a 1920 by 1080 screen, in white that turns gold. src/style.stet has its sizes and colors, and NOTES.md has the finer rules. Text goes left to right, with no kerning or ligatures.
 
 ## Limits on fonts
 - A font that has `ó` and an underdot, but no separate tone mark, can't draw `ọ́`, and the song is refused. So add the tone marks by themselves too.
@@ -70,15 +98,19 @@ demo/service.stet times a long service. It prepares 20 songs of 40 lines, and pl
 | Prepare them | 25 ms | 40 ms |
 | Play all 354,000 frames | 140 ms | 430 ms |
 
-demo/bench.stet times single calls at 1920 by 1080. A frame takes 0.3 µs on average, a jump to another page 75 µs, and a rendering from nothing 0.5 ms.
+demo/bench.stet times single calls at 1920 by 1080. A frame takes 0.3 µs on average, a jump to another page 75 µs, and a rendering from nothing 0.5 ms. Ten years of a loop in one step take as long as that jump.
 
 ## What's proved
 **Playing.** These hold for any song that has been prepared, whatever its player has been through.
 - After every frame and every cue, both pictures are byte for byte what `render` returns for that moment. So it makes no difference how the highlight got there, and a page turn leaves nothing behind.
 - `advance` and `cue` never panic, hang or allocate memory, whatever they're given. There's always room to unpack a page, and no painting runs past the end of a row.
-- A negative `elapsed` changes nothing, and only a cue can take the song backward.
-- A hold stops the song's position and the pictures, a resume goes on from there, and each jump lands where it was asked to. A jump to a line that isn't there changes nothing. A line starts when its first syllable does, and `line()` is the last that has begun, or else the first.
-- After a jump to a line, that line is the current one, and the page that the layout gave it is up. That the page's rows have that line's words is only tested.
+- A negative `elapsed` changes nothing, and only a cue or a plan can take the song backward.
+- A hold stops the song's position, the wait and the pictures, a resume goes on from there, and each jump lands where it was asked to. A cue fails just if it names a line or section that isn't there, and then changes nothing. A line starts when its first syllable does, and `line()` is the last that has begun, or else the first.
+- After a jump to a line, that line is the current one, and the page that the layout gave it is up. The same goes for a section, and each section starts a page. That the page's rows have that line's words is only tested.
+- A plan follows and goes to the lines that were asked for. It takes effect halfway through the rest, when a page would turn there, or at once if it's made later. Either way it waits out the rest, so the planned line is sung just when the next would have been, in every lap of a loop. A loop stays, and any other plan is used up.
+- A jump or a repeat drops the plan and the wait, and cancelling drops just the plan.
+- Two frames give the same position, wait and plan as one that's as long as both, and so the same pictures.
+- While a line or section loops, the current line is one of its lines, and that line's page is up. The exception is the second half of a rest between two of the section's lines, when the next one's page is up, as it would be with no loop.
 - While a page stays up, nothing is erased, and each patch that's painted is in the columns of one slice that the highlight has just crossed. The claims are about the painter's calls, and not its time. It goes 64 bytes at once, and writes the rest of those back as they were.
 - `take_changed` holds every pixel that has changed since it was last called.
 
@@ -92,8 +124,9 @@ demo/bench.stet times single calls at 1920 by 1080. A frame takes 0.3 µs on ave
 - Runs give back the pixels that they were made from.
 - Given the widths of a line's words, wrapping puts each word whole in one row, in order, and no row is too wide. No other breaks give fewer rows, or as few with a narrower widest row.
 - The check of a song's timings passes just when it has lines, none of them is empty or takes no time, and no time is negative, goes backward or overlaps. A line that's refused for taking no time is the first such line.
+- The check of a song's sections passes just when the first starts at index 0, and each other at a later line of the song. A section that's refused is the first at fault.
 
-src/model.stet says what a page's bytes should be, src/pixels.stet has the claims about each pixel, and `stet prove --list-claims` lists them all.
+src/model.stet says what a page's bytes should be, src/pixels.stet has the claims about each pixel, src/plans.stet says what plans do, and `stet prove --list-claims` lists them all.
 
 ## What's checked at run time
 The proofs of playing rest on these, which `Song(…)` checks. It panics if one is false, so a mistake in the layout would show up as a song is prepared, and not during a service.
@@ -108,6 +141,8 @@ A slow renderer works out each pixel by itself, from the caller's bitmaps, and h
 - Giving each glyph its syllable and that syllable's times, cutting rows into patterns, and putting those back as slices. So that a mark lights with its own syllable is proved within a pattern and from the slices on, and tested before and between.
 - The shapes of outlines and shadows, which syllable they go with, and the blended colors.
 
-Other tests check that a song lights the same whether or not the font's letters come with their marks, that the kind of space that was typed never changes the pictures or a refusal, that no character is silently left out, that `take_changed` returns the smallest rectangle around one move of the highlight, that a frame takes under a twentieth of the time of a jump to another page, and that the benchmark's service gives the pictures that it did before it was tuned.
+A slow playhead goes one microsecond at a time. The player is compared with it on generated songs, sections and cues.
 
-A program that imports the package proves some of its claims again, which takes about half a minute the first time. That this passes is tested with six programs, one of which makes every call. The scripts test/release_*.sh add the package to a new project with an empty cache, and prove, release and run each one. They fail if any proof takes a long search, since it might run out in another program, and test/short_proofs.sh asks the same of all of the package's claims.
+Other tests check that sections are checked after the timings and before the text, that years of a loop in one step take under three times as long as a jump, that a song lights the same whether or not the font's letters come with their marks, that the kind of space that was typed never changes the pictures or a refusal, that no character is silently left out, that `take_changed` returns the smallest rectangle around one move of the highlight, that a frame takes under a twentieth of the time of a jump to another page, and that the benchmark's service gives the pictures that it did before it was tuned.
+
+A program that imports the package proves some of its claims again, which takes about half a minute the first time. That this passes is tested with seven programs, one of which makes every call. The scripts test/release_*.sh add the package to a new project with an empty cache, and prove, release and run each one. They fail if any proof takes a long search, since it might run out in another program, and test/short_proofs.sh asks the same of all of the package's claims.

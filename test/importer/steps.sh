@@ -1,8 +1,9 @@
 # Shared by the scripts that check what an importer gets. They start in the package's folder.
 
-# Prints README.md's example, which is a whole program.
+# Prints README.md's first example, which is a whole program, or else the one with this number.
 readme_example() {
-  awk '/^```/ { is_code = ($0 == "```stet"); next } is_code' README.md
+  awk -v wanted="${1:-1}" '
+    /^```/ { is_code = ($0 == "```stet" && ++seen == wanted); next } is_code' README.md
 }
 
 # Prints that example up to where it makes its player, and then standard input, which ends `main`.
