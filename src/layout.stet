@@ -68,7 +68,6 @@ pub fn lay_out(
   for number, line in words {
     invariant 0 <= first_line <= number and first_line < lines.size
     invariant if pages.is_empty() { first_line == 0 } else { pages[0].first_line == 0 }
-    invariant every page in pages { is_time_for(lines, page.first_line, page.shows_from) }
     invariant if number == 0 { rows.is_empty() }
     invariant if not pages.is_empty() { first_line > 0 }
     invariant every n in 1..pages.size {

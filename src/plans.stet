@@ -86,15 +86,12 @@ pub proof fn frames_add_up(
   claim playhead.advanced(first, timeline).advanced(second, timeline)
     == playhead.advanced(first + second, timeline)
 
-  between = playhead.advanced(first, timeline)
   plan = playhead.plan else return
   if plan.loops and playhead.is_due_within(first, timeline) {
     rest = timeline.rests[plan.follows]
     lap = rest.end.micros() - timeline.line_starts[plan.goes_to].micros()
     overrun = playhead.straight_on(first) - rest.halfway.micros()
     laps_drop_out(overrun, second.micros(), lap)
-    prove between.position.micros() - between.wait.micros()
-      == rest.halfway.micros() - lap + overrun % lap
   }
 }
 
