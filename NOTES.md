@@ -1,7 +1,7 @@
 # Notes
 
 ## Open questions
-1. **In a looped section of several pages, should a page still turn halfway through a rest?** The ticket says that while a section loops, the current line's page is up. But a page turns halfway through a rest, and a line stays current until the next begins. So with the ticket's verse looping, at 7.5 s the current line is "Iyin" and the page with "Ogo" is up. That's kept, as it is with no loop. Holding the page back would break rule 1, and making "Ogo" current early would have a late "line again" repeat the wrong line. Rule 16 has this one exception.
+None.
 
 ## Rules that must always hold
 1. After any jump, and after any other cue or frame, both pictures are exactly what a fresh rendering of that moment gives.
@@ -18,9 +18,11 @@
 12. A correct program that uses any of the package's calls can be proved and released with only what `stet add` gives it, at the ordinary effort, on a machine that has never proved it. So no claim may need a saved proof in proofs/found/, which `stet add` doesn't copy.
 13. Which kind of space was typed never changes the pictures, or whether a song is accepted. Every character that Unicode calls white space, tabs and line breaks included, does just what an ordinary space would in its place, and a font's glyph for it is never used.
 14. After a jump to a line, that line is the current one, and its page is up.
-15. How the same time is cut into frames never changes the position, the wait, the plan or the pictures.
+15. How the same time is cut into frames never changes the position, the wait, the plan or the pictures, at any pace.
 16. While a line or section loops, the current line is always one of its lines, and that line's page is up. The exception is the second half of a rest between two of the section's lines, when the next one's page is up. So no page is ever up that has none of the loop's lines.
-17. A cue that names a line or section that isn't there fails, and changes nothing.
+17. A cue that names a line or section that isn't there, or a pace below 50 or above 200, fails and changes nothing.
+18. Setting the pace never, by itself, moves the position or changes the pictures. Nor does it end a hold, or drop a plan or a wait.
+19. The pace changes only when the operator sets it.
 
 ## Other rules
 - A page turns halfway through the rest before its first line. The first page is up from the start, and the last stays up after the end.
@@ -49,3 +51,5 @@
 - Neither cancelling nor replacing a plan ends a wait, and cancelling when there's no plan does nothing. Any jump, or a repeat, drops both the plan and the wait.
 - A repeat goes back to the start of the last line that has begun, or to the first line if none has.
 - A jump may go before the song's start, for a count-in, or past its end.
+- The pace is a whole percent, and starts at 100. From the moment of its cue, time counts for that much of itself in syllables, rests and waits alike. The position, the wait and a jump's time are all in the song's own time.
+- The position and the wait only move by whole microseconds. What a pace leaves over of one is carried to the next frame, even through a hold, a plan or a new pace. A jump or a repeat drops it.

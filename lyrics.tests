@@ -294,7 +294,6 @@ test "a loop that's made late takes effect at once, and stays" {
   expect place(player) == (4s, 1s) and player.plan() == Plan { follows: 1, goes_to: 1, loops: true }
 }
 
-// NOTES.md has an open question about this.
 test "inside a looped section, a page turns when it always does" {
   var player = player_at(5s)
   player.cue(:plan(:section, :over_and_over))
