@@ -8,6 +8,7 @@ pub module
 import ./src/color
 import ./src/font
 import ./src/frame
+import ./src/pace
 import ./src/player
 import ./src/playhead
 import ./src/sheet
@@ -41,3 +42,4 @@ pub type Sequel = playhead.Sequel
 pub type Plan = playhead.Plan
 pub type NoSuchLine = playhead.NoSuchLine
 pub type NoSuchSection = playhead.NoSuchSection
+pub type PaceOutOfRange = pace.PaceOutOfRange

@@ -10,6 +10,8 @@ pub data PlainPlayhead {
   is_held: Bool = false,
   wait: Duration = 0s,
   plan: Plan? = none,
+  pace: Int = 100,
+  hundredths: Int = 0,
 }
 
 pub fn PlainPlayhead.line(self) -> Size {
@@ -18,13 +20,18 @@ pub fn PlainPlayhead.line(self) -> Size {
 
 pub fn PlainPlayhead.section(self) -> Size { @section_of(@line()) }
 
+// One microsecond of the clock is `pace` hundredths of one of the song's.
 pub fn PlainPlayhead.tick(edit self) {
   if @is_held { return }
-  if @wait > 0s { @wait -= 1us } else { @position += 1us }
-  @follow_plan()
+  @hundredths += @pace
+  while @hundredths >= 100 {
+    @hundredths -= 100
+    if @wait > 0s { @wait -= 1us } else { @position += 1us }
+    @follow_plan()
+  }
 }
 
-// Returns false if the cue names something that isn't there.
+// Returns false if the cue names something that isn't there, or a pace that's out of range.
 pub fn PlainPlayhead.cue(edit self, cue: Cue) -> Bool {
   match cue {
     :hold => @is_held = true
@@ -35,6 +42,10 @@ pub fn PlainPlayhead.cue(edit self, cue: Cue) -> Bool {
       @jump(@start((@sections.get(section) else return false).first_line))
     :repeat_line => @jump(@start(@line()))
     :cancel_plan => @plan = none
+    :set_pace(pace) => {
+      if pace < 50 or pace > 200 { return false }
+      @pace = pace
+    }
     :plan(passage, sequel) => {
       var lines = List<Size>()
       for line in 0..@lines.size {
@@ -63,6 +74,7 @@ pub fn PlainPlayhead.cue(edit self, cue: Cue) -> Bool {
 
 fn PlainPlayhead.jump(edit self, position: Duration) {
   @position = position
+  @hundredths = 0
   @wait = 0s
   @plan = none
 }

@@ -1,5 +1,6 @@
 // Keeps the two pictures in step with the singer, painting as little as it can.
 import ./frame { Frame, Rect, holds, include }
+import ./pace { PaceOutOfRange }
 import ./page { guess_makes_no_difference }
 import ./paint { move_highlight, pages_differ_in_their_rows, turn_page }
 import ./playhead { Cue, NoSuchLine, NoSuchSection, Plan, Playhead }
@@ -52,7 +53,7 @@ pub proof fn a_loop_shows_its_own_lines(player: Player) {
   }
 }
 
-// Starts at the beginning of the song, and isn't held.
+// Starts at the beginning of the song, at a pace of 100, and isn't held.
 pub fn Player.new(take song: Song) -> Player {
   claim result.position() == 0s and not result.is_held() and identical(result.song, song)
   claim result.plan() is none and result.wait() == 0s
@@ -73,6 +74,9 @@ pub fn Player.is_held(self) -> Bool { @playhead.is_held }
 pub fn Player.wait(self) -> Duration { @playhead.wait }
 
 pub fn Player.plan(self) -> Plan? { @playhead.plan }
+
+// Returns how fast the song goes, in percent of the speed that it was timed at.
+pub fn Player.pace(self) -> Int { @playhead.pace }
 
 // Returns the line that's being sung, has just been, or is being waited for. It's the one that
 // `:repeat_line` repeats.
@@ -135,7 +139,7 @@ pub fn Player.advance(edit self, elapsed: Duration) {
 }
 
 // Takes effect at once, in the pictures too, unless it's a plan for later.
-pub fn Player.cue(edit self, cue: Cue) fails NoSuchLine | NoSuchSection {
+pub fn Player.cue(edit self, cue: Cue) fails NoSuchLine | NoSuchSection | PaceOutOfRange {
   claim never allocates
   claim never panics
   claim terminates

@@ -19,6 +19,7 @@ type Step =
   | repeat_line
   | plan(Passage, Bool)
   | cancel_plan
+  | set_pace(u8)
 
 type Steps = List<Step> where it.size <= 24
 
@@ -32,6 +33,7 @@ fn Player.take_step(edit self, step: Step, scene: Scene) {
     :repeat_line => @cue(:repeat_line)
     :plan(passage, loops) => @cue(:plan(passage, if loops { :over_and_over } else { :again }))
     :cancel_plan => @cue(:cancel_plan)
+    :set_pace(pace) => @cue(:set_pace(50 + pace % 151))
   }
 }
 
@@ -372,10 +374,10 @@ fn brisk_scene_from(seed: u32) -> Scene {
   scene
 }
 
-// Some of them name a line or a section that isn't there.
+// Some of them name a line or a section that isn't there, or a pace that's out of range.
 fn any_cue(scene: Scene, section_count: Size, edit rng: random.Rng) -> Cue {
   (passage, section) = (Passage.all[rng.below(2)], rng.below(section_count + 2) - 1)
-  match rng.below(14) {
+  match rng.below(16) {
     0 => :hold
     1 | 2 => :resume
     3 => :jump(1us * (rng.below(scene.length.micros() + 16) - 4))
@@ -385,14 +387,17 @@ fn any_cue(scene: Scene, section_count: Size, edit rng: random.Rng) -> Cue {
     7 => :cancel_plan
     8 | 9 => :plan(passage, :again)
     10 | 11 => :plan(passage, :over_and_over)
-    else => :plan(passage, :section(section))
+    12 | 13 => :plan(passage, :section(section))
+    14 => :set_pace(50 + rng.below(151))
+    else => :set_pace([49, 50, 100, 200, 201][rng.below(5)])
   }
 }
 
 fn expect_alike(player: Player, plain: PlainPlayhead) {
   expect (player.position(), player.wait(), player.plan(), player.is_held())
     == (plain.position, plain.wait, plain.plan, plain.is_held)
-  expect (player.line(), player.section()) == (plain.line(), plain.section())
+  expect (player.line(), player.section(), player.pace())
+    == (plain.line(), plain.section(), plain.pace)
 }
 
 test "after any cues and frames, a player is where the plain playhead is" (seed: u32, bits: u8) {

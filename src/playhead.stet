@@ -1,10 +1,11 @@
 // Where the singer is in the song, and what the operator's cues do to that.
 part plans
 
+import ./pace { Fraction, Pace, PaceOutOfRange, as_written, paced }
 import ./timeline { Timeline }
 
 // Lines and sections count from 0. A jump or a plan leaves a hold in place, so that a line can be
-// cued up before the leader comes in.
+// cued up before the leader comes in. A pace is in percent, from 50 to 200.
 pub type Cue =
   | hold
   | resume
@@ -14,6 +15,7 @@ pub type Cue =
   | repeat_line
   | plan(Passage, Sequel)
   | cancel_plan
+  | set_pace(Int)
 
 // What a plan follows: the current line, or the current section.
 pub type Passage = line | section
@@ -36,12 +38,15 @@ NoSuchSection is Shown {
 // After the line `follows`, the song goes to the line `goes_to`. A loop does so every time.
 pub data Plan { follows: Size, goes_to: Size, loops: Bool = false }
 
-// `wait` is how long the position stays where it is, which is the start of a planned line.
+// `wait` is how long the position stays where it is, which is the start of a planned line. Both are
+// in the song's own time. `carried` is how much more of that has passed than they show.
 pub data Playhead {
   position: Duration = 0s,
   is_held: Bool = false,
   wait: Duration = 0s,
   plan: Plan? = none,
+  pace: Pace = as_written,
+  carried: Fraction = 0,
 }
 
 // A wait is at the start of a line, and a plan is between two of the song's lines and isn't due
@@ -71,22 +76,32 @@ pub fn Playhead.advanced(self, elapsed: Duration, timeline: Timeline) -> Playhea
   }
 
   if @is_held or elapsed <= 0s { return self }
-  straight_on = @played(elapsed)
+  (micros, carried) = paced(elapsed, @pace, @carried)
+  Playhead { ..self, carried }.moved_on(micros, timeline)
+}
+
+// Lets this many microseconds of the song's own time pass. That can be more than a Duration holds.
+fn Playhead.moved_on(self, micros: Int, timeline: Timeline) -> Playhead {
+  straight_on = @played(micros)
   plan = @plan else return straight_on
   rest = timeline.rests[plan.follows]
   if straight_on.position < rest.halfway { return straight_on }
 
-  var left_over = elapsed - @wait - (rest.halfway - @position)
+  var left_over = micros - @wait.micros() - (rest.halfway.micros() - @position.micros())
 
   // Each whole lap of a loop ends where it began, so none of them has to be played.
-  if plan.loops { left_over %= rest.end - timeline.line_starts[plan.goes_to] }
+  if plan.loops {
+    left_over %= (rest.end - timeline.line_starts[plan.goes_to]).micros()
+  }
+
   @diverted(plan, rest.end - rest.halfway, timeline).played(left_over)
 }
 
 // Time goes to the wait, and then to the song.
-fn Playhead.played(self, time: Duration) -> Playhead {
-  waited = min(time, @wait)
-  Playhead { ..self, position: @position + (time - waited), wait: @wait - waited }
+fn Playhead.played(self, micros: Int) -> Playhead {
+  waited = min(micros, @wait.micros())
+  position = 1us * (@position.micros() + micros - waited)
+  Playhead { ..self, position, wait: @wait - 1us * waited }
 }
 
 // The plan takes effect, and is used up unless it's a loop.
@@ -96,7 +111,7 @@ fn Playhead.diverted(self, plan: Plan, wait: Duration, timeline: Timeline) -> Pl
 }
 
 pub fn Playhead.cued(self, cue: Cue, timeline: Timeline) -> Playhead
-    fails NoSuchLine | NoSuchSection {
+    fails NoSuchLine | NoSuchSection | PaceOutOfRange {
   proved require timeline.is_in_order(), @fits(timeline)
 
   claim if succeeds { result.fits(timeline) }
@@ -114,12 +129,13 @@ pub fn Playhead.cued(self, cue: Cue, timeline: Timeline) -> Playhead
     :repeat_line => @jumped(line_starts[@line(line_starts)])
     :plan(passage, sequel) => @planned(@plan_for(passage, sequel, timeline), timeline)
     :cancel_plan => Playhead { ..self, plan: none }
+    :set_pace(pace) => Playhead { ..self, pace: Pace.of(pace) else fail PaceOutOfRange { pace } }
   }
 }
 
-// A jump drops the plan and the wait.
+// A jump drops the plan and the wait, and lands on a whole microsecond.
 fn Playhead.jumped(self, position: Duration) -> Playhead {
-  Playhead { position, is_held: @is_held }
+  Playhead { position, is_held: @is_held, pace: @pace }
 }
 
 fn Playhead.plan_for(self, passage: Passage, sequel: Sequel, timeline: Timeline) -> Plan
