@@ -426,12 +426,14 @@ test "how time is cut into frames changes nothing, however long they are" (
   from: Duration,
   first: Duration,
   second: Duration,
+  pace: u8,
 ) {
   scene = brisk_scene_from(seed)
   sections = scene.sections(bits)
   var whole = Player(Song(scene.lines, scene.typeface.font(), scene.style, sections))
   var rng = random.new(seed)
   whole.cue(:jump(from))
+  if pace <= 150 { whole.cue(:set_pace(50 + pace)) }
   for _ in 0..3 {
     whole.cue(any_cue(scene, sections.size, edit rng)) catch _ {}
   }
@@ -459,4 +461,23 @@ test "a loop can be planned at either end of time" {
   player.cue(:plan(:line, :over_and_over))
   player.advance(forever)
   expect player.position() == 4s and player.wait() == 0s
+}
+
+test "one step can be more of the song than a Duration holds" {
+  forever = Duration.from_ms(Int.max_value())
+  var player = Player(Song(song_of(["o", "l"]), tiny_font(), bare_style(10, 8)))
+  player.cue(:set_pace(200))
+  player.cue(:jump(-forever))
+  player.advance(forever - 1s)
+  expect player.position() == forever - 2s
+  player.advance(forever)
+  expect player.position() == forever
+
+  // A lap takes 2 s, and each of these steps is 2^61 microseconds of the song.
+  player.cue(:jump(-forever))
+  player.cue(:plan(:line, :over_and_over))
+  player.advance(forever)
+  expect player.position() == 846_976us and player.wait() == 0s
+  player.advance(forever)
+  expect player.position() == 540_928us and player.wait() == 0s
 }
