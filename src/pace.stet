@@ -10,6 +10,10 @@ pub type Pace = u8 where slowest <= it <= fastest
 // A part of a microsecond, in hundredths.
 pub type Fraction = u8 where it < 100
 
+// Microseconds of the song's own time. At the fastest pace, there can be twice as many as a
+// Duration holds.
+pub type Micros = Int where 0 <= it <= 1 << 61
+
 pub data PaceOutOfRange { pace: Int }
 
 PaceOutOfRange is Shown {
@@ -20,7 +24,7 @@ PaceOutOfRange is Shown {
 
 // Returns the whole microseconds of the song that `elapsed` counts as, and what's left to carry to
 // the next frame. If that were dropped, many short frames would fall behind one long one.
-pub fn paced(elapsed: Duration, pace: Pace, carried: Fraction) -> (Int, Fraction) {
+pub fn paced(elapsed: Duration, pace: Pace, carried: Fraction) -> (Micros, Fraction) {
   proved require elapsed >= 0s
 
   micros = elapsed.micros()

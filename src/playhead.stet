@@ -1,7 +1,7 @@
 // Where the singer is in the song, and what the operator's cues do to that.
 part plans
 
-import ./pace { Fraction, Pace, PaceOutOfRange, as_written, paced }
+import ./pace { Fraction, Micros, Pace, PaceOutOfRange, as_written, paced }
 import ./timeline { Timeline }
 
 // Lines and sections count from 0. A jump or a plan leaves a hold in place, so that a line can be
@@ -80,8 +80,8 @@ pub fn Playhead.advanced(self, elapsed: Duration, timeline: Timeline) -> Playhea
   Playhead { ..self, carried }.moved_on(micros, timeline)
 }
 
-// Lets this many microseconds of the song's own time pass. That can be more than a Duration holds.
-fn Playhead.moved_on(self, micros: Int, timeline: Timeline) -> Playhead {
+// Lets this much of the song's own time pass.
+fn Playhead.moved_on(self, micros: Micros, timeline: Timeline) -> Playhead {
   straight_on = @played(micros)
   plan = @plan else return straight_on
   rest = timeline.rests[plan.follows]
@@ -98,10 +98,10 @@ fn Playhead.moved_on(self, micros: Int, timeline: Timeline) -> Playhead {
 }
 
 // Time goes to the wait, and then to the song.
-fn Playhead.played(self, micros: Int) -> Playhead {
-  waited = min(micros, @wait.micros())
-  position = 1us * (@position.micros() + micros - waited)
-  Playhead { ..self, position, wait: @wait - 1us * waited }
+fn Playhead.played(self, micros: Micros) -> Playhead {
+  sung = micros - @wait.micros()
+  if sung < 0 { return Playhead { ..self, wait: 1us * -sung } }
+  Playhead { ..self, position: 1us * (@position.micros() + sung), wait: 0s }
 }
 
 // The plan takes effect, and is used up unless it's a loop.
