@@ -27,6 +27,8 @@ PaceOutOfRange is Shown {
 pub fn paced(elapsed: Duration, pace: Pace, carried: Fraction) -> (Micros, Fraction) {
   proved require elapsed >= 0s
 
+  claim 100 * result.0 + result.1 == elapsed.micros() * pace + carried
+
   micros = elapsed.micros()
   if pace == as_written { return (micros, carried) }
 

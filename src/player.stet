@@ -28,6 +28,9 @@ pub type Player {
   claim @frame.has(@changed)
   claim every pub method { identical(@song, old @song) }
 
+  // Only a cue changes the pace.
+  claim every pub method except [cue] { @pace() == (old self).pace() }
+
   // No change goes unreported.
   claim every pub method except [take_changed] {
     @frame.differs_within(old @frame, @changed) and holds(@changed, old @changed)
@@ -57,6 +60,7 @@ pub proof fn a_loop_shows_its_own_lines(player: Player) {
 pub fn Player.new(take song: Song) -> Player {
   claim result.position() == 0s and not result.is_held() and identical(result.song, song)
   claim result.plan() is none and result.wait() == 0s
+  claim result.pace() == 100 and result.playhead.carried == 0
 
   var sprites = song.new_sprites()
   frame = song.render_with(0s, edit sprites)
@@ -76,7 +80,11 @@ pub fn Player.wait(self) -> Duration { @playhead.wait }
 pub fn Player.plan(self) -> Plan? { @playhead.plan }
 
 // Returns how fast the song goes, in percent of the speed that it was timed at.
-pub fn Player.pace(self) -> Int { @playhead.pace }
+pub fn Player.pace(self) -> Int {
+  claim 50 <= result <= 200
+
+  @playhead.pace
+}
 
 // Returns the line that's being sung, has just been, or is being waited for. It's the one that
 // `:repeat_line` repeats.
@@ -111,19 +119,23 @@ pub fn Player.advance(edit self, elapsed: Duration) {
   claim never uses Frame.edit_pictures except [Player.move_to]
   claim @is_held() == (old self).is_held()
 
-  // Until a plan takes effect, time goes to the wait, and then to the song.
-  spec passed = if (old self).is_held() or elapsed < 0s { 0s } else { elapsed }
-  spec waited = min(passed, (old self).wait())
-  spec is_due = old @playhead.is_due_within(elapsed, @song.timeline())
+  // Time counts at the pace, and no part of a microsecond is lost.
+  spec counted = if (old self).is_held() or elapsed < 0s { 0 } else { elapsed.micros() }
+  spec passed = old @playhead.song_time(elapsed)
 
-  claim if not is_due {
-    @position() == (old self).position() + (passed - waited)
-      and @wait() == (old self).wait() - waited
-      and @plan() == (old self).plan()
+  claim 100 * passed + @playhead.carried == counted * @pace() + old @playhead.carried
+  claim @playhead.has_moved_on(old @playhead, passed, @song.timeline())
+
+  // At a new player's pace, the song keeps to the clock.
+  claim if @pace() == 100 {
+    @playhead.has_moved_on(old @playhead, counted, @song.timeline())
   }
 
-  claim if is_due {
-    @playhead.has_kept_the_beat(old @playhead, elapsed, @song.timeline())
+  // At no pace does it stall or run away.
+  spec from = (old self).position().micros()
+
+  claim if (old self).plan() is none and (old self).wait() == 0s {
+    1us * (from + counted / 2) <= @position() <= 1us * (from + 2 * counted)
   }
 
   // So `frames_add_up` holds of a player, whose pictures follow from its position.
@@ -149,6 +161,7 @@ pub fn Player.cue(edit self, cue: Cue) fails NoSuchLine | NoSuchSection | PaceOu
     :jump_to_line(line) => not 0 <= line < old @song.line_starts.size
     :jump_to_section(section) | :plan(_, :section(section)) =>
       not 0 <= section < old @song.sections.size
+    :set_pace(pace) => not 50 <= pace <= 200
     else => false
   }
 
@@ -166,13 +179,23 @@ pub fn Player.cue(edit self, cue: Cue) fails NoSuchLine | NoSuchSection | PaceOu
 
   // A jump or a repeat drops the plan and the wait. Cancelling drops just the plan.
   claim if succeeds and cue is not :plan(_, _) {
-    @plan() == (if cue is :hold | :resume { (old self).plan() } else { none })
-      and @wait() == if cue is :hold | :resume | :cancel_plan { (old self).wait() } else { 0s }
+    @plan() == (if cue is :hold | :resume | :set_pace(_) { (old self).plan() } else { none })
+      and @wait()
+        == if cue is :hold | :resume | :set_pace(_) | :cancel_plan { (old self).wait() } else { 0s }
   }
 
   claim if succeeds and cue is :plan(passage, sequel) {
     @playhead.has_planned(old @playhead, passage, sequel, @song.timeline())
   }
+
+  // No other cue changes the pace, and that one leaves the pictures alone.
+  claim @pace() == if succeeds and cue is :set_pace(pace) { pace } else { (old self).pace() }
+  claim if cue is :set_pace(_) { identical(self, Player { ..old self, playhead: @playhead }) }
+
+  // Only a jump or a repeat drops a part of a microsecond.
+  spec jumps = cue is :jump(_) | :jump_to_line(_) | :jump_to_section(_) | :repeat_line
+
+  claim @playhead.carried == if succeeds and jumps { 0 } else { old @playhead.carried }
 
   // No line can be lost: after a jump to one, it's the current line, and its page is up.
   claim if succeeds and cue is :jump_to_line(line) {
@@ -207,6 +230,11 @@ fn Player.move_to(edit self, playhead: Playhead) {
   claim never panics
   claim @playhead == playhead and identical(@song, old @song)
   claim @frame.differs_within(old @frame, @changed) and holds(@changed, old @changed)
+
+  // If the position stays, so do the pictures.
+  claim if playhead.position == old @playhead.position {
+    identical(self, Player { ..old self, playhead })
+  }
 
   // While a page stays up, all that's painted is the highlight's way from where it was.
   claim if stays { turn_page never called }

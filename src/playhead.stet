@@ -64,16 +64,9 @@ pub spec fn Playhead.fits(self, timeline: Timeline) -> Bool {
 pub fn Playhead.advanced(self, elapsed: Duration, timeline: Timeline) -> Playhead {
   proved require timeline.is_in_order(), @fits(timeline)
 
-  claim result.fits(timeline) and result.is_held == @is_held
-  claim if @is_due_within(elapsed, timeline) { result.has_kept_the_beat(self, elapsed, timeline) }
-
-  // Until then, time goes to the wait, and then to the song.
-  spec passed = if @is_held { 0s } else { max(elapsed, 0s) }
-  spec waited = min(passed, @wait)
-
-  claim if not @is_due_within(elapsed, timeline) {
-    result == Playhead { ..self, position: @position + (passed - waited), wait: @wait - waited }
-  }
+  claim result.fits(timeline) and result.is_held == @is_held and result.pace == @pace
+  claim result.carried == @hundredths_after(elapsed) % 100
+  claim result.has_moved_on(self, @song_time(elapsed), timeline)
 
   if @is_held or elapsed <= 0s { return self }
   (micros, carried) = paced(elapsed, @pace, @carried)
@@ -82,6 +75,11 @@ pub fn Playhead.advanced(self, elapsed: Duration, timeline: Timeline) -> Playhea
 
 // Lets this much of the song's own time pass.
 fn Playhead.moved_on(self, micros: Micros, timeline: Timeline) -> Playhead {
+  proved require timeline.is_in_order(), @fits(timeline)
+
+  claim result.fits(timeline) and result.has_moved_on(self, micros, timeline)
+  claim result.is_held == @is_held and result.pace == @pace and result.carried == @carried
+
   straight_on = @played(micros)
   plan = @plan else return straight_on
   rest = timeline.rests[plan.follows]
