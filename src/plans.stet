@@ -110,8 +110,6 @@ pub proof fn frames_add_up(
   between = playhead.advanced(first, timeline)
   spec passed = playhead.song_time(first)
   spec more = between.song_time(second)
-  prove (first + second).micros() * playhead.pace
-    == first.micros() * playhead.pace + second.micros() * playhead.pace
   prove playhead.song_time(first + second) == passed + more
 
   plan = playhead.plan else return
