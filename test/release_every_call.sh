@@ -8,7 +8,9 @@ line 1, syllable 1: its word is too wide for the screen
 \"Ol\" isn't one letter or one mark
 the song has no line at index 1
 the song has no section at index 1
-section 0 of 1, 0s to wait, and line 0 follows line 0, looping true"
+section 0 of 1, 0s to wait, and line 0 follows line 0, looping true
+the pace has to be from 50 to 200 percent, not 201
+550ms at a pace of 110"
 
 with_readme_song <<'STET' | release_and_run church/lyrics "$expected"
   var player = Player(song)
@@ -35,6 +37,11 @@ with_readme_song <<'STET' | release_and_run church/lyrics "$expected"
   place = "section {player.section()} of {player.song.sections.size}, {player.wait()} to wait"
   next = "line {plan.goes_to} follows line {plan.follows}"
   Console.print("{place}, and {next}, looping {plan.loops}")
+
+  player.cue(:set_pace(110))
+  player.cue(:set_pace(201)) catch lyrics.PaceOutOfRange(e) { Console.print("{e}") }
+  follow(edit player, :repeat_line, 500ms)
+  Console.print("{player.position()} at a pace of {player.pace()}")
 }
 
 // It asks nothing of its arguments, so no cue and no time can make a player panic.
@@ -43,6 +50,7 @@ fn follow(edit player: Player, cue: lyrics.Cue, elapsed: Duration) {
   claim never allocates
   claim terminates
   claim if cue is :hold { player.is_held() and player.position() == (old player).position() }
+  claim cue is :set_pace(_) or player.pace() == (old player).pace()
 
   player.cue(cue) catch _ { return }
   player.advance(elapsed)
