@@ -1,5 +1,5 @@
 # lyrics
-Sweeps color through outlined song lyrics, syllable by syllable, and follows a leader who holds a note, repeats a line or loops a chorus. You give it glyph bitmaps, timings and live cues. It keeps a color picture and a matching transparency picture (the key) up to date for a video mixer. It reads no clock, file or device.
+Sweeps color through outlined song lyrics, syllable by syllable, and follows a leader who holds a note, repeats a line, loops a chorus or changes pace. You give it glyph bitmaps, timings and live cues. It keeps a color picture and a matching transparency picture (the key) up to date for a video mixer. It reads no clock, file or device.
 
 Add it with `stet add PATH/TO/lyrics church/lyrics`. This is a whole program:
 
@@ -69,6 +69,11 @@ Give the song its sections, and plan what follows while the leader is still sing
 
 A plan takes effect halfway through the rest after the line that it follows, when a page would turn. The position goes to the planned line and waits there for what's left of the rest, so the beat is kept. A plan that's made later than that takes effect at once. A new plan replaces the old one, and any jump or `:repeat_line` drops both the plan and the wait.
 
+## Setting the pace
+If the band is faster or slower than the song was timed, set the pace, as a whole percent from 50 to 200. A new player's is 100. After `player.cue(:set_pace(110))`, each second that passes counts as 1.1 s of the song, in syllables, rests and waits alike.
+
+The position, the wait and a jump's time all stay in the song's own time, so at 200 a wait of 1 s is over in half a second. Setting the pace moves nothing, and leaves a hold, a plan or a wait in place. The pace then stays until you set it again.
+
 ## The calls
 | Call | What it does |
 |-|-|
@@ -76,11 +81,11 @@ A plan takes effect halfway through the rest after the line that it follows, whe
 | `Song(lines, font, style, sections)` | Wraps the lines, puts them on pages and prepares their runs. Each section starts a new page, and a song that's given none has one with an empty name. Any of Unicode's white space counts as an ordinary space, and each line has to take some time. It fails with a `BadSong` that names the line, syllable or section at fault. |
 | `song.render(at)` | Renders one moment from nothing. |
 | `player.advance(elapsed)` | Lets time pass. Call it for each video frame. If a frame isn't a whole number of microseconds, pass the difference between two readings of `Clock.monotonic()`. A negative `elapsed` counts as no time. |
-| `player.cue(cue)` | `:hold`, `:resume`, `:jump(time)`, `:jump_to_line(index)`, `:jump_to_section(index)`, `:repeat_line`, `:plan(passage, sequel)` or `:cancel_plan`. Neither a jump nor a plan ends a hold. It fails with `NoSuchLine` or `NoSuchSection` if an index isn't there. |
+| `player.cue(cue)` | `:hold`, `:resume`, `:jump(time)`, `:jump_to_line(index)`, `:jump_to_section(index)`, `:repeat_line`, `:plan(passage, sequel)`, `:cancel_plan` or `:set_pace(percent)`. Neither a jump nor a plan ends a hold. It fails with `NoSuchLine` or `NoSuchSection` if an index isn't there, and with `PaceOutOfRange` if a pace is below 50 or above 200. |
 | `player.cue(:plan(passage, sequel))` | Plans what follows the current `:line` or `:section`. That's the same passage `:again` or `:over_and_over`, or else `:section(index)`, once. |
 | `player.frame` | `color` has red, green and blue bytes, **already multiplied by the key**, so set the mixer's keyer to premultiplied. `key` has a byte for each pixel, and 0 is clear. Both are full range, row by row. |
 | `player.take_changed()` | Returns a rectangle around what has changed since you last asked, or none. |
-| `player.position()`, `line()`, `section()`, `is_held()`, `wait()`, `plan()` | For the operator's display. `section()` is an index into `song.sections`, and `wait()` is what's left of the wait. `plan()` is none, or has the line that it `follows`, the line that it `goes_to`, and whether it `loops`. |
+| `player.position()`, `line()`, `section()`, `is_held()`, `wait()`, `plan()`, `pace()` | For the operator's display. `section()` is an index into `song.sections`, `wait()` is what's left of the wait, and `pace()` is in percent. `plan()` is none, or has the line that it `follows`, the line that it `goes_to`, and whether it `loops`. |
 
 The style and the sections are optional. By default the style is two lines at the foot of a 1920 by 1080 screen, in white that turns gold. src/style.stet has its sizes and colors, and NOTES.md has the finer rules. Text goes left to right, with no kerning or ligatures.
 
@@ -105,11 +110,13 @@ demo/bench.stet times single calls at 1920 by 1080. A frame takes 0.3 µs on ave
 - After every frame and every cue, both pictures are byte for byte what `render` returns for that moment. So it makes no difference how the highlight got there, and a page turn leaves nothing behind.
 - `advance` and `cue` never panic, hang or allocate memory, whatever they're given. There's always room to unpack a page, and no painting runs past the end of a row.
 - A negative `elapsed` changes nothing, and only a cue or a plan can take the song backward.
-- A hold stops the song's position, the wait and the pictures, a resume goes on from there, and each jump lands where it was asked to. A cue fails just if it names a line or section that isn't there, and then changes nothing. A line starts when its first syllable does, and `line()` is the last that has begun, or else the first.
+- A hold stops the song's position, the wait and the pictures, a resume goes on from there, and each jump lands where it was asked to. A cue fails just if it names a line or section that isn't there, or a pace outside 50 to 200, and then changes nothing. A line starts when its first syllable does, and `line()` is the last that has begun, or else the first.
 - After a jump to a line, that line is the current one, and the page that the layout gave it is up. The same goes for a section, and each section starts a page. That the page's rows have that line's words is only tested.
 - A plan follows and goes to the lines that were asked for. It takes effect halfway through the rest, when a page would turn there, or at once if it's made later. Either way it waits out the rest, so the planned line is sung just when the next would have been, in every lap of a loop. A loop stays, and any other plan is used up.
 - A jump or a repeat drops the plan and the wait, and cancelling drops just the plan.
-- Two frames give the same position, wait and plan as one that's as long as both, and so the same pictures.
+- Time counts at the pace, in the song and in a wait. What's left over of a microsecond is carried to the next frame, and only a jump or a repeat drops it. At 100, the song keeps exactly to the clock.
+- The pace starts at 100, and only `:set_pace` changes it. That cue leaves the position, the pictures, a hold, the plan and the wait as they were.
+- At any pace, two frames give the same position, wait and plan as one that's as long as both, and so the same pictures.
 - While a line or section loops, the current line is one of its lines, and that line's page is up. The exception is the second half of a rest between two of the section's lines, when the next one's page is up, as it would be with no loop.
 - While a page stays up, nothing is erased, and each patch that's painted is in the columns of one slice that the highlight has just crossed. The claims are about the painter's calls, and not its time. It goes 64 bytes at once, and writes the rest of those back as they were.
 - `take_changed` holds every pixel that has changed since it was last called.
