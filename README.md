@@ -106,50 +106,66 @@ demo/service.stet times a long service. It prepares 20 songs of 40 lines, and pl
 demo/bench.stet times single calls at 1920 by 1080. A frame takes 0.3 µs on average, a jump to another page 75 µs, and a rendering from nothing 0.5 ms. Ten years of a loop in one step take as long as that jump.
 
 ## What's proved
-**Playing.** These hold for any song that has been prepared, whatever its player has been through.
-- After every frame and every cue, both pictures are byte for byte what `render` returns for that moment. So it makes no difference how the highlight got there, and a page turn leaves nothing behind.
-- `advance` and `cue` never panic, hang or allocate memory, whatever they're given. There's always room to unpack a page, and no painting runs past the end of a row.
+The proofs show that a player shows what `render` would, and lights it at the right times. **That `render` draws the right words, in the right shapes and places, is only tested.** So where a rule below says that a line's page is up, it's only tested that the page has that line's words.
+
+**Playing.** These hold for any prepared song, whatever its player has been through.
+- After every frame and every cue, both pictures are byte for byte what `render` returns for that moment.
+- `advance` and `cue` never panic, hang or allocate memory, whatever they're given.
 - A negative `elapsed` changes nothing, and only a cue or a plan can take the song backward.
-- A hold stops the song's position, the wait and the pictures, a resume goes on from there, and each jump lands where it was asked to. A cue fails just if it names a line or section that isn't there, or a pace outside 50 to 200, and then changes nothing. A line starts when its first syllable does, and `line()` is the last that has begun, or else the first.
-- After a jump to a line, that line is the current one, and the page that the layout gave it is up. The same goes for a section, and each section starts a page. That the page's rows have that line's words is only tested.
-- A plan follows and goes to the lines that were asked for. It takes effect halfway through the rest, when a page would turn there, or at once if it's made later. Either way it waits out the rest, so the planned line is sung just when the next would have been, in every lap of a loop. A loop stays, and any other plan is used up.
+- A hold stops the position, the wait and the pictures, and a resume goes on from there.
+- A cue fails just if it names a line or section that isn't there, or a pace outside 50 to 200. It then changes nothing.
+- A line starts when its first syllable does, and `line()` is the last that has begun, or else the first.
+- Each jump lands where it was asked to. After a jump to a line or section, that's the current one, and its page is up.
+- Each section starts a page, and pages turn halfway through a rest.
+- While a page stays up, nothing is erased, and only the columns that the highlight has just crossed are painted. The painter works 64 bytes at a time, so it also writes some nearby bytes back unchanged.
+- The rectangle from `take_changed` holds every pixel that has changed since the last call. That it's small is only tested.
+
+**Plans and pace.**
+- A plan follows the line that was asked for, and goes to the one that was asked for. A loop stays, and any other plan is used once.
+- A plan takes effect halfway through the rest, or at once if it's made later. It then waits out the rest, so the planned line is sung just when the next would have been, in every lap of a loop.
 - A jump or a repeat drops the plan and the wait, and cancelling drops just the plan.
-- Time counts at the pace, in the song and in a wait. What's left over of a microsecond is carried to the next frame, and only a jump or a repeat drops it. At 100, the song keeps exactly to the clock.
+- While a line or section loops, the current line is one of its lines, and that line's page is up. In the second half of a rest between two of those lines, it's the next one's page, as it would be with no loop.
+- Time counts at the pace, in the song and in a wait. No part of a microsecond is lost, except at a jump or a repeat. At 100, the song keeps exactly to the clock.
 - The pace starts at 100, and only `:set_pace` changes it. That cue leaves the position, the pictures, a hold, the plan and the wait as they were.
-- At any pace, two frames give the same position, wait and plan as one that's as long as both, and so the same pictures.
-- While a line or section loops, the current line is one of its lines, and that line's page is up. The exception is the second half of a rest between two of the section's lines, when the next one's page is up, as it would be with no loop.
-- While a page stays up, nothing is erased, and each patch that's painted is in the columns of one slice that the highlight has just crossed. The claims are about the painter's calls, and not its time. It goes 64 bytes at once, and writes the rest of those back as they were.
-- `take_changed` holds every pixel that has changed since it was last called.
+- At any pace, two frames give the same position, wait, plan and pictures as one that's as long as both.
 
-**Each pixel.** These start from a page's slices, which are runs that have been given a place and a syllable.
-- No two slices draw the same pixel, and a pixel that none draws is clear.
-- A pixel lights by the times of its slice's syllable, and no other's: not before its start, a column at a time in between, and wholly from its end.
-- No pixel has more color than its key allows.
+**Lighting.** Preparing a song gives each pixel that's drawn to a syllable.
+- A pixel lights by its own syllable's times, and no other's: not before the start, a column at a time in between, and wholly from the end. That it was given the right syllable, with the right times, is only tested.
+- A pixel that nothing draws is clear, and no pixel has more color than its key allows.
 
-**Preparing.** These are about single steps. What joins them up is only tested.
-- A pattern is a letter, or a seam where letters meet. In one, each pixel of ink is drawn by the syllable whose ink is strongest there, and any mark is stronger than any letter. So a mark keeps its pixels from the neighbors that it hangs over, unless their marks are there too. Telling which ink is a mark's is only tested.
-- Runs give back the pixels that they were made from.
-- Given the widths of a line's words, wrapping puts each word whole in one row, in order, and no row is too wide. No other breaks give fewer rows, or as few with a narrower widest row.
-- The check of a song's timings passes just when it has lines, none of them is empty or takes no time, and no time is negative, goes backward or overlaps. A line that's refused for taking no time is the first such line.
-- The check of a song's sections passes just when the first starts at index 0, and each other at a later line of the song. A section that's refused is the first at fault.
+**Preparing.** Each of these is proved of one step of `Song(…)`. How the steps join up is only tested.
+- Where glyphs overlap, a pixel of ink goes to the syllable with the strongest ink there, and any mark beats any letter. So a mark keeps its ink from a neighbor that it hangs over, unless that neighbor's mark is there too. No pixel goes to two syllables. Telling which ink is a mark's is only tested.
+- Packing pixels into runs loses nothing.
+- Wrapping keeps each word whole and in order, and no row is too wide. No other breaks give fewer rows, or as few with a narrower widest row. Finding and measuring the words is only tested.
+- Timings pass just when the song has lines, none of them is empty or takes no time, and no time is negative, goes backward or overlaps. A line that's refused for taking no time is the first such line.
+- Sections pass just when the first starts at index 0, and each other at a later line of the song. A section that's refused is the first at fault.
 
 src/model.stet says what a page's bytes should be, src/pixels.stet has the claims about each pixel, src/plans.stet says what plans do, and `stet prove --list-claims` lists them all.
 
 ## What's checked at run time
-The proofs of playing rest on these, which `Song(…)` checks. It panics if one is false, so a mistake in the layout would show up as a song is prepared, and not during a service.
-- Rows are on the screen and don't overlap. Each row's slices are inside it, go from left to right, and only share columns if they're from one pattern.
+The proofs of playing and lighting rest on these, which `Song(…)` checks on every call. It panics if one is false, so a mistake in the layout would show up as a song is prepared, and not during a service.
+- Rows are on the screen and don't overlap, and all that a row draws is inside it.
+- Parts of a row that were prepared separately never share a column, so no pixel is drawn twice.
 - Each syllable's ink is in columns that a screen can have, and the syllables and the page turns are in order.
 
-Indexes and arithmetic are checked at run time in `font.add`, `Song(…)`, `Player(…)` and `render`, which aren't proved never to panic.
+`font.add`, `Song(…)`, `Player(…)` and `render` aren't proved never to panic. Their indexes and arithmetic are checked as they run.
 
 ## What's only tested
 A slow renderer works out each pixel by itself, from the caller's bitmaps, and has a layout of its own. The real code is compared with it on generated songs, styles and cues, with glyphs that overlap, blank syllables and odd spaces, and in a real font. That's the check of:
-- Finding and measuring words, placing marks and rows, choosing pages and where in a rest they turn, and refusing only a song that doesn't fit.
-- Giving each glyph its syllable and that syllable's times, cutting rows into patterns, and putting those back as slices. So that a mark lights with its own syllable is proved within a pattern and from the slices on, and tested before and between.
-- The shapes of outlines and shadows, which syllable they go with, and the blended colors.
+- Finding and measuring words, placing marks and rows, choosing which lines share a page, and refusing only a song that doesn't fit.
+- Giving each glyph its syllable and that syllable's times, and putting the prepared letters together into rows. So from start to finish, it's only tested that a mark lights with its own syllable.
+- The shapes of letters, outlines and shadows, which syllable an outline or a shadow goes with, and the blended colors.
 
 A slow playhead goes one microsecond at a time. The player is compared with it on generated songs, sections and cues.
 
-Other tests check that sections are checked after the timings and before the text, that years of a loop in one step take under three times as long as a jump, that a song lights the same whether or not the font's letters come with their marks, that the kind of space that was typed never changes the pictures or a refusal, that no character is silently left out, that `take_changed` returns the smallest rectangle around one move of the highlight, that a frame takes under a twentieth of the time of a jump to another page, and that the benchmark's service gives the pictures that it did before it was tuned.
+Other tests check that:
+- Sections are checked after the timings and before the text.
+- A song lights the same whether or not the font's letters come with their marks.
+- The kind of space that was typed never changes the pictures or a refusal, and no character is silently left out.
+- `take_changed` returns the smallest rectangle around one move of the highlight.
+- A frame takes under a twentieth of the time of a jump to another page, and years of a loop in one step take under three times as long as that jump.
+- The benchmark's service gives the pictures that it did before it was tuned.
 
 A program that imports the package proves some of its claims again, which takes about half a minute the first time. That this passes is tested with seven programs, one of which makes every call. The scripts test/release_*.sh add the package to a new project with an empty cache, and prove, release and run each one. They fail if any proof takes a long search, since it might run out in another program, and test/short_proofs.sh asks the same of all of the package's claims.
+
+A module that says `must not panic` can't yet be released if it calls `advance`, `cue` or `section()`. Write `claim never panics` in the function that calls them instead.
