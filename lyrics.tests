@@ -286,6 +286,57 @@ test "a cue that fails leaves a loop alone, and a jump drops it" {
   expect place(player) == (11s, 0s)
 }
 
+test "a repeat keeps the chorus's loop, so the screen doesn't run on into the verse" {
+  lines: List<Line> = [
+    [sung("Ope", 1s, 3s)],
+    [sung("Iyin", 3s, 5s)],
+    [sung("Ogo", 5s, 7s)],
+    [sung("Amin", 7s, 9s)],
+  ]
+
+  var player = Player(Song(lines, sample.font(), sections: sections_at([0, 2])))
+  player.cue(:jump(1s))
+  player.cue(:plan(:section, :over_and_over))
+  player.advance(1s)
+  player.cue(:repeat_line)
+  expect player.position() == 1s and player.plan() == Plan { follows: 1, goes_to: 0, loops: true }
+
+  player.advance(7s)
+  expect player.position() == 4s and player.line() == 1
+}
+
+test "a repeat in a loop drops the wait, and the loop goes on until a jump" {
+  chorus = Plan { follows: 4, goes_to: 3, loops: true }
+  var player = player_at(11s)
+  player.cue(:plan(:section, :over_and_over))
+  player.advance(5.75s)
+  expect place(player) == (10s, 250ms)
+  player.cue(:repeat_line)
+  expect place(player) == (10s, 0s) and player.plan() == chorus
+
+  player.advance(4s)
+  player.cue(:repeat_line)
+  expect place(player) == (13s, 0s) and player.plan() == chorus
+  player.advance(3.75s)
+  expect place(player) == (10s, 250ms)
+
+  player.cue(:jump_to_line(4))
+  expect player.plan() is none
+}
+
+test "a repeat keeps a line's loop, and drops a plan that isn't a loop" {
+  (sequel, kept) = each<(Sequel, Plan?)>(
+    (Sequel.over_and_over, Plan { follows: 1, goes_to: 1, loops: true }),
+    (Sequel.again, none),
+    (Sequel.section(1), none),
+  )
+
+  var player = player_at(5s)
+  player.cue(:plan(:line, sequel))
+  player.cue(:repeat_line)
+  expect place(player) == (4s, 0s) and player.plan() == kept
+}
+
 test "a loop that's made late takes effect at once, and stays" {
   var player = player_at(7.6s)
   player.cue(:plan(:line, :over_and_over))
