@@ -40,7 +40,11 @@ pub fn PlainPlayhead.cue(edit self, cue: Cue) -> Bool {
     :jump_to_line(line) => @jump((@lines.get(line) else return false)[0].start)
     :jump_to_section(section) =>
       @jump(@start((@sections.get(section) else return false).first_line))
-    :repeat_line => @jump(@start(@line()))
+    :repeat_line => {
+      plan = @plan
+      @jump(@start(@line()))
+      if plan?.loops == true { @plan = plan }
+    }
     :cancel_plan => @plan = none
     :set_pace(pace) => {
       if pace < 50 or pace > 200 { return false }

@@ -31,6 +31,11 @@ pub type Player {
   // Only a cue changes the pace.
   claim every pub method except [cue] { @pace() == (old self).pace() }
 
+  // A loop only ends when the operator cancels it, plans something else, or jumps.
+  claim every pub method except [cue] {
+    if (old self).plan() is some(plan) and plan.loops { @plan() == plan }
+  }
+
   // No change goes unreported.
   claim every pub method except [take_changed] {
     @frame.differs_within(old @frame, @changed) and holds(@changed, old @changed)
@@ -177,12 +182,22 @@ pub fn Player.cue(edit self, cue: Cue) fails NoSuchLine | NoSuchSection | PaceOu
     }
   }
 
-  // A jump or a repeat drops the plan and the wait. Cancelling drops just the plan.
+  // A jump drops the plan and the wait, and so does a repeat, unless the plan is a loop. Cancelling
+  // drops just the plan.
+  spec was_looping = (old self).plan()?.loops == true
+  spec keeps_plan = cue is :hold | :resume | :set_pace(_) or (cue is :repeat_line and was_looping)
+
   claim if succeeds and cue is not :plan(_, _) {
-    @plan() == (if cue is :hold | :resume | :set_pace(_) { (old self).plan() } else { none })
+    @plan() == (if keeps_plan { (old self).plan() } else { none })
       and @wait()
         == if cue is :hold | :resume | :set_pace(_) | :cancel_plan { (old self).wait() } else { 0s }
   }
+
+  // Any cue but these leaves a loop just as it was.
+  spec ends_loops =
+    cue is :cancel_plan | :plan(_, _) | :jump(_) | :jump_to_line(_) | :jump_to_section(_)
+
+  claim if was_looping and not ends_loops { @plan() == (old self).plan() }
 
   claim if succeeds and cue is :plan(passage, sequel) {
     @playhead.has_planned(old @playhead, passage, sequel, @song.timeline())
