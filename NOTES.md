@@ -23,6 +23,7 @@ None.
 17. A cue that names a line or section that isn't there, or a pace below 50 or above 200, fails and changes nothing.
 18. Setting the pace never, by itself, moves the position or changes the pictures. Nor does it end a hold, or drop a plan or a wait.
 19. The pace changes only when the operator sets it.
+20. A repeat never ends a loop, or leaves its lines. Only a cancel, a jump or a new plan ends one.
 
 ## Other rules
 - A page turns halfway through the rest before its first line. The first page is up from the start, and the last stays up after the end.
@@ -48,7 +49,7 @@ None.
 - For a plan, the last line has a rest as long as the one before it, or none if it's the only line. It's cut short where a Duration ends, some 36,000 years into a song.
 - A plan that's made at or after that halfway moment takes effect at once, even in a hold, and waits for whatever is left of the rest.
 - Time goes to the wait, and then to the song. During a wait the planned line is the current one, and the pictures are those of its start. So if its first syllable takes no time, that's already lit, as after a jump there.
-- Neither cancelling nor replacing a plan ends a wait, and cancelling when there's no plan does nothing. Any jump, or a repeat, drops both the plan and the wait.
+- Neither cancelling nor replacing a plan ends a wait, and cancelling when there's no plan does nothing. Any jump drops both the plan and the wait. A repeat drops the wait, and any plan that isn't a loop.
 - A repeat goes back to the start of the last line that has begun, or to the first line if none has.
 - A jump may go before the song's start, for a count-in, or past its end.
 - The pace is a whole percent, and starts at 100. From the moment of its cue, time counts for that much of itself in syllables, rests and waits alike. The position, the wait and a jump's time are all in the song's own time.

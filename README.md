@@ -67,7 +67,9 @@ Give the song its sections, and plan what follows while the leader is still sing
   player.cue(:cancel_plan)  // This time is the last.
 ```
 
-A plan takes effect halfway through the rest after the line that it follows, when a page would turn. The position goes to the planned line and waits there for what's left of the rest, so the beat is kept. A plan that's made later than that takes effect at once. A new plan replaces the old one, and any jump or `:repeat_line` drops both the plan and the wait.
+A plan takes effect halfway through the rest after the line that it follows, when a page would turn. The position goes to the planned line and waits there for what's left of the rest, so the beat is kept. A plan that's made later than that takes effect at once. Any jump drops both the plan and the wait. `:repeat_line` drops the wait and any plan that isn't a loop, but keeps a loop exactly as it was.
+
+A new plan replaces the old one, so **planning a line again ends a loop**. To go back over a line and keep looping, cue `:repeat_line`.
 
 ## Setting the pace
 If the band is faster or slower than the song was timed, set the pace, as a whole percent from 50 to 200. A new player's is 100. After `player.cue(:set_pace(110))`, each second that passes counts as 1.1 s of the song, in syllables, rests and waits alike.
@@ -123,7 +125,8 @@ The proofs show that a player shows what `render` would, and lights it at the ri
 **Plans and pace.**
 - A plan follows the line that was asked for, and goes to the one that was asked for. A loop stays, and any other plan is used once.
 - A plan takes effect halfway through the rest, or at once if it's made later. It then waits out the rest, so the planned line is sung just when the next would have been, in every lap of a loop.
-- A jump or a repeat drops the plan and the wait, and cancelling drops just the plan.
+- A jump drops the plan and the wait, and cancelling drops just the plan. A repeat drops the wait, and any plan that isn't a loop.
+- A loop stays exactly as it was until it's cancelled, a new plan replaces it, or there's a jump.
 - While a line or section loops, the current line is one of its lines, and that line's page is up. In the second half of a rest between two of those lines, it's the next one's page, as it would be with no loop.
 - Time counts at the pace, in the song and in a wait. No part of a microsecond is lost, except at a jump or a repeat. At 100, the song keeps exactly to the clock.
 - The pace starts at 100, and only `:set_pace` changes it. That cue leaves the position, the pictures, a hold, the plan and the wait as they were.

@@ -124,7 +124,7 @@ pub fn Playhead.cued(self, cue: Cue, timeline: Timeline) -> Playhead
     :jump(position) => @jumped(position)
     :jump_to_line(line) => @jumped(line_starts.get(line) else fail NoSuchLine { line })
     :jump_to_section(section) => @jumped(line_starts[first_line_of(section, timeline)])
-    :repeat_line => @jumped(line_starts[@line(line_starts)])
+    :repeat_line => @repeated(line_starts)
     :plan(passage, sequel) => @planned(@plan_for(passage, sequel, timeline), timeline)
     :cancel_plan => Playhead { ..self, plan: none }
     :set_pace(pace) => Playhead { ..self, pace: Pace.of(pace) else fail PaceOutOfRange { pace } }
@@ -134,6 +134,12 @@ pub fn Playhead.cued(self, cue: Cue, timeline: Timeline) -> Playhead
 // A jump drops the plan and the wait, and lands on a whole microsecond.
 fn Playhead.jumped(self, position: Duration) -> Playhead {
   Playhead { position, is_held: @is_held, pace: @pace }
+}
+
+// A repeat is a jump that keeps a loop. It stays on the current line, which is one of the loop's.
+fn Playhead.repeated(self, line_starts: [Duration]) -> Playhead {
+  plan = if @plan?.loops == true { @plan } else { none }
+  Playhead { ..@jumped(line_starts[@line(line_starts)]), plan }
 }
 
 fn Playhead.plan_for(self, passage: Passage, sequel: Sequel, timeline: Timeline) -> Plan
