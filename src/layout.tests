@@ -1,5 +1,6 @@
+import ./plain_layout { with_phrases_parted }
 import ./samples { bare_style, drawn, sections_at, song_of, tiny_font, white_space }
-import ./scenes { scene_from }
+import ./scenes { phrased_scene_from, scene_from }
 import ./style { Anchor }
 
 fn pages_of(lines: [Str], style: Style) -> List<PageLayout> {
@@ -123,6 +124,41 @@ test "a refusal names the syllable" {
   expect pages_of(["o|\u{301}l"], style) fails :mark_without_letter(Place { line: 0, syllable: 1 })
 }
 
+// Returns the syllable that starts the first word to be too wide by itself. Here a word is just
+// what's between two spaces, wherever the syllables start and end.
+fn first_wide_word(lines: [Line], font: Font, style: Style) -> Place? {
+  for line, syllables in lines {
+    var words = List<(Place, Text)>(), is_after_space = true
+    for syllable, timed in syllables {
+      for c in timed.text.chars {
+        if c != ' ' and is_after_space { words.push((Place { line, syllable }, "")) }
+        if c != ' ' { words[words.size - 1].1.push_char(c) }
+        is_after_space = c == ' '
+      }
+    }
+
+    for (place, word) in words {
+      _ = lay_out(song_of([word]), font, style) catch _ { return place }
+    }
+  }
+
+  none
+}
+
+test "a song is only too wide if one word is by itself, and the refusal says where that is" (
+  seed: u32,
+) {
+  scene = phrased_scene_from(seed)
+  (font, style) = (scene.typeface.font(), Style { ..scene.style, height: 1000 })
+  expected = first_wide_word(scene.lines, font, style)
+  _ = lay_out(scene.lines, font, style) catch problem {
+    expect problem is :word_too_wide(place) and place == expected
+    return
+  }
+
+  expect expected is none
+}
+
 test "every syllable is placed whole and in order, and no word is split" (seed: u32) {
   scene = scene_from(seed)
   font = scene.typeface.font()
@@ -143,7 +179,7 @@ test "every syllable is placed whole and in order, and no word is split" (seed: 
   }
 
   var next = 0
-  for line in scene.lines {
+  for line in with_phrases_parted(scene.lines, scene.typeface, scene.style) {
     var row_of_word: Int? = none
     for syllable in line {
       if syllable.text.starts_with(" ") { row_of_word = none }

@@ -1,7 +1,7 @@
 // A slow, plain renderer to compare with. It works out each pixel by itself, from every pixel of
 // ink, and has no stamps, ranks or runs. It shares no code with the real one.
 import ./color { Color }
-import ./plain_layout { Ink, plain_pages }
+import ./plain_layout { Ink, plain_pages, with_phrases_parted }
 import ./samples { Typeface }
 import ./sheet { Line, Section }
 import ./style { Style }
@@ -23,7 +23,7 @@ pub fn plain_render(
     if (rest_start.micros() + rest_end.micros()) / 2 <= at.micros() { inks = page.inks }
   }
 
-  syllables = lines.flat_map(line => line)
+  syllables = with_phrases_parted(lines, typeface, style).flat_map(line => line)
   var columns = syllables.map(_ => List<Int>())
   for ink in inks { columns[ink.syllable].push(ink.x) }
   for edit inked in columns { inked.sort() }

@@ -6,7 +6,7 @@ import ./samples { Typeface, underdot, white_space }
 import ./sheet { Line, Section, Syllable }
 import ./style { Style }
 
-// `syllable` counts through the whole song, blank ones included.
+// `syllable` counts through the whole song once its phrases are parted, blank ones included.
 pub data Ink { x: Int, y: Int, amount: Int, is_mark: Bool, syllable: Int }
 
 pub data PlainPage { first_line: Int, inks: List<Ink> }
@@ -14,7 +14,12 @@ pub data PlainPage { first_line: Int, inks: List<Ink> }
 data Bounds { left: Int, right: Int, top: Int, bottom: Int }
 
 // Its ink is measured from where its pen started, and its bounds take in the pen's path.
-data Word { inks: List<Ink> = [], pen: Int = 0, bounds: Bounds = point(0, 0) }
+data Word {
+  inks: List<Ink> = [],
+  pen: Int = 0,
+  bounds: Bounds = point(0, 0),
+  syllables: List<Int> = [],
+}
 
 // Returns none if a word is too wide for the screen, or a line too tall.
 pub fn plain_pages(
@@ -24,7 +29,7 @@ pub fn plain_pages(
   sections: [Section] = [],
 ) -> List<PlainPage>? {
   var words_by_line = List<List<Word>>(), sung = 0
-  for line in lines {
+  for line in with_phrases_parted(lines, typeface, style) {
     words_by_line.push(words_of(line, sung, typeface))
     sung += line.size
   }
@@ -35,12 +40,11 @@ pub fn plain_pages(
   (outline, right, down) = (Int(style.outline), Int(style.shadow_right), Int(style.shadow_down))
   (extra_width, gap) = (2 * outline + right.abs(), Int(typeface.space_width))
   pitch = all.bottom - all.top + 2 * outline + down.abs() + style.row_gap
-  across = Int(style.width) - 2 * Int(style.margin) - extra_width
   height = Int(style.height) - 2 * Int(style.margin)
 
   var pages = List<(Int, List<List<Word>>)>()
   for number, words in words_by_line {
-    rows = try even_rows(words, gap, across)
+    rows = try even_rows(words, gap, room_across(style))
     if max(0, rows.size * pitch - style.row_gap) > height { return none }
     if edit pages.last() is some(page)
         and not sections.any(section => section.first_line == number)
@@ -67,6 +71,50 @@ pub fn plain_pages(
 
     PlainPage { first_line, inks }
   })
+}
+
+fn room_across(style: Style) -> Int {
+  Int(style.width) - 2 * Int(style.margin) - 2 * Int(style.outline) - Int(style.shadow_right).abs()
+}
+
+// Returns the song with each syllable of a word that's too wide replaced by its parts.
+pub fn with_phrases_parted(lines: [Line], typeface: Typeface, style: Style) -> List<Line> {
+  lines.map(line => {
+    in_wide_words = words_of(line, 0, typeface)
+      .filter(word => width_of([word], 0) > room_across(style))
+      .flat_map(word => word.syllables)
+
+    var parted = List<Syllable>()
+    for number, syllable in line {
+      if in_wide_words.has(number) {
+        parted.append(parts_of(syllable))
+      } else {
+        parted.push(syllable)
+      }
+    }
+
+    parted
+  })
+}
+
+fn parts_of(syllable: Syllable) -> List<Syllable> {
+  text = plainly_spaced(syllable.text)
+  words = text.words().list()
+  letters = words.map(word => Int(unicode.grapheme_count(word)))
+  time = (syllable.end - syllable.start).micros()
+  List.filled_by(words.size, n => Syllable {
+    text: (if n == 0 and text.starts_with(" ") { " " } else { "" })
+      + words[n]
+      + if n < words.size - 1 or text.ends_with(" ") { " " } else { "" },
+    start: syllable.start + 1us * (time * letters[..n].sum() / letters.sum()),
+    end: syllable.start + 1us * (time * letters[..n + 1].sum() / letters.sum()),
+  })
+}
+
+fn plainly_spaced(typed: Str) -> Text {
+  var text = copy typed
+  for space in white_space { text = text.replace("{space}", " ") }
+  text
 }
 
 // Tries every width in turn, and keeps the narrowest that takes no more rows than the whole room.
@@ -100,9 +148,7 @@ fn width_of(words: [Word], gap: Int) -> Int {
 fn words_of(line: [Syllable], first_syllable: Int, typeface: Typeface) -> List<Word> {
   var words = List<Word>(), is_after_space = true
   for number, syllable in line {
-    var text = copy syllable.text
-    for space in white_space { text = text.replace("{space}", " ") }
-
+    text = plainly_spaced(syllable.text)
     letters = text.trim()
     if not letters.is_empty() {
       if is_after_space or text.starts_with(" ") { words.push(Word {}) }
@@ -116,6 +162,7 @@ fn words_of(line: [Syllable], first_syllable: Int, typeface: Typeface) -> List<W
 }
 
 fn Word.write(edit self, text: Str, syllable: Int, typeface: Typeface) {
+  @syllables.push(syllable)
   for letter in unicode.graphemes(unicode.nfd(text)) {
     if letter == " " {
       @pen += typeface.space_width

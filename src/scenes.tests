@@ -110,6 +110,29 @@ pub fn wide_scene_from(seed: u32) -> Scene {
   scene.with_room()
 }
 
+// The same song, timed by the phrase. Most syllables are run together with the one before, and the
+// screen is so narrow that few phrases fit in a row, and some words don't.
+pub fn phrased_scene_from(seed: u32) -> Scene {
+  var scene = scene_from(seed), rng = random.new(seed)
+  for edit line in scene.lines {
+    var phrases = List<Syllable>()
+    for syllable in line {
+      if rng.below(4) > 0 and edit phrases.last() is some(phrase) {
+        phrase.text.add(syllable.text)
+        phrase.end = syllable.end
+      } else {
+        phrases.push(syllable)
+      }
+    }
+
+    line = phrases
+  }
+
+  scene.style.width = u16(14 + rng.below(20))
+  scene.style.height = 120
+  scene
+}
+
 // Each of the bits says whether one of the lines starts a section.
 pub fn Scene.sections(self, bits: u8) -> List<Section> {
   var first_lines = List<Int>()

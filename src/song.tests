@@ -2,9 +2,9 @@ import random
 import unicode
 import ./font { Glyph }
 import ./plain { plain_render }
-import ./plain_layout { plain_pages }
+import ./plain_layout { plain_pages, with_phrases_parted }
 import ./samples { acute, bare_style, drawn, song_of, tiny_font, white_space }
-import ./scenes { scene_from }
+import ./scenes { phrased_scene_from, scene_from }
 
 // Shows the default style's gold fill as #, and its white fill as a dash.
 fn picture(frame: Frame) -> List<Text> {
@@ -314,6 +314,28 @@ test "on a small screen, a song is only refused if it doesn't fit" (
   frame = song.render(scene.moment(position))
   expected = plain_render(scene.lines, scene.typeface, style, scene.moment(position))
   expect frame.key == expected.key and frame.color == expected.color
+}
+
+test "a song that's timed by the phrase matches the plain renderer, if each word fits" (
+  seed: u32,
+  choice: u8,
+) {
+  scene = phrased_scene_from(seed)
+  var rng = random.new(seed)
+  lines = with_any_spaces(scene.lines, edit rng)
+  fits = plain_pages(lines, scene.typeface, scene.style) is not none
+  song = Song(lines, scene.typeface.font(), scene.style) catch _ {
+    expect not fits
+    return
+  }
+
+  expect fits
+  parts = with_phrases_parted(lines, scene.typeface, scene.style).flat_map(line => line)
+  part = parts[choice % parts.size]
+  for at in [(part.start + part.end) / 2, part.end - 1us, part.end] {
+    (frame, expected) = (song.render(at), plain_render(lines, scene.typeface, scene.style, at))
+    expect frame.key == expected.key and frame.color == expected.color
+  }
 }
 
 // A moment that's drawn at random seldom lands on a page turn, or on a syllable's start or end.
