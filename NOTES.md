@@ -14,7 +14,7 @@ None.
 8. Once a player has been made, no cue and no elapsed time can make it panic, hang or allocate, and years of looping in one step take about as long as one jump. A negative time counts as none, and later frames count in full.
 9. The color picture is already multiplied by the key, which mixers call a shaped or premultiplied fill.
 10. Neither a jump nor a plan ends a hold, so an operator can cue up a line and wait for the leader. A repeat after a held note needs a resume too.
-11. A song with a word that's too wide for the screen is refused when it's prepared.
+11. A song is refused when it's prepared if a word is still too wide for the screen once its phrases are parted. The refusal numbers the syllables as they were given. A phrase in a word that fits is never parted.
 12. A correct program that uses any of the package's calls can be proved and released with only what `stet add` gives it, at the ordinary effort, on a machine that has never proved it. So no claim may need a saved proof in proofs/found/, which `stet add` doesn't copy.
 13. Which kind of space was typed never changes the pictures, or whether a song is accepted. Every character that Unicode calls white space, tabs and line breaks included, does just what an ordinary space would in its place, and a font's glyph for it is never used.
 14. After a jump to a line, that line is the current one, and its page is up.
@@ -29,7 +29,8 @@ None.
 - A page turns halfway through the rest before its first line. The first page is up from the start, and the last stays up after the end.
 - A line is never split across pages. One that's too tall for the screen is refused.
 - A line takes as few rows as it can, and they're evened out, so that the widest is as narrow as it can be.
-- A space at either end of a syllable ends the word. One between its letters is drawn, but the line doesn't wrap there. Every space is the font's `space_width` wide, and several between words count as one.
+- A space at either end of a syllable ends the word. One between its letters is drawn, and the line only wraps there if the syllable is parted, as README.md says. Every space is the font's `space_width` wide, and several between words count as one.
+- When a phrase is parted, whatever isn't a space counts as a letter, even a digit or a character of no width. A word that's still too wide is refused at the syllable where it starts.
 - A blank syllable takes its time and draws nothing. It may have characters of no width, such as U+200B and U+FEFF, and it ends the word if it has a space. A blank line takes one of its page's lines, but no room.
 - Syllables can't overlap in time. One that takes no time lights all at once.
 - A line whose last syllable ends when its first starts takes no time, and the song is refused, even if the line is blank or a rest follows it. Timings are checked before the text, and the refusal names the first line with any fault in them.

@@ -42,6 +42,13 @@ fn main() {
 
 demo/main.stet plays a Yoruba song in a real font, loops its chorus, and saves pictures of it in tmp/. Build and run it with `stet build demo/main.stet -o tmp/demo && tmp/demo`.
 
+## Lyrics that are timed by the line
+A syllable can be a whole phrase, such as `Syllable { text: "Ọlọ́run mi", start: 0s, end: 8s }`. Only a space at either end of a syllable ends a word, so a phrase counts as one word, or as part of one. If that fits on the screen, it's never parted, and the highlight crosses the phrase at one steady pace.
+
+If it's too wide, each of its syllables is parted wherever there are spaces between its letters. The song is then drawn and lit just as if you had given those parts as syllables, with their spaces. They share the syllable's time by their letters: if it has n, the part that ends with letter k ends k/n of the way through, rounded down to a microsecond, and the next starts then. A letter with its marks counts as one, and so does a punctuation sign. Spaces don't count. So on a narrow screen, the phrase above is "Ọlọ́run " from 0 to 6 s and "mi" from 6 to 8 s.
+
+**These times are estimates.** For the highlight to follow the singing, time each word or syllable yourself. A word that's still too wide is refused, and the refusal numbers the syllables as you gave them.
+
 ## Looping a chorus
 Give the song its sections, and plan what follows while the leader is still singing. With the font above:
 
@@ -140,6 +147,7 @@ The proofs show that a player shows what `render` would, and lights it at the ri
 - Where glyphs overlap, a pixel of ink goes to the syllable with the strongest ink there, and any mark beats any letter. So a mark keeps its ink from a neighbor that it hangs over, unless that neighbor's mark is there too. No pixel goes to two syllables. Telling which ink is a mark's is only tested.
 - Packing pixels into runs loses nothing.
 - Wrapping keeps each word whole and in order, and no row is too wide. No other breaks give fewer rows, or as few with a narrower widest row. Finding and measuring the words is only tested.
+- The parts of a phrase take up just its time, one after another, with no gap or overlap. Which phrases are parted, where, and each part's share of the time are only tested.
 - Timings pass just when the song has lines, none of them is empty or takes no time, and no time is negative, goes backward or overlaps. A line that's refused for taking no time is the first such line.
 - Sections pass just when the first starts at index 0, and each other at a later line of the song. A section that's refused is the first at fault.
 
@@ -154,8 +162,8 @@ The proofs of playing and lighting rest on these, which `Song(…)` checks on ev
 `font.add`, `Song(…)`, `Player(…)` and `render` aren't proved never to panic. Their indexes and arithmetic are checked as they run.
 
 ## What's only tested
-A slow renderer works out each pixel by itself, from the caller's bitmaps, and has a layout of its own. The real code is compared with it on generated songs, styles and cues, with glyphs that overlap, blank syllables and odd spaces, and in a real font. That's the check of:
-- Finding and measuring words, placing marks and rows, choosing which lines share a page, and refusing only a song that doesn't fit.
+A slow renderer works out each pixel by itself, from the caller's bitmaps, and has a layout of its own. The real code is compared with it on generated songs, styles and cues, with glyphs that overlap, blank syllables, odd spaces and long phrases, and in a real font. That's the check of:
+- Finding and measuring words, parting phrases, placing marks and rows, choosing which lines share a page, and refusing only a song that doesn't fit.
 - Giving each glyph its syllable and that syllable's times, and putting the prepared letters together into rows. So from start to finish, it's only tested that a mark lights with its own syllable.
 - The shapes of letters, outlines and shadows, which syllable an outline or a shadow goes with, and the blended colors.
 

@@ -1,9 +1,10 @@
 // Decides which page each line is on, and where on the screen each of its glyphs goes.
 import ./font { Font, Placed }
 import ./frame { Rect }
+import ./phrase { parts_of, with_ordinary_spaces }
 import ./sheet {
-  BadSong, Line, Place, Section, are_placed, are_timed, check_sections, check_timings, end_of,
-  lines_are_in_turn, start_of,
+  BadSong, Line, Place, Section, Syllable, are_placed, are_timed, check_sections, check_timings,
+  end_of, lines_are_in_turn, start_of,
 }
 import ./style { Style }
 import ./sweep { Sweep }
@@ -26,8 +27,17 @@ pub data Row { area: Rect, glyphs: List<Tagged> }
 pub data Tagged { placed: Placed, syllable: Size }
 
 // A word's glyphs and sweeps are measured from where its pen started. `box` holds all of its ink,
-// and the pen's path along the baseline.
-data Word { first: Place, box: Rect, glyphs: List<Tagged> = [], sweeps: List<Sweep> = [] }
+// and the pen's path along the baseline. Its syllables are numbered as the caller gave them.
+data Word {
+  first: Place,
+  last_syllable: Size = 0,
+  box: Rect,
+  glyphs: List<Tagged> = [],
+  sweeps: List<Sweep> = [],
+}
+
+// The words that have been set so far, and where the pen is in the last of them.
+data Setting { words: List<Word> = [], is_in_word: Bool = false, pen: Int = 0 }
 
 // How far the outline and the shadow reach past the ink.
 data Padding { left: Size, right: Size, top: Size, bottom: Size }
@@ -61,7 +71,10 @@ pub fn lay_out(
   check_timings(lines)
   check_sections(sections, lines.size)
   var words = List<List<Word>>()
-  for number, line in lines { words.push(set_words(line, number, font)) }
+  for number, line in lines {
+    words.push(set_words(line, number, font, room_across(style)))
+  }
+
   grid = Grid.new(style, font.word_gap(), words)
 
   var pages = List<PageLayout>(), rows = List<[Word]>(), first_line = 0, next_section = 1
@@ -134,49 +147,62 @@ fn turn_time(lines: [Line], first_line: Int) -> Duration {
   if first_line == 0 { 0s } else { rest_after(lines, first_line - 1).halfway }
 }
 
-fn set_words(line: Line, line_number: Size, font: Font) -> List<Word> fails BadSong {
-  var words = List<Word>(), is_in_word = false, pen = 0
+// A word that's too wide for the room is set again, from the parts of its syllables.
+fn set_words(line: Line, line_number: Size, font: Font, room: Int) -> List<Word> fails BadSong {
+  var whole = Setting {}
   for number, syllable in line {
-    place = Place { line: line_number, syllable: number }
-    text = with_ordinary_spaces(syllable.text)
+    whole.add(syllable, Place { line: line_number, syllable: number }, font)
+  }
 
-    // It may have spaces, or only characters that have no width.
-    if text.is_blank() {
-      if text.has(' ') { is_in_word = false }
+  if whole.words.all(word => word.box.width <= room) { return whole.words }
+
+  var words = List<Word>()
+  for word in take whole.words {
+    if word.box.width <= room {
+      words.push(word)
       continue
     }
 
-    if text.trim_start() != text { is_in_word = false }
-    shaped = font.set(text.trim()) catch e {
-      match e {
-        :missing_glyph(letter) => fail BadSong.missing_glyph(place, letter)
-        :mark_without_letter => fail BadSong.mark_without_letter(place)
-      }
+    var parted = Setting {}
+    for number in word.first.syllable..=word.last_syllable {
+      place = Place { line: line_number, syllable: number }
+      for part in parts_of(line[number]) { parted.add(part, place, font) }
     }
 
-    if not is_in_word {
-      words.push(Word { first: place, box: Rect { x: 0, y: 0, width: 0, height: 0 } })
-      pen = 0
-    }
-
-    edit word = words[words.size - 1]
-    word.add_syllable(shaped.glyphs.map(glyph => glyph.moved(pen, 0)), syllable.start, syllable.end)
-    pen += shaped.advance
-    word.box = word.box.joined(Rect { x: pen, y: 0, width: 0, height: 0 })
-    is_in_word = text.trim_end() == text
+    words.append(parted.words)
   }
 
   words
 }
 
-// From here on there's only one kind of space, so it can't matter which was typed.
-fn with_ordinary_spaces(typed: Str) -> Text {
-  var text = ""
-  for c in typed.chars {
-    text.push_char(if c.is_space() { ' ' } else { c })
+fn Setting.add(edit self, syllable: Syllable, place: Place, font: Font) fails BadSong {
+  text = with_ordinary_spaces(syllable.text)
+
+  // It may have spaces, or only characters that have no width.
+  if text.is_blank() {
+    if text.has(' ') { @is_in_word = false }
+    return
   }
 
-  text
+  if text.trim_start() != text { @is_in_word = false }
+  shaped = font.set(text.trim()) catch e {
+    match e {
+      :missing_glyph(letter) => fail BadSong.missing_glyph(place, letter)
+      :mark_without_letter => fail BadSong.mark_without_letter(place)
+    }
+  }
+
+  if not @is_in_word {
+    @words.push(Word { first: place, box: Rect { x: 0, y: 0, width: 0, height: 0 } })
+    @pen = 0
+  }
+
+  edit word = @words[@words.size - 1]
+  word.add_syllable(shaped.glyphs.map(glyph => glyph.moved(@pen, 0)), syllable.start, syllable.end)
+  word.last_syllable = place.syllable
+  @pen += shaped.advance
+  word.box = word.box.joined(Rect { x: @pen, y: 0, width: 0, height: 0 })
+  @is_in_word = text.trim_end() == text
 }
 
 fn Word.add_syllable(edit self, glyphs: [Placed], start: Duration, end: Duration) {
@@ -205,8 +231,14 @@ fn Grid.new(style: Style, word_gap: Size, lines: [List<Word>]) -> Grid {
   Grid { style, padding, word_gap, baseline: padding.top - ink.y, row_height }
 }
 
+// How wide a row's ink can be, with its outline and its shadow between the margins.
+fn room_across(style: Style) -> Int {
+  reach = style.reach(Rect { x: 0, y: 0, width: 0, height: 0 })
+  Int(style.width) - 2 * Int(style.margin) - reach.width
+}
+
 fn Grid.wrap(self, words: [Word]) -> List<[Word]> fails BadSong {
-  room = Int(@style.width) - 2 * Int(@style.margin) - @padding.left - @padding.right
+  room = room_across(@style)
   if words.first_where(word => word.box.width > room) is some(word) {
     fail :word_too_wide(word.first)
   }

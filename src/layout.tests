@@ -20,6 +20,22 @@ test "a line wraps between words, and never between syllables" {
   expect pages_of([line], bare_style(11, 40)) fails :word_too_wide(_)
 }
 
+test "each syllable of a word that's too wide is parted, and no other is" {
+  // The first word is "o o", and the second is "o oo oo o", which takes in a blank syllable.
+  page = pages_of(["o o |o o||o o|o o"], bare_style(12, 40))[0]
+  expect page.sweeps.map(sweep => (sweep.start.ms(), sweep.end.ms())) == [
+    (0, 1000),
+    (1000, 1500),
+    (1500, 2000),
+    (3000, 3500),
+    (3500, 4000),
+    (4000, 4500),
+    (4500, 5000),
+  ]
+
+  expect page.rows.map(row => Int(row.glyphs.size)) == [2, 1, 2, 2, 1]
+}
+
 test "a syllable of nothing but spaces ends a word, whatever kind they are" {
   between = each("\u{a0}", "\u{a0} ", "\u{200b} ", "\u{3000}")
   expect glyph_counts(["o|{between}|o"], bare_style(9, 40)) == [[1, 1]]

@@ -388,6 +388,8 @@ test "a song is prepared or refused in good time, whichever part of it is long" 
     ("o", 200_000, false),
     ("|o", 200_000, false),
     (" |o", 200_000, false),
+    (" o", 200_000, false),
+    (" o o o |o", 50_000, false),
     ("z", 200_000, true),
     ("|z", 200_000, true),
     ("\no", 200_000, true),
