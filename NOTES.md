@@ -15,7 +15,9 @@ None.
 9. The color picture is already multiplied by the key, which mixers call a shaped or premultiplied fill.
 10. Neither a jump nor a plan ends a hold, so an operator can cue up a line and wait for the leader. A repeat after a held note needs a resume too.
 11. A song is refused when it's prepared if a word is still too wide for the screen once its phrases are parted. The refusal numbers the syllables as they were given. A phrase in a word that fits is never parted.
-12. A correct program that uses any of the package's calls can be proved and released with only what `stet add` gives it, at the ordinary effort, on a machine that has never proved it. So no claim may need a saved proof in proofs/found/, which `stet add` doesn't copy.
+12. A correct program that uses any of the package's calls can be proved and released with only what `stet add` gives it, at the ordinary effort, on a machine that has never proved it.
+    - A program that says `must terminate` can make any call. But `claim terminates` can't be proved of a function that prepares a song, itself or through another, so write the `must` line in its place.
+    - No claim may need a saved proof in proofs/found/, which `stet add` doesn't copy.
 13. Which kind of space was typed never changes the pictures, or whether a song is accepted. Every character that Unicode calls white space, tabs and line breaks included, does just what an ordinary space would in its place, and a font's glyph for it is never used.
 14. After a jump to a line, that line is the current one, and its page is up.
 15. How the same time is cut into frames never changes the position, the wait, the plan or the pictures, at any pace.

@@ -177,6 +177,8 @@ Other tests check that:
 - A frame takes under a twentieth of the time of a jump to another page, and years of a loop in one step take under three times as long as that jump.
 - The benchmark's service gives the pictures that it did before it was tuned.
 
-A program that imports the package proves some of its claims again, which takes about half a minute the first time. That this passes is tested with seven programs, one of which makes every call. The scripts test/release_*.sh add the package to a new project with an empty cache, and prove, release and run each one. They fail if any proof takes a long search, since it might run out in another program, and test/short_proofs.sh asks the same of all of the package's claims.
+A program that imports the package proves some of its claims again, which takes about half a minute the first time. That this passes is tested with nine programs, two of which make every call. The scripts test/release_*.sh add the package to a new project with an empty cache, and prove, release and run each one. They fail if any proof takes a long search, since it might run out in another program, and test/short_proofs.sh asks the same of all of the package's claims.
+
+A program that says `must terminate` can make any call. `claim terminates` can be proved too, except of a function that calls `Song(…)`, itself or through another. Preparing uses several cores, and the prover only accepts that claim of parallel work that's also proved never to panic. Write `must terminate` at the top of the main file instead.
 
 A module that says `must not panic` can't yet be released if it calls `advance`, `cue` or `section()`. Write `claim never panics` in the function that calls them instead.

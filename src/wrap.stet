@@ -63,7 +63,9 @@ fn fill_rows(widths: [Size], gap: Size, room: Size) -> List<Size> {
 fn row_end(widths: [Size], start: Size, gap: Size, room: Size) -> Size {
   require start < widths.size, widths[start] <= room
 
-  claim start < result <= widths.size and row_width(widths[start..result], gap) <= room
+  // This stands alone, so that an importer's `must terminate` can see that `fill_rows` moves on.
+  claim start < result <= widths.size
+  claim row_width(widths[start..result], gap) <= room
   claim result == widths.size or row_width(widths[start..result + 1], gap) > room
 
   var end = start + 1, used: Int = widths[start]
