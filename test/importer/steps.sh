@@ -25,10 +25,11 @@ expect_no_long_searches() {
   done
 }
 
-# release_and_run NAME EXPECTED
+# release_and_run NAME EXPECTED [LIVE]
 # Does what a user would with the program on standard input: makes a project, adds the package as
 # NAME, proves it at the ordinary effort, releases it, and runs the release, which has to print
-# EXPECTED. The cache starts empty, as on a machine that has never proved the package.
+# EXPECTED. The cache starts empty, as on a machine that has never proved the package. LIVE is the
+# text of a second module, src/live.stet.
 release_and_run() (
   package=$PWD
   scratch=$(mktemp -d)
@@ -38,6 +39,7 @@ release_and_run() (
   stet new "$scratch/program" tool empty > /dev/null
   cd "$scratch/program"
   cat > src/main.stet
+  if [ $# -gt 2 ]; then printf '%s\n' "$3" > src/live.stet; fi
   stet add "$package" "$1"
   stet prove
   stet release
