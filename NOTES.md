@@ -18,6 +18,7 @@ None.
 12. A correct program that uses any of the package's calls can be proved and released with only what `stet add` gives it, at the ordinary effort, on a machine that has never proved it.
     - A program that says `must terminate` can make any call. But `claim terminates` can't be proved of a function that prepares a song, itself or through another, so write the `must` line in its place.
     - No claim may need a saved proof in proofs/found/, which `stet add` doesn't copy.
+    - No `proved require` may call ordinary code, even through a spec function, or an importer's `must not panic` can use none of the claims.
 13. Which kind of space was typed never changes the pictures, or whether a song is accepted. Every character that Unicode calls white space, tabs and line breaks included, does just what an ordinary space would in its place, and a font's glyph for it is never used.
 14. After a jump to a line, that line is the current one, and its page is up.
 15. How the same time is cut into frames never changes the position, the wait, the plan or the pictures, at any pace.

@@ -2,6 +2,9 @@
 import ./color { Pixel }
 import ./picture { spot_of }
 
+// No screen is wider or taller than this.
+pub const longest_side = Int(u16.max_value())
+
 pub data Rect { x: Int, y: Int, width: Int, height: Int }
 
 internal fn Rect.right(self) -> Int { @x + @width }
@@ -24,7 +27,13 @@ internal fn Rect.is_level_with(self, other: Rect) -> Bool {
   @y == other.y and @height == other.height
 }
 
-internal fn Rect.is_on_screen(self, width: u16, height: u16) -> Bool {
+internal spec fn Rect.is_on_screen(self, width: Int, height: Int) -> Bool {
+  0 <= @x <= @x + @width <= width and 0 <= @y <= @y + @height <= height
+}
+
+internal fn Rect.fits(self, width: u16, height: u16) -> Bool {
+  claim result == @is_on_screen(width, height)
+
   0 <= @x <= width
     and 0 <= @width <= width - @x
     and 0 <= @y <= height

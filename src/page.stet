@@ -1,6 +1,6 @@
 // One screenful of lyrics, ready to paint.
 import ./cut { Strip }
-import ./frame { Rect }
+import ./frame { Rect, longest_side }
 import ./layout { PageLayout }
 import ./runs { Piece }
 import ./search { place_near }
@@ -11,7 +11,16 @@ import ./sweep { Highlight, Sweep }
 pub data Slice { piece: u32, syllable: u32, skipped: u16, x: u16, y: u16, width: u16, height: u16 }
 
 // It's some of a piece's columns, from top to bottom.
-pub fn Slice.is_cut_from(self, pieces: [Piece]) -> Bool {
+pub spec fn Slice.is_cut_from(self, pieces: [Piece]) -> Bool {
+  pieces.get(@piece) is some(piece)
+    and @skipped < @skipped + @width <= piece.width
+    and 0 < @height
+    and @height == piece.height
+}
+
+fn Slice.fits(self, pieces: [Piece]) -> Bool {
+  claim result == @is_cut_from(pieces)
+
   pieces.get(@piece) is some(piece)
     and 0 < @width <= Int(piece.width) - @skipped
     and 0 < @height
@@ -29,7 +38,7 @@ pub fn Slice.is_inside(self, area: Rect) -> Bool {
 // one.
 pub inline fn Slice.crossed(self, from: Highlight, to: Highlight) -> Slice? {
   proved require from.syllable <= @syllable <= to.syllable
-  proved require @x + @width <= u16.max_value(), @skipped + @width <= u16.max_value()
+  proved require @x + @width <= longest_side, @skipped + @width <= longest_side
 
   claim if result is some(part) { part.is_part_of(self) }
   claim every x in @x..@x + @width {
@@ -96,7 +105,7 @@ pub type Page {
   claim @spans.size == @sweeps.size and are_spans_of(@spans, @slices)
 
 fn are_in_turn(sweeps: [Sweep]) -> Bool {
-  sweeps.all(sweep => sweep.is_playable())
+  sweeps.all(sweep => sweep.fits())
     and every n in 1..sweeps.size { sweeps[n - 1].end <= sweeps[n].start }
 }
 
@@ -104,10 +113,16 @@ pub fn is_row(slices: [Slice], area: Rect) -> Bool {
   slices.all(slice => slice.is_inside(area)) and slices.is_sorted_by(slice => slice.x)
 }
 
-// Whether the page is all on the screen, and made of these pieces.
+// The page is all on the screen, and made of these pieces.
+pub spec fn Page.is_drawable(self, width: Int, height: Int, pieces: [Piece]) -> Bool {
+  (every area in @areas { area.is_on_screen(width, height) })
+    and every slice in @slices { slice.is_cut_from(pieces) }
+}
+
 pub fn Page.fits(self, width: u16, height: u16, pieces: [Piece]) -> Bool {
-  @areas.all(area => area.is_on_screen(width, height))
-    and @slices.all(slice => slice.is_cut_from(pieces))
+  claim result == @is_drawable(width, height, pieces)
+
+  @areas.all(area => area.fits(width, height)) and @slices.all(slice => slice.fits(pieces))
 }
 
 // Whether slices only share columns if they're different pieces of one pattern, put in one place.
@@ -161,7 +176,7 @@ pub spec fn are_apart(slices: [Slice], pieces: [Piece]) -> Bool {
 
 // Each slice is in a row, and so on the screen.
 pub proof fn slices_are_on_screen(page: Page, width: u16, height: u16, pieces: [Piece]) {
-  require page.fits(width, height, pieces)
+  require page.is_drawable(width, height, pieces)
 
   claim every slice in page.slices { slice.is_on_screen(width, height) }
 
@@ -282,7 +297,7 @@ pub fn Page.row(self, number: Size) -> [Slice] {
 
 // Returns the row that takes up the same rows of the screen as this area, if there is one.
 pub fn Page.row_at(self, other: Rect) -> [Slice]? {
-  proved require every area in @areas { area.is_on_screen(u16.max_value(), u16.max_value()) }
+  proved require every area in @areas { area.is_on_screen(longest_side, longest_side) }
 
   claim never panics
   claim if result is some(slices) {

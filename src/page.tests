@@ -17,7 +17,7 @@ test "a row's slices have to be inside it, and go from left to right" {
 }
 
 test "a slice has to be some of a piece's columns" {
-  expect Slice { ..whole, skipped: 7, width: 1 }.is_cut_from([piece])
+  expect Slice { ..whole, skipped: 7, width: 1 }.fits([piece])
   wrong = each(
     Slice { ..whole, piece: 1 },
     Slice { ..whole, skipped: 1 },
@@ -25,7 +25,7 @@ test "a slice has to be some of a piece's columns" {
     Slice { ..whole, height: 4 },
   )
 
-  expect not wrong.is_cut_from([piece])
+  expect not wrong.fits([piece])
 }
 
 test "a page has to be on the screen" {

@@ -1,7 +1,7 @@
 // Paints pages, and the highlight, from their sprites.
 part proofs/highlight, proofs/turn
 
-import ./frame { Frame, Rect, holds, include }
+import ./frame { Frame, Rect, holds, include, longest_side }
 import ./model { Art, others_add_nothing }
 import ./page { Page, Slice, Span, rows_are_apart, slice_is_in_its_row, slices_are_on_screen }
 import ./picture { Patch, Spot, block_size, clear, flip, spot_of }
@@ -11,7 +11,7 @@ import ./sweep { Highlight }
 
 // The page is one of the sprites' song, and fits the frame.
 pub spec fn is_for(page: Page, sprites: Sprites, frame: Frame) -> Bool {
-  page.fits(frame.width, frame.height, sprites.art.pieces.all)
+  page.is_drawable(frame.width, frame.height, sprites.art.pieces.all)
 }
 
 pub spec fn is_loaded(slices: [Slice], sprites: Sprites) -> Bool {
@@ -102,7 +102,8 @@ inline fn cross_syllable(
   spec here = reaching(syllable, from, to)
   spec next = reaching(syllable + 1, from, to)
 
-  proved require syllable < page.sweeps.size, from.syllable <= syllable <= to.syllable, from <= to
+  proved require syllable < page.sweeps.size, from.syllable <= syllable <= to.syllable
+  proved require from.syllable < to.syllable or from.x <= to.x
   proved require are_on_screen(slices, frame.width, frame.height), is_loaded(slices, sprites)
   proved require frame.has(changed)
 
@@ -157,7 +158,7 @@ inline fn flip_slice(slice: Slice, sprites: Sprites, edit frame: Frame) -> Rect?
 
 // Returns a rectangle around the pixels of a slice that look different once they're sung.
 inline fn flipped_area(slice: Slice, sprites: Sprites) -> Rect? {
-  proved require sprites.has(slice), slice.is_on_screen(u16.max_value(), u16.max_value())
+  proved require sprites.has(slice), slice.is_on_screen(longest_side, longest_side)
 
   claim never panics
   claim if result is some(area) {
@@ -301,7 +302,7 @@ pub fn draw_page(page: Page, sprites: Sprites, edit frame: Frame) {
 fn replace_row(area: Rect, was: [Slice], slices: [Slice], sprites: Sprites, edit frame: Frame) {
   spec art = sprites.art
 
-  proved require area.is_on_screen(frame.width, frame.height), was.is_sorted_by(slice => slice.x)
+  proved require area.is_on_screen(frame.width, frame.height), go_left_to_right(was)
   proved require are_on_screen(was, frame.width, frame.height)
   proved require are_on_screen(slices, frame.width, frame.height), is_loaded(slices, sprites)
 
@@ -376,9 +377,9 @@ spec fn can_replace(
 ) -> Bool {
   plane is :color | :key
     and plane.depth * width * bottom <= size
-    and are_on_screen(was, width, u16.max_value())
+    and are_on_screen(was, width, longest_side)
     and go_left_to_right(was)
-    and are_on_screen(slices, width, u16.max_value())
+    and are_on_screen(slices, width, longest_side)
     and is_loaded(slices, sprites)
 }
 
@@ -474,7 +475,7 @@ inline fn draw(
   sprites: Sprites,
 ) {
   proved require sprites.has(slice), sprites.has_key_flips or plane != :key_flips
-  proved require slice.is_on_screen(width, u16.max_value()),
+  proved require slice.is_on_screen(width, longest_side),
     plane.depth * width * bottom <= picture.size
   proved require max(slice.y, top) < min(slice.y + slice.height, bottom)
 

@@ -1,4 +1,5 @@
 // Unpacks a piece's runs into planes, which are laid out as the pictures are.
+import ./frame { longest_side }
 import ./picture { Spot }
 import ./runs {
   Dot, Palette, Piece, Shade, are_runs, are_runs_for, byte_of, dots_of, key_stays_put, longest_run,
@@ -44,7 +45,17 @@ pub spec fn Extent.is_within(self, height: Int) -> Bool {
 
 // Usually only the colors change as a syllable is sung, and then there's no plane for the key's
 // flips.
-pub fn has_key_flips(style: Style) -> Bool { not style.sung.has_key_of(style.unsung) }
+pub spec fn has_key_flips(style: Style) -> Bool {
+  style.sung.fill.alpha != style.unsung.fill.alpha
+    or style.sung.outline.alpha != style.unsung.outline.alpha
+    or style.sung.shadow.alpha != style.unsung.shadow.alpha
+}
+
+pub fn changes_key(style: Style) -> Bool {
+  claim result == has_key_flips(style)
+
+  not style.sung.has_key_of(style.unsung)
+}
 
 // Each plane has some pixels to spare, so that a vector can spill past its end.
 pub fn plane_size(width: Int, height: Int) -> Int { width * height + 2 * longest_run }
@@ -189,8 +200,7 @@ inline fn repeated_color(pixel: u32) -> [u8; 3 * longest_run] {
 // so that it can count them in bytes.
 inline fn widen(edit extents: [Extent], flips: [u8], depth: Int, height: u16) {
   proved require depth is 1 | 3, depth * extents.size * height + 32 <= flips.size
-  proved require extents.size <= u16.max_value(),
-    every extent in extents { extent.is_within(height) }
+  proved require extents.size <= longest_side, every extent in extents { extent.is_within(height) }
 
   claim never panics
   claim has_grown(extents, old extents, height)
@@ -223,7 +233,7 @@ inline fn survey(
   start: Int,
   count: u8,
 ) -> ([u8; 32], [u8; 32]) {
-  proved require 0 <= block < stride <= 3 * u16.max_value(), 0 <= start <= u16.max_value()
+  proved require 0 <= block < stride <= 3 * longest_side, 0 <= start <= longest_side
   proved require (start + count) * stride + 32 <= flips.size
 
   claim never panics

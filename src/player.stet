@@ -21,7 +21,7 @@ pub type Player {
   lit: Highlight,
   changed: Rect?,
 }
-  claim @playhead.fits(@song.timeline())
+  claim @song.allows(@playhead)
   claim @song.is_shown(@frame, @playhead.position)
   claim @song.is_place_at(@page, @lit, @playhead.position)
   claim @song.can_load_any_page(@sprites) and @song.has_loaded(@page, @sprites)
@@ -236,7 +236,7 @@ pub fn Player.take_changed(edit self) -> Rect? {
 // Time passing and every kind of jump come through here, so a jump has no painting of its own to
 // get wrong.
 fn Player.move_to(edit self, playhead: Playhead) {
-  proved require playhead.fits(@song.timeline())
+  proved require @song.allows(playhead)
 
   spec shown = old @song.page(@page)
   spec next = shown.highlight(playhead.position, near: old @lit)

@@ -50,14 +50,17 @@ pub data Playhead {
 }
 
 // A wait is at the start of a line, and a plan is between two of the song's lines and isn't due
-// yet.
+// yet. A loop has begun, unless it starts the song.
 pub spec fn Playhead.fits(self, timeline: Timeline) -> Bool {
   (@wait == 0s or (@wait > 0s and timeline.line_starts.has(@position)))
     and if @plan is some(plan) {
       timeline.rests.get(plan.follows) is some(rest)
         and @position < rest.halfway
         and plan.goes_to < timeline.line_starts.size
-        and if plan.loops { plan.goes_to <= @line(timeline.line_starts) <= plan.follows }
+        and if plan.loops {
+          plan.goes_to <= plan.follows
+            and (plan.goes_to == 0 or timeline.line_starts[plan.goes_to] <= @position)
+        }
     }
 }
 

@@ -191,7 +191,7 @@ pub spec fn dot_of(paint: u16, shadow: u16) -> Dot {
 }
 
 // A shadow has nothing behind it.
-pub fn is_paint(paint: Int) -> Bool {
+pub spec fn is_paint(paint: Int) -> Bool {
   0 <= paint < 256 or (0 <= paint < 3 << 10 and paint / 256 % 4 is 1 | 2)
 }
 
@@ -404,7 +404,7 @@ pub fn Palette.new(style: Style) -> Palette {
 
   var shades = List.filled(over_partial_shadow, Shade { unsung: 0, flips: 0 })
   for paint in 0..over_partial_shadow {
-    if is_paint(paint) {
+    if paint < outline_layer or paint / 256 % 4 is 1 | 2 {
       shades[paint] = shade_of(coverage_of(u16(paint), 0, style), style)
     }
   }

@@ -11,6 +11,7 @@ import ./page { Page, Slice, are_apart, slice_is_in_its_row }
 import ./paint { draw_page, is_loaded, move_highlight }
 import ./picture { Spot }
 import ./planes { Plane }
+import ./playhead { Playhead }
 import ./runs { Pieces, byte_of, pieces_are_apart, shade_has_both_looks }
 import ./search { place_near }
 import ./sheet { BadSong, Line, Section, are_timed, lines_are_in_turn }
@@ -100,7 +101,9 @@ pub fn Song.render(self, at: Duration) -> Frame {
 }
 
 internal fn Song.render_with(self, at: Duration, edit sprites: Sprites) -> Frame {
-  proved require @can_load(@page_at(at), sprites)
+  proved require every number in 0..@pages.size {
+    if @is_page_at(number, at) { @can_load(number, sprites) }
+  }
 
   claim sprites.is_like(old sprites) and @has_loaded(@page_at(at), sprites)
   claim @is_shown(result, at)
@@ -116,6 +119,10 @@ internal fn Song.render_with(self, at: Duration, edit sprites: Sprites) -> Frame
 
 internal fn Song.timeline(self) -> Timeline {
   Timeline { line_starts: @line_starts, rests: @rests, sections: @sections }
+}
+
+internal spec fn Song.allows(self, playhead: Playhead) -> Bool {
+  playhead.fits(Timeline { line_starts: @line_starts, rests: @rests, sections: @sections })
 }
 
 internal spec fn Song.art(self) -> Art { Art { pieces: @pieces, style: @style } }

@@ -6,7 +6,7 @@ import ./model { Art }
 import ./page { Page, Slice }
 import ./picture { Origin, Spot, block_size }
 import ./planes {
-  Extent, Plane, bytes_for, has_key_flips, is_unpacked, plane_size, shade_at, unpack,
+  Extent, Plane, bytes_for, changes_key, has_key_flips, is_unpacked, plane_size, shade_at, unpack,
 }
 import ./runs { Palette, Piece, Pieces, key_stays_put }
 import ./style { Style }
@@ -61,7 +61,7 @@ spec fn Sprite.is_copy_of(
 fn Room.add(edit self, piece: Piece, style: Style) {
   claim @bytes == old @bytes + bytes_of(piece, style) and @columns == old @columns + piece.width
 
-  @bytes += plane_size(piece.width, piece.height) * (7 + Int(has_key_flips(style)))
+  @bytes += plane_size(piece.width, piece.height) * (7 + Int(changes_key(style)))
   @columns += piece.width
 }
 
@@ -105,7 +105,7 @@ pub fn Sprites.new(pages: [Page], kept: Size, pieces: Pieces, style: Style) -> S
     by_piece: List.filled(pieces.all.size, none),
     used: Room {},
     palette: Palette.new(style),
-    has_key_flips: has_key_flips(style),
+    has_key_flips: changes_key(style),
     art: proof_only(art),
   }
 }

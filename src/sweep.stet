@@ -1,10 +1,17 @@
 // How the highlight crosses one syllable.
+import ./frame { longest_side }
 
 // The syllable's ink, marks and all, is `width` columns wide and starts at column `left`.
 pub data Sweep { start: Duration, end: Duration, left: Int, width: Size }
 
-pub fn Sweep.is_playable(self) -> Bool {
-  @start <= @end and 1 <= @width and 0 <= @left <= Int(u16.max_value()) - @width
+pub spec fn Sweep.is_playable(self) -> Bool {
+  @start <= @end and 0 <= @left < @left + @width <= longest_side
+}
+
+pub fn Sweep.fits(self) -> Bool {
+  claim result == @is_playable()
+
+  @start <= @end and 1 <= @width and 0 <= @left <= longest_side - @width
 }
 
 // Whether what the syllable draws in column x of the screen is lit. None of it is before it's sung,

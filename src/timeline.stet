@@ -35,7 +35,7 @@ pub spec fn Timeline.is_in_order(self) -> Bool {
   not @line_starts.is_empty()
     and not @sections.is_empty()
     and are_placed(@sections, @line_starts.size)
-    and @sections.is_sorted_by(section => section.first_line)
+    and (every n in 1..@sections.size { @sections[n - 1].first_line <= @sections[n].first_line })
     and @rests.size == @line_starts.size
     and every line, rest in @rests {
       0s <= @line_starts[line] < rest.halfway <= rest.end
