@@ -16,6 +16,7 @@ None.
 10. Neither a jump nor a plan ends a hold, so an operator can cue up a line and wait for the leader. A repeat after a held note needs a resume too.
 11. A song is refused when it's prepared if a word is still too wide for the screen once its phrases are parted. The refusal numbers the syllables as they were given. A phrase in a word that fits is never parted.
 12. A correct program that uses any of the package's calls can be proved and released with only what `stet add` gives it, at the ordinary effort, on a machine that has never proved it.
+    - A module that says `must not panic` can play a song, give any cue, take what has changed and read anything for the display. That isn't asked of adding glyphs, preparing a song, making a player or rendering from nothing, or of `Rect.joined`, which can overflow. Those calls go in a module that doesn't have the line, and isn't imported by one that does.
     - A program that says `must terminate` can make any call. But `claim terminates` can't be proved of a function that prepares a song, itself or through another, so write the `must` line in its place.
     - No claim may need a saved proof in proofs/found/, which `stet add` doesn't copy.
     - No `proved require` may call ordinary code, even through a spec function, or an importer's `must not panic` can use none of the claims.

@@ -177,8 +177,9 @@ Other tests check that:
 - A frame takes under a twentieth of the time of a jump to another page, and years of a loop in one step take under three times as long as that jump.
 - The benchmark's service gives the pictures that it did before it was tuned.
 
-A program that imports the package proves some of its claims again, which takes about half a minute the first time. That this passes is tested with nine programs, two of which make every call. The scripts test/release_*.sh add the package to a new project with an empty cache, and prove, release and run each one. They fail if any proof takes a long search, since it might run out in another program, and test/short_proofs.sh asks the same of all of the package's claims.
+## Proving a program that imports it
+A program that imports the package proves some of its claims again, which takes about half a minute the first time. That this passes is tested with eleven programs, two of which make every call. The scripts test/release_*.sh add the package to a new project with an empty cache, and prove, release and run each one. They fail if any proof takes a long search, since it might run out in another program, and test/short_proofs.sh asks the same of all of the package's claims.
 
 A program that says `must terminate` can make any call. `claim terminates` can be proved too, except of a function that calls `Song(…)`, itself or through another. Preparing uses several cores, and the prover only accepts that claim of parallel work that's also proved never to panic. Write `must terminate` at the top of the main file instead.
 
-A module that says `must not panic` can't yet be released if it calls `advance`, `cue` or `section()`. Write `claim never panics` in the function that calls them instead.
+A module that says `must not panic` can call `advance`, `cue` and `take_changed`, and read the pictures and anything for the display. It can't call `font.add`, `Song(…)`, `Player(…)` or `render`, which aren't proved never to panic, or `Rect.joined`, which can overflow. The line also covers the modules of yours that it imports, so make those calls elsewhere, such as in `main`, and pass it the player.

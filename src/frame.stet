@@ -9,7 +9,7 @@ pub data Rect { x: Int, y: Int, width: Int, height: Int }
 
 internal fn Rect.right(self) -> Int { @x + @width }
 
-internal fn Rect.bottom(self) -> Int { @y + @height }
+internal inline fn Rect.bottom(self) -> Int { @y + @height }
 
 internal spec fn Rect.has(self, x: Int, y: Int) -> Bool {
   @x <= x < @x + @width and @y <= y < @y + @height
@@ -85,8 +85,15 @@ pub spec fn holds(bounds: Rect?, inner: Rect?) -> Bool {
   if inner is some(area) { bounds is some(outer) and outer.holds(area) }
 }
 
-// Grows `bounds` to hold `area`.
-pub inline fn include(edit bounds: Rect?, area: Rect) { bounds = (bounds else area).joined(area) }
+// Grows `bounds` to hold `area`. A player can't call `joined` for this, since that takes any two
+// rectangles, and so an importer's `must not panic` finds that its sums may overflow.
+pub inline fn include(edit bounds: Rect?, area: Rect) {
+  was = bounds else area
+  (x, y) = (min(was.x, area.x), min(was.y, area.y))
+  right = max(was.x + was.width, area.x + area.width)
+  bottom = max(was.y + was.height, area.y + area.height)
+  bounds = Rect { x, y, width: right - x, height: bottom - y }
+}
 
 // Both pictures go row by row from the top left, with no padding.
 pub type Frame {

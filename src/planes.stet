@@ -58,7 +58,7 @@ pub fn changes_key(style: Style) -> Bool {
 }
 
 // Each plane has some pixels to spare, so that a vector can spill past its end.
-pub fn plane_size(width: Int, height: Int) -> Int { width * height + 2 * longest_run }
+pub fn plane_size(width: u16, height: u16) -> Int { Int(width) * height + 2 * longest_run }
 
 pub simd fn unpack(
   piece: Piece,

@@ -107,6 +107,8 @@ fn Playhead.played(self, micros: Micros) -> Playhead {
 
 // The plan takes effect, and is used up unless it's a loop.
 fn Playhead.diverted(self, plan: Plan, wait: Duration, timeline: Timeline) -> Playhead {
+  proved require plan.goes_to < timeline.line_starts.size
+
   position = timeline.line_starts[plan.goes_to]
   Playhead { ..self, position, wait, plan: if plan.loops { plan } else { none } }
 }
@@ -141,6 +143,8 @@ fn Playhead.jumped(self, position: Duration) -> Playhead {
 
 // A repeat is a jump that keeps a loop. It stays on the current line, which is one of the loop's.
 fn Playhead.repeated(self, line_starts: [Duration]) -> Playhead {
+  proved require not line_starts.is_empty()
+
   plan = if @plan?.loops == true { @plan } else { none }
   Playhead { ..@jumped(line_starts[@line(line_starts)]), plan }
 }
@@ -164,6 +168,8 @@ fn Playhead.plan_for(self, passage: Passage, sequel: Sequel, timeline: Timeline)
 
 // A plan that's made late takes effect at once, and still keeps the beat.
 fn Playhead.planned(self, plan: Plan, timeline: Timeline) -> Playhead {
+  proved require plan.follows < timeline.rests.size, plan.goes_to < timeline.line_starts.size
+
   rest = timeline.rests[plan.follows]
   if @position < rest.halfway { return Playhead { ..self, plan } }
   @diverted(plan, max(rest.end - @position, 0s), timeline)

@@ -61,8 +61,14 @@ spec fn Sprite.is_copy_of(
 fn Room.add(edit self, piece: Piece, style: Style) {
   claim @bytes == old @bytes + bytes_of(piece, style) and @columns == old @columns + piece.width
 
-  @bytes += plane_size(piece.width, piece.height) * (7 + Int(changes_key(style)))
+  @bytes += sprite_size(piece, style)
   @columns += piece.width
+}
+
+fn sprite_size(piece: Piece, style: Style) -> Size {
+  claim result == bytes_of(piece, style)
+
+  plane_size(piece.width, piece.height) * (7 + Int(changes_key(style)))
 }
 
 // Makes room for at least `kept` of these pages at a time. For a player that's usually enough for
@@ -190,8 +196,8 @@ fn Sprites.try_load(edit self, number: u32, pieces: Pieces) -> Bool {
   if @by_piece[number] is not none { return true }
 
   piece = pieces.all[number]
-  var used = @used
-  used.add(piece, @palette.style)
+  size = sprite_size(piece, @palette.style)
+  used = Room { bytes: @used.bytes + size, columns: @used.columns + piece.width }
   if used.bytes > @bytes.size - 2 * block_size or used.columns > @extents.size { return false }
 
   at = block_size + @used.bytes
