@@ -193,6 +193,23 @@ test section_at_fault {
   [0, 1, 2, 3, 4] => none
 }
 
+fn refusal_of_sections(first_lines: List<Int>) -> Text? {
+  _ = Song(praise, sample.font(), sections: sections_at(first_lines)) catch problem {
+    return "{problem}"
+  }
+
+  none
+}
+
+test refusal_of_sections {
+  [0, 5]    => "section 2 starts after the song's last line"
+  [0, 3, 9] => "section 3 starts after the song's last line"
+  [0, 4]    => none
+  [0, 3, 3] => "section 3 has to start at a later line of the song than section 2"
+  [0, -1]   => "section 2 has to start at a later line of the song than section 1"
+  [5]       => "section 1 has to start at the song's first line"
+}
+
 fn player_at(position: Duration) -> Player {
   var player = Player(praise_song())
   player.cue(:jump(position))
