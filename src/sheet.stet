@@ -133,6 +133,12 @@ pub fn check_sections(sections: [Section], line_count: Size) fails BadSong {
       and every earlier in 0..number { is_placed(sections, earlier, line_count) }
   }
 
+  // What a refusal says is wrong with the section really is.
+  claim if fails :misplaced_section(number) {
+    first_line = sections[number].first_line
+    if number == 0 { first_line != 0 } else { first_line <= sections[number - 1].first_line }
+  }
+
   for number, section in sections {
     is_in_place = if number == 0 {
       section.first_line == 0
