@@ -47,7 +47,7 @@ None.
 - A letter that the font can't draw, or a syllable that starts with a mark, is refused. The message gives such a letter's code points, in their composed form, since some can't be seen.
 - All of a song's rows are as tall as its highest mark and lowest underdot need. So a line can be refused as too tall because of a mark in another.
 - A section runs up to the next, and always starts a new page. Names may repeat. A song that's given no sections, or an empty list, has one with an empty name.
-- The first section must start at index 0, and each other at a later line of the song, or the song is refused, naming the first section at fault. That's checked after the timings, and before the text.
+- The first section must start at index 0, and each other at a later line of the song, or the song is refused, naming the first section at fault. If that isn't the first section, and it starts past the last line, the refusal says so, and is `:section_after_last_line`. Sections are checked after the timings, and before the text.
 - The current section is the one that has the current line.
 - A plan follows the current line, or the current section's last line. It goes to that line or section again, once or in a loop, or once to a given section. Both lines are fixed when it's made, and a new plan replaces any old one.
 - A plan takes effect halfway through the rest after the line that it follows, at the microsecond when a page would turn there. The position goes to the start of the planned line, and waits for what's left of the rest. A loop stays, and any other plan is used up.

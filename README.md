@@ -149,7 +149,7 @@ The proofs show that a player shows what `render` would, and lights it at the ri
 - Wrapping keeps each word whole and in order, and no row is too wide. No other breaks give fewer rows, or as few with a narrower widest row. Finding and measuring the words is only tested.
 - The parts of a phrase take up just its time, one after another, with no gap or overlap. Which phrases are parted, where, and each part's share of the time are only tested.
 - Timings pass just when the song has lines, none of them is empty or takes no time, and no time is negative, goes backward or overlaps. A line that's refused for taking no time is the first such line.
-- Sections pass just when the first starts at index 0, and each other at a later line of the song. A section that's refused is the first at fault.
+- Sections pass just when the first starts at index 0, and each other at a later line of the song. A section that's refused is the first at fault, and has the fault that it's refused for. The wording of each message is only tested.
 
 src/model.stet says what a page's bytes should be, src/pixels.stet has the claims about each pixel, src/plans.stet says what plans do, and `stet prove --list-claims` lists them all.
 

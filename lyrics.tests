@@ -177,8 +177,8 @@ test "a song has the sections that it was given, or else one with no name" {
 
 fn section_at_fault(first_lines: List<Int>) -> Int? {
   _ = Song(praise, sample.font(), sections: sections_at(first_lines)) catch problem {
-    :misplaced_section(section) = problem else panic("only the sections are wrong")
-    return section
+    if problem is :misplaced_section(section) | :section_after_last_line(section) { return section }
+    panic("only the sections are wrong")
   }
 
   none

@@ -19,6 +19,7 @@ pub type BadSong =
   | out_of_order(Place)
   | line_takes_no_time(Size)
   | misplaced_section(Size)
+  | section_after_last_line(Size)
   | missing_glyph(Place, Text)
   | mark_without_letter(Place)
   | word_too_wide(Place)
@@ -39,6 +40,7 @@ BadSong is Shown {
       :misplaced_section(0) => "section 1 has to start at the song's first line"
       :misplaced_section(section) =>
         "section {section + 1} has to start at a later line of the song than section {section}"
+      :section_after_last_line(section) => "section {section + 1} starts after the song's last line"
       :missing_glyph(place, letter) =>
         "{place}: the font can't draw \"{letter}\" ({code_points(letter)})"
       :mark_without_letter(place) => "{place}: a mark has no letter before it"
@@ -127,7 +129,7 @@ spec fn is_placed(sections: [Section], number: Int, line_count: Int) -> Bool {
 
 pub fn check_sections(sections: [Section], line_count: Size) fails BadSong {
   claim succeeds == are_placed(sections, line_count)
-  claim if fails :misplaced_section(number) {
+  claim if fails :misplaced_section(number) | :section_after_last_line(number) {
     number < sections.size
       and not is_placed(sections, number, line_count)
       and every earlier in 0..number { is_placed(sections, earlier, line_count) }
@@ -139,11 +141,16 @@ pub fn check_sections(sections: [Section], line_count: Size) fails BadSong {
     if number == 0 { first_line != 0 } else { first_line <= sections[number - 1].first_line }
   }
 
+  claim if fails :section_after_last_line(number) {
+    number > 0 and sections[number].first_line >= line_count
+  }
+
   for number, section in sections {
+    if number > 0 and section.first_line >= line_count { fail :section_after_last_line(number) }
     is_in_place = if number == 0 {
       section.first_line == 0
     } else {
-      sections[number - 1].first_line < section.first_line < line_count
+      sections[number - 1].first_line < section.first_line
     }
 
     if not is_in_place { fail :misplaced_section(number) }

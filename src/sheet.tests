@@ -53,6 +53,7 @@ test message {
   :line_takes_no_time(1)      => "line 2 takes no time: it ends when it starts"
   :misplaced_section(0)       => "section 1 has to start at the song's first line"
   :misplaced_section(2)       => "section 3 has to start at a later line of the song than section 2"
+  :section_after_last_line(1) => "section 2 starts after the song's last line"
   :mark_without_letter(place) => "line 1, syllable 2: a mark has no letter before it"
   :word_too_wide(place)       => "line 1, syllable 2: its word is too wide for the screen"
   :line_too_tall(4)           => "line 5 is too tall for the screen"
