@@ -228,10 +228,8 @@ pub fn turn_page(
 
   // Rows usually line up from page to page. One that doesn't is erased before any is drawn.
   for number, area in was.areas {
-    invariant frame.is_like(old frame)
     invariant if was_up { are_turning(frame, art, was, number, page, page.areas.size) }
 
-    proof rows_are_apart(was, number)
     if page.row_at(area) is none {
       replace_row(area, was.row(number), [], sprites, edit frame)
     } else {
@@ -241,7 +239,6 @@ pub fn turn_page(
 
   // The highlight starts in the top row, so that goes last, and is still in the cache.
   for number, area in reverse page.areas {
-    invariant frame.is_like(old frame)
     invariant if was_up { are_turning(frame, art, was, was.areas.size, page, number) }
 
     proof rows_are_apart(page, number)

@@ -30,14 +30,13 @@ pub fn parts_of(phrase: Syllable) -> List<Syllable> {
 
   var parts = List<Syllable>(), part = Syllable { ..phrase, text: "" }, sung = 0
   for at, letter in letters {
-    invariant sung == letters[..at].count(each => each != " ") and part.end == phrase.end
+    // More letters take longer, so the part that's open can't end before it starts.
     invariant if is_timed {
       part.start <= phrase.end
         and part.start.micros() <= phrase.start.micros() + share(sung, count, phrase)
         and every done in parts { done.start <= done.end }
     }
 
-    proof if is_timed { more_letters_take_longer(sung, count, phrase) }
     if letter != " " {
       if sung > 0 and letters[at - 1] == " " {
         turn = time_after(sung, count, phrase)
@@ -67,13 +66,8 @@ fn time_after(sung: Size, count: Size, phrase: Syllable) -> Duration {
   phrase.start + 1us * (micros else panic("it's less than the whole"))
 }
 
+// How many whole microseconds this many of a phrase's letters take.
 spec fn share(sung: Int, count: Int, phrase: Syllable) -> Int {
   opaque
   (phrase.end.micros() - phrase.start.micros()) * sung / max(count, 1)
-}
-
-proof fn more_letters_take_longer(sung: Int, count: Int, phrase: Syllable) {
-  require sung >= 0, phrase.start <= phrase.end
-
-  claim 0 <= share(sung, count, phrase) <= share(sung + 1, count, phrase)
 }

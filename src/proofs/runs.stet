@@ -41,5 +41,5 @@ proof fn one_more_run(runs: [u16], paints: [u16], shadows: [u8], start: Int, len
   claim encodes(runs + more, paints, shadows, start + length)
 
   runs_join(runs, more)
-  prove are_runs(more) by { unfold are_runs(more) 2 }
+  prove are_runs(more)
 }
