@@ -45,7 +45,9 @@ section \"\" from line 0, 550ms of 3s, from 0s, 0s to wait, pace 110, held false
 line 0 follows line 0, looping true
 fresh true"
 
-with_readme_song <<'STET' | sed '1a import ./live' | release_and_run church/lyrics "$expected" "$live"
+program() { with_readme_song | sed '1a import ./live'; }
+
+program <<'STET' | release_and_run church/lyrics "$expected" "$live"
   cues: List<lyrics.Cue> = [
     :hold, :jump(2s), :jump_to_line(0), :jump_to_section(0), :resume, :plan(:line, :again),
     :cancel_plan, :plan(:section, :over_and_over), :set_pace(110), :repeat_line, :jump_to_line(1),

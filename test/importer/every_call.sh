@@ -1,4 +1,4 @@
-# A program that makes every call, and has claims that rest on the package's. Add any new call to it.
+# A program that makes every call, with claims that rest on the package's. Add any new call to it.
 . test/importer/steps.sh
 
 expected="500ms, 0s, 2000 wide, fresh true
