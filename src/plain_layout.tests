@@ -1,5 +1,5 @@
-// A slow, plain layout, written from the rules in NOTES.md. It works on single pixels of ink, from
-// the caller's own bitmaps, and shares no code with the real one.
+// A slow, plain layout, written from the rules in README.md and NOTES.md. It works on single pixels
+// of ink, from the caller's own bitmaps, and shares no code with the real one.
 import unicode
 import ./font { Glyph }
 import ./samples { Typeface, underdot, white_space }

@@ -1,5 +1,5 @@
-// A slow, plain playhead, written from the rules in NOTES.md. It goes one microsecond at a time,
-// and shares no code with the real one.
+// A slow, plain playhead, written from the rules in README.md and NOTES.md. It goes one microsecond
+// at a time, and shares no code with the real one.
 import ./playhead { Cue, Plan }
 import ./sheet { Line, Section }
 
