@@ -5,8 +5,9 @@ import ../demo/sample
 
 pub fn sung(text: Str, start: Duration, end: Duration) -> Syllable { Syllable { text, start, end } }
 
-pub fn refusal(lines: [Line], style: Style = Style {}) -> Text? {
-  _ = Song(lines, sample.font(), style) catch problem { return "{problem}" }
+// Returns the message that a song is refused with, or none if it's accepted.
+pub fn refusal(lines: [Line], style: Style = Style {}, sections: [Section] = []) -> Text? {
+  _ = Song(lines, sample.font(), style, sections) catch problem { return "{problem}" }
   none
 }
 

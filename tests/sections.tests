@@ -2,7 +2,7 @@
 import lyrics { Section, Song }
 import ../demo/sample
 import ../src/samples { sections_at }
-import ./helpers { player_at, praise, praise_song, screen_of, verse_and_chorus }
+import ./helpers { player_at, praise, praise_song, refusal, screen_of, verse_and_chorus }
 
 test "a section starts a new page" {
   expect praise_song().render(9s) == screen_of(praise[2..3], 9s)
@@ -15,39 +15,21 @@ test "a song has the sections that it was given, or else one with no name" {
   expect Song(praise, sample.font()).sections == [Section { name: "", first_line: 0 }]
 }
 
-fn section_at_fault(first_lines: List<Int>) -> Int? {
-  _ = Song(praise, sample.font(), sections: sections_at(first_lines)) catch problem {
-    if problem is :misplaced_section(section) | :section_after_last_line(section) { return section }
-    panic("only the sections are wrong")
-  }
-
-  none
-}
-
-test section_at_fault {
-  [1]             => 0
-  [0, 3, 3]       => 2
-  [0, 5]          => 1
-  [-1, 0]         => 0
-  [0, 3, 2, 9]    => 2
-  [0, 1, 2, 3, 4] => none
-}
-
 fn refusal_of_sections(first_lines: List<Int>) -> Text? {
-  _ = Song(praise, sample.font(), sections: sections_at(first_lines)) catch problem {
-    return "{problem}"
-  }
-
-  none
+  refusal(praise, sections: sections_at(first_lines))
 }
 
 test refusal_of_sections {
-  [0, 5]    => "section 2 starts after the song's last line"
-  [0, 3, 9] => "section 3 starts after the song's last line"
-  [0, 4]    => none
-  [0, 3, 3] => "section 3 has to start at a later line of the song than section 2"
-  [0, -1]   => "section 2 has to start at a later line of the song than section 1"
-  [5]       => "section 1 has to start at the song's first line"
+  [0, 4]          => none
+  [0, 1, 2, 3, 4] => none
+  [1]             => "section 1 has to start at the song's first line"
+  [5]             => "section 1 has to start at the song's first line"
+  [-1, 0]         => "section 1 has to start at the song's first line"
+  [0, -1]         => "section 2 has to start at a later line of the song than section 1"
+  [0, 3, 3]       => "section 3 has to start at a later line of the song than section 2"
+  [0, 3, 2, 9]    => "section 3 has to start at a later line of the song than section 2"
+  [0, 5]          => "section 2 starts after the song's last line"
+  [0, 3, 9]       => "section 3 starts after the song's last line"
 }
 
 test "a jump to a section lands on its first line" {
