@@ -11,6 +11,13 @@ pub fn refusal(lines: [Line], style: Style = Style {}, sections: [Section] = [])
   none
 }
 
+pub const without_rests: List<Line> = [
+  [sung("Ope", 1s, 3s)],
+  [sung("Iyin", 3s, 5s)],
+  [sung("Ogo", 5s, 7s)],
+  [sung("Amin", 7s, 9s)],
+]
+
 pub const praise: List<Line> = [
   [sung("Ope", 1s, 3s)],
   [sung("Iyin", 4s, 6s)],

@@ -1,8 +1,8 @@
 // Lines and sections that loop, and what other cues do to a loop.
-import lyrics { Line, NoSuchLine, NoSuchSection, Plan, Player, Sequel, Song }
+import lyrics { NoSuchLine, NoSuchSection, Plan, Player, Sequel, Song }
 import ../demo/sample
 import ../src/samples { sections_at }
-import ./helpers { place, player_at, praise, screen_of, sung }
+import ./helpers { place, player_at, praise, screen_of, without_rests }
 
 test "a line with no rest after it loops until that's cancelled" {
   var player = player_at(9s)
@@ -67,14 +67,7 @@ test "a cue that fails leaves a loop alone, and a jump drops it" {
 }
 
 test "a repeat keeps the chorus's loop, so the screen doesn't run on into the verse" {
-  lines: List<Line> = [
-    [sung("Ope", 1s, 3s)],
-    [sung("Iyin", 3s, 5s)],
-    [sung("Ogo", 5s, 7s)],
-    [sung("Amin", 7s, 9s)],
-  ]
-
-  var player = Player(Song(lines, sample.font(), sections: sections_at([0, 2])))
+  var player = Player(Song(without_rests, sample.font(), sections: sections_at([0, 2])))
   player.cue(:jump(1s))
   player.cue(:plan(:section, :over_and_over))
   player.advance(1s)

@@ -63,3 +63,9 @@ test "a word that's still too wide is refused, by the number of the syllable tha
   expect refusal([[sung("Ọlọ́run mi ", 0s, 1s), sung("ni Olodumare", 1s, 2s)]], narrow)
     == "line 1, syllable 2: its word is too wide for the screen"
 }
+
+test "a phrase that's parted can still be too tall" {
+  lines: List<Line> = [[sung(phrase, 1s, 9.6s)]]
+  expect refusal(lines, narrow) is none
+  expect refusal(lines, Style { ..narrow, height: 400 }) == "line 1 is too tall for the screen"
+}
