@@ -7,7 +7,7 @@ import ./plain_layout { plain_pages }
 import ./plain_playhead { PlainPlayhead }
 import ./playhead { Passage, Sequel }
 import ./samples { Typeface, acute, bare_style, drawn, song_of, tiny_font, tiny_typeface }
-import ./scenes { Scene, scene_from, wide_scene_from }
+import ./scenes { Scene, brisk_scene_from, hurried_scene_from, scene_from, wide_scene_from }
 import ./style { Style }
 
 type Step =
@@ -170,21 +170,6 @@ test "a leader lingers on a note, and then repeats the line from the next page" 
   player.cue(:repeat_line)
   expect player.frame == player.song.render(0s)
   expect player.cue(:jump_to_line(2)) fails NoSuchLine { line: 2 }
-}
-
-// Its syllables and rests take a microsecond or no time, so that there are ties everywhere.
-fn hurried_scene_from(seed: u32) -> Scene {
-  var scene = scene_from(seed), rng = random.new(seed)
-  scene.length = 0s
-  for edit line in scene.lines {
-    for edit syllable in line {
-      syllable.start = scene.length + if rng.below(8) == 0 { 1us } else { 0s }
-      syllable.end = syllable.start + if rng.below(3) == 0 { 1us } else { 0s }
-      scene.length = syllable.end
-    }
-  }
-
-  scene
 }
 
 test "a song is refused at its first line that takes no time, or else a jump shows any line" (
@@ -352,26 +337,6 @@ test "with any measurements at all, a song is either refused or plays" (
   var player = Player(song)
   for step in steps { player.take_step(step, scene) }
   expect player.frame == player.song.render(player.position())
-}
-
-// Its syllables and rests take a few microseconds, so that cues and frames often land just as a
-// plan is due, and one frame can hold several laps of a loop.
-fn brisk_scene_from(seed: u32) -> Scene {
-  var scene = hurried_scene_from(seed), rng = random.new(seed)
-  var delay = 0s
-  for edit line in scene.lines {
-    delay += 1us * [0, 0, 1, 2, 3, 8][rng.below(6)]
-    for edit syllable in line {
-      syllable.start += delay
-      syllable.end += delay
-    }
-
-    delay += 1us
-    line[line.size - 1].end += 1us
-  }
-
-  scene.length += delay
-  scene
 }
 
 // Some of them name a line or a section that isn't there, or a pace that's out of range.

@@ -2,7 +2,7 @@ import ./layout { Row, lay_out }
 import ./samples { bare_style, song_of, tiny_font }
 import ./workshop { Patterns }
 
-fn pieces_for(line: Str, style: Style) -> List<Drawing> {
+fn drawings_for(line: Str, style: Style) -> List<Drawing> {
   font = tiny_font()
   row = lay_out(song_of([line]), font, style)[0].rows[0]
   pattern = Row { ..row, area: Rect { x: 0, y: 0, width: style.width, height: style.height } }
@@ -32,13 +32,13 @@ fn decoded(runs: [u16]) -> List<(u16, u16)> {
 // Draws a character for each pixel of each run.
 fn picture(line: Str, style: Style, label: fn(u16, Size) -> u8) -> List<Text> {
   var rows = List.filled(Int(style.height), List.filled(Int(style.width), u8('.')))
-  for piece in pieces_for(line, style) {
-    box = piece.box
-    for at, (paint, _) in decoded(piece.runs) {
+  for drawing in drawings_for(line, style) {
+    box = drawing.box
+    for at, (paint, _) in decoded(drawing.runs) {
       if paint == 0 { continue }
       edit spot = rows[box.y + at / box.width][box.x + at % box.width]
       expect spot == '.'
-      spot = label(paint, piece.syllable)
+      spot = label(paint, drawing.syllable)
     }
   }
 
@@ -79,7 +79,7 @@ test "the fill is inside the outline, and the shadow is behind both" {
 
 test "a stem's row is one run of fill between two of outline" {
   style = Style { ..bare_style(9, 11), outline: 2, shadow_right: 3 }
-  runs = pieces_for("l", style)[0].runs.map(run => (layer_letter(run >> 4, 0), (run & 15) + 1))
+  runs = drawings_for("l", style)[0].runs.map(run => (layer_letter(run >> 4, 0), (run & 15) + 1))
   stem: List<(u8, u16)> = [('o', 2), ('f', 1), ('o', 2), ('s', 3)]
   expect List.filled_by(runs.size, at => runs[at..].starts_with(stem)).count(found => found) == 6
 }

@@ -66,32 +66,6 @@ pub fn scene_from(seed: u32) -> Scene {
   Scene { lines, typeface, style, length: time }.with_room()
 }
 
-// One syllable in eight is blank, and as many have a space before them or inside.
-fn any_text(ends_word: Bool, edit rng: random.Rng) -> Text {
-  if rng.below(8) == 0 {
-    return if ends_word { " " } else { pick(edit rng, ["", " ", "  "]) }
-  }
-
-  before = if rng.below(8) == 0 { pick(edit rng, [" ", "  "]) } else { "" }
-  inside = if rng.below(8) == 0 { pick(edit rng, ["l ", "x  "]) } else { "" }
-  letter = pick(edit rng, ["o", "l", "i", "f", "j", "x", "if"])
-  marks = pick(edit rng, ["", "", acute, grave, underdot, "{underdot}{acute}", "{acute}{grave}"])
-  after = if ends_word or rng.below(4) == 0 { " " } else { "" }
-  text = "{before}{inside}{letter}{marks}{after}"
-  if rng.below(2) == 0 { unicode.nfc(text) } else { text }
-}
-
-// A few songs need a larger screen.
-fn Scene.with_room(take self) -> Scene {
-  var scene = self
-  while plain_pages(scene.lines, scene.typeface, scene.style) is none {
-    scene.style.width += 5
-    scene.style.height += 5
-  }
-
-  scene
-}
-
 // The same song with a few wide glyphs, a thick outline and a long shadow. Its letters are wider
 // than a vector, and on half of the screens the rows start at a multiple of 64 bytes.
 pub fn wide_scene_from(seed: u32) -> Scene {
@@ -133,6 +107,41 @@ pub fn phrased_scene_from(seed: u32) -> Scene {
   scene
 }
 
+// Its syllables and rests take a microsecond or no time, so that there are ties everywhere.
+pub fn hurried_scene_from(seed: u32) -> Scene {
+  var scene = scene_from(seed), rng = random.new(seed)
+  scene.length = 0s
+  for edit line in scene.lines {
+    for edit syllable in line {
+      syllable.start = scene.length + if rng.below(8) == 0 { 1us } else { 0s }
+      syllable.end = syllable.start + if rng.below(3) == 0 { 1us } else { 0s }
+      scene.length = syllable.end
+    }
+  }
+
+  scene
+}
+
+// Its syllables and rests take a few microseconds, so that cues and frames often land just as a
+// plan is due, and one frame can hold several laps of a loop.
+pub fn brisk_scene_from(seed: u32) -> Scene {
+  var scene = hurried_scene_from(seed), rng = random.new(seed)
+  var delay = 0s
+  for edit line in scene.lines {
+    delay += 1us * [0, 0, 1, 2, 3, 8][rng.below(6)]
+    for edit syllable in line {
+      syllable.start += delay
+      syllable.end += delay
+    }
+
+    delay += 1us
+    line[line.size - 1].end += 1us
+  }
+
+  scene.length += delay
+  scene
+}
+
 // Each of the bits says whether one of the lines starts a section.
 pub fn Scene.sections(self, bits: u8) -> List<Section> {
   var first_lines = List<Int>()
@@ -145,6 +154,32 @@ pub fn Scene.sections(self, bits: u8) -> List<Section> {
 
 // A moment from the start of the song to a little past its end.
 pub fn Scene.moment(self, position: u8) -> Duration { @length * position / 240 }
+
+// A few songs need a larger screen.
+fn Scene.with_room(take self) -> Scene {
+  var scene = self
+  while plain_pages(scene.lines, scene.typeface, scene.style) is none {
+    scene.style.width += 5
+    scene.style.height += 5
+  }
+
+  scene
+}
+
+// One syllable in eight is blank, and as many have a space before them or inside.
+fn any_text(ends_word: Bool, edit rng: random.Rng) -> Text {
+  if rng.below(8) == 0 {
+    return if ends_word { " " } else { pick(edit rng, ["", " ", "  "]) }
+  }
+
+  before = if rng.below(8) == 0 { pick(edit rng, [" ", "  "]) } else { "" }
+  inside = if rng.below(8) == 0 { pick(edit rng, ["l ", "x  "]) } else { "" }
+  letter = pick(edit rng, ["o", "l", "i", "f", "j", "x", "if"])
+  marks = pick(edit rng, ["", "", acute, grave, underdot, "{underdot}{acute}", "{acute}{grave}"])
+  after = if ends_word or rng.below(4) == 0 { " " } else { "" }
+  text = "{before}{inside}{letter}{marks}{after}"
+  if rng.below(2) == 0 { unicode.nfc(text) } else { text }
+}
 
 fn pick<T: Copy>(edit rng: random.Rng, choices: [T]) -> T { choices[rng.below(choices.size)] }
 
