@@ -2,7 +2,6 @@ import random
 import unicode
 import ../demo/sample
 import ./font { Font }
-import ./plain { plain_render }
 import ./plain_layout { plain_pages }
 import ./plain_playhead { PlainPlayhead }
 import ./playhead { Passage, Sequel }
@@ -37,33 +36,27 @@ fn Player.take_step(edit self, step: Step, scene: Scene) {
   }
 }
 
-fn player_for(scene: Scene) -> Player {
-  Player(Song(scene.lines, scene.typeface.font(), scene.style))
-}
-
 fn pixel(frame: Frame, at: Int) -> [u8; 4] {
   [frame.color[3 * at], frame.color[3 * at + 1], frame.color[3 * at + 2], frame.key[at]]
 }
 
 test "after any cues, both pictures match a fresh rendering" (seed: u32, steps: Steps) {
   scene = scene_from(seed)
-  var player = player_for(scene)
+  var player = Player(scene.song())
   for step in steps {
     player.take_step(step, scene)
     expect player.frame == player.song.render(player.position())
   }
 
-  expected = plain_render(scene.lines, scene.typeface, scene.style, player.position())
-  expect player.frame.color == expected.color and player.frame.key == expected.key
+  scene.expect_plain(player.frame, player.position())
 }
 
 test "wide letters match the plain renderer after any cues" (seed: u32, steps: Steps) {
   set_time_limit(120s)
   scene = wide_scene_from(seed)
-  var player = player_for(scene)
+  var player = Player(scene.song())
   for step in steps { player.take_step(step, scene) }
-  expected = plain_render(scene.lines, scene.typeface, scene.style, player.position())
-  expect player.frame.color == expected.color and player.frame.key == expected.key
+  scene.expect_plain(player.frame, player.position())
 }
 
 test "a real font matches the plain renderer" {
@@ -72,16 +65,16 @@ test "a real font matches the plain renderer" {
   var typeface = Typeface { space_width: 24 }
   for (letter, glyph) in sample.glyphs() { typeface.add(letter, glyph) }
   style = Style { width: 192, height: 96, margin: 0, lines_per_page: 1 }
+  scene = Scene { lines, typeface, style }
   var player = Player(Song(lines, sample.font(), style))
   for at in [1300ms, 3700ms, 4100ms, 400ms] {
     player.cue(:jump(at))
-    expected = plain_render(lines, typeface, style, at)
-    expect player.frame.color == expected.color and player.frame.key == expected.key
+    scene.expect_plain(player.frame, at)
   }
 }
 
 test "a song played through matches a fresh rendering in every frame" (seed: u32) {
-  var player = player_for(scene_from(seed))
+  var player = Player(scene_from(seed).song())
   while player.position() <= player.song.length {
     player.advance(40ms)
     expect player.frame == player.song.render(player.position())
@@ -90,7 +83,7 @@ test "a song played through matches a fresh rendering in every frame" (seed: u32
 
 test "the rectangle that's reported holds every change" (seed: u32, steps: Steps) {
   scene = scene_from(seed)
-  var player = player_for(scene)
+  var player = Player(scene.song())
   width = Int(player.frame.width)
   expect player.take_changed() == Rect { x: 0, y: 0, width, height: player.frame.height }
 
@@ -108,7 +101,7 @@ test "the rectangle that's reported holds every change" (seed: u32, steps: Steps
 
 test "on one page, the rectangle is the smallest that does" (seed: u32, from: u8, step: i8) {
   scene = if seed % 4 == 0 { wide_scene_from(seed) } else { scene_from(seed) }
-  var player = player_for(scene)
+  var player = Player(scene.song())
   player.cue(:jump(scene.moment(from)))
   (before, page) = (copy player.frame, player.page)
 
@@ -137,7 +130,7 @@ const spoiled: [u8; 4] = [1, 254, 3, 255]
 // Painting flips the bits that differ, so in a spoiled frame it flips just those too.
 test "on one page, only the pixels that change are painted" (seed: u32, from: u8, step: i8) {
   scene = scene_from(seed)
-  var player = player_for(scene)
+  var player = Player(scene.song())
   player.cue(:jump(scene.moment(from)))
   (before, page, lit) = (copy player.frame, player.page, player.lit)
   player.cue(:jump(player.position() + 5ms * step))
@@ -177,7 +170,7 @@ test "a song is refused at its first line that takes no time, or else a jump sho
 ) {
   scene = hurried_scene_from(seed)
   timeless = scene.lines.find_where(line => line[0].start == line[line.size - 1].end)
-  var player = player_for(scene) catch problem {
+  var player = Player(scene.song()) catch problem {
     expect timeless is some(line) and "{problem}".starts_with("line {line + 1} takes no time")
     return
   }
@@ -202,12 +195,12 @@ test "a song with more letters than a player keeps unpacked can be played in any
 
   lines = song_of(texts.map(text => text[..]))
   style = Style { ..bare_style(20, 8), lines_per_page: 1, outline: 1, shadow_right: 1 }
-  var player = Player(Song(lines, typeface.font(), style))
+  scene = Scene { lines, typeface, style }
+  var player = Player(scene.song())
   expect player.sprites.bytes.size < 26 * 7 * 32
   for n in 0..60 {
     player.cue(:jump(3s * (n * 7 % 26) + 1500ms))
-    expected = plain_render(lines, typeface, style, player.position())
-    expect player.frame.color == expected.color and player.frame.key == expected.key
+    scene.expect_plain(player.frame, player.position())
   }
 }
 
@@ -255,7 +248,7 @@ test "any song is either refused or plays" (
   }
 
   song = Song(lines, font, style) catch _ { return }
-  scene = Scene { lines, typeface: Typeface { space_width: 0 }, style, length: song.length }
+  scene = Scene { lines, typeface: Typeface { space_width: 0 }, style }
   var player = Player(song)
   for step in steps { player.take_step(step, scene) }
   expect player.frame == player.song.render(player.position())
@@ -278,7 +271,7 @@ test "after any cues, any time that's negative changes nothing" (
   elapsed: Duration,
 ) {
   scene = scene_from(seed)
-  var player = player_for(scene)
+  var player = Player(scene.song())
   for step in steps {
     player.take_step(step, scene)
     _ = player.take_changed()
@@ -333,19 +326,19 @@ test "with any measurements at all, a song is either refused or plays" (
     return
   }
 
-  scene = Scene { lines, typeface: tiny_typeface(), style: screen, length: song.length }
+  scene = Scene { lines, typeface: tiny_typeface(), style: screen }
   var player = Player(song)
   for step in steps { player.take_step(step, scene) }
   expect player.frame == player.song.render(player.position())
 }
 
 // Some of them name a line or a section that isn't there, or a pace that's out of range.
-fn any_cue(scene: Scene, section_count: Size, edit rng: random.Rng) -> Cue {
-  (passage, section) = (Passage.all[rng.below(2)], rng.below(section_count + 2) - 1)
+fn any_cue(scene: Scene, edit rng: random.Rng) -> Cue {
+  (passage, section) = (Passage.all[rng.below(2)], rng.below(scene.sections.size + 2) - 1)
   match rng.below(16) {
     0 => :hold
     1 | 2 => :resume
-    3 => :jump(1us * (rng.below(scene.length.micros() + 16) - 4))
+    3 => :jump(1us * (rng.below(scene.length().micros() + 16) - 4))
     4 => :jump_to_line(rng.below(scene.lines.size + 2) - 1)
     5 => :jump_to_section(section)
     6 => :repeat_line
@@ -366,12 +359,11 @@ fn expect_alike(player: Player, plain: PlainPlayhead) {
 }
 
 test "after any cues and frames, a player is where the plain playhead is" (seed: u32, bits: u8) {
-  scene = brisk_scene_from(seed)
-  sections = scene.sections(bits)
-  var player = Player(Song(scene.lines, scene.typeface.font(), scene.style, sections))
-  var plain = PlainPlayhead { lines: scene.lines, sections }, rng = random.new(seed)
+  scene = brisk_scene_from(seed).with_sections(bits)
+  var player = Player(scene.song())
+  var plain = PlainPlayhead { lines: scene.lines, sections: scene.sections }, rng = random.new(seed)
   for _ in 0..100 {
-    cue = any_cue(scene, sections.size, edit rng)
+    cue = any_cue(scene, edit rng)
     expect (player.cue(cue) succeeds) == plain.cue(cue)
     expect_alike(player, plain)
 
@@ -381,8 +373,7 @@ test "after any cues and frames, a player is where the plain playhead is" (seed:
     expect_alike(player, plain)
   }
 
-  expected = plain_render(scene.lines, scene.typeface, scene.style, plain.position, sections)
-  expect player.frame.color == expected.color and player.frame.key == expected.key
+  scene.expect_plain(player.frame, plain.position)
 }
 
 test "how time is cut into frames changes nothing, however long they are" (
@@ -393,14 +384,13 @@ test "how time is cut into frames changes nothing, however long they are" (
   second: Duration,
   pace: u8,
 ) {
-  scene = brisk_scene_from(seed)
-  sections = scene.sections(bits)
-  var whole = Player(Song(scene.lines, scene.typeface.font(), scene.style, sections))
+  scene = brisk_scene_from(seed).with_sections(bits)
+  var whole = Player(scene.song())
   var rng = random.new(seed)
   whole.cue(:jump(from))
   if pace <= 150 { whole.cue(:set_pace(50 + pace)) }
   for _ in 0..3 {
-    whole.cue(any_cue(scene, sections.size, edit rng)) catch _ {}
+    whole.cue(any_cue(scene, edit rng)) catch _ {}
   }
 
   var in_two = copy whole

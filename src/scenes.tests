@@ -4,12 +4,34 @@ import random
 import unicode
 import ./color { Color, Look }
 import ./font { Glyph }
+import ./frame { Frame }
+import ./plain { plain_render }
 import ./plain_layout { plain_pages }
-import ./samples { Typeface, acute, grave, sections_at, tiny_typeface, underdot }
+import ./samples { Typeface, acute, grave, sections_at, tiny_typeface, underdot, white_space }
 import ./sheet { Line, Section, Syllable }
+import ./song { Song }
 import ./style { Anchor, Style }
 
-pub data Scene { lines: List<Line>, typeface: Typeface, style: Style, length: Duration }
+pub data Scene { lines: List<Line>, typeface: Typeface, style: Style, sections: List<Section> = [] }
+
+pub fn Scene.song(self) -> Song { Song(@lines, @typeface.font(), @style, @sections) }
+
+// Expects both pictures to be what the plain renderer gives for this moment.
+pub fn Scene.expect_plain(self, frame: Frame, at: Duration) {
+  expected = plain_render(@lines, @typeface, @style, at, @sections)
+  expect frame.key == expected.key
+  expect frame.color == expected.color
+}
+
+// Whether the plain layout finds room for the song.
+pub fn Scene.has_room(self) -> Bool {
+  plain_pages(@lines, @typeface, @style, @sections) is not none
+}
+
+pub fn Scene.length(self) -> Duration { @lines.last()?.last()?.end else panic("it has a syllable") }
+
+// A moment from the start of the song to a little past its end.
+pub fn Scene.moment(self, position: u8) -> Duration { @length() * position / 240 }
 
 pub fn scene_from(seed: u32) -> Scene {
   var rng = random.new(seed)
@@ -63,7 +85,7 @@ pub fn scene_from(seed: u32) -> Scene {
     },
   }
 
-  Scene { lines, typeface, style, length: time }.with_room()
+  Scene { lines, typeface, style }.with_room()
 }
 
 // The same song with a few wide glyphs, a thick outline and a long shadow. Its letters are wider
@@ -110,12 +132,12 @@ pub fn phrased_scene_from(seed: u32) -> Scene {
 // Its syllables and rests take a microsecond or no time, so that there are ties everywhere.
 pub fn hurried_scene_from(seed: u32) -> Scene {
   var scene = scene_from(seed), rng = random.new(seed)
-  scene.length = 0s
+  var time = 0s
   for edit line in scene.lines {
     for edit syllable in line {
-      syllable.start = scene.length + if rng.below(8) == 0 { 1us } else { 0s }
+      syllable.start = time + if rng.below(8) == 0 { 1us } else { 0s }
       syllable.end = syllable.start + if rng.below(3) == 0 { 1us } else { 0s }
-      scene.length = syllable.end
+      time = syllable.end
     }
   }
 
@@ -138,27 +160,40 @@ pub fn brisk_scene_from(seed: u32) -> Scene {
     line[line.size - 1].end += 1us
   }
 
-  scene.length += delay
   scene
 }
 
 // Each of the bits says whether one of the lines starts a section.
-pub fn Scene.sections(self, bits: u8) -> List<Section> {
+pub fn Scene.with_sections(self, bits: u8) -> Scene {
   var first_lines = List<Int>()
   for line in 0..@lines.size {
     if line == 0 or ((bits >> (line % 8)) & 1) == 1 { first_lines.push(line) }
   }
 
-  sections_at(first_lines)
+  Scene { ..self, sections: sections_at(first_lines) }
 }
 
-// A moment from the start of the song to a little past its end.
-pub fn Scene.moment(self, position: u8) -> Duration { @length * position / 240 }
+// Types each ordinary space as one of any kind.
+pub fn Scene.with_any_spaces(take self, seed: u32) -> Scene {
+  var scene = self, rng = random.new(seed)
+  for edit line in scene.lines {
+    for edit syllable in line {
+      var text = ""
+      for c in syllable.text.chars {
+        text.push_char(if c == ' ' { white_space[rng.below(white_space.size)] } else { c })
+      }
+
+      syllable.text = text
+    }
+  }
+
+  scene
+}
 
 // A few songs need a larger screen.
 fn Scene.with_room(take self) -> Scene {
   var scene = self
-  while plain_pages(scene.lines, scene.typeface, scene.style) is none {
+  while not scene.has_room() {
     scene.style.width += 5
     scene.style.height += 5
   }

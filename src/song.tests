@@ -1,7 +1,5 @@
-import random
 import unicode
 import ./font { Glyph }
-import ./plain { plain_render }
 import ./plain_layout { plain_pages, with_phrases_parted }
 import ./samples { acute, bare_style, drawn, song_of, tiny_font, white_space }
 import ./scenes { phrased_scene_from, scene_from }
@@ -185,23 +183,6 @@ test "each mark above or below lights the same whether or not it comes with its 
   }
 }
 
-// Types each ordinary space as one of any kind.
-fn with_any_spaces(lines: [Line], edit rng: random.Rng) -> List<Line> {
-  var retyped = copy lines
-  for edit line in retyped {
-    for edit syllable in line {
-      var text = ""
-      for c in syllable.text.chars {
-        text.push_char(if c == ' ' { white_space[rng.below(white_space.size)] } else { c })
-      }
-
-      syllable.text = text
-    }
-  }
-
-  retyped
-}
-
 fn with_glyphs_for_spaces(take font: Font) -> Font {
   var added = font
   for space in white_space { added.add("{space}", drawn(0, 2, 3, ["##", "##"])) }
@@ -209,14 +190,12 @@ fn with_glyphs_for_spaces(take font: Font) -> Font {
 }
 
 test "a song with any kinds of space matches the plain renderer" (seed: u32, position: u8) {
-  scene = scene_from(seed)
-  var rng = random.new(seed), font = scene.typeface.font()
+  scene = scene_from(seed).with_any_spaces(seed)
+  var font = scene.typeface.font()
   if seed % 2 == 0 { font = with_glyphs_for_spaces(font) }
 
-  (lines, at) = (with_any_spaces(scene.lines, edit rng), scene.moment(position))
-  frame = Song(lines, font, scene.style).render(at)
-  expected = plain_render(lines, scene.typeface, scene.style, at)
-  expect frame.key == expected.key and frame.color == expected.color
+  at = scene.moment(position)
+  scene.expect_plain(Song(scene.lines, font, scene.style).render(at), at)
 }
 
 type Outcome = drawn(Frame) | refused(BadSong)
@@ -271,23 +250,18 @@ test "the first page is up before the song, and the last stays after it" {
 test "a rendering matches the plain renderer's" (seed: u32, position: u8) {
   scene = scene_from(seed)
   at = scene.moment(position)
-  frame = Song(scene.lines, scene.typeface.font(), scene.style).render(at)
-  expected = plain_render(scene.lines, scene.typeface, scene.style, at)
-  expect frame.key == expected.key
-  expect frame.color == expected.color
+  scene.expect_plain(scene.song().render(at), at)
 }
 
 test "a song with sections matches the plain renderer" (seed: u32, bits: u8, position: u8) {
-  scene = scene_from(seed)
-  (sections, at) = (scene.sections(bits), scene.moment(position))
-  frame = Song(scene.lines, scene.typeface.font(), scene.style, sections).render(at)
-  expected = plain_render(scene.lines, scene.typeface, scene.style, at, sections)
-  expect frame.key == expected.key and frame.color == expected.color
+  scene = scene_from(seed).with_sections(bits)
+  at = scene.moment(position)
+  scene.expect_plain(scene.song().render(at), at)
 }
 
 test "nothing is drawn in the margin, and no color goes beyond the key" (seed: u32, position: u8) {
   scene = scene_from(seed)
-  frame = Song(scene.lines, scene.typeface.font(), scene.style).render(scene.moment(position))
+  frame = scene.song().render(scene.moment(position))
   margin = Int(scene.style.margin)
   for at, key in frame.key {
     (x, y) = (at % frame.width, at / frame.width)
@@ -302,39 +276,33 @@ test "on a small screen, a song is only refused if it doesn't fit" (
   height: u8,
   position: u8,
 ) {
-  scene = scene_from(seed)
-  style = Style { ..scene.style, width: 12 + width % 24, height: 12 + height % 48 }
-  fits = plain_pages(scene.lines, scene.typeface, style) is not none
-  song = Song(scene.lines, scene.typeface.font(), style) catch problem {
-    expect not fits and problem is :word_too_wide(_) | :line_too_tall(_)
+  var scene = scene_from(seed)
+  scene.style = Style { ..scene.style, width: 12 + width % 24, height: 12 + height % 48 }
+  song = scene.song() catch problem {
+    expect not scene.has_room() and problem is :word_too_wide(_) | :line_too_tall(_)
     return
   }
 
-  expect fits
-  frame = song.render(scene.moment(position))
-  expected = plain_render(scene.lines, scene.typeface, style, scene.moment(position))
-  expect frame.key == expected.key and frame.color == expected.color
+  expect scene.has_room()
+  at = scene.moment(position)
+  scene.expect_plain(song.render(at), at)
 }
 
 test "a song that's timed by the phrase matches the plain renderer, if each word fits" (
   seed: u32,
   choice: u8,
 ) {
-  scene = phrased_scene_from(seed)
-  var rng = random.new(seed)
-  lines = with_any_spaces(scene.lines, edit rng)
-  fits = plain_pages(lines, scene.typeface, scene.style) is not none
-  song = Song(lines, scene.typeface.font(), scene.style) catch _ {
-    expect not fits
+  scene = phrased_scene_from(seed).with_any_spaces(seed)
+  song = scene.song() catch _ {
+    expect not scene.has_room()
     return
   }
 
-  expect fits
-  parts = with_phrases_parted(lines, scene.typeface, scene.style).flat_map(line => line)
+  expect scene.has_room()
+  parts = with_phrases_parted(scene.lines, scene.typeface, scene.style).flat_map(line => line)
   part = parts[choice % parts.size]
   for at in [(part.start + part.end) / 2, part.end - 1us, part.end] {
-    (frame, expected) = (song.render(at), plain_render(lines, scene.typeface, scene.style, at))
-    expect frame.key == expected.key and frame.color == expected.color
+    scene.expect_plain(song.render(at), at)
   }
 }
 
@@ -344,20 +312,16 @@ test "it matches the plain renderer on both sides of a moment when something cha
   choice: u8,
 ) {
   scene = scene_from(seed)
-  song = Song(scene.lines, scene.typeface.font(), scene.style)
+  song = scene.song()
   syllables = scene.lines.flat_map(line => line)
   (syllable, page) = (syllables[choice % syllables.size], song.pages[choice % song.pages.size])
   moment = [page.shows_from, syllable.start, syllable.end][seed % 3]
-  for at in [moment - 1us, moment] {
-    (frame, expected) =
-      (song.render(at), plain_render(scene.lines, scene.typeface, scene.style, at))
-    expect frame.key == expected.key and frame.color == expected.color
-  }
+  for at in [moment - 1us, moment] { scene.expect_plain(song.render(at), at) }
 }
 
 test "each syllable's page is up for as long as it's being sung" (seed: u32) {
   scene = scene_from(seed)
-  song = Song(scene.lines, scene.typeface.font(), scene.style)
+  song = scene.song()
   for number, page in song.pages {
     for sweep in page.sweeps.filter(sweep => sweep.start < sweep.end) {
       expect song.page_at(sweep.start) == number and song.page_at(sweep.end - 1us) == number
