@@ -9,30 +9,41 @@ import ./samples { Typeface, acute, bare_style, drawn, song_of, tiny_font, tiny_
 import ./scenes { Scene, brisk_scene_from, hurried_scene_from, scene_from, wide_scene_from }
 import ./style { Style }
 
-type Step =
-  | wait(u8)
-  | hold
-  | resume
-  | jump(u8)
-  | jump_to_line(u8)
-  | repeat_line
-  | plan(Passage, Bool)
-  | cancel_plan
-  | set_pace(u8)
+// Some of them name a line or a section that isn't there, or a pace that's out of range.
+fn any_cue(scene: Scene, edit rng: random.Rng) -> Cue {
+  (passage, section) = (Passage.all[rng.below(2)], rng.below(scene.sections.size + 2) - 1)
+  match rng.below(16) {
+    0 => :hold
+    1 | 2 => :resume
+    3 => :jump(1us * (rng.below(scene.length().micros() * 17 / 16 + 16) - 4))
+    4 => :jump_to_line(rng.below(scene.lines.size + 2) - 1)
+    5 => :jump_to_section(section)
+    6 => :repeat_line
+    7 => :cancel_plan
+    8 | 9 => :plan(passage, :again)
+    10 | 11 => :plan(passage, :over_and_over)
+    12 | 13 => :plan(passage, :section(section))
+    14 => :set_pace(50 + rng.below(151))
+    else => :set_pace([49, 50, 100, 200, 201][rng.below(5)])
+  }
+}
 
-type Steps = List<Step> where it.size <= 24
+// A cue, or else a video frame of up to three quarters of a second.
+type Step = cue(Cue) | advance(Duration)
 
-fn Player.take_step(edit self, step: Step, scene: Scene) {
+fn any_steps(scene: Scene, seed: u32) -> List<Step> {
+  var rng = random.new(seed)
+  List.filled_by(rng.below(64), _ => {
+    if rng.below(4) > 0 { return :cue(any_cue(scene, edit rng)) }
+    :advance(3ms * rng.below([4, 32, 256][rng.below(3)]))
+  })
+}
+
+fn Player.take_step(edit self, step: Step) {
   match step {
-    :wait(ticks) => @advance(3ms * ticks)
-    :hold => @cue(:hold)
-    :resume => @cue(:resume)
-    :jump(position) => @cue(:jump(scene.moment(position)))
-    :jump_to_line(line) => @cue(:jump_to_line(Int(line) % scene.lines.size))
-    :repeat_line => @cue(:repeat_line)
-    :plan(passage, loops) => @cue(:plan(passage, if loops { :over_and_over } else { :again }))
-    :cancel_plan => @cue(:cancel_plan)
-    :set_pace(pace) => @cue(:set_pace(50 + pace % 151))
+    // The plain playhead is what checks which cues are refused.
+    :cue(cue) => @cue(cue) catch _ {}
+    :advance(elapsed) => @advance(elapsed)
   }
 }
 
@@ -40,22 +51,22 @@ fn pixel(frame: Frame, at: Int) -> [u8; 4] {
   [frame.color[3 * at], frame.color[3 * at + 1], frame.color[3 * at + 2], frame.key[at]]
 }
 
-test "after any cues, both pictures match a fresh rendering" (seed: u32, steps: Steps) {
+test "after any cues, both pictures match a fresh rendering" (seed: u32) {
   scene = scene_from(seed)
   var player = Player(scene.song())
-  for step in steps {
-    player.take_step(step, scene)
+  for step in any_steps(scene, seed) {
+    player.take_step(step)
     expect player.frame == player.song.render(player.position())
   }
 
   scene.expect_plain(player.frame, player.position())
 }
 
-test "wide letters match the plain renderer after any cues" (seed: u32, steps: Steps) {
+test "wide letters match the plain renderer after any cues" (seed: u32) {
   set_time_limit(120s)
   scene = wide_scene_from(seed)
   var player = Player(scene.song())
-  for step in steps { player.take_step(step, scene) }
+  for step in any_steps(scene, seed) { player.take_step(step) }
   scene.expect_plain(player.frame, player.position())
 }
 
@@ -81,15 +92,15 @@ test "a song played through matches a fresh rendering in every frame" (seed: u32
   }
 }
 
-test "the rectangle that's reported holds every change" (seed: u32, steps: Steps) {
+test "the rectangle that's reported holds every change" (seed: u32) {
   scene = scene_from(seed)
   var player = Player(scene.song())
   width = Int(player.frame.width)
   expect player.take_changed() == Rect { x: 0, y: 0, width, height: player.frame.height }
 
-  for batch in steps.chunks(2) {
+  for batch in any_steps(scene, seed).chunks(2) {
     before = copy player.frame
-    for step in batch { player.take_step(step, scene) }
+    for step in batch { player.take_step(step) }
     area = player.take_changed() else Rect { x: 0, y: 0, width: 0, height: 0 }
     for at in 0..before.key.size {
       if pixel(before, at) == pixel(player.frame, at) { continue }
@@ -234,12 +245,7 @@ test "the thickest outline and the longest shadow aren't cut off" {
   expect key[383 * 640] == 140 and key[639 * 640 + 255] == 140
 }
 
-test "any song is either refused or plays" (
-  texts: List<Text>,
-  outline: u8,
-  margin: u8,
-  steps: Steps,
-) {
+test "any song is either refused or plays" (texts: List<Text>, outline: u8, margin: u8, seed: u32) {
   lines = song_of(texts.map(text => text[..]))
   style = Style { width: 60, height: 60, margin: margin % 40, outline: outline % 4 }
   var font = tiny_font()
@@ -250,7 +256,7 @@ test "any song is either refused or plays" (
   song = Song(lines, font, style) catch _ { return }
   scene = Scene { lines, typeface: Typeface { space_width: 0 }, style }
   var player = Player(song)
-  for step in steps { player.take_step(step, scene) }
+  for step in any_steps(scene, seed) { player.take_step(step) }
   expect player.frame == player.song.render(player.position())
 }
 
@@ -265,15 +271,11 @@ test "a jump may go any distance before the song or after it" {
   expect player.frame == sung and player.line() == 1
 }
 
-test "after any cues, any time that's negative changes nothing" (
-  seed: u32,
-  steps: Steps,
-  elapsed: Duration,
-) {
+test "after any cues, any time that's negative changes nothing" (seed: u32, elapsed: Duration) {
   scene = scene_from(seed)
   var player = Player(scene.song())
-  for step in steps {
-    player.take_step(step, scene)
+  for step in any_steps(scene, seed) {
+    player.take_step(step)
     _ = player.take_changed()
     (playhead, frame) = (player.playhead, copy player.frame)
     player.advance(-elapsed.abs())
@@ -298,7 +300,7 @@ test "with any measurements at all, a song is either refused or plays" (
   advance: u16,
   gap: u16,
   style: Style,
-  steps: Steps,
+  seed: u32,
 ) {
   var font = Font.new(if is_tall { 1 } else { gap })
   if is_tall {
@@ -328,27 +330,8 @@ test "with any measurements at all, a song is either refused or plays" (
 
   scene = Scene { lines, typeface: tiny_typeface(), style: screen }
   var player = Player(song)
-  for step in steps { player.take_step(step, scene) }
+  for step in any_steps(scene, seed) { player.take_step(step) }
   expect player.frame == player.song.render(player.position())
-}
-
-// Some of them name a line or a section that isn't there, or a pace that's out of range.
-fn any_cue(scene: Scene, edit rng: random.Rng) -> Cue {
-  (passage, section) = (Passage.all[rng.below(2)], rng.below(scene.sections.size + 2) - 1)
-  match rng.below(16) {
-    0 => :hold
-    1 | 2 => :resume
-    3 => :jump(1us * (rng.below(scene.length().micros() + 16) - 4))
-    4 => :jump_to_line(rng.below(scene.lines.size + 2) - 1)
-    5 => :jump_to_section(section)
-    6 => :repeat_line
-    7 => :cancel_plan
-    8 | 9 => :plan(passage, :again)
-    10 | 11 => :plan(passage, :over_and_over)
-    12 | 13 => :plan(passage, :section(section))
-    14 => :set_pace(50 + rng.below(151))
-    else => :set_pace([49, 50, 100, 200, 201][rng.below(5)])
-  }
 }
 
 fn expect_alike(player: Player, plain: PlainPlayhead) {
