@@ -295,13 +295,14 @@ test "a song with no ink at all plays, though its rows have no height" {
 // One side of the screen is as long as it can be, and everything is spread out along that side.
 test "with any measurements at all, a song is either refused or plays" (
   is_tall: Bool,
-  letter: i16,
-  mark: i16,
+  offsets: (i16, i16),
   advance: u16,
   gap: u16,
   style: Style,
   seed: u32,
 ) {
+  // Generated offsets are seldom so far apart that the song is refused.
+  (letter, mark) = each(offsets, (i16.max_value(), i16.min_value()))
   var font = Font.new(if is_tall { 1 } else { gap })
   if is_tall {
     font.add("o", drawn(0, letter, 2, ["#+", ".#"]))
