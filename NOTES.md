@@ -20,8 +20,8 @@ None.
 14. **Safety.** Once a player has been made, no cue and no elapsed time can make it panic, hang or allocate, and years of looping in one step take about as long as one jump.
 15. **Importers.** A correct program that uses any of the package's calls can be proved and released with only what `stet add` gives it, at the ordinary effort, on a machine that has never proved it. Within the limits that README.md gives, that includes a module that says `must not panic`, and a program that says `must terminate`. So:
     - No claim may need a saved proof in proofs/found/, which `stet add` doesn't copy.
-    - No `proved require` may call ordinary code, even through a spec function, or an importer's `must not panic` can use none of the claims.
-    - Each guard that playing reaches has to follow from what its own function requires, since that line has it proved again, whatever the callers claim. An `inline` function's guards are proved in its callers.
+    - No `proved require` may call ordinary code, even through a spec function, or an importer's `must not panic` can use none of the claims. Where the code has to make the same test as a spec `x`, it has a twin, `check_x`, that claims to equal it.
+    - Each guard that playing reaches has to follow from what its own function requires, since that line has it proved again, whatever the callers claim.
 
 ## Other rules
 ### Pages and rows

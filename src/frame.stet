@@ -2,13 +2,16 @@
 import ./color { Pixel }
 import ./picture { spot_of }
 
-// No screen is wider or taller than this.
+// No screen is wider or taller than this. It's a constant because a `proved require` can't call
+// `u16.max_value()` (NOTES.md, "Importers").
 pub const longest_side = Int(u16.max_value())
 
 pub data Rect { x: Int, y: Int, width: Int, height: Int }
 
 internal fn Rect.right(self) -> Int { @x + @width }
 
+// It's inline so that an importer's `must not panic` checks its sum in each caller, which knows
+// that the rectangle is on the screen.
 internal inline fn Rect.bottom(self) -> Int { @y + @height }
 
 internal spec fn Rect.has(self, x: Int, y: Int) -> Bool {
@@ -31,7 +34,9 @@ internal spec fn Rect.is_on_screen(self, width: Int, height: Int) -> Bool {
   0 <= @x <= @x + @width <= width and 0 <= @y <= @y + @height <= height
 }
 
-internal fn Rect.fits(self, width: u16, height: u16) -> Bool {
+// The run-time twin of `is_on_screen`. That has to stay a spec, since a `proved require` uses it
+// (NOTES.md, "Importers").
+internal fn Rect.check_is_on_screen(self, width: u16, height: u16) -> Bool {
   claim result == @is_on_screen(width, height)
 
   0 <= @x <= width

@@ -18,7 +18,9 @@ pub spec fn Slice.is_cut_from(self, pieces: [Piece]) -> Bool {
     and @height == piece.height
 }
 
-fn Slice.fits(self, pieces: [Piece]) -> Bool {
+// The run-time twin of `is_cut_from`. That has to stay a spec, since a `proved require` uses it
+// (NOTES.md, "Importers").
+fn Slice.check_is_cut_from(self, pieces: [Piece]) -> Bool {
   claim result == @is_cut_from(pieces)
 
   pieces.get(@piece) is some(piece)
@@ -105,7 +107,7 @@ pub type Page {
   claim @spans.size == @sweeps.size and are_spans_of(@spans, @slices)
 
 fn are_in_turn(sweeps: [Sweep]) -> Bool {
-  sweeps.all(sweep => sweep.fits())
+  sweeps.all(sweep => sweep.check_is_playable())
     and every n in 1..sweeps.size { sweeps[n - 1].end <= sweeps[n].start }
 }
 
@@ -119,10 +121,13 @@ pub spec fn Page.is_drawable(self, width: Int, height: Int, pieces: [Piece]) -> 
     and every slice in @slices { slice.is_cut_from(pieces) }
 }
 
-pub fn Page.fits(self, width: u16, height: u16, pieces: [Piece]) -> Bool {
+// The run-time twin of `is_drawable`. That has to stay a spec, since a `proved require` uses it
+// (NOTES.md, "Importers").
+pub fn Page.check_is_drawable(self, width: u16, height: u16, pieces: [Piece]) -> Bool {
   claim result == @is_drawable(width, height, pieces)
 
-  @areas.all(area => area.fits(width, height)) and @slices.all(slice => slice.fits(pieces))
+  @areas.all(area => area.check_is_on_screen(width, height))
+    and @slices.all(slice => slice.check_is_cut_from(pieces))
 }
 
 // Whether slices only share columns if they're different pieces of one pattern, put in one place.

@@ -17,7 +17,7 @@ test "a row's slices have to be inside it, and go from left to right" {
 }
 
 test "a slice has to be some of a piece's columns" {
-  expect Slice { ..whole, skipped: 7, width: 1 }.fits([piece])
+  expect Slice { ..whole, skipped: 7, width: 1 }.check_is_cut_from([piece])
   wrong = each(
     Slice { ..whole, piece: 1 },
     Slice { ..whole, skipped: 1 },
@@ -25,13 +25,14 @@ test "a slice has to be some of a piece's columns" {
     Slice { ..whole, height: 4 },
   )
 
-  expect not wrong.fits([piece])
+  expect not wrong.check_is_cut_from([piece])
 }
 
 test "a page has to be on the screen" {
-  expect page_with([area]).fits(18, 25, [])
-  expect not page_with([area]).fits(17, 25, []) and not page_with([area]).fits(18, 24, [])
-  expect not page_with([Rect { ..area, x: -1 }]).fits(18, 25, [])
+  expect page_with([area]).check_is_drawable(18, 25, [])
+  expect not page_with([area]).check_is_drawable(17, 25, [])
+    and not page_with([area]).check_is_drawable(18, 24, [])
+  expect not page_with([Rect { ..area, x: -1 }]).check_is_drawable(18, 25, [])
 }
 
 test "a row only lines up with one that has the same top and bottom" {

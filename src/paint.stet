@@ -103,9 +103,11 @@ inline fn cross_syllable(
   spec next = reaching(syllable + 1, from, to)
 
   proved require syllable < page.sweeps.size, from.syllable <= syllable <= to.syllable
-  proved require from.syllable < to.syllable or from.x <= to.x
   proved require are_on_screen(slices, frame.width, frame.height), is_loaded(slices, sprites)
   proved require frame.has(changed)
+
+  // This is `from <= to`, but that would call ordinary code (NOTES.md, "Importers").
+  proved require from.syllable < to.syllable or from.x <= to.x
 
   claim never panics
   claim frame.differs_within(old frame, changed) and frame.has(changed)

@@ -51,7 +51,9 @@ pub spec fn has_key_flips(style: Style) -> Bool {
     or style.sung.shadow.alpha != style.unsung.shadow.alpha
 }
 
-pub fn changes_key(style: Style) -> Bool {
+// The run-time twin of `has_key_flips`. That has to stay a spec, since a `proved require` uses it
+// (NOTES.md, "Importers").
+pub fn check_has_key_flips(style: Style) -> Bool {
   claim result == has_key_flips(style)
 
   not style.sung.has_key_of(style.unsung)

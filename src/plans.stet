@@ -99,7 +99,7 @@ pub proof fn frames_add_up(
   second: Duration,
   timeline: Timeline,
 ) {
-  require timeline.is_in_order(), playhead.fits(timeline), first >= 0s, second >= 0s
+  require timeline.is_in_order(), playhead.is_valid_for(timeline), first >= 0s, second >= 0s
 
   // A Duration can hold the two together.
   require (first + second).micros() == first.micros() + second.micros()

@@ -51,7 +51,7 @@ pub data Playhead {
 
 // A wait is at the start of a line, and a plan is between two of the song's lines and isn't due
 // yet. A loop has begun, unless it starts the song.
-pub spec fn Playhead.fits(self, timeline: Timeline) -> Bool {
+pub spec fn Playhead.is_valid_for(self, timeline: Timeline) -> Bool {
   (@wait == 0s or (@wait > 0s and timeline.line_starts.has(@position)))
     and if @plan is some(plan) {
       timeline.rests.get(plan.follows) is some(rest)
@@ -65,9 +65,9 @@ pub spec fn Playhead.fits(self, timeline: Timeline) -> Bool {
 }
 
 pub fn Playhead.advanced(self, elapsed: Duration, timeline: Timeline) -> Playhead {
-  proved require timeline.is_in_order(), @fits(timeline)
+  proved require timeline.is_in_order(), @is_valid_for(timeline)
 
-  claim result.fits(timeline) and result.is_held == @is_held and result.pace == @pace
+  claim result.is_valid_for(timeline) and result.is_held == @is_held and result.pace == @pace
   claim result.carried == @hundredths_after(elapsed) % 100
   claim result.has_moved_on(self, @song_time(elapsed), timeline)
 
@@ -78,9 +78,9 @@ pub fn Playhead.advanced(self, elapsed: Duration, timeline: Timeline) -> Playhea
 
 // Lets this much of the song's own time pass.
 fn Playhead.moved_on(self, micros: Micros, timeline: Timeline) -> Playhead {
-  proved require timeline.is_in_order(), @fits(timeline)
+  proved require timeline.is_in_order(), @is_valid_for(timeline)
 
-  claim result.fits(timeline) and result.has_moved_on(self, micros, timeline)
+  claim result.is_valid_for(timeline) and result.has_moved_on(self, micros, timeline)
   claim result.is_held == @is_held and result.pace == @pace and result.carried == @carried
 
   straight_on = @played(micros)
@@ -115,9 +115,9 @@ fn Playhead.diverted(self, plan: Plan, wait: Duration, timeline: Timeline) -> Pl
 
 pub fn Playhead.cued(self, cue: Cue, timeline: Timeline) -> Playhead
     fails NoSuchLine | NoSuchSection | PaceOutOfRange {
-  proved require timeline.is_in_order(), @fits(timeline)
+  proved require timeline.is_in_order(), @is_valid_for(timeline)
 
-  claim if succeeds { result.fits(timeline) }
+  claim if succeeds { result.is_valid_for(timeline) }
   claim if succeeds and cue is :plan(passage, sequel) {
     result.has_planned(self, passage, sequel, timeline)
   }

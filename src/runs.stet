@@ -195,6 +195,14 @@ pub spec fn is_paint(paint: Int) -> Bool {
   0 <= paint < 256 or (0 <= paint < 3 << 10 and paint / 256 % 4 is 1 | 2)
 }
 
+// The run-time twin of `is_paint`. That has to stay a spec, since a `proved require` uses it
+// (NOTES.md, "Importers").
+inline fn check_is_paint(paint: u16) -> Bool {
+  claim result == is_paint(paint)
+
+  paint < outline_layer or (paint < 3 << 10 and paint / 256 % 4 is 1 | 2)
+}
+
 // How many items a run takes.
 spec fn size_of(run: u16) -> Int {
   if run >> 4 >= over_partial_shadow { 2 } else { 1 }
@@ -404,7 +412,7 @@ pub fn Palette.new(style: Style) -> Palette {
 
   var shades = List.filled(over_partial_shadow, Shade { unsung: 0, flips: 0 })
   for paint in 0..over_partial_shadow {
-    if paint < outline_layer or paint / 256 % 4 is 1 | 2 {
+    if check_is_paint(u16(paint)) {
       shades[paint] = shade_of(coverage_of(u16(paint), 0, style), style)
     }
   }

@@ -35,7 +35,7 @@ pub type Song {
   where not pages.is_empty()
     and not line_starts.is_empty()
     and pages.is_sorted_by(page => page.shows_from)
-    and pages.all(page => page.fits(style.width, style.height, pieces.all))
+    and pages.all(page => page.check_is_drawable(style.width, style.height, pieces.all))
     and pages.all(page => page.keeps_apart(pieces.all))
   // Each line has a moment of its own to jump to, and its page is up then.
   claim every later, start in @line_starts {
@@ -101,6 +101,7 @@ pub fn Song.render(self, at: Duration) -> Frame {
 }
 
 internal fn Song.render_with(self, at: Duration, edit sprites: Sprites) -> Frame {
+  // It can't call `page_at`, which is ordinary code (NOTES.md, "Importers").
   proved require every number in 0..@pages.size {
     if @is_page_at(number, at) { @can_load(number, sprites) }
   }
@@ -121,8 +122,10 @@ internal fn Song.timeline(self) -> Timeline {
   Timeline { line_starts: @line_starts, rests: @rests, sections: @sections }
 }
 
+// This builds its own timeline because `timeline` is ordinary code, which a `proved require` can't
+// call (NOTES.md, "Importers").
 internal spec fn Song.allows(self, playhead: Playhead) -> Bool {
-  playhead.fits(Timeline { line_starts: @line_starts, rests: @rests, sections: @sections })
+  playhead.is_valid_for(Timeline { line_starts: @line_starts, rests: @rests, sections: @sections })
 }
 
 internal spec fn Song.art(self) -> Art { Art { pieces: @pieces, style: @style } }

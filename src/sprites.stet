@@ -6,7 +6,8 @@ import ./model { Art }
 import ./page { Page, Slice }
 import ./picture { Origin, Spot, block_size }
 import ./planes {
-  Extent, Plane, bytes_for, changes_key, has_key_flips, is_unpacked, plane_size, shade_at, unpack,
+  Extent, Plane, bytes_for, check_has_key_flips, has_key_flips, is_unpacked, plane_size, shade_at,
+  unpack,
 }
 import ./runs { Palette, Piece, Pieces, key_stays_put }
 import ./style { Style }
@@ -68,7 +69,7 @@ fn Room.add(edit self, piece: Piece, style: Style) {
 fn sprite_size(piece: Piece, style: Style) -> Size {
   claim result == bytes_of(piece, style)
 
-  plane_size(piece.width, piece.height) * (7 + Int(changes_key(style)))
+  plane_size(piece.width, piece.height) * (7 + Int(check_has_key_flips(style)))
 }
 
 // Makes room for at least `kept` of these pages at a time. For a player that's usually enough for
@@ -111,7 +112,7 @@ pub fn Sprites.new(pages: [Page], kept: Size, pieces: Pieces, style: Style) -> S
     by_piece: List.filled(pieces.all.size, none),
     used: Room {},
     palette: Palette.new(style),
-    has_key_flips: changes_key(style),
+    has_key_flips: check_has_key_flips(style),
     art: proof_only(art),
   }
 }
@@ -196,6 +197,9 @@ fn Sprites.try_load(edit self, number: u32, pieces: Pieces) -> Bool {
   if @by_piece[number] is not none { return true }
 
   piece = pieces.all[number]
+
+  // This can't share `Room.add`. Nothing bounds the sums there, so an importer's `must not panic`
+  // finds that they may not fit (NOTES.md, "Importers").
   size = sprite_size(piece, @palette.style)
   used = Room { bytes: @used.bytes + size, columns: @used.columns + piece.width }
   if used.bytes > @bytes.size - 2 * block_size or used.columns > @extents.size { return false }

@@ -8,7 +8,9 @@ pub spec fn Sweep.is_playable(self) -> Bool {
   @start <= @end and 0 <= @left < @left + @width <= longest_side
 }
 
-pub fn Sweep.fits(self) -> Bool {
+// The run-time twin of `is_playable`. That has to stay a spec, since a `proved require` uses it
+// (NOTES.md, "Importers").
+pub fn Sweep.check_is_playable(self) -> Bool {
   claim result == @is_playable()
 
   @start <= @end and 1 <= @width and 0 <= @left <= longest_side - @width

@@ -31,6 +31,8 @@ fn ending(line: Line) -> Duration { line[line.size - 1].end }
 // `rests` has the one after each line.
 pub data Timeline { line_starts: [Duration], rests: [Rest], sections: [Section] }
 
+// A `proved require` uses this, so it can't call `is_sorted_by`, which is ordinary code (NOTES.md,
+// "Importers").
 pub spec fn Timeline.is_in_order(self) -> Bool {
   not @line_starts.is_empty()
     and not @sections.is_empty()

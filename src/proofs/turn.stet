@@ -82,6 +82,7 @@ spec fn is_behind_clearing(
   }
 }
 
+// A `proved require` uses this in place of `is_sorted_by` (NOTES.md, "Importers").
 spec fn go_left_to_right(slices: [Slice]) -> Bool {
   every later in 0..slices.size {
     every earlier in 0..later { slices[earlier].x <= slices[later].x }
