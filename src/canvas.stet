@@ -4,11 +4,12 @@ part proofs/canvas
 import ./color { Color }
 import ./font { Font, Shape }
 import ./frame { Rect }
-import ./layout { Row, Tagged }
+import ./layout { Row }
 import ./picture { Spot, row_is_contiguous, spot_of }
 import ./runs { Drawing, are_apart, is_paint, lookahead, paint_of }
 import ./stamp { Stamp, ink_of, is_mark_row, lanes, letter_ink, outline_coverage, strength_of }
 import ./style { Style }
+import ./words { Tagged }
 
 // For each pixel of an area, row by row: the most ink that any glyph has there, the highest rank,
 // and the first syllable to have that rank. There are no owners if there's only one syllable.

@@ -3,8 +3,9 @@
 // A column that only one letter reaches looks the same wherever that letter is. The columns that
 // several reach make a seam, which looks the same wherever the same glyphs meet.
 import ./frame { Rect }
-import ./layout { Row, Tagged }
+import ./layout { Row }
 import ./style { Style }
+import ./words { Tagged }
 import ./workshop { Patterns }
 
 // Columns `from..to` of the screen look like a pattern with its left edge at `left`. A pattern is a

@@ -1,7 +1,6 @@
 // Decides which page each line is on, and where on the screen each of its glyphs goes.
-import ./font { Font, Placed }
+import ./font { Font }
 import ./frame { Rect }
-import ./phrase { parts_of, with_ordinary_spaces }
 import ./sheet {
   BadSong, Line, Place, Section, Syllable, are_placed, are_timed, check_sections, check_timings,
   end_of, lines_are_in_turn, start_of,
@@ -9,6 +8,7 @@ import ./sheet {
 import ./style { Style }
 import ./sweep { Sweep }
 import ./timeline { rest_after }
+import ./words { Tagged, Word, set_words }
 import ./wrap { wrap }
 
 // The page has the song's lines from `first_line` up to the next page's. `sweeps` has one item for
@@ -22,22 +22,6 @@ pub data PageLayout {
 
 // The area holds all that the glyphs draw, outline and shadow too, and no two rows' areas overlap.
 pub data Row { area: Rect, glyphs: List<Tagged> }
-
-// `syllable` is a position in the page's sweeps.
-pub data Tagged { placed: Placed, syllable: Size }
-
-// A word's glyphs and sweeps are measured from where its pen started. `box` holds all of its ink,
-// and the pen's path along the baseline. Its syllables are numbered as the caller gave them.
-data Word {
-  first: Place,
-  last_syllable: Size = 0,
-  box: Rect,
-  glyphs: List<Tagged> = [],
-  sweeps: List<Sweep> = [],
-}
-
-// The words that have been set so far, and where the pen is in the last of them.
-data Setting { words: List<Word> = [], is_in_word: Bool = false, pen: Int = 0 }
 
 // How far the outline and the shadow reach past the ink.
 data Padding { left: Size, right: Size, top: Size, bottom: Size }
@@ -145,75 +129,6 @@ fn turn_time(lines: [Line], first_line: Int) -> Duration {
   }
 
   if first_line == 0 { 0s } else { rest_after(lines, first_line - 1).halfway }
-}
-
-// A word that's too wide for the room is set again, from the parts of its syllables.
-fn set_words(line: Line, line_number: Size, font: Font, room: Int) -> List<Word> fails BadSong {
-  var whole = Setting {}
-  for number, syllable in line {
-    whole.add(syllable, Place { line: line_number, syllable: number }, font)
-  }
-
-  if whole.words.all(word => word.box.width <= room) { return whole.words }
-
-  var words = List<Word>()
-  for word in take whole.words {
-    if word.box.width <= room {
-      words.push(word)
-      continue
-    }
-
-    var parted = Setting {}
-    for number in word.first.syllable..=word.last_syllable {
-      place = Place { line: line_number, syllable: number }
-      for part in parts_of(line[number]) { parted.add(part, place, font) }
-    }
-
-    words.append(parted.words)
-  }
-
-  words
-}
-
-fn Setting.add(edit self, syllable: Syllable, place: Place, font: Font) fails BadSong {
-  text = with_ordinary_spaces(syllable.text)
-
-  // It may have spaces, or only characters that have no width.
-  if text.is_blank() {
-    if text.has(' ') { @is_in_word = false }
-    return
-  }
-
-  if text.trim_start() != text { @is_in_word = false }
-  shaped = font.set(text.trim()) catch e {
-    match e {
-      :missing_glyph(letter) => fail BadSong.missing_glyph(place, letter)
-      :mark_without_letter => fail BadSong.mark_without_letter(place)
-    }
-  }
-
-  if not @is_in_word {
-    @words.push(Word { first: place, box: Rect { x: 0, y: 0, width: 0, height: 0 } })
-    @pen = 0
-  }
-
-  edit word = @words[@words.size - 1]
-  word.add_syllable(shaped.glyphs.map(glyph => glyph.moved(@pen, 0)), syllable.start, syllable.end)
-  word.last_syllable = place.syllable
-  @pen += shaped.advance
-  word.box = word.box.joined(Rect { x: @pen, y: 0, width: 0, height: 0 })
-  @is_in_word = text.trim_end() == text
-}
-
-fn Word.add_syllable(edit self, glyphs: [Placed], start: Duration, end: Duration) {
-  var ink = glyphs.first()?.box else return
-  for placed in glyphs {
-    ink = ink.joined(placed.box)
-    @glyphs.push(Tagged { placed, syllable: @sweeps.size })
-  }
-
-  @sweeps.push(Sweep { start, end, left: ink.x, width: ink.width })
-  @box = @box.joined(ink)
 }
 
 // Every row is tall enough for the song's highest mark and lowest underdot, so that none is cut off

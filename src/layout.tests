@@ -1,3 +1,4 @@
+import ./font { Placed }
 import ./plain_layout { with_phrases_parted }
 import ./samples { bare_style, drawn, sections_at, song_of, tiny_font, white_space }
 import ./scenes { phrased_scene_from, scene_from }

@@ -2,7 +2,8 @@
 import unicode
 import ./sheet { Syllable }
 
-// From here on there's only one kind of space, so it can't matter which was typed.
+// Replaces each white space character with an ordinary space. Text goes through this before it's
+// set or parted, so it can't matter which kind was typed.
 pub fn with_ordinary_spaces(typed: Str) -> Text {
   var text = ""
   for c in typed.chars {
