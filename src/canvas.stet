@@ -4,7 +4,7 @@ part proofs/canvas
 import ./color { Color }
 import ./font { Font, Shape }
 import ./frame { Rect }
-import ./layout { Row }
+import ./grid { Row }
 import ./picture { Spot, row_is_contiguous, spot_of }
 import ./runs { Drawing, are_apart, is_paint, lookahead, paint_of }
 import ./stamp { Stamp, ink_of, is_mark_row, lanes, letter_ink, outline_coverage, strength_of }

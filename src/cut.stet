@@ -3,7 +3,7 @@
 // A column that only one letter reaches looks the same wherever that letter is. The columns that
 // several reach make a seam, which looks the same wherever the same glyphs meet.
 import ./frame { Rect }
-import ./layout { Row }
+import ./grid { Row }
 import ./style { Style }
 import ./words { Tagged }
 import ./workshop { Patterns }

@@ -1,15 +1,14 @@
 // Decides which page each line is on, and where on the screen each of its glyphs goes.
 import ./font { Font }
-import ./frame { Rect }
+import ./grid { Grid, Row, room_across }
 import ./sheet {
-  BadSong, Line, Place, Section, Syllable, are_placed, are_timed, check_sections, check_timings,
-  end_of, lines_are_in_turn, start_of,
+  BadSong, Line, Section, are_placed, are_timed, check_sections, check_timings, end_of,
+  lines_are_in_turn, start_of,
 }
 import ./style { Style }
 import ./sweep { Sweep }
 import ./timeline { rest_after }
-import ./words { Tagged, Word, set_words }
-import ./wrap { wrap }
+import ./words { Word, set_words }
 
 // The page has the song's lines from `first_line` up to the next page's. `sweeps` has one item for
 // each syllable that has any ink, in the order that they're sung.
@@ -19,15 +18,6 @@ pub data PageLayout {
   rows: List<Row>,
   sweeps: List<Sweep>,
 }
-
-// The area holds all that the glyphs draw, outline and shadow too, and no two rows' areas overlap.
-pub data Row { area: Rect, glyphs: List<Tagged> }
-
-// How far the outline and the shadow reach past the ink.
-data Padding { left: Size, right: Size, top: Size, bottom: Size }
-
-// What all of a song's rows have in common. `baseline` is measured from a row's top.
-data Grid { style: Style, padding: Padding, word_gap: Size, baseline: Int, row_height: Int }
 
 pub fn lay_out(
   lines: [Line],
@@ -86,7 +76,7 @@ pub fn lay_out(
 
     is_full = number - first_line == style.lines_per_page
     if starts_section or is_full or not grid.has_room_for(rows.size + wrapped.size) {
-      pages.push(grid.page(rows, proof_only(first_line), turn_time(lines, first_line)))
+      pages.push(page_from(first_line, rows, grid, lines))
       rows.clear()
       first_line = number
     }
@@ -94,8 +84,14 @@ pub fn lay_out(
     rows.append(wrapped)
   }
 
-  pages.push(grid.page(rows, proof_only(first_line), turn_time(lines, first_line)))
+  pages.push(page_from(first_line, rows, grid, lines))
   pages
+}
+
+fn page_from(first_line: Size, words: [[Word]], grid: Grid, lines: [Line]) -> PageLayout {
+  (rows, sweeps) = grid.place(words)
+  shows_from = turn_time(lines, first_line)
+  PageLayout { first_line: proof_only(first_line), shows_from, rows, sweeps }
 }
 
 // A page that shows from this time is up when its first line starts, and not when an earlier one
@@ -129,90 +125,4 @@ fn turn_time(lines: [Line], first_line: Int) -> Duration {
   }
 
   if first_line == 0 { 0s } else { rest_after(lines, first_line - 1).halfway }
-}
-
-// Every row is tall enough for the song's highest mark and lowest underdot, so that none is cut off
-// and the baselines stay put from page to page.
-fn Grid.new(style: Style, word_gap: Size, lines: [List<Word>]) -> Grid {
-  reach = style.reach(Rect { x: 0, y: 0, width: 0, height: 0 })
-  padding = Padding { left: -reach.x, right: reach.right(), top: -reach.y, bottom: reach.bottom() }
-
-  var ink = Rect { x: 0, y: 0, width: 0, height: 0 }
-  for words in lines {
-    for word in words { ink = ink.joined(word.box) }
-  }
-
-  row_height = padding.top + ink.height + padding.bottom
-  Grid { style, padding, word_gap, baseline: padding.top - ink.y, row_height }
-}
-
-// How wide a row's ink can be, with its outline and its shadow between the margins.
-fn room_across(style: Style) -> Int {
-  reach = style.reach(Rect { x: 0, y: 0, width: 0, height: 0 })
-  Int(style.width) - 2 * Int(style.margin) - reach.width
-}
-
-fn Grid.wrap(self, words: [Word]) -> List<[Word]> fails BadSong {
-  room = room_across(@style)
-  if words.first_where(word => word.box.width > room) is some(word) {
-    fail :word_too_wide(word.first)
-  }
-
-  var rows = List<[Word]>(), start = 0
-  if words.is_empty() { return rows }
-  for end in wrap(words.map(word => Size(word.box.width)), @word_gap, room) {
-    rows.push(words[start..end])
-    start = end
-  }
-
-  rows
-}
-
-// The height between the margins that's left over by this many rows.
-fn Grid.spare_height(self, row_count: Size) -> Int {
-  used = row_count * @row_height + max(0, row_count - 1) * Int(@style.row_gap)
-  Int(@style.height) - 2 * Int(@style.margin) - used
-}
-
-fn Grid.has_room_for(self, row_count: Size) -> Bool { @spare_height(row_count) >= 0 }
-
-fn Grid.page(
-  self,
-  rows: [[Word]],
-  first_line: ProofOnly<Size>,
-  shows_from: Duration,
-) -> PageLayout {
-  var page = PageLayout { first_line, shows_from, rows: [], sweeps: [] }
-  var y = Int(@style.margin) + match @style.anchor {
-    :top => 0
-    :middle => @spare_height(rows.size) / 2
-    :bottom => @spare_height(rows.size)
-  }
-
-  for words in rows {
-    @add_row(words, y, edit page)
-    y += @row_height + @style.row_gap
-  }
-
-  page
-}
-
-fn Grid.add_row(self, words: [Word], y: Int, edit page: PageLayout) {
-  text_width = words.sum(word => word.box.width) + @word_gap * (words.size - 1)
-  width = @padding.left + text_width + @padding.right
-  area = Rect { x: (Int(@style.width) - width) / 2, y, width, height: @row_height }
-
-  var glyphs = List<Tagged>(), x = area.x + @padding.left
-  for word in words {
-    pen = x - word.box.x
-    for glyph in word.glyphs {
-      placed = glyph.placed.moved(pen, y + @baseline)
-      glyphs.push(Tagged { placed, syllable: page.sweeps.size + glyph.syllable })
-    }
-
-    for sweep in word.sweeps { page.sweeps.push(Sweep { ..sweep, left: pen + sweep.left }) }
-    x += word.box.width + @word_gap
-  }
-
-  page.rows.push(Row { area, glyphs })
 }

@@ -1,7 +1,9 @@
 import ./font { Placed }
+import ./frame { Rect }
 import ./plain_layout { with_phrases_parted }
 import ./samples { bare_style, drawn, sections_at, song_of, tiny_font, white_space }
 import ./scenes { phrased_scene_from, scene_from }
+import ./sheet { Place }
 import ./style { Anchor }
 
 fn pages_of(lines: [Str], style: Style) -> List<PageLayout> {

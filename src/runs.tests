@@ -1,4 +1,5 @@
-import ./layout { Row, lay_out }
+import ./grid { Row }
+import ./layout { lay_out }
 import ./samples { bare_style, song_of, tiny_font }
 import ./workshop { Patterns }
 

@@ -2,7 +2,7 @@
 import parallel
 import ./canvas { drawings_of }
 import ./font { Font, Placed }
-import ./layout { Row }
+import ./grid { Row }
 import ./runs { Pieces }
 import ./stamp { Brush, Stamp }
 import ./style { Style }
