@@ -39,19 +39,22 @@ pub fn Grid.new(style: Style, word_gap: Size, lines: [List<Word>]) -> Grid {
   Grid { style, padding, word_gap, baseline: padding.top - ink.y, row_height }
 }
 
-pub fn Grid.wrap(self, words: [Word]) -> List<[Word]> fails BadSong {
+// Breaks a line into rows, or refuses it if it wouldn't fit on a page by itself.
+pub fn Grid.wrap(self, words: [Word], line_number: Size) -> List<[Word]> fails BadSong {
   room = room_across(@style)
   if words.first_where(word => word.box.width > room) is some(word) {
     fail :word_too_wide(word.first)
   }
 
   var rows = List<[Word]>(), start = 0
-  if words.is_empty() { return rows }
-  for end in wrap(words.map(word => Size(word.box.width)), @word_gap, room) {
-    rows.push(words[start..end])
-    start = end
+  if not words.is_empty() {
+    for end in wrap(words.map(word => Size(word.box.width)), @word_gap, room) {
+      rows.push(words[start..end])
+      start = end
+    }
   }
 
+  if @spare_height(rows.size) < 0 { fail :line_too_tall(line_number) }
   rows
 }
 
@@ -61,7 +64,10 @@ fn Grid.spare_height(self, row_count: Size) -> Int {
   Int(@style.height) - 2 * Int(@style.margin) - used
 }
 
-pub fn Grid.has_room_for(self, row_count: Size) -> Bool { @spare_height(row_count) >= 0 }
+// Whether one page can have this many lines, which take this many rows.
+pub fn Grid.has_room_for(self, line_count: Int, row_count: Size) -> Bool {
+  line_count <= @style.lines_per_page and @spare_height(row_count) >= 0
+}
 
 // Places one page's rows, and returns them with their syllables' sweeps.
 pub fn Grid.place(self, rows: [[Word]]) -> (List<Row>, List<Sweep>) {

@@ -1,4 +1,5 @@
-// Decides which page each line is on, and where on the screen each of its glyphs goes.
+// Decides which page each line is on, and when each page turns. words.stet sets the lines' words,
+// and grid.stet places them on the screen.
 import ./font { Font }
 import ./grid { Grid, Row, room_across }
 import ./sheet {
@@ -44,54 +45,49 @@ pub fn lay_out(
 
   check_timings(lines)
   check_sections(sections, lines.size)
-  var words = List<List<Word>>()
-  for number, line in lines {
-    words.push(set_words(line, number, font, room_across(style)))
-  }
 
+  room = room_across(style)
+  words = List.filled_by(lines.size, number => set_words(lines[number], number, font, room))
   grid = Grid.new(style, font.word_gap(), words)
+  wrapped = List.filled_by(lines.size, number => grid.wrap(words[number], number))
 
-  var pages = List<PageLayout>(), rows = List<[Word]>(), first_line = 0, next_section = 1
-  for number, line in words {
-    invariant 0 <= first_line <= number and first_line < lines.size
-    invariant if pages.is_empty() { first_line == 0 } else { pages[0].first_line == 0 }
-    invariant if number == 0 { rows.is_empty() }
-    invariant if not pages.is_empty() { first_line > 0 }
-    invariant every n in 1..pages.size {
-      turns_in_a_rest(lines, pages[n].first_line, pages[n].shows_from)
-    }
+  first_lines = page_starts(wrapped, sections, grid)
+  var pages = List<PageLayout>()
+  for number, first in first_lines {
+    invariant pages.size == number
+      and every n in 0..number { pages[n].first_line == first_lines[n] }
 
-    invariant 1 <= next_section
-      and if sections.get(next_section) is some(next) { max(1, number) <= next.first_line }
-    invariant every n in 0..min(next_section, sections.size) {
-      sections[n].first_line == first_line
-        or pages.any(page => page.first_line == sections[n].first_line)
-    }
-
-    wrapped = grid.wrap(line)
-    if not grid.has_room_for(wrapped.size) { fail :line_too_tall(number) }
-
-    starts_section = sections.get(next_section)?.first_line == number
-    if starts_section { next_section += 1 }
-
-    is_full = number - first_line == style.lines_per_page
-    if starts_section or is_full or not grid.has_room_for(rows.size + wrapped.size) {
-      pages.push(page_from(first_line, rows, grid, lines))
-      rows.clear()
-      first_line = number
-    }
-
-    rows.append(wrapped)
+    end = first_lines.get(number + 1) else lines.size
+    (rows, sweeps) = grid.place(wrapped[first..end].flat_map(line => line))
+    shows_from = turn_time(lines, first)
+    pages.push(PageLayout { first_line: proof_only(first), shows_from, rows, sweeps })
   }
 
-  pages.push(page_from(first_line, rows, grid, lines))
   pages
 }
 
-fn page_from(first_line: Size, words: [[Word]], grid: Grid, lines: [Line]) -> PageLayout {
-  (rows, sweeps) = grid.place(words)
-  shows_from = turn_time(lines, first_line)
-  PageLayout { first_line: proof_only(first_line), shows_from, rows, sweeps }
+// Returns the first line of each page, given each line's rows. A page takes as many lines as it
+// can, up to the next section.
+fn page_starts(lines: [List<[Word]>], sections: [Section], grid: Grid) -> List<Size> {
+  require not lines.is_empty()
+
+  claim result.first() == 0 and every n in 1..result.size { 0 < result[n] < lines.size }
+  claim every section in sections {
+    if 0 <= section.first_line < lines.size { result.has(section.first_line) }
+  }
+
+  section_starts = Set.of(sections.map(section => section.first_line))
+  var starts: List<Size> = [0], row_count = lines[0].size
+  for number in 1..lines.size {
+    line_count = number + 1 - starts[starts.size - 1]
+    row_count += lines[number].size
+    if section_starts.has(number) or not grid.has_room_for(line_count, row_count) {
+      starts.push(number)
+      row_count = lines[number].size
+    }
+  }
+
+  starts
 }
 
 // A page that shows from this time is up when its first line starts, and not when an earlier one
@@ -111,10 +107,8 @@ pub spec fn turns_in_a_rest(lines: [Line], first_line: Int, shows_from: Duration
 // A page turns halfway through the rest before its first line. That leaves time to call for a
 // repeat of the old page, and time to read the new one.
 fn turn_time(lines: [Line], first_line: Int) -> Duration {
-  // It never cuts the last page's singing short, or keeps the new one from its first syllable.
-  claim if lines.get(first_line - 1)?.last() is some(last)
-      and lines.get(first_line)?.first() is some(next) {
-    if 0s <= last.end <= next.start { last.end <= result <= next.start }
+  claim if are_timed(lines) and 0 < first_line < lines.size {
+    turns_in_a_rest(lines, first_line, result)
   }
 
   // So a jump to any line finds that line's page up.
