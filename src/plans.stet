@@ -1,42 +1,6 @@
 // What time, plans and waits do, in the words of the claims.
 part of playhead
 
-// A plan is made for the current line or section. If it's late, it takes effect at once.
-pub spec fn Playhead.has_planned(
-  self,
-  before: Playhead,
-  passage: Passage,
-  sequel: Sequel,
-  timeline: Timeline,
-) -> Bool {
-  opaque
-
-  (starts, sections) = (timeline.line_starts, timeline.sections)
-  line = before.line(starts)
-  (first, follows) = match passage {
-    :line => (Int(line), Int(line))
-    :section => {
-      current = timeline.section_of(line)
-      (sections[current].first_line, (sections.get(current + 1)?.first_line else starts.size) - 1)
-    }
-  }
-
-  goes_to = if sequel is :section(section) { sections[section].first_line } else { first }
-  loops = sequel is :over_and_over
-  is_kept = @plan is some(plan)
-    and plan.follows == follows
-    and plan.goes_to == goes_to
-    and plan.loops == loops
-  rest = timeline.rests[follows]
-  if before.position < rest.halfway {
-    is_kept and @position == before.position and @wait == before.wait
-  } else {
-    @position == starts[goes_to]
-      and @wait == max(rest.end - before.position, 0s)
-      and if loops { is_kept } else { @plan is none }
-  }
-}
-
 // Hundredths of a microsecond of the song's own time that are to be played after `elapsed`.
 pub spec fn Playhead.hundredths_after(self, elapsed: Duration) -> Int {
   @carried + if @is_held or elapsed < 0s { 0 } else { elapsed.micros() * @pace }

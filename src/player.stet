@@ -162,6 +162,15 @@ pub fn Player.cue(edit self, cue: Cue) fails NoSuchLine | NoSuchSection | PaceOu
   claim terminates
   claim Player.move_to.calls.size <= 1
   claim never uses Frame.edit_pictures except [Player.move_to]
+
+  // cues.stet has a row for each cue, with what it changes and what it keeps.
+  claim if succeeds { @playhead.has_obeyed(old @playhead, cue, @song.timeline()) }
+
+  // These two follow from that, but only a short claim takes guards out of an importer's code.
+  claim @is_held() == (cue is :hold or ((old self).is_held() and cue is not :resume))
+  claim @pace() == if succeeds and cue is :set_pace(pace) { pace } else { (old self).pace() }
+
+  // These cues fail, and then change nothing.
   claim fails == match cue {
     :jump_to_line(line) => not 0 <= line < old @song.line_starts.size
     :jump_to_section(section) | :plan(_, :section(section)) =>
@@ -171,46 +180,11 @@ pub fn Player.cue(edit self, cue: Cue) fails NoSuchLine | NoSuchSection | PaceOu
   }
 
   claim if fails { identical(self, old self) }
-  claim @is_held() == (cue is :hold or ((old self).is_held() and cue is not :resume))
-  claim if succeeds and cue is not :plan(_, _) {
-    @position() == match cue {
-      :jump(position) => position
-      :jump_to_line(line) => @song.line_starts[line]
-      :jump_to_section(section) => @song.line_starts[@song.sections[section].first_line]
-      :repeat_line => @song.line_starts[(old self).line()]
-      else => (old self).position()
-    }
+
+  // The pictures only change if the position does.
+  claim if @position() == (old self).position() {
+    identical(self, Player { ..old self, playhead: @playhead })
   }
-
-  // A jump drops the plan and the wait, and so does a repeat, unless the plan is a loop. Cancelling
-  // drops just the plan.
-  spec was_looping = (old self).plan()?.loops == true
-  spec keeps_plan = cue is :hold | :resume | :set_pace(_) or (cue is :repeat_line and was_looping)
-
-  claim if succeeds and cue is not :plan(_, _) {
-    @plan() == (if keeps_plan { (old self).plan() } else { none })
-      and @wait()
-        == if cue is :hold | :resume | :set_pace(_) | :cancel_plan { (old self).wait() } else { 0s }
-  }
-
-  // Any cue but these leaves a loop just as it was.
-  spec ends_loops =
-    cue is :cancel_plan | :plan(_, _) | :jump(_) | :jump_to_line(_) | :jump_to_section(_)
-
-  claim if was_looping and not ends_loops { @plan() == (old self).plan() }
-
-  claim if succeeds and cue is :plan(passage, sequel) {
-    @playhead.has_planned(old @playhead, passage, sequel, @song.timeline())
-  }
-
-  // No other cue changes the pace, and that one leaves the pictures alone.
-  claim @pace() == if succeeds and cue is :set_pace(pace) { pace } else { (old self).pace() }
-  claim if cue is :set_pace(_) { identical(self, Player { ..old self, playhead: @playhead }) }
-
-  // Only a jump or a repeat drops a part of a microsecond.
-  spec jumps = cue is :jump(_) | :jump_to_line(_) | :jump_to_section(_) | :repeat_line
-
-  claim @playhead.carried == if succeeds and jumps { 0 } else { old @playhead.carried }
 
   // No line can be lost: after a jump to one, it's the current line, and its page is up.
   claim if succeeds and cue is :jump_to_line(line) {

@@ -1,5 +1,5 @@
 // Where the singer is in the song, and what the operator's cues do to that.
-part plans
+part cues, plans
 
 import ./pace { Fraction, Micros, Pace, PaceOutOfRange, as_written, paced }
 import ./timeline { Timeline }
