@@ -6,7 +6,8 @@ import ./font { Font, Shape }
 import ./frame { Rect }
 import ./grid { Row }
 import ./picture { Spot, row_is_contiguous, spot_of }
-import ./runs { Drawing, are_apart, is_paint, lookahead, paint_of }
+import ./pieces { Drawing, are_disjoint }
+import ./runs { is_paint, lookahead, paint_of }
 import ./stamp { Stamp, ink_of, is_mark_row, lanes, letter_ink, outline_coverage, strength_of }
 import ./style { Style }
 import ./words { Tagged }
@@ -72,7 +73,7 @@ pub fn drawings_of(
   claim terminates
 
   // No pixel is drawn twice, and each that has ink is drawn by the syllable that's strongest there.
-  claim are_apart(result)
+  claim are_disjoint(result)
   claim every glyph in pattern.glyphs { is_drawn(glyph, pattern, font, result) }
 
   glyphs = pattern.glyphs
@@ -82,7 +83,7 @@ pub fn drawings_of(
   while first < glyphs.size {
     // Each syllable so far has drawn all that it won, and only what it owns.
     invariant every glyph in glyphs[..first] { is_drawn(glyph, pattern, font, drawings) }
-    invariant first <= glyphs.size and are_apart(drawings)
+    invariant first <= glyphs.size and are_disjoint(drawings)
     invariant every drawing in drawings { canvas.owns(drawing, style) }
     invariant every drawing in drawings {
       first == glyphs.size or drawing.syllable < glyphs[first].syllable

@@ -4,8 +4,9 @@
 import ./frame { Frame }
 import ./page { Slice }
 import ./picture { Spot, spot_of }
+import ./pieces { Pieces }
 import ./planes { Plane }
-import ./runs { Dot, Pieces, Shade, dots_of, shade_has_both_looks }
+import ./runs { Dot, Shade, dots_of, shade_has_both_looks }
 import ./style { Style }
 import ./sweep { Highlight }
 

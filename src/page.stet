@@ -2,7 +2,7 @@
 import ./cut { Strip }
 import ./frame { Rect, longest_side }
 import ./layout { PageLayout }
-import ./runs { Piece }
+import ./pieces { Piece }
 import ./search { place_near }
 import ./sweep { Highlight, Sweep }
 

@@ -19,7 +19,7 @@ proof fn no_pixel_is_drawn_twice(song: Song, page: Page, one: Int, other: Int, x
     prove slices[one - row.first] == first and slices[other - row.first] == second
     (left, top) = first.corner(song.pieces.all[first.piece])
     slice_draws_its_piece(art, first, x, y)
-    pieces_are_apart(song.pieces, first.piece, second.piece, Spot { x: x - left, y: y - top })
+    pieces_are_disjoint(song.pieces, first.piece, second.piece, Spot { x: x - left, y: y - top })
   }
 }
 

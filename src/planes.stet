@@ -1,8 +1,9 @@
 // Unpacks a piece's runs into planes, which are laid out as the pictures are.
 import ./frame { longest_side }
 import ./picture { Spot }
+import ./pieces { Piece }
 import ./runs {
-  Dot, Palette, Piece, Shade, are_runs, are_runs_for, byte_of, dots_of, key_stays_put, longest_run,
+  Dot, Palette, Shade, are_runs, are_runs_for, byte_of, dots_of, key_stays_put, longest_run,
 }
 import ./style { Style }
 

@@ -10,9 +10,10 @@ import ./model { Art, others_add_nothing, slice_draws_its_piece, undrawn_adds_no
 import ./page { Page, Slice, are_apart, slice_is_in_its_row }
 import ./paint { draw_page, is_loaded, move_highlight }
 import ./picture { Spot }
+import ./pieces { Pieces, pieces_are_disjoint }
 import ./planes { Plane }
 import ./playhead { Playhead }
-import ./runs { Pieces, byte_of, pieces_are_apart, shade_has_both_looks }
+import ./runs { byte_of, shade_has_both_looks }
 import ./search { place_near }
 import ./sheet { BadSong, Line, Section, are_timed, lines_are_in_turn }
 import ./sprites { Sprites }

@@ -5,11 +5,12 @@ part proofs/sprites
 import ./model { Art }
 import ./page { Page, Slice }
 import ./picture { Origin, Spot, block_size }
+import ./pieces { Piece, Pieces }
 import ./planes {
   Extent, Plane, bytes_for, check_has_key_flips, has_key_flips, is_unpacked, plane_size, shade_at,
   unpack,
 }
-import ./runs { Palette, Piece, Pieces, key_stays_put }
+import ./runs { Palette, key_stays_put }
 import ./style { Style }
 
 // Where a sprite's planes and its columns' extents start.

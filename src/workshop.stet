@@ -3,7 +3,7 @@ import parallel
 import ./canvas { drawings_of }
 import ./font { Font, Placed }
 import ./grid { Row }
-import ./runs { Pieces }
+import ./pieces { Pieces }
 import ./stamp { Brush, Stamp }
 import ./style { Style }
 
