@@ -6,7 +6,8 @@ import ./page { Slice }
 import ./picture { Spot, spot_of }
 import ./pieces { Pieces }
 import ./planes { Plane }
-import ./runs { Dot, Shade, dots_of, shade_has_both_looks }
+import ./runs { Dot, dots_of }
+import ./shades { Shade, dot_shade, shade_has_both_looks }
 import ./style { Style }
 import ./sweep { Highlight }
 
@@ -30,7 +31,11 @@ pub spec fn Art.draws(self, slice: Slice, x: Int, y: Int) -> Bool {
 }
 
 pub spec fn Art.shade(self, slice: Slice, x: Int, y: Int) -> Shade {
-  @dot(slice, x, y)?.shade(@style) else Shade { unsung: 0, flips: 0 }
+  if @dot(slice, x, y) is some(dot) {
+    dot_shade(dot, @style)
+  } else {
+    Shade { unsung: 0, flips: 0 }
+  }
 }
 
 pub proof fn slice_draws_its_piece(art: Art, slice: Slice, x: Int, y: Int) {

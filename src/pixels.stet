@@ -40,7 +40,11 @@ pub proof fn a_pixel_lights_with_its_syllable(
   require 0 <= number < page.slices.size, song.art().draws(slice, x, y)
 
   claim song.art().dot(slice, x, y) is some(dot)
-    and frame.has_pixel(x, y, dot.pixel(song.style, page.sweeps[slice.syllable].has_lit(x, at)))
+    and frame.has_pixel(
+      x,
+      y,
+      dot_pixel(dot, song.style, page.sweeps[slice.syllable].has_lit(x, at)),
+    )
 
   (art, lit) = (song.art(), page.highlight(at))
   dot = art.dot(slice, x, y) else never

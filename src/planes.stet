@@ -2,9 +2,8 @@
 import ./frame { longest_side }
 import ./picture { Spot }
 import ./pieces { Piece }
-import ./runs {
-  Dot, Palette, Shade, are_runs, are_runs_for, byte_of, dots_of, key_stays_put, longest_run,
-}
+import ./runs { Dot, are_runs, are_runs_for, dots_of, longest_run }
+import ./shades { Palette, Shade, byte_of, dot_shade, key_stays_put }
 import ./style { Style }
 
 // A sprite has a plane for each of these, row by row. A flip is the exclusive or of a sung byte and
@@ -114,7 +113,7 @@ pub spec fn bytes_for(width: Int, height: Int, style: Style) -> Int {
 }
 
 pub spec fn shade_at(dots: [Dot], style: Style, at: Int) -> Shade {
-  dots.get(at)?.shade(style) else Shade { unsung: 0, flips: 0 }
+  if dots.get(at) is some(dot) { dot_shade(dot, style) } else { Shade { unsung: 0, flips: 0 } }
 }
 
 // These bytes start with one plane of the first `count` dots.

@@ -13,8 +13,8 @@ import ./picture { Spot }
 import ./pieces { Pieces, pieces_are_disjoint }
 import ./planes { Plane }
 import ./playhead { Playhead }
-import ./runs { byte_of, shade_has_both_looks }
 import ./search { place_near }
+import ./shades { byte_of, dot_pixel, shade_has_both_looks }
 import ./sheet { BadSong, Line, Section, are_timed, lines_are_in_turn }
 import ./sprites { Sprites }
 import ./style { Style }

@@ -10,7 +10,7 @@ import ./planes {
   Extent, Plane, bytes_for, check_has_key_flips, has_key_flips, is_unpacked, plane_size, shade_at,
   unpack,
 }
-import ./runs { Palette, key_stays_put }
+import ./shades { Palette, dot_shade, key_stays_put }
 import ./style { Style }
 
 // Where a sprite's planes and its columns' extents start.
@@ -280,7 +280,7 @@ pub proof fn key_needs_no_flips(sprites: Sprites, slice: Slice) {
 
   claim every spot: Spot { sprites.art.byte(slice, :key_flips, spot) == 0 } by {
     prove every dot in sprites.art.dots(slice.piece) {
-      Plane.key_flips.byte(dot.shade(sprites.art.style), 0) == 0
+      Plane.key_flips.byte(dot_shade(dot, sprites.art.style), 0) == 0
     } by {
       key_stays_put(dot, sprites.art.style)
     }
