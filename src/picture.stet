@@ -48,26 +48,31 @@ pub spec fn Patch.source_byte(self, source: [u8], origin: Origin, spot: Spot) ->
   origin.byte(source, spot.x - @left, spot.y - @top)
 }
 
+// A patch that's being flipped, with the picture as it was before.
+pub spec data Flip { was: [u8], stride: Int, patch: Patch, source: [u8], origin: Origin }
+
+// What the patch has in bytes `left..right` of the rows above `bottom` has been flipped, and
+// nothing else has changed.
+pub spec fn Flip.is_done(self, now: [u8], left: Int, right: Int, bottom: Int) -> Bool {
+  now.size == @was.size and every at in 0..now.size {
+    spot = spot_of(at, @stride)
+    is_flipped = @patch.has(spot) and left <= spot.x < right and spot.y < bottom
+    now[at] == @was[at] ^ if is_flipped { @patch.source_byte(@source, @origin, spot) } else { 0 }
+  }
+}
+
 // Changes a patch by exclusive or. Where the picture is blank that draws the source, and flipping
 // it a second time undoes the first.
 pub inline fn flip(edit picture: [u8], stride: u32, patch: Patch, source: [u8], origin: Origin) {
+  spec job = Flip { was: old picture, stride, patch, source, origin }
+
   proved require patch.is_inside(picture.size, stride), patch.is_in_source(source.size, origin)
 
   claim never panics
-  claim every at in 0..picture.size {
-    spot = spot_of(at, stride)
-    picture[at]
-      == (old picture)[at]
-        ^ if patch.has(spot) { patch.source_byte(source, origin, spot) } else { 0 }
-  }
+  claim job.is_done(picture, patch.left, patch.right, patch.bottom)
 
   for block in patch.left.round_down(block_size)..patch.right by block_size {
-    invariant every at in 0..picture.size {
-      spot = spot_of(at, stride)
-      is_done = patch.has(spot) and spot.x < block
-      picture[at]
-        == (old picture)[at] ^ if is_done { patch.source_byte(source, origin, spot) } else { 0 }
-    }
+    invariant job.is_done(picture, patch.left, block, patch.bottom)
 
     flip_block(edit picture, stride, block, patch, source, origin)
   }
@@ -82,16 +87,13 @@ inline fn flip_block(
   source: [u8],
   origin: Origin,
 ) {
+  spec job = Flip { was: old picture, stride, patch, source, origin }
+
   proved require patch.is_inside(picture.size, stride), patch.is_in_source(source.size, origin)
   proved require 0 <= block < patch.right, patch.left < block + block_size
 
   claim never panics
-  claim every i in 0..picture.size {
-    spot = spot_of(i, stride)
-    is_done = patch.has(spot) and block <= spot.x < block + block_size
-    picture[i]
-      == (old picture)[i] ^ if is_done { patch.source_byte(source, origin, spot) } else { 0 }
-  }
+  claim job.is_done(picture, block, block + block_size, patch.bottom)
 
   mask = mask_of(block, patch)
   var at = Int(patch.top) * stride + block, from = origin.at + block - patch.left
@@ -101,12 +103,7 @@ inline fn flip_block(
   while at < whole_end {
     invariant patch.top <= y and at == y * stride + block
     invariant from == origin.at + (y - patch.top) * origin.stride + block - patch.left
-    invariant every i in 0..picture.size {
-      spot = spot_of(i, stride)
-      is_done = patch.has(spot) and block <= spot.x < block + block_size and spot.y < y
-      picture[i]
-        == (old picture)[i] ^ if is_done { patch.source_byte(source, origin, spot) } else { 0 }
-    }
+    invariant job.is_done(picture, block, block + block_size, y)
 
     flip_vector(edit picture[at..at + block_size], source[from..from + block_size], mask)
     at += stride
@@ -118,12 +115,7 @@ inline fn flip_block(
   while at < end {
     invariant patch.top <= y and at == y * stride + block
     invariant from == origin.at + (y - patch.top) * origin.stride + block - patch.left
-    invariant every i in 0..picture.size {
-      spot = spot_of(i, stride)
-      is_done = patch.has(spot) and block <= spot.x < block + block_size and spot.y < y
-      picture[i]
-        == (old picture)[i] ^ if is_done { patch.source_byte(source, origin, spot) } else { 0 }
-    }
+    invariant job.is_done(picture, block, block + block_size, y)
 
     proof row_is_contiguous(picture.size, stride, y)
     for k in max(0, patch.left - block)..min(block_size, patch.right - block) {
