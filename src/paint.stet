@@ -299,7 +299,17 @@ pub fn draw_page(page: Page, sprites: Sprites, edit frame: Frame) {
 
 // Replaces some slices with others, in the rows of the screen that an area takes up.
 fn replace_row(area: Rect, was: [Slice], slices: [Slice], sprites: Sprites, edit frame: Frame) {
-  spec art = sprites.art
+  spec colors = Band {
+    before: old frame.color,
+    width: old frame.width,
+    plane: :color,
+    art: sprites.art,
+    was,
+    top: area.y,
+    bottom: area.y + area.height,
+  }
+
+  spec keys = Band { ..colors, before: old frame.key, plane: :key }
 
   proved require area.is_on_screen(frame.width, frame.height), go_left_to_right(was)
   proved require are_on_screen(was, frame.width, frame.height)
@@ -307,28 +317,7 @@ fn replace_row(area: Rect, was: [Slice], slices: [Slice], sprites: Sprites, edit
 
   claim never panics
   claim frame.is_like(old frame)
-  claim is_replaced(
-    frame.color,
-    old frame.color,
-    frame.width,
-    :color,
-    art,
-    was,
-    slices,
-    area.y,
-    area.y + area.height,
-  )
-  claim is_replaced(
-    frame.key,
-    old frame.key,
-    frame.width,
-    :key,
-    art,
-    was,
-    slices,
-    area.y,
-    area.y + area.height,
-  )
+  claim colors.is_replaced(frame.color, slices) and keys.is_replaced(frame.key, slices)
 
   (width, top, bottom) = (frame.width, u16(area.y), u16(area.bottom()))
   frame.edit_pictures((edit color, edit key) => {
@@ -351,14 +340,16 @@ simd fn replace_in(
   slices: [Slice],
   sprites: Sprites,
 ) {
+  spec all = Band { before: old picture, width, plane, art: sprites.art, was, top, bottom }
+
   proved require can_replace(picture.size, width, plane, bottom, was, slices, sprites)
 
   claim never panics
-  claim is_replaced(picture, old picture, width, plane, sprites.art, was, slices, top, bottom)
+  claim all.is_replaced(picture, slices)
 
   for band in Int(top)..bottom by band_height {
     // The rows above this band are done, and the rest haven't been touched.
-    invariant is_replaced(picture, old picture, width, plane, sprites.art, was, slices, top, band)
+    invariant Band { ..all, bottom: band }.is_replaced(picture, slices)
 
     end = min(band + band_height, bottom)
     replace_band(edit picture, width, plane, u16(band), u16(end), was, slices, sprites)
@@ -394,47 +385,23 @@ inline fn replace_band(
   slices: [Slice],
   sprites: Sprites,
 ) {
-  spec art = sprites.art
+  spec band = Band { before: old picture, width, plane, art: sprites.art, was, top, bottom }
 
   proved require can_replace(picture.size, width, plane, bottom, was, slices, sprites)
 
   claim never panics
-  claim is_replaced(picture, old picture, width, plane, art, was, slices, top, bottom)
+  claim band.is_replaced(picture, slices)
 
   depth = plane.depth
   var cleared: Size = 0
   for number, slice in slices {
-    invariant is_partly_replaced(
-      picture,
-      old picture,
-      width,
-      plane,
-      art,
-      was,
-      cleared,
-      slices[..number],
-      top,
-      bottom,
-    )
-    invariant is_behind_clearing(art, plane, was, cleared, slices[..number], top, bottom)
+    invariant band.is_under_way(picture, cleared, slices[..number])
 
-    proof unsung_grows(art, slices, number, plane)
+    proof unsung_grows(sprites.art, slices, number, plane)
     patch = patch_of(slice, depth, top, bottom)
     if patch.top >= patch.bottom { continue }
     while cleared < was.size and depth * was[cleared].x < patch.right.round_up(block_size) {
-      invariant is_partly_replaced(
-        picture,
-        old picture,
-        width,
-        plane,
-        art,
-        was,
-        cleared,
-        slices[..number],
-        top,
-        bottom,
-      )
-      invariant is_behind_clearing(art, plane, was, cleared, slices[..number], top, bottom)
+      invariant band.is_under_way(picture, cleared, slices[..number])
 
       proof under_next(was, cleared, plane)
       clear(edit picture, depth * width, patch_of(was[cleared], depth, top, bottom))
@@ -445,18 +412,7 @@ inline fn replace_band(
   }
 
   for number in cleared..was.size {
-    invariant is_partly_replaced(
-      picture,
-      old picture,
-      width,
-      plane,
-      art,
-      was,
-      number,
-      slices,
-      top,
-      bottom,
-    )
+    invariant band.has_reached(picture, number, slices)
 
     proof under_next(was, number, plane)
     clear(edit picture, depth * width, patch_of(was[number], depth, top, bottom))

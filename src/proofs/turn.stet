@@ -8,78 +8,56 @@ spec fn unsung(art: Art, slices: [Slice], plane: Plane, spot: Spot) -> u8 {
 // Whether one of the slices from `first` on has this byte.
 spec fn is_under(slices: [Slice], first: Int, plane: Plane, spot: Spot) -> Bool {
   opaque
+
+  claim first < slices.size or not result
+
   any at in max(first, 0)..slices.size { slices[at].has(plane.column(spot), spot.y) }
 }
 
-// In rows `top..bottom`, a byte that was blank or under an old slice now shows the new ones. The
-// other rows are as they were.
-spec fn is_replaced(
-  now: [u8],
+// The rows `top..bottom` of a picture, in which the old slices `was` are being replaced. `before`
+// is the whole picture as it was.
+spec data Band {
   before: [u8],
   width: Int,
   plane: Plane,
   art: Art,
   was: [Slice],
-  slices: [Slice],
   top: Int,
   bottom: Int,
-) -> Bool {
-  now.size == before.size and every at, byte in now {
-    spot = spot_of(at, plane.depth * width)
-    if not top <= spot.y < bottom {
-      byte == before[at]
-    } else if before[at] == 0 or is_under(was, 0, plane, spot) {
-      byte == unsung(art, slices, plane, spot)
+}
+
+// In the band, a byte that was blank or under an old slice now shows the ones that have been drawn,
+// unless it's under an old slice that's still to be cleared. The other rows are as they were.
+spec fn Band.has_reached(self, now: [u8], cleared: Int, drawn: [Slice]) -> Bool {
+  now.size == @before.size and every at, byte in now {
+    spot = spot_of(at, @plane.depth * @width)
+    if not @top <= spot.y < @bottom {
+      byte == @before[at]
+    } else if @before[at] == 0 or is_under(@was, 0, @plane, spot) {
+      byte == unsung(@art, drawn, @plane, spot) or is_under(@was, cleared, @plane, spot)
     } else {
       true
     }
   }
 }
 
-// Part of the way along a band, the same is true of all but what's under the old slices that are
-// still to be cleared.
-spec fn is_partly_replaced(
-  now: [u8],
-  before: [u8],
-  width: Int,
-  plane: Plane,
-  art: Art,
-  was: [Slice],
-  cleared: Int,
-  drawn: [Slice],
-  top: Int,
-  bottom: Int,
-) -> Bool {
-  now.size == before.size and every at, byte in now {
-    spot = spot_of(at, plane.depth * width)
-    if not top <= spot.y < bottom {
-      byte == before[at]
-    } else if before[at] == 0 or is_under(was, 0, plane, spot) {
-      byte == unsung(art, drawn, plane, spot) or is_under(was, cleared, plane, spot)
-    } else {
-      true
-    }
-  }
+// All of the old slices have been cleared, and all of these drawn.
+spec fn Band.is_replaced(self, now: [u8], slices: [Slice]) -> Bool {
+  @has_reached(now, @was.size, slices)
 }
 
-// Nothing has been drawn in the block where the next old slice starts, or to the right of it.
-spec fn is_behind_clearing(
-  art: Art,
-  plane: Plane,
-  was: [Slice],
-  cleared: Int,
-  drawn: [Slice],
-  top: Int,
-  bottom: Int,
-) -> Bool {
-  if was.get(cleared) is some(next) {
-    left = plane.depth * next.x
-    every spot: Spot {
-      if top <= spot.y < bottom and left - left % block_size <= spot.x {
-        unsung(art, drawn, plane, spot) == 0
+// Part of the way along, nothing has been drawn in the block where the next old slice starts, or to
+// the right of it. So clearing that slice wipes nothing new.
+spec fn Band.is_under_way(self, now: [u8], cleared: Int, drawn: [Slice]) -> Bool {
+  @has_reached(now, cleared, drawn)
+    and if @was.get(cleared) is some(next) {
+      left = @plane.depth * next.x
+      every spot: Spot {
+        if @top <= spot.y < @bottom and left - left % block_size <= spot.x {
+          unsung(@art, drawn, @plane, spot) == 0
+        }
       }
     }
-  }
 }
 
 // A `proved require` uses this in place of `is_sorted_by` (NOTES.md, "Importers").
