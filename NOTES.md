@@ -48,8 +48,9 @@ None.
 
 ### Timings and sections
 - Timings are checked first, then sections, and then the text. A refusal names the first line with any fault in its timings, or the first section at fault.
+- A song needs a line, and each line needs a syllable. No time can be negative, or go backward.
 - A line whose last syllable ends when its first starts takes no time, and is refused even if it's blank or a rest follows it.
-- A section other than the first that starts past the last line is refused as `:section_after_last_line`, and any other that's out of place as `:misplaced_section`.
+- Each section after the first has to start at a later line than the one before. One of those that starts past the last line is refused as `:section_after_last_line`, and any other that's out of place as `:misplaced_section`.
 - Sections' names may repeat, and an empty list of sections is the same as none.
 
 ### Cues

@@ -62,7 +62,7 @@ Pass the operator's cues to `player.cue`. Lines and sections count from 0, and a
 | `:repeat_line` | This goes back to the start of the current line. It keeps a loop, but drops any other plan and any wait. |
 | `:plan(passage, sequel)` | This plans what follows the current `:line` or `:section`. That can be the same passage `:again` or `:over_and_over`, or else `:section(index)`, once. It replaces any earlier plan, even a loop. |
 | `:cancel_plan` | This drops the plan, and leaves any wait. |
-| `:set_pace(percent)` | This sets the pace, from 50 to 200. It starts at 100, and at 110 each second counts as 1.1 s of the song. Positions, waits and jumps stay in the song's own time. |
+| `:set_pace(percent)` | This sets the pace, as a whole percent from 50 to 200. It starts at 100, and at 110 each second counts as 1.1 s, in syllables, rests and waits alike. Positions, waits and jumps stay in the song's own time. |
 
 | Call | What it returns |
 |-|-|
@@ -125,7 +125,7 @@ Each letter is prepared once for the song, as runs of fill, outline and shadow, 
 On four cores of an Intel Xeon at 1920 by 1080, a song of 40 lines is prepared in about 1 ms. A frame takes 0.3 µs on average, a jump to another page 75 µs, and a rendering from nothing 0.5 ms. demo/bench.stet times those calls, and demo/service.stet times a service of 20 songs.
 
 ## What's proved
-The proofs show that a player shows what `render` would, and lights it at the right times. **That `render` draws the right words, in the right shapes and places, is only tested.** `stet prove --list-claims` lists every claim.
+The proofs show that a player shows what `render` would, and lights it at the right times. **That `render` draws the right words, in the right shapes and places, is only tested.** src/cues.stet says what each cue does, src/model.stet says what a page's bytes should be, and `stet prove --list-claims` lists every claim.
 
 **Playing.** These hold for any prepared song, whatever its player has been through.
 - After every frame and every cue, both pictures are byte for byte what `render` returns for that moment.
@@ -147,7 +147,7 @@ The proofs show that a player shows what `render` would, and lights it at the ri
 - Packing pixels into runs loses nothing.
 - Wrapping keeps each word whole and in order, and no row is too wide. No other breaks give fewer rows, or as few with a narrower widest row.
 - The parts of a phrase take up just its time, with no gap or overlap.
-- Timings and sections are refused just when they break their rules. A refusal names the first section at fault, and the fault that it has. A line that's refused for taking no time is the first such line.
+- Timings and sections are refused just when they break the rules here and in NOTES.md. A refusal names the first section at fault, and the fault that it has. A line that's refused for taking no time is the first such line.
 
 The proofs of playing and lighting also rest on a few facts that `Song(…)` **checks on every call**, so that a mistake in the layout would panic then, and not during a service. They are that rows are on the screen and hold all that they draw, that no two rows or separately prepared parts overlap, and that syllables and page turns are in order.
 
